@@ -1,0 +1,53 @@
+// What one person did to the group, and which earlier actions they had seen.
+import codec
+import sha256
+
+pub type Name = Text
+
+// The hash of everything in an action, so peers that agree on an id agree on its whole past.
+pub type Id = [u8; 32]
+
+pub table Verb | word: Str {
+  found        | "founds"
+  invite       | "invites"
+  promote      | "promotes"
+  remove       | "removes"
+}
+
+// What a person may do once the group exists.
+pub type Change = Verb where it is not :found
+
+pub type Action {
+  pub readonly id: Id,
+  pub readonly author: Name,
+  pub readonly verb: Verb,
+  pub readonly subject: Name,      // Whom it's done to. For a founding, that's the founder.
+  pub readonly parents: List<Id>,  // The latest actions that the author had seen.
+  pub readonly depth: Size,        // The length of the longest chain of actions before this one.
+}
+
+pub fn Action.founding(founder: Str) -> Action { hashed(founder, :found, founder, [], 0) }
+
+pub fn Action.new(author: Str, change: Change, subject: Str, parents: [Action]) -> Action {
+  deepest = parents.map(parent => parent.depth).max() else panic("only a founding has no parents")
+  var ids = parents.map(parent => parent.id).sorted()
+  ids.dedup()
+  hashed(author, change, subject, ids, deepest + 1)
+}
+
+fn hashed(author: Str, verb: Verb, subject: Str, take parents: List<Id>, depth: Size) -> Action {
+  // The sizes keep one field from running into the next.
+  var hash = sha256.Sha256.new()
+  hash.add("{verb.name} {author.size}:{author} {subject.size}:{subject}")
+  for parent in parents { hash.add(parent) }
+  Action { id: hash.digest(), author, verb, subject, parents, depth }
+}
+
+// The order that all peers agree on. An action comes after everything that its author had seen.
+pub fn Action.precedes(self, other: Action) -> Bool { (@depth, @id) < (other.depth, other.id) }
+
+pub fn Action.short_id(self) -> Text { codec.hex(@id[..4]) }
+
+pub fn Action.sentence(self) -> Text {
+  if @verb is :found { "{@author} founds the group" } else { "{@author} {@verb.word} {@subject}" }
+}

@@ -1,0 +1,36 @@
+// The actions that one peer holds. They're kept in the agreed order, so the order in which they
+// arrived leaves no trace.
+import ./action { Action, Change, Id }
+
+pub type ActionSet {
+  pub readonly actions: List<Action>,
+  pub readonly heads: List<Action>,  // The actions that no other one here had seen.
+  ids: Set<Id>,
+}
+
+pub type Receipt = added | already_held | missing_parents | other_group
+
+pub fn ActionSet.new(founder: Str) -> ActionSet {
+  founding = Action.founding(founder)
+  ActionSet { actions: [founding], heads: [founding], ids: Set.of([founding.id]) }
+}
+
+// An action is only added after its parents, so the set holds the whole past of each action.
+pub fn ActionSet.add(edit self, action: Action) -> Receipt {
+  if @ids.has(action.id) { return :already_held }
+  if action.verb is :found { return :other_group }
+  if not @ids.has_all(Set.of(action.parents)) { return :missing_parents }
+
+  @actions.insert(@actions.partition_point(held => held.precedes(action)), action)
+  @heads.retain(head => not action.parents.has(head.id))
+  @heads.push(action)
+  @ids.add(action.id)
+  :added
+}
+
+// Adds and returns a new action, which has seen all the others.
+pub fn ActionSet.act(edit self, author: Str, change: Change, subject: Str) -> Action {
+  action = Action.new(author, change, subject, @heads)
+  if @add(action) is not :added { panic("an action that follows every head is new") }
+  action
+}

@@ -1,0 +1,80 @@
+// Makes histories for tests, with no network. Each person sees only what a story shows them.
+import random
+import ./action { Action, Change, Name, Verb }
+import ./action_set { ActionSet }
+
+pub const people: List<Name> = ["ann", "bob", "cy", "dee", "eve"]
+
+// A group that ann has founded.
+pub type Story { views: Map<Name, ActionSet> }
+
+pub fn Story.new() -> Story {
+  Story { views: Map.of(people, person => (copy person, ActionSet.new("ann"))) }
+}
+
+// Starts with these administrators, in order of seniority after ann, and with everyone in sync.
+pub fn Story.with_admins(admins: [Str]) -> Story {
+  var story = Story.new()
+  for admin in admins { story.tell("ann invites {admin}, ann promotes {admin}") }
+  story.sync()
+  story
+}
+
+// Takes steps such as "ann invites bob, bob hears ann, sync".
+pub fn Story.tell(edit self, steps: Str) {
+  for step in steps.split(',') {
+    match step.words().list() {
+      ["sync"] => @sync()
+      [listener, "hears", speaker] => @hear(listener, speaker)
+      [author, word, subject] => {
+        verb = Verb.all.first_where(verb => verb.word == word) else panic("unknown verb")
+        @act(author, verb, subject)
+      }
+      else => panic("unknown step")
+    }
+  }
+}
+
+pub fn Story.act(edit self, author: Str, change: Change, subject: Str) {
+  _ = @views[author].act(author, change, subject)
+}
+
+pub fn Story.hear(edit self, listener: Str, speaker: Str) {
+  for action in copy @views[speaker].actions { _ = @views[listener].add(action) }
+}
+
+pub fn Story.sync(edit self) {
+  for person in people { @hear("ann", person) }
+  for person in people { @hear(person, "ann") }
+}
+
+// Everyone's actions, merged.
+pub fn Story.actions(self) -> List<Action> {
+  var all = ActionSet.new("ann")
+  for _, view in @views {
+    for action in view.actions { _ = all.add(action) }
+  }
+
+  all.actions
+}
+
+// A quarrel among several administrators. People act whether or not they're allowed to.
+pub fn Story.random(seed: Int, steps: Int) -> Story {
+  var rng = random.new(seed)
+  var story = Story.with_admins(["bob", "cy", "dee"][..rng.between(1, 3)])
+  for _ in 0..steps {
+    person = people[rng.below(people.size)]
+    other = people[rng.below(people.size)]
+    match rng.below(12) {
+      0..=3 => story.act(person, :remove, other)
+      4 => story.act(person, :invite, other)
+      5 => story.act(person, :promote, other)
+      6..=7 =>
+        story.tell("{person} invites {other}, {person} promotes {other}, {other} hears {person}")
+      8..=10 => story.hear(person, other)
+      else => if rng.chance(0.3) { story.sync() }
+    }
+  }
+
+  story
+}

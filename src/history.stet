@@ -39,3 +39,6 @@ pub fn History.are_concurrent(self, a: Size, b: Size) -> Bool {
 
 // The actions that were done to this person, in order.
 pub fn History.done_to(self, person: Str) -> [Size] { @by_subject.get(person) else [] }
+
+// Everyone that something was done to.
+pub fn History.subjects(self) -> List<Name> { @by_subject.keys() }

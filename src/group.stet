@@ -15,9 +15,21 @@ pub data Member {
 
 pub fn Group.of(actions: [Action]) -> Group {
   history = History.of(actions)
-  var verdicts = List<Verdict>()
-  for at in 0..history.size() { verdicts.push(rules.decide(history, verdicts, at)) }
+  var verdicts = List.filled(history.size(), Verdict.undecided)
+  while decide_each(history, edit verdicts, List.filled_by(history.size(), at => at)) {}
   Group { history, verdicts }
+}
+
+// Returns true if it reached any new verdict.
+fn decide_each(history: History, edit verdicts: List<Verdict>, positions: [Size]) -> Bool {
+  var has_decided = false
+  for at in positions {
+    if verdicts[at] is not :undecided { continue }
+    verdicts[at] = rules.decide(history, verdicts, at)
+    if verdicts[at] is not :undecided { has_decided = true }
+  }
+
+  has_decided
 }
 
 pub fn Group.member(self, name: Str) -> Member? {

@@ -26,6 +26,7 @@ fn reason_text(group: Group, reason: Reason) -> Text {
     :self_removal => "self"
     :author_not_admin(lack) => "not admin, {lack_text(group, lack)}"
     :subject_not_member(lack) => "not member, {lack_text(group, lack)}"
+    :concurrent_removal(removal) => "while {said(group, removal)}"
   }
 }
 
@@ -80,4 +81,62 @@ test "a repeated invitation or promotion changes nothing" {
 
 test "nobody removes themselves" {
   expect ending([], "ann removes ann") == ["ann*", "ann removes ann: self"]
+}
+
+test "a removal voids concurrent actions, and keeps those that the remover had seen" {
+  expect ending(["bob"], "bob invites cy, ann hears bob, bob invites dee, ann removes bob")
+    == ["ann* cy", "bob invites dee: while ann removes bob"]
+}
+
+test "a junior administrator can remove a senior one who doesn't answer" {
+  expect ending(["bob"], "ann invites cy, bob removes ann")
+    == ["bob*", "ann invites cy: while bob removes ann"]
+}
+
+test "an invitation falls with the voided actions that it depended on" {
+  steps = "ann removes bob, bob invites cy, bob promotes cy, cy hears bob, cy invites dee"
+  expect ending(["bob"], steps) == [
+    "ann*",
+    "bob invites cy: while ann removes bob",
+    "bob promotes cy: while ann removes bob",
+    "cy invites dee: not admin, needs bob promotes cy",
+  ]
+}
+
+test "a promotion falls with its invitation, unless the promoter had seen another" {
+  steps = "ann removes bob, bob invites dee, cy hears bob"
+  expect ending(["bob", "cy"], "{steps}, cy promotes dee") == [
+    "ann* cy*",
+    "bob invites dee: while ann removes bob",
+    "cy promotes dee: not member, needs bob invites dee",
+  ]
+  expect ending(["bob", "cy"], "{steps}, cy invites dee, cy promotes dee")
+    == ["ann* cy* dee*", "bob invites dee: while ann removes bob"]
+}
+
+test "a voided removal voids nothing" {
+  expect ending(["bob", "cy"], "cy removes bob, bob removes ann, ann invites dee")
+    == ["ann* cy* dee", "bob removes ann: while cy removes bob"]
+}
+
+test "an outsider's removal voids nothing" {
+  expect ending([], "eve removes ann, ann invites bob")
+    == ["ann* bob", "eve removes ann: not admin, never was"]
+}
+
+test "a removal beats an invitation or a promotion that was made at the same time" {
+  expect ending(["bob"], "ann invites cy, sync, ann promotes cy, bob removes cy")
+    == ["ann* bob*", "ann promotes cy: while bob removes cy"]
+  expect ending(["bob", "cy"], "ann removes cy, ann invites cy, bob removes cy")
+    == ["ann* bob*", "ann invites cy: while bob removes cy"]
+}
+
+test "with two removers, an action is only kept if both had seen it" {
+  expect ending(["bob", "cy"], "cy invites dee, ann hears cy, ann removes cy, bob removes cy")
+    == ["ann* bob*", "cy invites dee: while bob removes cy"]
+}
+
+test "it's too late to strike back once you've seen your removal" {
+  expect ending(["bob"], "bob removes ann, sync, ann removes bob")
+    == ["bob*", "ann removes bob: not admin, after bob removes ann"]
 }

@@ -11,6 +11,7 @@ pub table Role | title: Str      | granted_by: Verb {
 pub type Standing =
   | held(Size)  // by this grant
   | lacking(Lack)
+  | unknown  // until more actions are decided
 
 // A grant is an action that gives its subject a role. The founding gives both.
 pub fn is_grant(history: History, at: Size, role: Role) -> Bool {
@@ -32,8 +33,9 @@ pub fn standing(history: History, verdicts: [Verdict], record: [Size], role: Rol
   var so_far: Standing = :lacking(:never_granted)
   for grant in record {
     if not is_grant(history, grant, role) { continue }
-    so_far = grant_standing(history, verdicts, grant, removals)
-    if so_far is :held(_) { break }
+    next = grant_standing(history, verdicts, grant, removals)
+    if next is :held(_) { return next }
+    if so_far is not :unknown { so_far = next }
   }
 
   so_far
@@ -48,8 +50,14 @@ fn grant_standing(
 ) -> Standing {
   if verdicts[grant] is :discarded(_) { return :lacking(:discarded_grant(grant)) }
 
+  var is_known = verdicts[grant] is :counts
+
   // The search starts from the latest removal, which has usually seen all the earlier grants.
-  ending =
-    removals.last_where(removal => verdicts[removal] is :counts and history.saw(removal, grant))
-  if ending is some(removal) { :lacking(:removed(removal)) } else { :held(grant) }
+  for removal in reverse removals {
+    if not history.saw(removal, grant) { continue }
+    if verdicts[removal] is :counts { return :lacking(:removed(removal)) }
+    if verdicts[removal] is :undecided { is_known = false }
+  }
+
+  if is_known { :held(grant) } else { :unknown }
 }

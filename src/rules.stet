@@ -1,8 +1,9 @@
 // Whether one action counts, given the verdicts on the others.
 import ./history { History }
-import ./roles { record_before, standing }
+import ./roles { is_removal, record_before, standing }
 import ./verdict { Verdict }
 
+// Returns `:undecided` if the answer hangs on an action that is. Any other answer is final.
 pub fn decide(history: History, verdicts: [Verdict], at: Size) -> Verdict {
   if at == 0 { return :counts }  // The founding needs nobody's permission.
 
@@ -12,10 +13,31 @@ pub fn decide(history: History, verdicts: [Verdict], at: Size) -> Verdict {
   author = standing(history, verdicts, record_before(history, at, action.author), :admin)
   if author is :lacking(lack) { return :discarded(:author_not_admin(lack)) }
 
+  removals = threats(history, at)
+  if removals.first_where(other => verdicts[other] is :counts) is some(removal) {
+    return :discarded(:concurrent_removal(removal))
+  }
+
   if action.verb is :promote {
     subject = standing(history, verdicts, record_before(history, at, action.subject), :member)
     if subject is :lacking(lack) { return :discarded(:subject_not_member(lack)) }
+    if subject is :unknown { return :undecided }
   }
 
-  :counts
+  is_safe = removals.all(removal => verdicts[removal] is :discarded(_))
+  if author is :held(_) and is_safe { :counts } else { :undecided }
+}
+
+// The removals that void this action if they count: those of its author, and those of the person
+// that it invites or promotes, that were made at the same time.
+pub fn threats(history: History, at: Size) -> List<Size> {
+  action = history.actions[at]
+  of_author = concurrent_removals(history, at, action.author)
+  if action.verb is :remove { return of_author }
+  of_author + concurrent_removals(history, at, action.subject)
+}
+
+fn concurrent_removals(history: History, at: Size, person: Str) -> List<Size> {
+  history.done_to(person)
+    .filter(other => history.are_concurrent(at, other) and is_removal(history, other))
 }

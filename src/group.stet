@@ -1,7 +1,8 @@
 // What a set of actions adds up to: a verdict on each, and the members.
 import ./action { Action, Name }
+import ./circles
 import ./history { History }
-import ./roles { Role, standing }
+import ./roles { Role, is_removal, standing }
 import ./rules
 import ./verdict { Verdict }
 
@@ -16,8 +17,25 @@ pub data Member {
 pub fn Group.of(actions: [Action]) -> Group {
   history = History.of(actions)
   var verdicts = List.filled(history.size(), Verdict.undecided)
-  while decide_each(history, edit verdicts, List.filled_by(history.size(), at => at)) {}
+  for at in 0..history.size() {
+    _ = decide_each(history, edit verdicts, [at])
+    while verdicts[at] is :undecided { advance(history, edit verdicts, at) }
+  }
+
   Group { history, verdicts }
+}
+
+// Decides at least one of the actions that hold this one up. Seniority is the last resort, and is
+// only used on a circle that waits on nothing outside itself.
+fn advance(history: History, edit verdicts: List<Verdict>, stuck: Size) {
+  knots = circles.knots(history, verdicts, stuck)
+  if decide_each(history, edit verdicts, knots.join([])) { return }
+
+  circle = knots[0]
+  removals = circle.filter(at => is_removal(history, at))
+  for at in circles.outranked_removals(history, verdicts, circle) {
+    verdicts[at] = :discarded(:outranked(removals))
+  }
 }
 
 // Returns true if it reached any new verdict.

@@ -27,6 +27,7 @@ fn reason_text(group: Group, reason: Reason) -> Text {
     :author_not_admin(lack) => "not admin, {lack_text(group, lack)}"
     :subject_not_member(lack) => "not member, {lack_text(group, lack)}"
     :concurrent_removal(removal) => "while {said(group, removal)}"
+    :outranked(circle) => "outranked in a circle of {circle.size}"
   }
 }
 
@@ -139,4 +140,81 @@ test "with two removers, an action is only kept if both had seen it" {
 test "it's too late to strike back once you've seen your removal" {
   expect ending(["bob"], "bob removes ann, sync, ann removes bob")
     == ["bob*", "ann removes bob: not admin, after bob removes ann"]
+}
+
+test "when two administrators remove only each other, the senior one stays" {
+  expect ending(["bob"], "ann removes bob, bob removes ann")
+    == ["ann*", "bob removes ann: outranked in a circle of 2"]
+  expect ending(["cy", "bob"], "cy invites dee, cy removes bob, bob invites eve, bob removes cy")
+    == [
+      "ann* cy* dee",
+      "bob invites eve: while cy removes bob",
+      "bob removes cy: outranked in a circle of 2",
+    ]
+}
+
+test "seniority goes by promotion, and is lost by a removal" {
+  duel = "sync, bob removes cy, cy removes bob"
+  expect ending([], "ann invites bob, ann invites cy, ann promotes cy, ann promotes bob, {duel}")
+    == ["ann* cy*", "bob removes cy: outranked in a circle of 2"]
+  expect ending(["bob", "cy"], "ann removes bob, ann invites bob, ann promotes bob, {duel}")
+    == ["ann* cy*", "bob removes cy: outranked in a circle of 2"]
+}
+
+test "a forged early promotion gives no seniority" {
+  steps = "ann invites cy, cy hears ann, cy promotes cy, ann invites bob, ann promotes bob"
+  expect ending([], "{steps}, ann promotes cy, sync, bob removes cy, cy removes bob") == [
+    "ann* bob*",
+    "cy promotes cy: not admin, never was",
+    "cy removes bob: outranked in a circle of 2",
+  ]
+}
+
+test "in a circle of three, the most senior is spared, and the rules settle the rest" {
+  expect ending(["bob", "cy"], "ann removes bob, bob removes cy, cy removes ann") == [
+    "ann* cy*",
+    "bob removes cy: while ann removes bob",
+    "cy removes ann: outranked in a circle of 3",
+  ]
+}
+
+test "in a circle of four, every other administrator stays" {
+  steps = "ann removes dee, dee removes bob, bob removes cy, cy removes ann"
+  expect ending(["bob", "cy", "dee"], steps) == [
+    "ann* bob*",
+    "cy removes ann: outranked in a circle of 4",
+    "dee removes bob: while ann removes dee",
+  ]
+}
+
+test "seniority doesn't save someone from a removal outside the circle" {
+  expect ending(["bob", "cy"], "ann removes bob, bob removes ann, cy removes ann")
+    == ["bob* cy*", "ann removes bob: while cy removes ann"]
+}
+
+test "a circle that waits on another is settled after it" {
+  steps = "ann removes bob, bob removes ann, ann removes cy, cy removes dee, dee removes cy"
+  expect ending(["bob", "cy", "dee"], steps) == [
+    "ann* dee*",
+    "bob removes ann: outranked in a circle of 2",
+    "cy removes dee: while ann removes cy",
+  ]
+}
+
+test "a new administrator can defend a senior one, but can't oust one" {
+  ousting = "ann removes bob, bob invites cy, bob promotes cy, cy hears bob, cy removes ann"
+  expect ending(["bob"], ousting) == [
+    "ann*",
+    "bob invites cy: while ann removes bob",
+    "bob promotes cy: while ann removes bob",
+    "cy removes ann: outranked in a circle of 2",
+  ]
+
+  defending = "bob removes ann, ann invites cy, ann promotes cy, cy hears ann, cy removes bob"
+  expect ending(["bob"], defending) == ["ann* cy*", "bob removes ann: outranked in a circle of 2"]
+}
+
+test "every action in a quarrel gets a verdict" (seed: Int) {
+  group = Group.of(Story.random(seed, 30).actions())
+  expect group.verdicts.all(verdict => verdict is not :undecided)
 }

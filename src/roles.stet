@@ -41,6 +41,27 @@ pub fn standing(history: History, verdicts: [Verdict], record: [Size], role: Rol
   so_far
 }
 
+// The grants that may yet turn out to be the earliest that stands, in order.
+pub fn grants_in_play(
+  history: History,
+  verdicts: [Verdict],
+  record: [Size],
+  role: Role,
+) -> List<Size> {
+  removals = record.filter(at => is_removal(history, at))
+  var grants = List<Size>()
+  for grant in record {
+    if not is_grant(history, grant, role) { continue }
+    match grant_standing(history, verdicts, grant, removals) {
+      :held(_) => return grants + [grant]
+      :unknown => grants.push(grant)
+      :lacking(_) => {}
+    }
+  }
+
+  grants
+}
+
 // A grant stands if it counts, and no removal that counts has come after it.
 fn grant_standing(
   history: History,

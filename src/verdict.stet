@@ -8,6 +8,8 @@ pub type Reason =
   | subject_not_member(Lack)
   // Its author, or the person that it lets in or promotes, was being removed.
   | concurrent_removal(Size)
+  // It's one of this circle of removals, and its subject is the most senior.
+  | outranked(List<Size>)
 
 // Why a person doesn't hold a role.
 pub type Lack = never_granted | discarded_grant(Size) | removed(Size)

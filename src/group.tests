@@ -1,3 +1,4 @@
+import random
 import ./stories { Story }
 import ./verdict { Lack, Reason }
 
@@ -217,4 +218,55 @@ test "a new administrator can defend a senior one, but can't oust one" {
 test "every action in a quarrel gets a verdict" (seed: Int) {
   group = Group.of(Story.random(seed, 30).actions())
   expect group.verdicts.all(verdict => verdict is not :undecided)
+}
+
+// Ends a quarrel, and tops it up so that at least two administrators are left.
+fn after_quarrel(seed: Int) -> Story {
+  var story = Story.random(seed, 12)
+  story.sync()
+  leader = admins_of(story)[0]
+  deputy = if leader == "eve" { "dee" } else { "eve" }
+  story.tell("{leader} invites {deputy}, {leader} promotes {deputy}, sync")
+  story
+}
+
+fn admins_of(story: Story) -> List<Text> {
+  members = Group.of(story.actions()).members()
+  members.filter(member => member.role is :admin).map(member => copy member.name)
+}
+
+test "whatever came before, the one who is listed first wins a duel" (seed: Int) {
+  start = after_quarrel(seed)
+  admins = admins_of(start)
+  for rank, senior in admins {
+    for junior in admins[rank + 1..] {
+      var story = copy start
+      story.tell("{senior} removes {junior}, {junior} removes {senior}")
+      expect admins_of(story) == admins.filter(admin => admin != junior)
+    }
+  }
+}
+
+test "nothing that a junior and their recruits do stops a senior from removing them" (seed: Int) {
+  var story = after_quarrel(seed), rng = random.new(seed)
+  admins = admins_of(story)
+  (senior, junior) = (admins[0], admins[admins.size - 1])
+  before = Group.of(story.actions()).members().map(member => (copy member.name, member.role))
+  story.act(senior, :remove, junior)
+
+  plotters = stories.people.filter(person => person == junior or not admins.has(person))
+  for _ in 0..12 {
+    author = plotters[rng.below(plotters.size)]
+    other = plotters[rng.below(plotters.size)]
+    match rng.below(4) {
+      0 => story.act(author, :remove, senior)
+      1 => story.act(author, :remove, stories.people[rng.below(stories.people.size)])
+      2 => story.hear(author, other)
+      else =>
+        story.tell("{author} invites {other}, {author} promotes {other}, {other} hears {author}")
+    }
+  }
+
+  after = Group.of(story.actions()).members().map(member => (copy member.name, member.role))
+  expect after == before.filter(((name, _)) => name != junior)
 }

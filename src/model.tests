@@ -1,0 +1,174 @@
+// The rules again, in a slow and plain way that shares no code with the real ones. It looks at all
+// of the actions on every pass, and finds circles by a transitive closure.
+import ./action { Action, Name, Verb }
+import ./group { Group }
+import ./stories { Story }
+
+// A table of which action leads to which.
+type Relation = List<List<Bool>>
+
+fn closure(size: Size, is_edge: fn(Int, Int) -> Bool) -> Relation {
+  var leads = List.filled_by(size, a => List.filled_by(size, b => is_edge(a, b)))
+  for via in 0..size {
+    for a in 0..size {
+      if not leads[a][via] { continue }
+      for b in 0..size {
+        if leads[via][b] { leads[a][b] = true }
+      }
+    }
+  }
+
+  leads
+}
+
+type Truth = no | maybe | yes
+
+fn both(a: Truth, b: Truth) -> Truth {
+  if Int(a) < Int(b) { a } else { b }
+}
+
+fn either(a: Truth, b: Truth) -> Truth {
+  if Int(a) > Int(b) { a } else { b }
+}
+
+fn opposite(a: Truth) -> Truth { Truth.all[2 - Int(a)] }
+
+type Model { actions: List<Action>, saw: Relation, counts: List<Truth> }
+
+fn Model.all(self) -> List<Int> { List.filled_by(@actions.size, at => at) }
+
+fn Model.removals(self, person: Str) -> List<Int> {
+  @all().filter(at => @actions[at].verb == :remove and @actions[at].subject == person)
+}
+
+// In these, `viewer` is the action whose past is looked at, or none for everything.
+fn Model.knows(self, viewer: Int?, at: Int) -> Bool { viewer.map(by => @saw[by][at]) else true }
+
+fn Model.grants(self, viewer: Int?, person: Str, verb: Verb) -> List<Int> {
+  @all().filter(at => {
+    action = @actions[at]
+    @knows(viewer, at) and action.subject == person and (action.verb == verb or at == 0)
+  })
+}
+
+fn Model.endings(self, viewer: Int?, grant: Int) -> List<Int> {
+  @removals(@actions[grant].subject).filter(at => @knows(viewer, at) and @saw[at][grant])
+}
+
+fn Model.none_count(self, removals: [Int]) -> Truth {
+  var truth = Truth.yes
+  for at in removals { truth = both(truth, opposite(@counts[at])) }
+  truth
+}
+
+fn Model.stands(self, viewer: Int?, grant: Int) -> Truth {
+  both(@counts[grant], @none_count(@endings(viewer, grant)))
+}
+
+fn Model.holds(self, viewer: Int?, person: Str, verb: Verb) -> Truth {
+  var truth = Truth.no
+  for grant in @grants(viewer, person, verb) { truth = either(truth, @stands(viewer, grant)) }
+  truth
+}
+
+fn Model.rivals(self, at: Int) -> List<Int> {
+  action = @actions[at]
+  var removals = @removals(action.author)
+  if action.verb != :remove { removals += @removals(action.subject) }
+  removals.filter(other => other != at and not @saw[at][other] and not @saw[other][at])
+}
+
+fn Model.is_allowed(self, at: Int) -> Truth {
+  action = @actions[at]
+  if at == 0 { return :yes }
+  if action.verb == :remove and action.author == action.subject { return :no }
+  truth = both(@holds(at, action.author, :promote), @none_count(@rivals(at)))
+  if action.verb == :promote { both(truth, @holds(at, action.subject, :invite)) } else { truth }
+}
+
+// The grants that could be the first to stand.
+fn Model.candidates(self, at: Int, person: Str, verb: Verb) -> List<Int> {
+  grants = @grants(at, person, verb).filter(grant => @stands(at, grant) != :no)
+  grants.filter(grant => not grants.any(other => other < grant and @stands(at, other) == :yes))
+}
+
+fn Model.depends_on(self, at: Int) -> List<Int> {
+  if @counts[at] != :maybe { return [] }
+  action = @actions[at]
+  var grants = @candidates(at, action.author, :promote)
+  if action.verb == :promote and @holds(at, action.subject, :invite) == :maybe {
+    grants += @candidates(at, action.subject, :invite)
+  }
+
+  others = @rivals(at) + grants + grants.flat_map(grant => @endings(at, grant))
+  others.filter(other => @counts[other] == :maybe)
+}
+
+// It takes the last circle that it can, where the real code takes the first that it meets.
+fn Model.break_circle(edit self) {
+  needs = @all().map(at => @depends_on(at))
+  leads = closure(@actions.size, (a, b) => needs[a].has(b))
+  start = @all().last_where(a => leads[a][a] and @all().all(b => not leads[a][b] or leads[b][a]))
+    else panic("undecided actions with no circle")
+  circle = @all().filter(at => leads[start][at])
+
+  var ranked = List<(Int, Name)>()
+  for at in circle {
+    author = @actions[at].author
+    if @removals(author).any(removal => circle.has(removal)) {
+      ranked.push((@candidates(at, author, :promote)[0], copy author))
+    }
+  }
+
+  for removal in @removals(ranked.sorted()[0].1) {
+    if circle.has(removal) { @counts[removal] = :no }
+  }
+}
+
+fn Model.of(actions: [Action]) -> Model {
+  saw = closure(actions.size, (a, b) => actions[a].parents.has(actions[b].id))
+  var model = Model { actions, saw, counts: List.filled(actions.size, Truth.maybe) }
+  while model.counts.has(:maybe) {
+    next = model.all()
+      .map(at => if model.counts[at] == :maybe { model.is_allowed(at) } else { model.counts[at] })
+    if next == model.counts { model.break_circle() } else { model.counts = next }
+  }
+
+  model
+}
+
+fn expect_agreement(story: Story) {
+  actions = story.actions()
+  model = Model.of(actions)
+  group = Group.of(actions)
+  expect group.verdicts.map(verdict => verdict is :counts)
+    == model.counts.map(truth => truth == :yes)
+  for person in stories.people {
+    role = group.member(person)?.role
+    expect (role is not none) == (model.holds(none, person, :invite) == :yes)
+    expect (role == :admin) == (model.holds(none, person, :promote) == :yes)
+  }
+}
+
+test "the verdicts and roles in a quarrel match the model's" (seed: Int) {
+  for steps in [6, 12, 24] { expect_agreement(Story.random(seed, steps)) }
+}
+
+// Each of four administrators removes any set of the others, all at the same time.
+test "every pattern of removals among four administrators matches the model" {
+  set_time_limit(120s)
+  admins = stories.people[..4]
+  start = Story.with_admins(["bob", "cy", "dee"])
+  for pattern in 0..4096 {
+    var story = copy start, bits = pattern
+    for author in admins {
+      for subject in admins {
+        if author == subject { continue }
+        if bits % 2 == 1 { story.act(author, :remove, subject) }
+        bits /= 2
+      }
+    }
+
+    expect_agreement(story)
+  }
+}

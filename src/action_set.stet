@@ -7,6 +7,8 @@ pub type ActionSet {
   pub readonly heads: List<Action>,  // The actions that no other one here had seen.
   ids: Set<Id>,
 }
+  claim every at in 1..@actions.size { @actions[at - 1].precedes(@actions[at]) }
+  claim every action in @actions { @ids.has(action.id) }
 
 pub type Receipt = added | already_held | missing_parents | other_group
 
@@ -17,6 +19,11 @@ pub fn ActionSet.new(founder: Str) -> ActionSet {
 
 // An action is only added after its parents, so the set holds the whole past of each action.
 pub fn ActionSet.add(edit self, action: Action) -> Receipt {
+  // No action is lost, and no other one is added.
+  claim every held: Action {
+    @actions.has(held) == ((old @actions).has(held) or (result is :added and held == action))
+  }
+
   if @ids.has(action.id) { return :already_held }
   if action.verb is :found { return :other_group }
   if not @ids.has_all(Set.of(action.parents)) { return :missing_parents }
@@ -33,4 +40,13 @@ pub fn ActionSet.act(edit self, author: Str, change: Change, subject: Str) -> Ac
   action = Action.new(author, change, subject, @heads)
   if @add(action) is not :added { panic("an action that follows every head is new") }
   action
+}
+
+// Whatever order they arrived in, the same actions make the same list.
+pub proof fn order_is_agreed(a: ActionSet, b: ActionSet) {
+  require every action in a.actions { b.actions.has(action) }
+  require every action in b.actions { a.actions.has(action) }
+  claim identical(a.actions, b.actions)
+
+  same_members_sorted(a.actions, b.actions, (x, y) => x.precedes(y))
 }

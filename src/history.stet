@@ -8,13 +8,45 @@ pub type History {
   pasts: List<BitSet>,
   by_subject: Map<Name, List<Size>>,
 }
+  claim @actions.size > 0 and @actions[0].verb is :found
+  claim @pasts.size == @actions.size
+  claim every later, past in @pasts {
+    every earlier: Size {
+      if past.has(earlier) { earlier < later }
+    }
+  }
+  claim is_index(@by_subject, @actions)
+
+spec fn is_index(by_subject: Map<Name, List<Size>>, actions: [Action]) -> Bool {
+  (every person, record in by_subject {
+    every at in record { at < actions.size and actions[at].subject == person }
+  })
+    and every at, action in actions {
+      by_subject.get(action.subject) is some(record) and record.has(at)
+    }
+}
 
 // `actions` are an ActionSet's, so the founding is first, and each comes after its parents.
 pub fn History.of(actions: [Action]) -> History {
+  require actions.size > 0 and actions[0].verb is :found
+  claim result.actions == actions
+
   var positions = Map<Id, Size>(), pasts = List<BitSet>(), by_subject = Map<Name, List<Size>>()
   for at, action in actions {
+    invariant pasts.size == at and is_index(by_subject, actions[..at])
+    invariant every _, position in positions { position < at }
+    invariant every later, past in pasts {
+      every earlier: Size {
+        if past.has(earlier) { earlier < later }
+      }
+    }
+
     var past = BitSet.new()
     for id in action.parents {
+      invariant every earlier: Size {
+        if past.has(earlier) { earlier < at }
+      }
+
       parent = positions.get(id) else panic("an action comes after its parents")
       past.add_all(pasts[parent])
       past.add(parent)
@@ -38,7 +70,14 @@ pub fn History.are_concurrent(self, a: Size, b: Size) -> Bool {
 }
 
 // The actions that were done to this person, in order.
-pub fn History.done_to(self, person: Str) -> [Size] { @by_subject.get(person) else [] }
+pub fn History.done_to(self, person: Str) -> [Size] {
+  claim every at in result { at < @actions.size and @actions[at].subject == person }
+  claim every at, action in @actions {
+    if action.subject == person { result.has(at) }
+  }
+
+  @by_subject.get(person) else []
+}
 
 // Everyone that something was done to.
 pub fn History.subjects(self) -> List<Name> { @by_subject.keys() }

@@ -2,7 +2,7 @@
 // other. The rules can't settle that, so seniority does.
 import graph
 import ./history { History }
-import ./roles { Role, grants_in_play, is_removal, record_before, standing }
+import ./roles { Role, grants_in_play, is_removal, record_of, standing }
 import ./rules
 import ./verdict { Verdict }
 
@@ -23,28 +23,35 @@ pub fn knots(history: History, verdicts: [Verdict], start: Size) -> List<List<Si
 fn waits_on(history: History, verdicts: [Verdict], at: Size) -> List<Size> {
   action = history.actions[at]
   var awaited = rules.threats(history, at)
-  awaited += stakes(history, verdicts, record_before(history, at, action.author), :admin)
-  if action.verb is :promote {
-    record = record_before(history, at, action.subject)
-    if standing(history, verdicts, record, :member) is :unknown {
-      awaited += stakes(history, verdicts, record, :member)
-    }
+  awaited += stakes(history, verdicts, at, action.author, :admin)
+  if action.verb is :promote
+      and standing(history, verdicts, at, action.subject, :member) is :unknown {
+    awaited += stakes(history, verdicts, at, action.subject, :member)
   }
 
   awaited.filter(other => verdicts[other] is :undecided)
 }
 
 // The grants that a role may rest on, and the removals that would end them.
-fn stakes(history: History, verdicts: [Verdict], record: [Size], role: Role) -> List<Size> {
-  grants = grants_in_play(history, verdicts, record, role)
-  grants
-    + record.filter(at => is_removal(history, at) and grants.any(grant => history.saw(at, grant)))
+fn stakes(
+  history: History,
+  verdicts: [Verdict],
+  view: Size,
+  person: Str,
+  role: Role,
+) -> List<Size> {
+  grants = grants_in_play(history, verdicts, view, person, role)
+  endings = record_of(history, view, person)
+    .filter(at => is_removal(history, at) and grants.any(grant => history.saw(at, grant)))
+  grants + endings
 }
 
 // Of the people that a circle would remove, the most senior is spared. Returns its removals of that
 // person. It goes by who is removed, and not by who removes, so a new administrator can defend a
 // senior one, but can't be used to oust one.
 pub fn outranked_removals(history: History, verdicts: [Verdict], circle: [Size]) -> List<Size> {
+  claim every at in result { circle.has(at) and is_removal(history, at) }
+
   removals = circle.filter(at => is_removal(history, at))
   targets = Set.of(removals.map(at => history.actions[at].subject))
 
@@ -59,7 +66,6 @@ pub fn outranked_removals(history: History, verdicts: [Verdict], circle: [Size])
 
 // The position of the earliest promotion that this action may rest on. Lower is more senior.
 fn seniority(history: History, verdicts: [Verdict], at: Size) -> Size {
-  record = record_before(history, at, history.actions[at].author)
-  grants_in_play(history, verdicts, record, :admin).first()
+  grants_in_play(history, verdicts, at, history.actions[at].author, :admin).first()
     else panic("an action with no promotion behind it has been discarded")
 }

@@ -2,11 +2,14 @@
 import ./action { Action, Name }
 import ./circles
 import ./history { History }
+import ./laws
 import ./roles { Role, is_removal, standing }
 import ./rules
 import ./verdict { Verdict }
 
 pub type Group { pub readonly history: History, pub readonly verdicts: List<Verdict> }
+  claim laws.are_lawful(@history, @verdicts)
+  claim every verdict in @verdicts { verdict is not :undecided }
 
 pub data Member {
   name: Name,
@@ -15,11 +18,21 @@ pub data Member {
 }
 
 pub fn Group.of(actions: [Action]) -> Group {
+  claim result.history.actions == actions
+
   history = History.of(actions)
   var verdicts = List.filled(history.size(), Verdict.undecided)
   for at in 0..history.size() {
+    invariant laws.are_lawful(history, verdicts)
+    invariant every earlier in 0..at { verdicts[earlier] is not :undecided }
+
     _ = decide_each(history, edit verdicts, [at])
-    while verdicts[at] is :undecided { advance(history, edit verdicts, at) }
+    while verdicts[at] is :undecided {
+      invariant laws.are_lawful(history, verdicts)
+      invariant every earlier in 0..at { verdicts[earlier] is not :undecided }
+
+      advance(history, edit verdicts, at)
+    }
   }
 
   Group { history, verdicts }
@@ -28,35 +41,54 @@ pub fn Group.of(actions: [Action]) -> Group {
 // Decides at least one of the actions that hold this one up. Seniority is the last resort, and is
 // only used on a circle that waits on nothing outside itself.
 fn advance(history: History, edit verdicts: List<Verdict>, stuck: Size) {
+  proved require laws.are_lawful(history, verdicts)
+  claim laws.are_lawful(history, verdicts) and laws.keeps(old verdicts, verdicts)
+
   knots = circles.knots(history, verdicts, stuck)
   if decide_each(history, edit verdicts, knots.join([])) { return }
 
   circle = knots[0]
   removals = circle.filter(at => is_removal(history, at))
   for at in circles.outranked_removals(history, verdicts, circle) {
-    verdicts[at] = :discarded(:outranked(removals))
+    invariant laws.are_lawful(history, verdicts) and laws.keeps(old verdicts, verdicts)
+
+    settle(history, edit verdicts, at, :discarded(:outranked(removals)))
   }
 }
 
 // Returns true if it reached any new verdict.
 fn decide_each(history: History, edit verdicts: List<Verdict>, positions: [Size]) -> Bool {
+  proved require laws.are_lawful(history, verdicts)
+  claim laws.are_lawful(history, verdicts) and laws.keeps(old verdicts, verdicts)
+
   var has_decided = false
   for at in positions {
+    invariant laws.are_lawful(history, verdicts) and laws.keeps(old verdicts, verdicts)
+
     if verdicts[at] is not :undecided { continue }
-    verdicts[at] = rules.decide(history, verdicts, at)
+    settle(history, edit verdicts, at, rules.decide(history, verdicts, at))
     if verdicts[at] is not :undecided { has_decided = true }
   }
 
   has_decided
 }
 
+// The one place where a verdict is written. Each is final, so the earlier ones stay justified.
+fn settle(history: History, edit verdicts: List<Verdict>, at: Size, take verdict: Verdict) {
+  require at < verdicts.size and verdicts[at] is :undecided
+  proved require laws.are_lawful(history, verdicts)
+    and laws.is_lawful(history, verdicts, at, verdict)
+  claim laws.are_lawful(history, verdicts) and laws.keeps(old verdicts, verdicts)
+
+  verdicts[at] = verdict
+}
+
 pub fn Group.member(self, name: Str) -> Member? {
-  record = @history.done_to(name)
-  if standing(@history, @verdicts, record, :admin) is :held(since) {
+  if standing(@history, @verdicts, none, name, :admin) is :held(since) {
     return Member { name, role: :admin, since }
   }
 
-  :held(since) = standing(@history, @verdicts, record, :member) else return none
+  :held(since) = standing(@history, @verdicts, none, name, :member) else return none
   Member { name, role: :member, since }
 }
 

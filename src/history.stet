@@ -63,7 +63,13 @@ pub fn History.of(actions: [Action]) -> History {
 pub fn History.size(self) -> Size { @actions.size }
 
 // Whether the author of one action had seen the other, directly or through its parents.
-pub fn History.saw(self, later: Size, earlier: Size) -> Bool { @pasts[later].has(earlier) }
+pub fn History.saw(self, later: Size, earlier: Size) -> Bool {
+  require later < @actions.size
+  claim never panics
+  claim if result { earlier < later }
+
+  @pasts[later].has(earlier)
+}
 
 pub fn History.are_concurrent(self, a: Size, b: Size) -> Bool {
   a != b and not @saw(a, b) and not @saw(b, a)

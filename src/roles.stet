@@ -1,6 +1,7 @@
 // Whether a person holds a role, given the verdicts that have been reached so far.
 import ./action { Verb }
 import ./history { History }
+import ./laws
 import ./verdict { Lack, Verdict }
 
 pub table Role | title: Str      | granted_by: Verb {
@@ -21,17 +22,50 @@ pub fn is_grant(history: History, at: Size, role: Role) -> Bool {
 
 pub fn is_removal(history: History, at: Size) -> Bool { history.actions[at].verb is :remove }
 
-// What had been done to a person, as far as the author of one action knew.
-pub fn record_before(history: History, at: Size, person: Str) -> List<Size> {
-  history.done_to(person).filter(earlier => history.saw(at, earlier))
+// What has been done to a person, as far as the author of the action `view` knew. With no view,
+// it's all that has been done to them.
+pub fn record_of(history: History, view: Size?, person: Str) -> List<Size> {
+  claim every at in result {
+    at < history.actions.size
+      and history.actions[at].subject == person
+      and laws.is_in_view(history, view, at)
+  }
+
+  claim every at, action in history.actions {
+    if action.subject == person and laws.is_in_view(history, view, at) { result.has(at) }
+  }
+
+  history.done_to(person)
+    .filter(at => if view is some(viewer) { history.saw(viewer, at) } else { true })
 }
 
-// `record` is what has been done to one person. A role is held by the earliest grant that stands,
-// and if it's lacking, the latest grant explains why.
-pub fn standing(history: History, verdicts: [Verdict], record: [Size], role: Role) -> Standing {
+// A role is held by the earliest grant that stands. If it's lacking, the latest grant explains why.
+pub fn standing(
+  history: History,
+  verdicts: [Verdict],
+  view: Size?,
+  person: Str,
+  role: Role,
+) -> Standing {
+  claim if result is :held(grant) { laws.holds_by(history, verdicts, view, person, role, grant) }
+  claim if result is :lacking(lack) { laws.lacks(history, verdicts, view, person, role, lack) }
+  claim if result is :unknown { verdicts.any(verdict => verdict is :undecided) }
+
+  record = record_of(history, view, person)
   removals = record.filter(at => is_removal(history, at))
   var so_far: Standing = :lacking(:never_granted)
-  for grant in record {
+  for done, grant in record {
+    invariant so_far is not :held(_)
+    invariant if so_far is :unknown { verdicts.any(verdict => verdict is :undecided) }
+    invariant if so_far is :lacking(lack) {
+      laws.explains(history, verdicts, view, person, role, lack)
+        and every earlier in record[..done] {
+          if laws.gives(history, earlier, person, role) {
+            lack is not :never_granted and laws.has_fallen(history, verdicts, view, person, earlier)
+          }
+        }
+    }
+
     if not is_grant(history, grant, role) { continue }
     next = grant_standing(history, verdicts, grant, removals)
     if next is :held(_) { return next }
@@ -45,9 +79,11 @@ pub fn standing(history: History, verdicts: [Verdict], record: [Size], role: Rol
 pub fn grants_in_play(
   history: History,
   verdicts: [Verdict],
-  record: [Size],
+  view: Size,
+  person: Str,
   role: Role,
 ) -> List<Size> {
+  record = record_of(history, view, person)
   removals = record.filter(at => is_removal(history, at))
   var grants = List<Size>()
   for grant in record {
@@ -69,12 +105,30 @@ fn grant_standing(
   grant: Size,
   removals: [Size],
 ) -> Standing {
+  claim match result {
+    :held(by) => by == grant and laws.counts(verdicts, grant) and every removal in removals {
+      if history.saw(removal, grant) { laws.is_discarded(verdicts, removal) }
+    }
+    :lacking(:discarded_grant(by)) => by == grant and laws.is_discarded(verdicts, grant)
+    :lacking(:removed(by)) =>
+      removals.has(by) and laws.counts(verdicts, by) and history.saw(by, grant)
+    :lacking(:never_granted) => false
+    :unknown => verdicts.any(verdict => verdict is :undecided)
+  }
+
   if verdicts[grant] is :discarded(_) { return :lacking(:discarded_grant(grant)) }
 
   var is_known = verdicts[grant] is :counts
 
   // The search starts from the latest removal, which has usually seen all the earlier grants.
-  for removal in reverse removals {
+  for done, removal in reverse removals {
+    invariant is_known or verdicts.any(verdict => verdict is :undecided)
+    invariant if is_known {
+      laws.counts(verdicts, grant) and every later in removals[done..] {
+        if history.saw(later, grant) { laws.is_discarded(verdicts, later) }
+      }
+    }
+
     if not history.saw(removal, grant) { continue }
     if verdicts[removal] is :counts { return :lacking(:removed(removal)) }
     if verdicts[removal] is :undecided { is_known = false }

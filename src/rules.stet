@@ -1,16 +1,20 @@
 // Whether one action counts, given the verdicts on the others.
 import ./history { History }
-import ./roles { is_removal, record_before, standing }
+import ./laws
+import ./roles { is_removal, standing }
 import ./verdict { Verdict }
 
 // Returns `:undecided` if the answer hangs on an action that is. Any other answer is final.
 pub fn decide(history: History, verdicts: [Verdict], at: Size) -> Verdict {
+  require at < history.actions.size
+  claim laws.is_lawful(history, verdicts, at, result)
+
   if at == 0 { return :counts }  // The founding needs nobody's permission.
 
   action = history.actions[at]
   if action.verb is :remove and action.subject == action.author { return :discarded(:self_removal) }
 
-  author = standing(history, verdicts, record_before(history, at, action.author), :admin)
+  author = standing(history, verdicts, at, action.author, :admin)
   if author is :lacking(lack) { return :discarded(:author_not_admin(lack)) }
 
   removals = threats(history, at)
@@ -19,7 +23,7 @@ pub fn decide(history: History, verdicts: [Verdict], at: Size) -> Verdict {
   }
 
   if action.verb is :promote {
-    subject = standing(history, verdicts, record_before(history, at, action.subject), :member)
+    subject = standing(history, verdicts, at, action.subject, :member)
     if subject is :lacking(lack) { return :discarded(:subject_not_member(lack)) }
     if subject is :unknown { return :undecided }
   }
@@ -31,6 +35,11 @@ pub fn decide(history: History, verdicts: [Verdict], at: Size) -> Verdict {
 // The removals that void this action if they count: those of its author, and those of the person
 // that it invites or promotes, that were made at the same time.
 pub fn threats(history: History, at: Size) -> List<Size> {
+  claim every other in result { laws.threatens(history, other, at) }
+  claim every other in 0..history.actions.size {
+    if laws.threatens(history, other, at) { result.has(other) }
+  }
+
   action = history.actions[at]
   of_author = concurrent_removals(history, at, action.author)
   if action.verb is :remove { return of_author }

@@ -1,0 +1,189 @@
+// What a verdict has to mean, stated for the proofs. Nothing here runs, or calls the code that it
+// judges, apart from `History.saw`.
+import ./history { History }
+import ./roles { Role }
+import ./verdict { Lack, Reason, Verdict }
+
+pub spec fn removes(history: History, at: Int, person: Str) -> Bool {
+  0 <= at < history.actions.size
+    and history.actions[at].verb is :remove
+    and history.actions[at].subject == person
+}
+
+pub spec fn gives(history: History, at: Int, person: Str, role: Role) -> Bool {
+  0 <= at < history.actions.size
+    and history.actions[at].subject == person
+    and match history.actions[at].verb {
+      :found => true
+      :invite => role is :member
+      :promote => role is :admin
+      :remove => false
+    }
+}
+
+pub spec fn counts(verdicts: [Verdict], at: Int) -> Bool {
+  0 <= at < verdicts.size and verdicts[at] is :counts
+}
+
+pub spec fn is_discarded(verdicts: [Verdict], at: Int) -> Bool {
+  0 <= at < verdicts.size and verdicts[at] is :discarded(_)
+}
+
+pub spec fn saw(history: History, later: Int, earlier: Int) -> Bool {
+  0 <= later < history.actions.size
+    and 0 <= earlier < history.actions.size
+    and history.saw(later, earlier)
+}
+
+// A view is what the author of one action had seen, or with none, the whole history.
+pub spec fn is_in_view(history: History, view: Size?, at: Int) -> Bool {
+  if view is some(viewer) { saw(history, viewer, at) } else { true }
+}
+
+// This grant counts, and every removal that came after it is discarded.
+pub spec fn holds_by(
+  history: History,
+  verdicts: [Verdict],
+  view: Size?,
+  person: Str,
+  role: Role,
+  grant: Int,
+) -> Bool {
+  gives(history, grant, person, role)
+    and is_in_view(history, view, grant)
+    and counts(verdicts, grant)
+    and every at in 0..history.actions.size {
+      if removes(history, at, person)
+          and is_in_view(history, view, at)
+          and saw(history, at, grant) {
+        is_discarded(verdicts, at)
+      }
+    }
+}
+
+pub spec fn holds(
+  history: History,
+  verdicts: [Verdict],
+  view: Size?,
+  person: Str,
+  role: Role,
+) -> Bool {
+  any grant in 0..history.actions.size { holds_by(history, verdicts, view, person, role, grant) }
+}
+
+// This grant is discarded, or a removal that counts came after it.
+pub spec fn has_fallen(
+  history: History,
+  verdicts: [Verdict],
+  view: Size?,
+  person: Str,
+  grant: Int,
+) -> Bool {
+  is_discarded(verdicts, grant) or any at in 0..history.actions.size {
+    removes(history, at, person)
+      and is_in_view(history, view, at)
+      and saw(history, at, grant)
+      and counts(verdicts, at)
+  }
+}
+
+// Every grant has fallen, and what `lack` says is true.
+pub spec fn lacks(
+  history: History,
+  verdicts: [Verdict],
+  view: Size?,
+  person: Str,
+  role: Role,
+  lack: Lack,
+) -> Bool {
+  (every grant in 0..history.actions.size {
+    if gives(history, grant, person, role) and is_in_view(history, view, grant) {
+      lack is not :never_granted and has_fallen(history, verdicts, view, person, grant)
+    }
+  }) and explains(history, verdicts, view, person, role, lack)
+}
+
+pub spec fn explains(
+  history: History,
+  verdicts: [Verdict],
+  view: Size?,
+  person: Str,
+  role: Role,
+  lack: Lack,
+) -> Bool {
+  match lack {
+    :never_granted => true
+    :discarded_grant(at) => gives(history, at, person, role)
+      and is_in_view(history, view, at)
+      and is_discarded(verdicts, at)
+    :removed(at) =>
+      removes(history, at, person) and is_in_view(history, view, at) and counts(verdicts, at)
+  }
+}
+
+// It was made at the same time as the action, and removes its author or the person that it
+// benefits.
+pub spec fn threatens(history: History, removal: Int, at: Int) -> Bool {
+  0 <= at < history.actions.size
+    and removal != at
+    and not saw(history, removal, at)
+    and not saw(history, at, removal)
+    and (removes(history, removal, history.actions[at].author)
+      or (history.actions[at].verb is not :remove
+        and removes(history, removal, history.actions[at].subject)))
+}
+
+pub spec fn is_authorized(history: History, verdicts: [Verdict], at: Size) -> Bool {
+  require at < history.actions.size
+
+  action = history.actions[at]
+  holds(history, verdicts, at, action.author, :admin)
+    and not removes(history, at, action.author)
+    and (action.verb is not :promote or holds(history, verdicts, at, action.subject, :member))
+    and every other in 0..history.actions.size {
+      if threatens(history, other, at) { is_discarded(verdicts, other) }
+    }
+}
+
+// Of a circle, this only says that the action is a removal.
+pub spec fn is_true_reason(
+  history: History,
+  verdicts: [Verdict],
+  at: Size,
+  reason: Reason,
+) -> Bool {
+  require at < history.actions.size
+
+  action = history.actions[at]
+  match reason {
+    :self_removal => removes(history, at, action.author)
+    :author_not_admin(lack) => lacks(history, verdicts, at, action.author, :admin, lack)
+    :subject_not_member(lack) =>
+      action.verb is :promote and lacks(history, verdicts, at, action.subject, :member, lack)
+    :concurrent_removal(removal) => threatens(history, removal, at) and counts(verdicts, removal)
+    :outranked(_) => action.verb is :remove
+  }
+}
+
+// The founding counts. Any other action counts only if it's authorized, and is discarded only for a
+// true reason.
+pub spec fn is_lawful(history: History, verdicts: [Verdict], at: Size, verdict: Verdict) -> Bool {
+  require at < history.actions.size
+
+  match verdict {
+    :undecided => true
+    :counts => at == 0 or is_authorized(history, verdicts, at)
+    :discarded(reason) => at != 0 and is_true_reason(history, verdicts, at, reason)
+  }
+}
+
+pub spec fn are_lawful(history: History, verdicts: [Verdict]) -> Bool {
+  verdicts.size == history.actions.size
+    and every at in 0..verdicts.size { is_lawful(history, verdicts, at, verdicts[at]) }
+}
+
+// No verdict that had been reached has changed.
+pub spec fn keeps(before: [Verdict], after: [Verdict]) -> Bool {
+  before.size == after.size
+    and every at, verdict in before { verdict is :undecided or after[at] == verdict }
+}

@@ -25,6 +25,7 @@ pub type Action {
   pub readonly parents: List<Id>,  // The latest actions that the author had seen.
   pub readonly depth: Size,        // The length of the longest chain of actions before this one.
 }
+  claim (@verb is :found) == (@depth == 0) and (@verb is :found) == @parents.is_empty()
 
 pub fn Action.founding(founder: Str) -> Action { hashed(founder, :found, founder, [], 0) }
 
@@ -36,6 +37,8 @@ pub fn Action.new(author: Str, change: Change, subject: Str, parents: [Action]) 
 }
 
 fn hashed(author: Str, verb: Verb, subject: Str, take parents: List<Id>, depth: Size) -> Action {
+  require (verb is :found) == (depth == 0) and (verb is :found) == parents.is_empty()
+
   // The sizes keep one field from running into the next.
   var hash = sha256.Sha256.new()
   hash.add("{verb.name} {author.size}:{author} {subject.size}:{subject}")
@@ -50,4 +53,9 @@ pub fn Action.short_id(self) -> Text { codec.hex(@id[..4]) }
 
 pub fn Action.sentence(self) -> Text {
   if @verb is :found { "{@author} founds the group" } else { "{@author} {@verb.word} {@subject}" }
+}
+
+// A group has one founding, which is its first action.
+pub fn begins_with_founding(actions: [Action]) -> Bool {
+  actions.size > 0 and every at, action in actions { (action.verb is :found) == (at == 0) }
 }

@@ -1,12 +1,13 @@
 // The actions that one peer holds. They're kept in the agreed order, so the order in which they
 // arrived leaves no trace.
-import ./action { Action, Change, Id }
+import ./action { Action, Change, Id, begins_with_founding }
 
 pub type ActionSet {
   pub readonly actions: List<Action>,
   pub readonly heads: List<Action>,  // The actions that no other one here had seen.
   ids: Set<Id>,
 }
+  claim begins_with_founding(@actions)
   claim every at in 1..@actions.size { @actions[at - 1].precedes(@actions[at]) }
   claim every action in @actions { @ids.has(action.id) }
 

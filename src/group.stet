@@ -84,6 +84,14 @@ fn settle(history: History, edit verdicts: List<Verdict>, at: Size, take verdict
 }
 
 pub fn Group.member(self, name: Str) -> Member? {
+  claim if result is some(member) {
+    member.name == name
+      and laws.holds_by(@history, @verdicts, none, name, member.role, member.since)
+  }
+
+  claim if laws.holds(@history, @verdicts, none, name, :admin) { result?.role == :admin }
+  claim if laws.holds(@history, @verdicts, none, name, :member) { result is not none }
+
   if standing(@history, @verdicts, none, name, :admin) is :held(since) {
     return Member { name, role: :admin, since }
   }
@@ -94,6 +102,11 @@ pub fn Group.member(self, name: Str) -> Member? {
 
 // The administrators, most senior first, and then the other members in the order that they joined.
 pub fn Group.members(self) -> List<Member> {
+  claim every member in result { @member(member.name) == member }
+  claim every action in @history.actions {
+    if @member(action.subject) is some(member) { result.has(member) }
+  }
+
   @history.subjects()
     .filter_map(name => @member(name))
     .sorted_by(member => (member.role is not :admin, member.since))

@@ -1,20 +1,21 @@
 // A set of actions, indexed to answer who had seen what. From here on, an action is known by its
 // position in the agreed order.
 import bitset { BitSet }
-import ./action { Action, Id, Name }
+import ./action { Action, Id, Name, begins_with_founding }
 
 pub type History {
   pub readonly actions: List<Action>,
   pasts: List<BitSet>,
   by_subject: Map<Name, List<Size>>,
 }
-  claim @actions.size > 0 and @actions[0].verb is :found
+  claim begins_with_founding(@actions)
   claim @pasts.size == @actions.size
   claim every later, past in @pasts {
     every earlier: Size {
       if past.has(earlier) { earlier < later }
     }
   }
+  claim every later in 1..@pasts.size { @pasts[later].has(0) }
   claim is_index(@by_subject, @actions)
 
 spec fn is_index(by_subject: Map<Name, List<Size>>, actions: [Action]) -> Bool {
@@ -28,12 +29,13 @@ spec fn is_index(by_subject: Map<Name, List<Size>>, actions: [Action]) -> Bool {
 
 // `actions` are an ActionSet's, so the founding is first, and each comes after its parents.
 pub fn History.of(actions: [Action]) -> History {
-  require actions.size > 0 and actions[0].verb is :found
+  require begins_with_founding(actions)
   claim result.actions == actions
 
   var positions = Map<Id, Size>(), pasts = List<BitSet>(), by_subject = Map<Name, List<Size>>()
   for at, action in actions {
     invariant pasts.size == at and is_index(by_subject, actions[..at])
+    invariant every later in 1..pasts.size { pasts[later].has(0) }
     invariant every _, position in positions { position < at }
     invariant every later, past in pasts {
       every earlier: Size {
@@ -42,7 +44,8 @@ pub fn History.of(actions: [Action]) -> History {
     }
 
     var past = BitSet.new()
-    for id in action.parents {
+    for done, id in action.parents {
+      invariant done == 0 or past.has(0)
       invariant every earlier: Size {
         if past.has(earlier) { earlier < at }
       }
@@ -86,4 +89,8 @@ pub fn History.done_to(self, person: Str) -> [Size] {
 }
 
 // Everyone that something was done to.
-pub fn History.subjects(self) -> List<Name> { @by_subject.keys() }
+pub fn History.subjects(self) -> List<Name> {
+  claim every action in @actions { result.has(action.subject) }
+
+  @by_subject.keys()
+}

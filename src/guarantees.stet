@@ -1,0 +1,73 @@
+// What people in a group can rely on, proved for every history.
+import ./action_set { ActionSet, order_is_agreed }
+import ./group { Group }
+import ./laws { counts, gives, is_discarded, removes, saw }
+
+pub proof fn same_actions_give_the_same_members(a: ActionSet, b: ActionSet) {
+  require every action in a.actions { b.actions.has(action) }
+  require every action in b.actions { a.actions.has(action) }
+  claim Group.of(a.actions).verdicts == Group.of(b.actions).verdicts
+  claim Group.of(a.actions).members() == Group.of(b.actions).members()
+
+  order_is_agreed(a, b)
+}
+
+pub proof fn a_removal_voids_concurrent_actions(group: Group, removal: Size, at: Size) {
+  require 0 < at < group.history.actions.size and at != removal
+  require removes(group.history, removal, group.history.actions[at].author)
+  require counts(group.verdicts, removal)
+  require not saw(group.history, removal, at) and not saw(group.history, at, removal)
+  claim is_discarded(group.verdicts, at)
+}
+
+// An administrator's action is kept if each removal that counts, of its author or its subject, had
+// seen it or was seen by it. The one exception is a removal that's outranked in a circle.
+pub proof fn a_removal_keeps_what_it_saw(group: Group, at: Size) {
+  require at < group.history.actions.size
+
+  spec action = group.history.actions[at]
+
+  require laws.holds(group.history, group.verdicts, at, action.author, :admin)
+  require action.verb is not :promote
+    or laws.holds(group.history, group.verdicts, at, action.subject, :member)
+  require not removes(group.history, at, action.author)
+  require every removal in 0..group.history.actions.size {
+    if counts(group.verdicts, removal)
+        and removal != at
+        and (removes(group.history, removal, action.author)
+          or removes(group.history, removal, action.subject)) {
+      saw(group.history, removal, at) or saw(group.history, at, removal)
+    }
+  }
+
+  claim counts(group.verdicts, at)
+    or (action.verb is :remove and group.verdicts[at] is :discarded(:outranked(_)))
+}
+
+// Whoever has a role after being removed was given it by someone who had seen that removal.
+pub proof fn the_removed_stay_out(group: Group, person: Str, removal: Size) {
+  require removes(group.history, removal, person) and counts(group.verdicts, removal)
+  claim if group.member(person) is some(member) { saw(group.history, member.since, removal) }
+
+  // Otherwise the removal would have ended the grant, or voided it.
+  if group.member(person) is some(member) {
+    prove not saw(group.history, removal, member.since) and member.since != 0
+    prove not laws.threatens(group.history, removal, member.since)
+  }
+}
+
+// The author of the last removal that counts is still an administrator. With no such removal, the
+// founder is.
+pub proof fn an_administrator_is_always_left(group: Group) {
+  claim group.members().any(member => member.role is :admin)
+
+  history = group.history
+  last = range_list(0, history.actions.size)
+    .last_where(at => history.actions[at].verb is :remove and counts(group.verdicts, at))
+  person = if last is some(at) { history.actions[at].author } else { history.actions[0].subject }
+  prove if last is none {
+    laws.holds_by(history, group.verdicts, none, person, :admin, 0)
+  }
+
+  prove laws.holds(history, group.verdicts, none, person, :admin)
+}

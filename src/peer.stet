@@ -1,0 +1,91 @@
+// What one node does: it keeps actions, and trades them with the others. No message is ever
+// acknowledged or sent again, since a later summary makes up for whatever was lost.
+import ./action { Action, Change, Id, Name }
+import ./action_set { ActionSet }
+
+pub type Message =
+  | summary(List<Id>)      // The sender holds these actions, and so everything before them.
+  | actions(List<Action>)  // Each comes after any of its parents that are in the list.
+
+pub type Peer {
+  pub readonly name: Name,
+  pub readonly held: ActionSet,
+  founder: Name,
+  disk: List<Action> = [],  // Only this survives a crash.
+  unsaved: List<Action> = [],
+}
+
+pub fn Peer.new(name: Str, founder: Str) -> Peer {
+  Peer { name, founder, held: ActionSet.new(founder) }
+}
+
+// Returns the message that announces the new action. By then it's saved, along with its past, so
+// every action that anyone has heard of is safe on at least one disk.
+pub fn Peer.act(edit self, change: Change, subject: Str) -> Message {
+  action = @held.act(@name, change, subject)
+  @unsaved.push(action)
+  @save()
+  :actions([action])
+}
+
+// Returns the reply, if there is one.
+pub fn Peer.receive(edit self, message: Message) -> Message? {
+  match message {
+    :summary(ids) => {
+      missing = @actions_beyond(ids)
+      if missing.is_empty() { none } else { :actions(missing) }
+    }
+    :actions(actions) => {
+      // An action that has overtaken its parents is dropped, and comes again with them.
+      for action in actions {
+        if @held.add(action) is :added { @unsaved.push(action) }
+      }
+
+      none
+    }
+  }
+}
+
+// A peer that has been apart may know none of the heads, so this also names older actions, at
+// doubling distances. That keeps the reply close to what's really missing.
+pub fn Peer.summary(self) -> Message {
+  var ids = @held.heads.map(head => head.id), distance = 2
+  while distance < @held.actions.size {
+    ids.push(@held.actions[@held.actions.size - distance].id)
+    distance *= 2
+  }
+
+  :summary(ids)
+}
+
+// The actions here that aren't among these or before them, in order.
+fn Peer.actions_beyond(self, ids: [Id]) -> List<Action> {
+  var known = Set.of(ids), missing = List<Action>()
+  var to_visit = Set.of(@held.heads.map(head => head.id))
+  for action in reverse @held.actions {
+    if to_visit.is_empty() or action.verb is :found { break }
+    _ = to_visit.swap_remove(action.id)
+    if known.has(action.id) {
+      known.extend(action.parents)
+    } else {
+      to_visit.extend(action.parents)
+      missing.push(action)
+    }
+  }
+
+  missing.reverse()
+  missing
+}
+
+pub fn Peer.save(edit self) { @disk.append(replace(edit @unsaved, [])) }
+
+pub fn Peer.is_saved(self) -> Bool { @unsaved.is_empty() }
+
+// Forgets everything in memory, and reads the disk again.
+pub fn Peer.crash(edit self) {
+  @unsaved.clear()
+  @held = ActionSet.new(@founder)
+  for action in @disk {
+    if @held.add(action) is not :added { panic("the disk has each action once, after its parents") }
+  }
+}

@@ -4,7 +4,7 @@ import ./action { Action, Change, Id, begins_with_founding }
 
 pub type ActionSet {
   pub readonly actions: List<Action>,
-  pub readonly heads: List<Action>,  // The actions that no other one here had seen.
+  heads: List<Action>,  // The actions that no other one here had seen.
   ids: Set<Id>,
 }
   claim begins_with_founding(@actions)
@@ -17,6 +17,9 @@ pub fn ActionSet.new(founder: Str) -> ActionSet {
   founding = Action.founding(founder)
   ActionSet { actions: [founding], heads: [founding], ids: Set.of([founding.id]) }
 }
+
+// Two sets hold the same actions exactly when these are equal.
+pub fn ActionSet.head_ids(self) -> List<Id> { @heads.map(head => head.id).sorted() }
 
 // An action is only added after its parents, so the set holds the whole past of each action.
 pub fn ActionSet.add(edit self, action: Action) -> Receipt {

@@ -49,7 +49,7 @@ pub fn Peer.receive(edit self, message: Message) -> Message? {
 // A peer that has been apart may know none of the heads, so this also names older actions, at
 // doubling distances. That keeps the reply close to what's really missing.
 pub fn Peer.summary(self) -> Message {
-  var ids = @held.heads.map(head => head.id), distance = 2
+  var ids = @held.head_ids(), distance = 2
   while distance < @held.actions.size {
     ids.push(@held.actions[@held.actions.size - distance].id)
     distance *= 2
@@ -61,7 +61,7 @@ pub fn Peer.summary(self) -> Message {
 // The actions here that aren't among these or before them, in order.
 fn Peer.actions_beyond(self, ids: [Id]) -> List<Action> {
   var known = Set.of(ids), missing = List<Action>()
-  var to_visit = Set.of(@held.heads.map(head => head.id))
+  var to_visit = Set.of(@held.head_ids())
   for action in reverse @held.actions {
     if to_visit.is_empty() or action.verb is :found { break }
     _ = to_visit.swap_remove(action.id)

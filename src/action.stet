@@ -49,7 +49,7 @@ fn hashed(author: Str, verb: Verb, subject: Str, take parents: List<Id>, depth: 
 // The order that all peers agree on. An action comes after everything that its author had seen.
 pub fn Action.precedes(self, other: Action) -> Bool { (@depth, @id) < (other.depth, other.id) }
 
-pub fn Action.short_id(self) -> Text { codec.hex(@id[..4]) }
+pub fn short_id(id: Id) -> Text { codec.hex(id[..4]) }
 
 pub fn Action.sentence(self) -> Text {
   if @verb is :found { "{@author} founds the group" } else { "{@author} {@verb.word} {@subject}" }

@@ -1,0 +1,93 @@
+// Words a group's members, and why each discarded action doesn't count.
+import ./action { Id, short_id }
+import ./group { Group }
+import ./history { History }
+import ./network { Network }
+import ./verdict { Lack, Reason }
+
+// Peers that hold the same actions share one section.
+pub fn views(network: Network, lists_history: Bool) -> Text {
+  var holders = Map<List<Id>, List<Size>>()
+  for at in 0..network.size() {
+    holders.get_or_insert(network.peer(at).held.head_ids(), []).push(at)
+  }
+
+  var text = ""
+  for _, peers in holders {
+    group = Group.of(network.peer(peers[0]).held.actions)
+    names = peers.map(
+      at => network.peer(at).name + if network.is_stopped(at) { " (crashed)" } else { "" }
+    )
+    text += "View of {names.join(", ")}: {group.history.size().with_noun("action", "actions")}\n"
+    if lists_history { text += history_section(group.history) }
+    text += members_section(group) + discarded_section(group) + "\n"
+  }
+
+  text
+}
+
+pub fn totals(network: Network) -> Text {
+  totals = network.totals
+  "Network: {totals.ticks.with_noun("tick", "ticks")}, {totals.sent.with_noun("message", "messages")} sent, "
+    + "{totals.lost.with_commas()} lost, {totals.crashes.with_noun("crash", "crashes")}\n"
+}
+
+fn history_section(history: History) -> Text {
+  var text = "  History:\n"
+  for at, action in history.actions {
+    text += "    {label(history, at)}"
+    if at > 0 {
+      text += ", after {action.parents.map(id => short_id(id)).join(" ")}"
+    }
+
+    text += "\n"
+  }
+
+  text
+}
+
+fn members_section(group: Group) -> Text {
+  var text = "  Members:\n"
+  for member in group.members() {
+    text += "    {member.role.title.pad_end(13)}  {member.name}\n"
+  }
+
+  text
+}
+
+fn discarded_section(group: Group) -> Text {
+  var text = ""
+  for at, verdict in group.verdicts {
+    :discarded(reason) = verdict else continue
+    text += "    {label(group.history, at)}\n      {explain(group.history, at, reason)}\n"
+  }
+
+  if text.is_empty() { text } else { "  Discarded:\n" + text }
+}
+
+fn label(history: History, at: Size) -> Text {
+  action = history.actions[at]
+  "[{short_id(action.id)}] {action.sentence()}"
+}
+
+fn explain(history: History, at: Size, reason: Reason) -> Text {
+  action = history.actions[at]
+  match reason {
+    :self_removal => "nobody can remove themselves"
+    :author_not_admin(lack) => explain_lack(history, action.author, "an administrator", lack)
+    :subject_not_member(lack) => explain_lack(history, action.subject, "a member", lack)
+    :concurrent_removal(removal) => "{history.actions[removal].subject} was being removed at the same time: {label(history, removal)}"
+    :outranked(circle) => {
+      others = circle.filter(other => other != at).map(other => label(history, other))
+      "{action.subject} is the most senior in a circle of removals with {others.join(", ")}"
+    }
+  }
+}
+
+fn explain_lack(history: History, person: Str, role: Str, lack: Lack) -> Text {
+  match lack {
+    :never_granted => "{person} wasn't {role} in what its author had seen"
+    :discarded_grant(grant) => "it depends on a discarded action: {label(history, grant)}"
+    :removed(removal) => "{person} was no longer {role}: {label(history, removal)}"
+  }
+}

@@ -1,0 +1,48 @@
+import ./network { Faults }
+import ./stories { Story }
+
+// The reasons for what's discarded in a story about ann and bob, without the ids.
+fn reasons(steps: Str) -> List<Text> {
+  var story = Story.with_admins(["bob"])
+  story.tell(steps)
+  group = Group.of(story.actions())
+  var text = discarded_section(group)
+  for action in group.history.actions { text = text.replace("[{short_id(action.id)}] ", "") }
+  text.lines().filter(line => line.starts_with("      ")).map(line => copy line.trim())
+}
+
+test reasons {
+  "ann invites cy"                        => []
+  "ann removes ann"                       => ["nobody can remove themselves"]
+  "eve invites cy"                        => ["eve wasn't an administrator in what its author had seen"]
+  "ann promotes cy"                       => ["cy wasn't a member in what its author had seen"]
+  "ann removes bob, sync, bob invites cy" => ["bob was no longer an administrator: ann removes bob"]
+  "ann removes bob, ann promotes bob"     => ["bob was no longer a member: ann removes bob"]
+  "ann removes bob, bob invites cy"       => ["bob was being removed at the same time: ann removes bob"]
+  "ann removes cy, bob invites cy"        => ["cy was being removed at the same time: ann removes cy"]
+  "ann removes bob, bob removes ann"      => ["ann is the most senior in a circle of removals with ann removes bob"]
+}
+
+test "a discarded grant is named" {
+  expect reasons("ann promotes cy, sync, cy invites dee")[1]
+    == "it depends on a discarded action: ann promotes cy"
+}
+
+test "each different view gets a section" {
+  var network = Network.new(["ann", "bob", "cy"], Faults { loss: 0, crashes: 0, max_delay: 1 }, 1)
+  network.stop(1)
+  network.act(0, :invite, "cy")
+  network.sync()
+  expect views(network, false) == """
+    View of ann, cy: 2 actions
+      Members:
+        administrator  ann
+        member         cy
+
+    View of bob (crashed): 1 action
+      Members:
+        administrator  ann
+
+
+    """
+}

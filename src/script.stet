@@ -1,0 +1,124 @@
+// A script says who the peers are, and what happens to them, with one step on each line.
+import ./action { Change, Name, Verb }
+
+// A peer is known by its position in `peers`. The first has founded the group.
+pub data Script { peers: List<Name>, steps: List<Step> }
+
+pub type Step =
+  | act(author: Size, Change, subject: Name)
+  | wait(ticks: u32)
+  | sync
+  | split(sides: List<List<Size>>)
+  | heal
+  | crash(Size)
+  | restart(Size)
+  | show
+
+pub data Mistake { line: Int, message: Text }
+
+type Problem { message: Text }
+
+type Parser { peers: Map<Name, Size>, crashed: Set<Size> = Set() }
+
+const no_peers = "a script begins by naming its peers, as in \"peers ann bob\""
+
+pub fn parse(text: Str) -> Script {
+  var parser: Parser? = none, steps = List<Step>()
+  for index, line in text.trim_prefix("\u{feff}").lines() {
+    spaced = line.cut('#').0.replace("|", " | ")
+    words = spaced.words().list()
+    if words.is_empty() { continue }
+    {
+      if edit parser is some(started) {
+        steps.push(started.step(words))
+      } else {
+        parser = Parser.new(words)
+      }
+    } catch problem {
+      fail Mistake { line: index + 1, message: problem.message }
+    }
+  }
+
+  started = parser else fail Mistake { line: 1, message: no_peers }
+  Script { peers: started.peers.keys(), steps }
+}
+
+fn Parser.new(words: [Str]) -> Parser {
+  ["peers", _, ..] = words else fail Problem { message: no_peers }
+  var peers = Map<Name, Size>()
+  for at, word in words[1..] {
+    if peers.put(name(word), at) is not none { fail Problem { message: "{word} is listed twice" } }
+  }
+
+  Parser { peers }
+}
+
+fn Parser.step(edit self, words: [Str]) -> Step {
+  if words is [author, word, subject] and change_named(word) is some(change) {
+    peer = @peer(author)
+    if @crashed.has(peer) {
+      fail Problem { message: "{author} has crashed, and can't act until a restart" }
+    }
+
+    return :act(peer, change, name(subject))
+  }
+
+  match words {
+    ["wait", number] => :wait(tick_count(number)
+      else fail Problem { message: "expected from 0 to 4,294,967,295 ticks" })
+    ["sync"] => :sync
+    ["split", _, ..] => :split(@sides(words[1..]))
+    ["heal"] => :heal
+    ["crash", word] => {
+      peer = @peer(word)
+      @crashed.add(peer)
+      :crash(peer)
+    }
+    ["restart", word] => {
+      peer = @peer(word)
+      if not @crashed.swap_remove(peer) { fail Problem { message: "{word} hasn't crashed" } }
+      :restart(peer)
+    }
+    ["show"] => :show
+    else => fail Problem {
+      message: "expected A invites B, A promotes B, A removes B, wait N, sync, split A | B, heal, crash A, restart A or show",
+    }
+  }
+}
+
+fn Parser.sides(self, words: [Str]) -> List<List<Size>> {
+  var listed = Set<Size>(), sides = List<List<Size>>()
+  for names in words.split_where(word => word == "|") {
+    if names.is_empty() {
+      fail Problem { message: "each side of a split needs a peer" }
+    }
+
+    side = names.map(word => @peer(word))
+    for at, peer in side {
+      if not listed.add(peer) { fail Problem { message: "{names[at]} is listed twice" } }
+    }
+
+    sides.push(side)
+  }
+
+  sides
+}
+
+fn Parser.peer(self, word: Str) -> Size {
+  @peers.get(word) else fail Problem { message: "{word} isn't one of the peers" }
+}
+
+fn change_named(word: Str) -> Change? {
+  Change.of(try Verb.all.first_where(verb => verb.word == word))
+}
+
+fn tick_count(word: Str) -> u32? { u32.of(try word.to_u64()) }
+
+// Names are printed, so they mustn't be able to redraw the terminal.
+fn name(word: Str) -> Name {
+  if word == "|" or word.chars.any(char => char.is_unsafe_to_print()) {
+    fail Problem { message: "a name can't have a | or a control character" }
+  }
+
+  word
+}

@@ -1,0 +1,63 @@
+const every_step = """
+  # Comments and blank lines are skipped.
+  peers ann bob cy
+
+  ann invites zoë  # She needs no peer.
+  bob promotes cy
+  cy removes ann
+  wait 5
+  sync
+  split ann|bob cy
+  heal
+  crash bob
+  restart bob
+  show
+  """
+
+test "every kind of step is read" {
+  expect parse(every_step) == Script {
+    peers: ["ann", "bob", "cy"],
+    steps: [
+      :act(0, :invite, "zoë"),
+      :act(1, :promote, "cy"),
+      :act(2, :remove, "ann"),
+      :wait(5),
+      :sync,
+      :split([[0], [1, 2]]),
+      :heal,
+      :crash(1),
+      :restart(1),
+      :show,
+    ],
+  }
+}
+
+test "a file from Windows is read" {
+  expect parse("\u{feff}peers ann\r\nsync\r\n") == Script { peers: ["ann"], steps: [:sync] }
+}
+
+test "a peer may have the name of a step" {
+  expect parse("peers split\nsplit invites sync").steps == [:act(0, :invite, "sync")]
+}
+
+fn mistake(text: Str) -> Text {
+  _ = parse(text) catch e { return "{e.line}: {e.message}" }
+  "none"
+}
+
+test mistake {
+  ""                                      => "1: {no_peers}"
+  "\npeers"                               => "2: {no_peers}"
+  "ann invites bob"                       => "1: {no_peers}"
+  "peers ann ann"                         => "1: ann is listed twice"
+  "peers ann\nbob invites cy"             => "2: bob isn't one of the peers"
+  "peers ann\nann invites \u{1b}[2J"      => "2: a name can't have a | or a control character"
+  "peers ann\ncrash ann\nann invites bob" => "3: ann has crashed, and can't act until a restart"
+  "peers ann\nrestart ann"                => "2: ann hasn't crashed"
+  "peers ann\nwait -1"                    => "2: expected from 0 to 4,294,967,295 ticks"
+  "peers ann\nwait 4294967296"            => "2: expected from 0 to 4,294,967,295 ticks"
+  "peers ann bob\nsplit ann | ann"        => "2: ann is listed twice"
+  "peers ann bob\nsplit ann |"            => "2: each side of a split needs a peer"
+}
+
+expect mistake("peers ann\nann founds bob").starts_with("2: expected A invites B")

@@ -1,67 +1,86 @@
-// These tests run the real main on a simulated machine. Add your spec's examples here.
-import server/scenarios { CommandResult, check_concurrent, run_command, start_command }
+// These tests run the real main on a simulated machine.
+import server/scenarios { CommandResult, run_command, start_command }
 
-// Runs a test's commands on a machine that starts with these files.
+const duel: [u8] = embed "../examples/duel.txt"
+const duel_report: [u8] = embed "../test/duel.out"
+const circle: [u8] = embed "../examples/circle.txt"
+const circle_report: [u8] = embed "../test/circle.out"
+
 fn with_tool(scene: fn()) {
-  scenarios.run(main, autostart: false, files: [("in", "a\nb\n")], scene)
+  scenarios.run(
+    main,
+    autostart: false,
+    files: [("duel", duel.utf8_lossy()), ("circle", circle.utf8_lossy())],
+    scene,
+  )
 }
 
-// Commands that may run at the same time on the same files. List every command that writes, and one
-// that reads. The test pauses one command at each of its file operations in turn, and runs the
-// other meanwhile. If two runs never share a file, delete this table and its test.
-table Concurrent | arguments: Str {
-  read           | "in"
+// All that a successful run prints before the network's totals.
+fn report_of(arguments: Str) -> Text {
+  result = run_command(arguments)
+  expect result.exit_code == 0 and result.stderr == ""
+  result.stdout.cut_text("Network: ").0
 }
 
-test "two commands at once act as if one ran after the other" (
-  first: Concurrent,
-  second: Concurrent,
-) with scenarios {
-  // `busy` lists the messages with which a command refuses to run beside another on purpose.
-  with_tool(() => check_concurrent(first.arguments, second.arguments, busy: ["it's busy"]))
+test "the examples end the same way, whatever the network does" (seed: Int) with scenarios {
+  with_tool(
+    () => for faults in ["", "--loss 80", "--crashes 40", "--max-delay 30"] {
+      expect report_of("run duel --seed={seed} {faults}").bytes == duel_report
+      expect report_of("run circle --seed={seed} {faults}").bytes == circle_report
+    }
+  )
 }
 
-// A test like this one suits a command that writes files. It tries a kill, a power loss and a
-// failing disk at each of the command's file operations, and then runs the command again. `reads`
-// are commands that print the state. Without them, it compares the files.
-//
-//   test "whatever fails, the state is the old one or the new one" with scenarios {
-//     with_tool(() => check_all_or_nothing("append in c", reads: ["show c"]))
-//   }
-
-// The generated input uses only a few words, so that the same word often appears more than once.
-table Word | text: Str {
-  a        | "a"
-  b        | "b"
-  blank    | ""
-}
-
-// Replace this with a model of your spec: work out the answer in a slow and obvious way, and
-// compare the whole output.
-test "matches a simple model" (words: List<Word>, ends_with_newline: Bool) with scenarios {
-  var input = words.map(word => word.text).join("\n")
-  if ends_with_newline { input += "\n" }
-  expected = input  // Compute this from `words`, as the spec describes.
+test "a script can come from standard input, and time only passes when it says" with scenarios {
+  script = "peers ann bob\nann invites bob\nshow\nwait 1\n"
   with_tool(() => {
-    expect run_command("", input: input) == CommandResult { stdout: expected }
+    expect run_command("run --loss 0 --crashes 0 --max-delay 1 --history", input: script).stdout
+      == """
+        View of ann: 2 actions
+          History:
+            [ae128fa1] ann founds the group
+            [b992fbbe] ann invites bob, after ae128fa1
+          Members:
+            administrator  ann
+            member         bob
+
+        View of bob: 1 action
+          History:
+            [ae128fa1] ann founds the group
+          Members:
+            administrator  ann
+
+        ---
+
+        View of ann, bob: 2 actions
+          History:
+            [ae128fa1] ann founds the group
+            [b992fbbe] ann invites bob, after ae128fa1
+          Members:
+            administrator  ann
+            member         bob
+
+        Network: 1 tick, 3 messages sent, 0 lost, 0 crashes
+
+        """
   })
 }
 
-// Write one line for each case. Keep long output in a file:
-// `const expected: [u8] = embed "../test/a.out"`.
-test "the spec's examples, and each exit code" with scenarios {
+test "a mistake in a script exits with 1, and one in the command with 2" with scenarios {
   with_tool(() => {
-    expect run_command("in") == CommandResult { stdout: "a\nb\n" }
-    expect run_command("x")
-      == CommandResult { exit_code: 2, stderr: "program: \"x\": no such file or folder\n" }
+    expect run_command("run", input: "peers ann\nshow\nbob invites cy")
+      == CommandResult { exit_code: 1, stderr: "membership: line 3: bob isn't one of the peers\n" }
+    expect run_command("run x")
+      == CommandResult { exit_code: 2, stderr: "membership: \"x\": no such file or folder\n" }
+    expect run_command("run duel {each("--loss 100", "--crashes 100", "--max-delay 0")}").exit_code
+      == 2
     expect run_command("--help").stdout.contains("usage")
   })
 }
 
-// To choose another code, print with `io.write_stdout`.
 test "a reader that goes away ends the tool with 141" with scenarios {
   with_tool(() => {
-    process = start_command("in")
+    process = start_command("run duel")
     process.close_output()
     expect process.wait_for_exit(1m) == 141
   })

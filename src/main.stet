@@ -4,6 +4,7 @@ import io
 import system
 import ./driver
 import ./network { Delay, Faults, Percent }
+import ./quarrel
 import ./script
 
 // Simulates a group with no server, and prints its members and why any action was discarded.
@@ -18,6 +19,15 @@ data Options {
 
 type Command =
   | run(file: cli.File?)  // play a script, from a file or standard input
+  | random(Quarrel)       // make up a script, and play it
+
+data Quarrel {
+  peers: quarrel.PeerCount = 5,  // how many peers there are
+  actions: u32 = 30,             // how many actions they make
+  script: Bool,                  // print the script, and don't play it
+}
+
+Quarrel is cli.Cli
 
 Options is cli.Cli {
   command as "COMMAND",
@@ -38,6 +48,14 @@ fn run(options: Options) {
   faults = Faults { loss: options.loss, crashes: options.crashes, max_delay: options.max_delay }
   output = match options.command {
     :run(file) => driver.play(read_script(file), faults, options.seed, options.history)
+    :random(wanted) => {
+      made = quarrel.invent(wanted.peers, wanted.actions, faults, options.seed)
+      if wanted.script {
+        made.text()
+      } else {
+        driver.play(made, faults, options.seed, options.history)
+      }
+    }
   }
 
   io.with_stdout(add => add(output)) catch e {

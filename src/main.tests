@@ -66,6 +66,16 @@ test "a script can come from standard input, and time only passes when it says" 
   })
 }
 
+test "a random run's script repeats it" with scenarios {
+  with_tool(() => {
+    script = run_command("random --seed 3 --script").stdout
+    expect run_command("run --seed 3", input: script) == run_command("random --seed 3")
+    expect report_of("random --seed 3").starts_with("View of ann, bob, cy, dee, eve: 31 actions")
+    expect report_of("random --seed 3") != report_of("random --seed 4")
+    expect run_command("random --peers 1").exit_code == 2
+  })
+}
+
 test "a mistake in a script exits with 1, and one in the command with 2" with scenarios {
   with_tool(() => {
     expect run_command("run", input: "peers ann\nshow\nbob invites cy")

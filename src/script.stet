@@ -14,6 +14,23 @@ pub type Step =
   | restart(Size)
   | show
 
+pub fn Script.text(self) -> Text {
+  "peers {@peers.join(" ")}\n" + @steps.map(step => @line(step) + "\n").join("")
+}
+
+fn Script.line(self, step: Step) -> Text {
+  match step {
+    :act(author, change, subject) => "{@peers[author]} {change.word} {subject}"
+    :wait(ticks) => "wait {ticks}"
+    :sync => "sync"
+    :split(sides) => "split " + sides.map(side => side.map(at => @peers[at]).join(" ")).join(" | ")
+    :heal => "heal"
+    :crash(peer) => "crash {@peers[peer]}"
+    :restart(peer) => "restart {@peers[peer]}"
+    :show => "show"
+  }
+}
+
 pub data Mistake { line: Int, message: Text }
 
 type Problem { message: Text }

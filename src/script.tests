@@ -32,6 +32,8 @@ test "every kind of step is read" {
   }
 }
 
+expect parse(parse(every_step).text()) == parse(every_step)
+
 test "a file from Windows is read" {
   expect parse("\u{feff}peers ann\r\nsync\r\n") == Script { peers: ["ann"], steps: [:sync] }
 }

@@ -12,7 +12,7 @@ data Options {
   command: Command,
   seed: Int = 1,         // the same seed repeats a run
   loss: Percent = 20,    // the chance that a message is lost
-  crashes: Percent = 2,  // the chance that a peer crashes, in each tick
+  crashes: Percent = 5,  // the chance that a peer crashes as it handles a message
   max_delay: Delay = 5,  // the most ticks that a message or a reboot takes
   history: Bool,         // also list every action, with the ones that it names
 }

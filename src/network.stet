@@ -10,7 +10,7 @@ pub type Delay = u32 where it >= 1
 
 pub data Faults {
   loss: Percent,     // The chance that a message is lost.
-  crashes: Percent,  // The chance that a peer crashes, in each tick.
+  crashes: Percent,  // The chance that a peer crashes as it handles a message.
   max_delay: Delay,  // The most ticks that a message takes, or that a crashed peer is down.
 }
 
@@ -89,7 +89,7 @@ fn Network.is_in_sync(self) -> Bool {
   true
 }
 
-// Messages are delivered last, so that a crash in the next tick can come before they're saved.
+// Messages are delivered last, so what they bring isn't saved until the next tick.
 pub fn Network.tick(edit self) {
   @totals.ticks += 1
   for at in 0..@size() {
@@ -104,11 +104,6 @@ pub fn Network.tick(edit self) {
 }
 
 fn Network.run_node(edit self, at: Size) {
-  if @happens(@faults.crashes) {
-    @crash(at, :rebooting(@tick_after_delay()))
-    return
-  }
-
   @nodes[at].peer.save()
 
   // A peer sends about one summary in the time that a message can take, so they don't pile up.
@@ -141,8 +136,12 @@ fn Network.deliver(edit self, envelope: Envelope) {
     return
   }
 
-  reply = @nodes[envelope.to].peer.receive(envelope.message) else return
-  @send(envelope.to, envelope.from, reply)
+  reply = @nodes[envelope.to].peer.receive(envelope.message)
+  if @happens(@faults.crashes) {
+    @crash(envelope.to, :rebooting(@tick_after_delay()))
+  } else if reply is some(message) {
+    @send(envelope.to, envelope.from, message)
+  }
 }
 
 fn Network.are_linked(self, a: Size, b: Size) -> Bool { @nodes[a].side == @nodes[b].side }

@@ -50,7 +50,8 @@ test "the faults really happen, and the same seed repeats them" {
   })
 
   expect totals[0] == totals[1] and totals[0] != totals[2]
-  expect 250 < totals[0].crashes < 420
+  handled = totals[0].sent - totals[0].lost
+  expect handled * 7 / 100 < totals[0].crashes < handled * 13 / 100
   expect totals[0].sent / 2 < totals[0].lost < totals[0].sent * 7 / 10
 }
 
@@ -135,5 +136,5 @@ test "peers that act at once still agree under the worst loss, or the most crash
   ]
 
   expect_convergence(events, Faults { loss: 99, crashes: 0, max_delay: 1 }, 1)
-  expect_convergence(events, Faults { loss: 0, crashes: 90, max_delay: 2 }, 1)
+  expect_convergence(events, Faults { loss: 0, crashes: 99, max_delay: 2 }, 1)
 }

@@ -78,8 +78,8 @@ fn explain(history: History, at: Size, reason: Reason) -> Text {
     :subject_not_member(lack) => explain_lack(history, action.subject, "a member", lack)
     :concurrent_removal(removal) => "{history.actions[removal].subject} was being removed at the same time: {label(history, removal)}"
     :outranked(circle) => {
-      others = circle.filter(other => other != at).map(other => label(history, other))
-      "{action.subject} is the most senior in a circle of removals with {others.join(", ")}"
+      others = list_some(history, circle.filter(other => other != at))
+      "{action.subject} is the most senior in a circle of removals with {others}"
     }
   }
 }
@@ -90,4 +90,11 @@ fn explain_lack(history: History, person: Str, role: Str, lack: Lack) -> Text {
     :discarded_grant(grant) => "it depends on a discarded action: {label(history, grant)}"
     :removed(removal) => "{person} was no longer {role}: {label(history, removal)}"
   }
+}
+
+// A circle can have thousands of removals, and the whole list would be repeated for each that lost.
+fn list_some(history: History, actions: [Size]) -> Text {
+  listed = actions.first_items(4).map(at => label(history, at))
+  rest = actions.size - listed.size
+  listed.join(", ") + if rest > 0 { " and {rest.with_commas()} more" } else { "" }
 }

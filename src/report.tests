@@ -28,6 +28,13 @@ test "a discarded grant is named" {
     == "it depends on a discarded action: ann promotes cy"
 }
 
+test "a large circle is cut short" {
+  lines = reasons("ann removes bob, ".repeat(6) + "bob removes ann")
+  expect lines.size == 1
+    and lines[0].count("ann removes bob") == 4
+    and lines[0].ends_with(" and 2 more")
+}
+
 test "each different view gets a section" {
   var network = Network.new(["ann", "bob", "cy"], Faults { loss: 0, crashes: 0, max_delay: 1 }, 1)
   network.stop(1)

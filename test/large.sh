@@ -1,0 +1,36 @@
+#!/bin/sh
+# Runs long histories and a wide circle through the built program, $PROGRAM.
+set -eu
+
+expect_lines() {
+  found=$(grep -cF -- "$2" out || true)
+  [ "$found" = "$1" ] || { echo "expected $1 lines with '$2', but found $found"; exit 1; }
+}
+
+# 20,000 invitations.
+awk 'BEGIN { print "peers ann bob cy"; for (i = 0; i < 20000; i++) print "ann invites guest" i; print "sync" }' |
+  "$PROGRAM" run > out
+expect_lines 1 'View of ann, bob, cy: 20,001 actions'
+expect_lines 20000 '    member '
+
+# The same two administrators fall out 500 times.
+awk 'BEGIN {
+  print "peers ann bob"
+  for (i = 0; i < 500; i++) print "ann invites bob\nann promotes bob\nsync\nbob removes ann\nann removes bob\nsync"
+}' | "$PROGRAM" run > out
+expect_lines 1 '    administrator '
+expect_lines 500 'ann is the most senior'
+
+# 200 administrators each remove the next, so every other one stays.
+awk 'BEGIN {
+  printf "peers"; for (i = 0; i < 200; i++) printf " p%d", i; print ""
+  for (i = 1; i < 200; i++) print "p0 invites p" i "\np0 promotes p" i
+  print "sync"
+  for (i = 0; i < 200; i++) print "p" i " removes p" (i + 1) % 200
+  print "sync"
+}' | "$PROGRAM" run > out
+expect_lines 100 '    administrator '
+expect_lines 1 'p0 is the most senior'
+
+"$PROGRAM" random --peers 20 --actions 500 > out
+expect_lines 1 'View of'

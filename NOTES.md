@@ -19,3 +19,21 @@
 5. Once I'm removed, I stay out until someone who knew of that invites me again.
 6. No action is discarded without a true reason, and the group is never left without an administrator.
 7. No delay, loss or crash loses an action, and peers that can reach each other end up with the same ones.
+
+## Other rules that a user would notice
+- Seniority runs from the earliest promotion that still stands, so a removal ends it. Someone who is
+  invited back is a plain member.
+- Of two promotions made at the same time, the one with the shorter chain of actions behind it is
+  earlier, and then the one with the lower hash.
+- While a circle is open, a promotion whose fate hangs on that circle still gives seniority in it.
+- A peer never refuses to make an action. The rules judge it, and a later arrival can change the
+  verdict: what I did after seeing my removal counts if that removal turns out to be void.
+- Inviting a member, or promoting an administrator, counts and changes nothing. Removing someone who
+  isn't a member counts, and voids any invitation of them at the same time.
+- A removed person's peer still receives and passes on actions.
+- A peer saves its own action before it sends it, and saves what it hears in the next tick.
+- A peer that crashes by chance reboots by itself, or at once if its owner acts.
+- `--loss` and `--crashes` stop at 99, since at 100 a `sync` would never end. It's slow near there.
+- A name is any word with no `|`, `#` or control character. Upper and lower case differ.
+- A script is checked in full before any of it is played.
+- A circle's reason names up to four of its other removals, and counts the rest.

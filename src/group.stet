@@ -50,8 +50,6 @@ fn advance(history: History, edit verdicts: List<Verdict>, stuck: Size) {
   circle = knots[0]
   removals = circle.filter(at => is_removal(history, at))
   for at in circles.outranked_removals(history, verdicts, circle) {
-    invariant laws.are_lawful(history, verdicts) and laws.keeps(old verdicts, verdicts)
-
     settle(history, edit verdicts, at, :discarded(:outranked(removals)))
   }
 }
@@ -63,8 +61,6 @@ fn decide_each(history: History, edit verdicts: List<Verdict>, positions: [Size]
 
   var has_decided = false
   for at in positions {
-    invariant laws.are_lawful(history, verdicts) and laws.keeps(old verdicts, verdicts)
-
     if verdicts[at] is not :undecided { continue }
     settle(history, edit verdicts, at, rules.decide(history, verdicts, at))
     if verdicts[at] is not :undecided { has_decided = true }

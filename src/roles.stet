@@ -56,7 +56,6 @@ pub fn standing(
   var so_far: Standing = :lacking(:never_granted)
   for done, grant in record {
     invariant so_far is not :held(_)
-    invariant if so_far is :unknown { verdicts.any(verdict => verdict is :undecided) }
     invariant if so_far is :lacking(lack) {
       laws.explains(history, verdicts, view, person, role, lack)
         and every earlier in record[..done] {
@@ -122,7 +121,6 @@ fn grant_standing(
 
   // The search starts from the latest removal, which has usually seen all the earlier grants.
   for done, removal in reverse removals {
-    invariant is_known or verdicts.any(verdict => verdict is :undecided)
     invariant if is_known {
       laws.counts(verdicts, grant) and every later in removals[done..] {
         if history.saw(later, grant) { laws.is_discarded(verdicts, later) }

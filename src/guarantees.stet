@@ -1,7 +1,7 @@
 // What people in a group can rely on, proved for every history.
 import ./action_set { ActionSet, order_is_agreed }
 import ./group { Group }
-import ./laws { counts, gives, is_discarded, removes, saw }
+import ./laws { counts, is_discarded, removes, saw }
 
 pub proof fn same_actions_give_the_same_members(a: ActionSet, b: ActionSet) {
   require every action in a.actions { b.actions.has(action) }
@@ -13,7 +13,7 @@ pub proof fn same_actions_give_the_same_members(a: ActionSet, b: ActionSet) {
 }
 
 pub proof fn a_removal_voids_concurrent_actions(group: Group, removal: Size, at: Size) {
-  require 0 < at < group.history.actions.size and at != removal
+  require at < group.history.actions.size and at != removal
   require removes(group.history, removal, group.history.actions[at].author)
   require counts(group.verdicts, removal)
   require not saw(group.history, removal, at) and not saw(group.history, at, removal)

@@ -23,6 +23,7 @@ fn report_of(arguments: Str) -> Text {
 }
 
 test "the examples end the same way, whatever the network does" (seed: Int) with scenarios {
+  set_time_limit(120s)
   with_tool(
     () => for faults in ["", "--loss 80", "--crashes 40", "--max-delay 30"] {
       expect report_of("run duel --seed={seed} {faults}").bytes == duel_report

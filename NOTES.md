@@ -21,11 +21,15 @@
 7. No delay, loss or crash loses an action, and peers that can reach each other end up with the same ones.
 
 ## Other rules that a user would notice
-- Seniority runs from the earliest promotion that still stands, so a removal ends it. Someone who is
-  invited back is a plain member.
+- Seniority runs from the earliest promotion that still stands, even one that its subject hasn't heard
+  of. A removal ends it, and someone who is invited back is a plain member.
+- A circle goes by the seniority that each person had at their last action in it. So a removal of them
+  that had seen that action doesn't change who wins.
 - Of two promotions made at the same time, the one with the shorter chain of actions behind it is
   earlier, and then the one with the lower hash.
-- While a circle is open, a promotion whose fate hangs on that circle still gives seniority in it.
+- While a circle is open, a promotion whose fate hangs on that circle still gives seniority in it. One
+  that hangs on another circle waits for that, and if two circles wait for each other, the earlier is
+  settled first.
 - A peer never refuses to make an action. The rules judge it, and a later arrival can change the
   verdict: what I did after seeing my removal counts if that removal turns out to be void.
 - Inviting a member, or promoting an administrator, counts and changes nothing. Removing someone who

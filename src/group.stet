@@ -44,10 +44,10 @@ fn advance(history: History, edit verdicts: List<Verdict>, stuck: Size) {
   proved require laws.are_lawful(history, verdicts)
   claim laws.are_lawful(history, verdicts) and laws.keeps(old verdicts, verdicts)
 
-  knots = circles.knots(history, verdicts, stuck)
-  if decide_each(history, edit verdicts, knots.join([])) { return }
+  tangle = circles.Tangle.of(history, verdicts, stuck)
+  if decide_each(history, edit verdicts, tangle.knots.join([])) { return }
 
-  circle = knots[0]
+  circle = tangle.first_circle()
   removals = circle.filter(at => is_removal(history, at))
   for at in circles.outranked_removals(history, verdicts, circle) {
     settle(history, edit verdicts, at, :discarded(:outranked(removals)))

@@ -1,5 +1,6 @@
 // The rules again, in a slow and plain way that shares no code with the real ones. It looks at all
-// of the actions on every pass, and finds circles by a transitive closure.
+// of the actions on every pass, finds circles by a transitive closure, and finds seniority by
+// judging the history again without the removals that are in dispute.
 import ./action { Action, Name, Verb }
 import ./group { Group }
 import ./stories { Story }
@@ -104,34 +105,76 @@ fn Model.depends_on(self, at: Int) -> List<Int> {
   others.filter(other => @counts[other] == :maybe)
 }
 
-// It takes the last circle that it can, where the real code takes the first that it meets.
-fn Model.break_circle(edit self) {
-  needs = @all().map(at => @depends_on(at))
-  leads = closure(@actions.size, (a, b) => needs[a].has(b))
-  start = @all().last_where(a => leads[a][a] and @all().all(b => not leads[a][b] or leads[b][a]))
-    else panic("undecided actions with no circle")
-  circle = @all().filter(at => leads[start][at])
+// The undecided promotions of this action's author, seen or not, with no earlier one that stands.
+fn Model.open_promotions(self, at: Int) -> List<Int> {
+  if @counts[at] != :maybe { return [] }
+  grants = @grants(none, @actions[at].author, :promote)
+    .filter(grant => grant < at and @stands(at, grant) != :no)
+  grants.filter(
+    grant => @counts[grant] == :maybe
+      and not grants.any(other => other < grant and @stands(at, other) == :yes)
+  )
+}
 
-  var ranked = List<(Int, Name)>()
-  for at in circle {
-    author = @actions[at].author
-    if @removals(author).any(removal => circle.has(removal)) {
-      ranked.push((@candidates(at, author, :promote)[0], copy author))
+// Whether `at` leads back to itself, and to nothing that doesn't lead back.
+fn is_in_last_loop(leads: Relation, at: Int) -> Bool {
+  leads[at][at] and every other, is_led_to in leads[at] { not is_led_to or leads[other][at] }
+}
+
+// It takes the last knot that it can, where the real code takes the first that it meets.
+fn Model.next_circle(self) -> List<Int> {
+  needs = @all().map(at => @depends_on(at))
+  promotions = @all().map(at => @open_promotions(at))
+  leads = closure(@actions.size, (a, b) => needs[a].has(b))
+  delays = closure(@actions.size, (a, b) => needs[a].has(b) or promotions[a].has(b))
+  knot = @all().last_where(at => is_in_last_loop(delays, at)) else panic("there's no knot")
+  start = @all().first_where(at => delays[knot][at] and is_in_last_loop(leads, at))
+    else panic("there's no circle")
+  @all().filter(at => leads[start][at])
+}
+
+// Seniority as a user would work it out. Suppose that no removal which is still open had been made,
+// and none that came after all that its subject did in the circle. Who would then be listed first?
+fn Model.most_senior(self, circle: [Int]) -> Name {
+  var peace = Model { ..self }
+  for at, action in @actions {
+    if action.verb == :remove and @counts[at] == :maybe { peace.counts[at] = :no }
+  }
+
+  while peace.apply_rules() {}
+
+  for grant, action in @actions {
+    person = action.subject
+    deeds = circle.filter(at => @actions[at].author == person)
+    is_target = @removals(person).any(removal => circle.has(removal))
+    if is_target
+        and @grants(none, person, :promote).has(grant)
+        and deeds.all(deed => peace.stands(deed, grant) == :yes) {
+      return person
     }
   }
 
-  for removal in @removals(ranked.sorted()[0].1) {
+  panic("a circle would remove an administrator")
+}
+
+fn Model.break_circle(edit self) {
+  circle = @next_circle()
+  for removal in @removals(@most_senior(circle)) {
     if circle.has(removal) { @counts[removal] = :no }
   }
+}
+
+// Returns true if it decided anything.
+fn Model.apply_rules(edit self) -> Bool {
+  next = @all().map(at => if @counts[at] == :maybe { @is_allowed(at) } else { @counts[at] })
+  replace(edit @counts, next) != @counts
 }
 
 fn Model.of(actions: [Action]) -> Model {
   saw = closure(actions.size, (a, b) => actions[a].parents.has(actions[b].id))
   var model = Model { actions, saw, counts: List.filled(actions.size, Truth.maybe) }
   while model.counts.has(:maybe) {
-    next = model.all()
-      .map(at => if model.counts[at] == :maybe { model.is_allowed(at) } else { model.counts[at] })
-    if next == model.counts { model.break_circle() } else { model.counts = next }
+    if not model.apply_rules() { model.break_circle() }
   }
 
   model
@@ -152,6 +195,12 @@ fn expect_agreement(story: Story) {
 
 test "the verdicts and roles in a quarrel match the model's" (seed: Int) {
   for steps in [6, 12, 24] { expect_agreement(Story.random(seed, steps)) }
+}
+
+test "the same holds when people are promoted twice, and don't know it" (seed: Int) {
+  for steps in [12, 24] {
+    expect_agreement(Story.drifting(seed, steps).with_feud(seed))
+  }
 }
 
 // Each of four administrators removes any set of the others, all at the same time.

@@ -74,8 +74,9 @@ pub fn standing(
   so_far
 }
 
-// The grants that may yet turn out to be the earliest that stands, in order.
-pub fn grants_in_play(
+// The grants that may yet turn out to be the earliest that stands, and the removals that would end
+// them.
+pub fn stakes(
   history: History,
   verdicts: [Verdict],
   view: Size,
@@ -84,6 +85,28 @@ pub fn grants_in_play(
 ) -> List<Size> {
   record = record_of(history, view, person)
   removals = record.filter(at => is_removal(history, at))
+  grants = in_play(history, verdicts, record, removals, role)
+  grants + removals.filter(at => grants.any(grant => history.saw(at, grant)))
+}
+
+// The promotions that may yet turn out to give this action's author their seniority, in order. One
+// that the author hadn't heard of does too, as it does in the list of members. But a removal that
+// the author hadn't seen takes none away, since it either voids the action or came after it.
+pub fn promotions_in_play(history: History, verdicts: [Verdict], at: Size) -> List<Size> {
+  author = history.actions[at].author
+  earlier = history.done_to(author).filter(other => other < at)
+  removals = earlier.filter(other => is_removal(history, other) and history.saw(at, other))
+  in_play(history, verdicts, earlier, removals, :admin)
+}
+
+// The grants in `record` that haven't fallen, as far as the first that stands.
+fn in_play(
+  history: History,
+  verdicts: [Verdict],
+  record: [Size],
+  removals: [Size],
+  role: Role,
+) -> List<Size> {
   var grants = List<Size>()
   for grant in record {
     if not is_grant(history, grant, role) { continue }

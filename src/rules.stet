@@ -48,5 +48,5 @@ pub fn threats(history: History, at: Size) -> List<Size> {
 
 fn concurrent_removals(history: History, at: Size, person: Str) -> List<Size> {
   history.done_to(person)
-    .filter(other => history.are_concurrent(at, other) and is_removal(history, other))
+    .filter(other => is_removal(history, other) and history.are_concurrent(at, other))
 }

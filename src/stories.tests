@@ -78,3 +78,34 @@ pub fn Story.random(seed: Int, steps: Int) -> Story {
 
   story
 }
+
+// News travels slowly here, so people are often promoted twice, and often don't know it.
+pub fn Story.drifting(seed: Int, steps: Int) -> Story {
+  var rng = random.new(seed), story = Story.new()
+  story.tell("ann invites bob, ann invites cy, ann invites dee, ann promotes dee, sync")
+  for _ in 0..steps {
+    person = people[rng.below(people.size)]
+    other = people[rng.below(people.size)]
+    match rng.below(10) {
+      0 => story.act(person, :remove, other)
+      1..=2 => story.act(person, :promote, other)
+      3..=5 =>
+        story.tell("{person} invites {other}, {person} promotes {other}, {other} hears {person}")
+      else => story.hear(person, other)
+    }
+  }
+
+  story
+}
+
+// Adds three pairs of people who remove each other, whatever they've heard.
+pub fn Story.with_feud(take self, seed: Int) -> Story {
+  var rng = random.stream(seed, 1)
+  for _ in 0..3 {
+    person = people[rng.below(people.size)]
+    other = people[rng.below(people.size)]
+    @tell("{person} removes {other}, {other} removes {person}")
+  }
+
+  self
+}

@@ -1,0 +1,131 @@
+// Duels between administrators who hold different actions. These tests have no idea of seniority of
+// their own. They expect the winner to be whoever the report listed first before the duel.
+import ./action { Action, Id }
+import ./group { Group }
+import ./stories { Story }
+
+fn admins_of(group: Group) -> List<Text> {
+  group.members().filter(member => member.role is :admin).map(member => copy member.name)
+}
+
+// The administrators after this story, and then after bob and cy have also removed each other.
+fn before_and_after_duel(steps: Str) -> List<Text> {
+  var story = Story.new()
+  story.tell(steps)
+  before = admins_of(Group.of(story.actions()))
+  story.tell("bob removes cy, cy removes bob")
+  [before.join(" "), admins_of(Group.of(story.actions())).join(" ")]
+}
+
+const opening = "ann invites bob, ann invites cy, ann invites dee, ann promotes dee, sync"
+
+// dee promotes bob, unknown to everyone. Then ann promotes cy and bob, and tells them.
+const unseen_promotion = "dee promotes bob, ann invites eve, ann promotes cy, ann promotes bob, "
+  + "bob hears ann, cy hears ann"
+
+test "a promotion gives seniority even if its subject hasn't heard of it" {
+  expect before_and_after_duel(
+    "{opening}, {unseen_promotion}, {each("cy hears dee", "cy hears cy")}"
+  ) == ["ann dee bob cy", "ann dee bob"]
+}
+
+test "a void promotion that its subject hasn't heard of gives none" {
+  expect before_and_after_duel("{opening}, {unseen_promotion}, ann removes dee")
+    == ["ann cy bob", "ann cy"]
+}
+
+test "a duel waits for another that decides whether such a promotion is void" {
+  expect before_and_after_duel("{opening}, {unseen_promotion}, ann removes dee, dee removes ann")
+    == ["ann cy bob", "ann cy"]
+}
+
+test "a promotion that nobody in an old duel had heard of doesn't undo a later removal" {
+  var story = Story.new()
+  story.tell("{opening}, ann promotes bob")
+  story.tell("dee invites eve, dee promotes bob, dee promotes cy, bob hears dee, cy hears dee")
+  story.tell("bob removes cy, cy removes bob, bob hears cy, bob removes ann")
+  expect admins_of(Group.of(story.actions())) == ["dee", "bob"]
+}
+
+test "a removal ends seniority, even for someone who comes back through their own recruit" {
+  steps = "{opening}, ann promotes bob, ann promotes cy, sync, bob invites eve, bob promotes eve, "
+    + "ann hears bob, ann removes bob, eve hears ann, eve invites bob, eve promotes bob, bob hears eve"
+  expect before_and_after_duel(steps) == ["ann dee cy eve bob", "ann dee cy"]
+}
+
+test "a removal that had seen one side of a duel doesn't change who won it" {
+  var story = Story.with_admins(["bob", "cy"])
+  story.tell("bob removes cy, cy removes bob, ann hears bob, ann removes bob")
+  expect admins_of(Group.of(story.actions())) == ["ann"]
+}
+
+// cy was promoted by both dee and eve, so their duel leaves cy's removal of ann open, and with it
+// ann's of dee. That's a circle of four removals, in which ann is the one who is spared.
+test "a duel that other removals hang on can be part of a larger circle" {
+  var story = Story.new()
+  story.tell("{opening}, ann invites eve, ann promotes eve, eve hears ann, eve promotes cy")
+  story.tell("dee promotes cy, cy hears dee, ann hears cy, cy hears eve")
+  story.tell("cy removes ann, ann removes dee, dee removes eve, eve removes dee")
+  expect admins_of(Group.of(story.actions())) == ["ann", "eve", "cy"]
+}
+
+fn removals_that_count(group: Group) -> Set<Id> {
+  var found = Set<Id>()
+  for at, action in group.history.actions {
+    if action.verb is :remove and group.verdicts[at] is :counts { found.add(action.id) }
+  }
+
+  found
+}
+
+// Whether this removal would count if it weren't answered, and leave the other removals as they
+// are.
+fn is_plain_removal(start: Story, author: Str, subject: Str) -> Bool {
+  var story = copy start
+  story.act(author, :remove, subject)
+  before = removals_that_count(Group.of(start.actions()))
+  after = removals_that_count(Group.of(story.actions()))
+  after.has_all(before) and after.size == before.size + 1
+}
+
+// Whether a duel that followed these actions has drawn a third removal into its circle.
+fn has_larger_circle(group: Group, before: [Action]) -> Bool {
+  group.verdicts.any(
+    verdict => verdict is :discarded(:outranked(circle))
+      and circle.size > 2
+      and circle.any(at => not before.has(group.history.actions[at]))
+  )
+}
+
+// Tries each duel that this story could end with, and returns how many there were.
+fn expect_listed_first_to_win(start: Story) -> Int {
+  admins = admins_of(Group.of(start.actions()))
+  var duels = 0
+  for rank, senior in admins {
+    for junior in admins[rank + 1..] {
+      if not is_plain_removal(start, senior, junior) { continue }
+      if not is_plain_removal(start, junior, senior) { continue }
+      var story = copy start
+      story.tell("{senior} removes {junior}, {junior} removes {senior}")
+      group = Group.of(story.actions())
+      if has_larger_circle(group, start.actions()) { continue }
+      expect group.member(senior)?.role == :admin and group.member(junior) is none
+      duels += 1
+    }
+  }
+
+  duels
+}
+
+test "whatever each had heard, the one who is listed first wins a duel" (seed: Int) {
+  _ = expect_listed_first_to_win(Story.drifting(seed, 20))
+}
+
+test "such stories have plenty of duels" {
+  var duels = 0
+  for seed in 0..100 {
+    duels += expect_listed_first_to_win(Story.drifting(seed, 20))
+  }
+
+  expect duels >= 200
+}

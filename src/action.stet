@@ -30,6 +30,11 @@ pub type Action {
 pub fn Action.founding(founder: Str) -> Action { hashed(founder, :found, founder, [], 0) }
 
 pub fn Action.new(author: Str, change: Change, subject: Str, parents: [Action]) -> Action {
+  claim result.author == author and result.verb == change and result.subject == subject
+  claim every id: Id {
+    result.parents.has(id) == parents.any(parent => parent.id == id)
+  }
+
   deepest = parents.map(parent => parent.depth).max() else panic("only a founding has no parents")
   var ids = parents.map(parent => parent.id).sorted()
   ids.dedup()

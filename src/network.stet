@@ -2,6 +2,7 @@
 // all chance comes from one seed, so a run can be repeated exactly.
 import random
 import ./action { Change, Id, Name }
+import ./action_set { ids_differ, same_heads_mean_the_same_actions }
 import ./peer { Message, Peer }
 
 // At 100, the peers would never get in sync.
@@ -73,12 +74,57 @@ pub fn Network.restart(edit self, at: Size) { @nodes[at].state = :running }
 
 // Runs until the peers on each side, apart from stopped ones, have saved the same actions.
 pub fn Network.sync(edit self) {
+  claim have_caught_up(@nodes)
+
   while not @is_in_sync() { @tick() }
+  prove every a in @nodes {
+    every b in @nodes {
+      if can_talk(a, b) and ids_differ(a.peer.held.actions, b.peer.held.actions) {
+        a.peer.held.actions == b.peer.held.actions
+      }
+    }
+  } by {
+    same_heads_mean_the_same_actions(a.peer.held, b.peer.held)
+  }
+}
+
+spec fn can_talk(a: Node, b: Node) -> Bool {
+  a.state is not :stopped and b.state is not :stopped and a.side == b.side
+}
+
+spec fn have_caught_up(nodes: [Node]) -> Bool {
+  every a in nodes {
+    every b in nodes {
+      if can_talk(a, b) and ids_differ(a.peer.held.actions, b.peer.held.actions) {
+        a.peer.is_saved() and a.peer.held.actions == b.peer.held.actions
+      }
+    }
+  }
 }
 
 fn Network.is_in_sync(self) -> Bool {
+  claim result == every a in @nodes {
+    every b in @nodes {
+      if can_talk(a, b) {
+        a.peer.is_saved() and a.peer.held.head_ids() == b.peer.held.head_ids()
+      }
+    }
+  }
+
   var heads_by_side = Map<Int, List<Id>>()
-  for node in @nodes {
+  for at, node in @nodes {
+    invariant every done in @nodes[..at] {
+      if done.state is not :stopped {
+        done.peer.is_saved() and heads_by_side.get(done.side) == done.peer.held.head_ids()
+      }
+    }
+
+    invariant every side, heads in heads_by_side {
+      any done in @nodes[..at] {
+        done.state is not :stopped and done.side == side and done.peer.held.head_ids() == heads
+      }
+    }
+
     if node.state is :stopped { continue }
     heads = node.peer.held.head_ids()
     if not node.peer.is_saved() or heads_by_side.get_or_insert(node.side, heads) != heads {

@@ -1,5 +1,6 @@
 // Words a group's members, and why each discarded action doesn't count.
 import ./action { Id, short_id }
+import ./action_set { ids_differ, same_heads_mean_the_same_actions }
 import ./group { Group }
 import ./history { History }
 import ./network { Network }
@@ -7,13 +8,8 @@ import ./verdict { Lack, Reason }
 
 // Peers that hold the same actions share one section.
 pub fn views(network: Network, lists_history: Bool) -> Text {
-  var holders = Map<List<Id>, List<Size>>()
-  for at in 0..network.size() {
-    holders.get_or_insert(network.peer(at).held.head_ids(), []).push(at)
-  }
-
   var text = ""
-  for _, peers in holders {
+  for _, peers in holders(network) {
     group = Group.of(network.peer(peers[0]).held.actions)
     names = peers.map(
       at => network.peer(at).name + if network.is_stopped(at) { " (crashed)" } else { "" }
@@ -24,6 +20,55 @@ pub fn views(network: Network, lists_history: Bool) -> Text {
   }
 
   text
+}
+
+// The peers, grouped by their heads. Each is in a group, and holds the actions that are shown for
+// it.
+fn holders(network: Network) -> Map<List<Id>, List<Size>> {
+  claim every at in 0..network.size() {
+    result.get(network.peer(at).held.head_ids()) is some(peers) and peers.has(at)
+  }
+
+  claim every _, peers in result {
+    every a in peers {
+      every b in peers { hold_the_same(network, a, b) }
+    }
+  }
+
+  var groups = Map<List<Id>, List<Size>>()
+  for at in 0..network.size() {
+    invariant every done in 0..at {
+      groups.get(network.peer(done).held.head_ids()) is some(peers) and peers.has(done)
+    }
+
+    invariant every heads, peers in groups {
+      every peer in peers {
+        peer < network.size() and network.peer(peer).held.head_ids() == heads
+      }
+    }
+
+    groups.get_or_insert(network.peer(at).held.head_ids(), []).push(at)
+  }
+
+  prove every a in 0..network.size() {
+    every b in 0..network.size() {
+      if network.peer(a).held.head_ids() == network.peer(b).held.head_ids() {
+        hold_the_same(network, a, b)
+      }
+    }
+  } by {
+    if ids_differ(network.peer(a).held.actions, network.peer(b).held.actions) {
+      same_heads_mean_the_same_actions(network.peer(a).held, network.peer(b).held)
+    }
+  }
+
+  groups
+}
+
+spec fn hold_the_same(network: Network, a: Size, b: Size) -> Bool {
+  if a >= network.size() or b >= network.size() { return false }
+  (first, second) = (network.peer(a).held.actions, network.peer(b).held.actions)
+  not ids_differ(first, second) or first == second
 }
 
 pub fn totals(network: Network) -> Text {

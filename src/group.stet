@@ -85,6 +85,13 @@ pub fn Group.member(self, name: Str) -> Member? {
       and laws.holds_by(@history, @verdicts, none, name, member.role, member.since)
   }
 
+  // The role dates from the earliest grant that stands.
+  claim if result is some(member) {
+    every grant in 0..member.since {
+      not laws.holds_by(@history, @verdicts, none, name, member.role, grant)
+    }
+  }
+
   claim if laws.holds(@history, @verdicts, none, name, :admin) { result?.role == :admin }
   claim if laws.holds(@history, @verdicts, none, name, :member) { result is not none }
 
@@ -101,6 +108,12 @@ pub fn Group.members(self) -> List<Member> {
   claim every member in result { @member(member.name) == member }
   claim every action in @history.actions {
     if @member(action.subject) is some(member) { result.has(member) }
+  }
+
+  claim every at, first in result {
+    every second in result[at..] {
+      if second.role is :admin { first.role is :admin and first.since <= second.since }
+    }
   }
 
   @history.subjects()

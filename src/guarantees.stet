@@ -69,5 +69,22 @@ pub proof fn an_administrator_is_always_left(group: Group) {
     laws.holds_by(history, group.verdicts, none, person, :admin, 0)
   }
 
+  if last is some(at) {
+    prove at != 0 and laws.is_authorized(history, group.verdicts, at)
+    prove every other in 0..history.actions.size {
+      if removes(history, other, person) and counts(group.verdicts, other) {
+        saw(history, at, other)
+      }
+    } by {
+      prove other < at and not laws.threatens(history, other, at)
+    }
+
+    prove every grant in 0..history.actions.size {
+      if laws.holds_by(history, group.verdicts, at, person, :admin, grant) {
+        laws.holds_by(history, group.verdicts, none, person, :admin, grant)
+      }
+    }
+  }
+
   prove laws.holds(history, group.verdicts, none, person, :admin)
 }

@@ -16,11 +16,28 @@ pub type History {
     }
   }
   claim every later in 1..@pasts.size { @pasts[later].has(0) }
+  claim every later, past in @pasts { is_past_of(@actions, @pasts, later, past) }
   claim is_index(@by_subject, @actions)
+
+// An action's past is just its parents and their pasts.
+spec fn is_past_of(actions: [Action], pasts: [BitSet], later: Size, past: BitSet) -> Bool {
+  later < actions.size
+    and later <= pasts.size
+    and (every id in actions[later].parents {
+      any parent in 0..later { actions[parent].id == id }
+    })
+    and every earlier: Size {
+      past.has(earlier) == any parent in 0..later {
+        actions[later].parents.has(actions[parent].id)
+          and (parent == earlier or pasts[parent].has(earlier))
+      }
+    }
+}
 
 spec fn is_index(by_subject: Map<Name, List<Size>>, actions: [Action]) -> Bool {
   (every person, record in by_subject {
-    every at in record { at < actions.size and actions[at].subject == person }
+    record.strictly_sorted((a, b) => a < b)
+      and every at in record { at < actions.size and actions[at].subject == person }
   })
     and every at, action in actions {
       by_subject.get(action.subject) is some(record) and record.has(at)
@@ -36,7 +53,9 @@ pub fn History.of(actions: [Action]) -> History {
   for at, action in actions {
     invariant pasts.size == at and is_index(by_subject, actions[..at])
     invariant every later in 1..pasts.size { pasts[later].has(0) }
-    invariant every _, position in positions { position < at }
+    invariant every id, position in positions { position < at and actions[position].id == id }
+    invariant every done in 0..at { positions.get(actions[done].id) == done }
+    invariant every later, past in pasts { is_past_of(actions, pasts, later, past) }
     invariant every later, past in pasts {
       every earlier: Size {
         if past.has(earlier) { earlier < later }
@@ -46,6 +65,14 @@ pub fn History.of(actions: [Action]) -> History {
     var past = BitSet.new()
     for done, id in action.parents {
       invariant done == 0 or past.has(0)
+      invariant every named in action.parents[..done] { positions.has(named) }
+      invariant every earlier: Size {
+        past.has(earlier) == any other in 0..at {
+          action.parents[..done].has(actions[other].id)
+            and (other == earlier or pasts[other].has(earlier))
+        }
+      }
+
       invariant every earlier: Size {
         if past.has(earlier) { earlier < at }
       }
@@ -55,6 +82,8 @@ pub fn History.of(actions: [Action]) -> History {
       past.add(parent)
     }
 
+    if positions.has(action.id) { panic("an action is only listed once") }
+    prove is_past_of(actions, pasts, at, past)
     pasts.push(past)
     positions[action.id] = at
     by_subject.get_or_insert(action.subject, []).push(at)
@@ -74,6 +103,37 @@ pub fn History.saw(self, later: Size, earlier: Size) -> Bool {
   @pasts[later].has(earlier)
 }
 
+// Whether one action lists the other's id among its parents.
+pub spec fn History.names(self, child: Size, parent: Size) -> Bool {
+  parent < child < @actions.size and @actions[child].parents.has(@actions[parent].id)
+}
+
+// An author had seen the parents that their action names, what those had seen, and nothing else.
+pub proof fn seeing_follows_the_parents(history: History, later: Size, earlier: Size) {
+  require later < history.actions.size
+  claim every id in history.actions[later].parents {
+    any parent in 0..later { history.actions[parent].id == id }
+  }
+
+  claim history.saw(later, earlier) == any parent in 0..later {
+    history.names(later, parent) and (parent == earlier or history.saw(parent, earlier))
+  }
+}
+
+pub proof fn seeing_is_transitive(history: History, last: Size, middle: Size, first: Size) {
+  require last < history.actions.size and history.saw(last, middle) and history.saw(middle, first)
+  claim history.saw(last, first)
+  decreases last
+
+  seeing_follows_the_parents(history, last, middle)
+  seeing_follows_the_parents(history, last, first)
+  prove every parent in 0..last {
+    if history.saw(parent, middle) { history.saw(parent, first) }
+  } by {
+    seeing_is_transitive(history, parent, middle, first)
+  }
+}
+
 pub fn History.are_concurrent(self, a: Size, b: Size) -> Bool {
   a != b and not @saw(a, b) and not @saw(b, a)
 }
@@ -81,6 +141,7 @@ pub fn History.are_concurrent(self, a: Size, b: Size) -> Bool {
 // The actions that were done to this person, in order.
 pub fn History.done_to(self, person: Str) -> [Size] {
   claim every at in result { at < @actions.size and @actions[at].subject == person }
+  claim result.strictly_sorted((a, b) => a < b)
   claim every at, action in @actions {
     if action.subject == person { result.has(at) }
   }

@@ -31,6 +31,7 @@ pub fn record_of(history: History, view: Size?, person: Str) -> List<Size> {
       and laws.is_in_view(history, view, at)
   }
 
+  claim result.strictly_sorted((a, b) => a < b)
   claim every at, action in history.actions {
     if action.subject == person and laws.is_in_view(history, view, at) { result.has(at) }
   }
@@ -48,6 +49,13 @@ pub fn standing(
   role: Role,
 ) -> Standing {
   claim if result is :held(grant) { laws.holds_by(history, verdicts, view, person, role, grant) }
+  claim if result is :held(grant) {
+    every earlier in 0..grant {
+      not laws.holds_by(history, verdicts, view, person, role, earlier)
+    }
+  }
+
+  claim if result is :unknown { not laws.holds(history, verdicts, view, person, role) }
   claim if result is :lacking(lack) { laws.lacks(history, verdicts, view, person, role, lack) }
   claim if result is :unknown { verdicts.any(verdict => verdict is :undecided) }
 
@@ -56,6 +64,10 @@ pub fn standing(
   var so_far: Standing = :lacking(:never_granted)
   for done, grant in record {
     invariant so_far is not :held(_)
+    invariant every earlier in record[..done] {
+      not laws.holds_by(history, verdicts, view, person, role, earlier)
+    }
+
     invariant if so_far is :lacking(lack) {
       laws.explains(history, verdicts, view, person, role, lack)
         and every earlier in record[..done] {
@@ -138,6 +150,9 @@ fn grant_standing(
     :unknown => verdicts.any(verdict => verdict is :undecided)
   }
 
+  claim (result is :lacking(_)) == falls(history, verdicts, grant, removals)
+  claim (result is :held(_)) == stands(history, verdicts, grant, removals)
+
   if verdicts[grant] is :discarded(_) { return :lacking(:discarded_grant(grant)) }
 
   var is_known = verdicts[grant] is :counts
@@ -150,10 +165,28 @@ fn grant_standing(
       }
     }
 
+    invariant every later in removals[done..] {
+      not (history.saw(later, grant) and laws.counts(verdicts, later))
+    }
+
+    invariant is_known or not stands(history, verdicts, grant, removals)
+
     if not history.saw(removal, grant) { continue }
     if verdicts[removal] is :counts { return :lacking(:removed(removal)) }
     if verdicts[removal] is :undecided { is_known = false }
   }
 
   if is_known { :held(grant) } else { :unknown }
+}
+
+spec fn stands(history: History, verdicts: [Verdict], grant: Size, removals: [Size]) -> Bool {
+  laws.counts(verdicts, grant) and every removal in removals {
+    if laws.saw(history, removal, grant) { laws.is_discarded(verdicts, removal) }
+  }
+}
+
+spec fn falls(history: History, verdicts: [Verdict], grant: Size, removals: [Size]) -> Bool {
+  laws.is_discarded(verdicts, grant) or any removal in removals {
+    laws.saw(history, removal, grant) and laws.counts(verdicts, removal)
+  }
 }

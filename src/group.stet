@@ -1,5 +1,6 @@
 // What a set of actions adds up to: a verdict on each, and the members.
 import ./action { Action, Name }
+import ./circle_laws { are_grounded, follows_from, is_outranked }
 import ./circles
 import ./history { History }
 import ./laws
@@ -9,6 +10,7 @@ import ./verdict { Verdict }
 
 pub type Group { pub readonly history: History, pub readonly verdicts: List<Verdict> }
   claim laws.are_lawful(@history, @verdicts)
+  claim are_grounded(@history, @verdicts)
   claim every verdict in @verdicts { verdict is not :undecided }
 
 pub data Member {
@@ -23,12 +25,12 @@ pub fn Group.of(actions: [Action]) -> Group {
   history = History.of(actions)
   var verdicts = List.filled(history.size(), Verdict.undecided)
   for at in 0..history.size() {
-    invariant laws.are_lawful(history, verdicts)
+    invariant laws.are_lawful(history, verdicts) and are_grounded(history, verdicts)
     invariant every earlier in 0..at { verdicts[earlier] is not :undecided }
 
     _ = decide_each(history, edit verdicts, [at])
     while verdicts[at] is :undecided {
-      invariant laws.are_lawful(history, verdicts)
+      invariant laws.are_lawful(history, verdicts) and are_grounded(history, verdicts)
       invariant every earlier in 0..at { verdicts[earlier] is not :undecided }
 
       advance(history, edit verdicts, at)
@@ -41,29 +43,49 @@ pub fn Group.of(actions: [Action]) -> Group {
 // Decides at least one of the actions that hold this one up. Seniority is the last resort, and is
 // only used on a circle that waits on nothing outside itself.
 fn advance(history: History, edit verdicts: List<Verdict>, stuck: Size) {
-  proved require laws.are_lawful(history, verdicts)
+  proved require laws.are_lawful(history, verdicts) and are_grounded(history, verdicts)
   claim laws.are_lawful(history, verdicts) and laws.keeps(old verdicts, verdicts)
+  claim are_grounded(history, verdicts)
 
   tangle = circles.Tangle.of(history, verdicts, stuck)
   if decide_each(history, edit verdicts, tangle.knots.join([])) { return }
 
   circle = tangle.first_circle()
   removals = circle.filter(at => is_removal(history, at))
-  for at in circles.outranked_removals(history, verdicts, circle) {
-    settle(history, edit verdicts, at, :discarded(:outranked(removals)))
+  spec open = verdicts
+  proof circles.a_loop_of_waits_is_a_circle(history, open, tangle.waits, circle)
+  outranked = circles.outranked_removals(history, verdicts, circle)
+  prove every at in outranked { is_outranked(history, open, circle, removals, at) }
+  for at in outranked {
+    invariant laws.are_lawful(history, verdicts) and are_grounded(history, verdicts)
+    invariant laws.keeps(open, verdicts)
+
+    verdict = Verdict.discarded(:outranked(removals))
+    prove is_outranked(history, open, circle, removals, at)
+    prove follows_from(history, open, at, verdict)
+    settle(history, edit verdicts, at, verdict)
   }
 }
 
 // Returns true if it reached any new verdict.
 fn decide_each(history: History, edit verdicts: List<Verdict>, positions: [Size]) -> Bool {
-  proved require laws.are_lawful(history, verdicts)
+  proved require laws.are_lawful(history, verdicts) and are_grounded(history, verdicts)
   claim laws.are_lawful(history, verdicts) and laws.keeps(old verdicts, verdicts)
+  claim are_grounded(history, verdicts)
+
+  claim result or verdicts == old verdicts
 
   var has_decided = false
   for at in positions {
+    invariant laws.are_lawful(history, verdicts) and are_grounded(history, verdicts)
+    invariant laws.keeps(old verdicts, verdicts) and (has_decided or verdicts == old verdicts)
+
     if verdicts[at] is not :undecided { continue }
-    settle(history, edit verdicts, at, rules.decide(history, verdicts, at))
-    if verdicts[at] is not :undecided { has_decided = true }
+    verdict = rules.decide(history, verdicts, at)
+    if verdict is :undecided { continue }
+    prove laws.keeps(verdicts, verdicts) and follows_from(history, verdicts, at, verdict)
+    settle(history, edit verdicts, at, verdict)
+    has_decided = true
   }
 
   has_decided
@@ -74,9 +96,17 @@ fn settle(history: History, edit verdicts: List<Verdict>, at: Size, take verdict
   require at < verdicts.size and verdicts[at] is :undecided
   proved require laws.are_lawful(history, verdicts)
     and laws.is_lawful(history, verdicts, at, verdict)
+  proved require are_grounded(history, verdicts) and any open: List<Verdict> {
+    laws.keeps(open, verdicts) and follows_from(history, open, at, verdict)
+  }
+
   claim laws.are_lawful(history, verdicts) and laws.keeps(old verdicts, verdicts)
+  claim are_grounded(history, verdicts)
 
   verdicts[at] = verdict
+  prove every open: List<Verdict> {
+    if laws.keeps(open, old verdicts) { laws.keeps(open, verdicts) }
+  }
 }
 
 pub fn Group.member(self, name: Str) -> Member? {

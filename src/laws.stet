@@ -145,7 +145,7 @@ pub spec fn is_authorized(history: History, verdicts: [Verdict], at: Size) -> Bo
     }
 }
 
-// Of a circle, this only says that the action is a removal.
+// Of a circle, this only says that the action is a removal. circle_laws.stet says the rest.
 pub spec fn is_true_reason(
   history: History,
   verdicts: [Verdict],

@@ -1,5 +1,6 @@
 // Whether a person holds a role, given the verdicts that have been reached so far.
 import ./action { Verb }
+import ./circle_laws { gives_seniority, is_at_stake, is_in_play }
 import ./history { History }
 import ./laws
 import ./verdict { Lack, Verdict }
@@ -95,9 +96,30 @@ pub fn stakes(
   person: Str,
   role: Role,
 ) -> List<Size> {
+  claim every other: Size {
+    result.has(other) == is_at_stake(history, verdicts, view, person, role, other)
+  }
+
   record = record_of(history, view, person)
   removals = record.filter(at => is_removal(history, at))
   grants = in_play(history, verdicts, record, removals, role)
+  prove every grant in record {
+    falls(history, verdicts, grant, removals)
+      == laws.has_fallen(history, verdicts, view, person, grant)
+  }
+
+  prove every grant in record {
+    (is_grant(history, grant, role) and stands(history, verdicts, grant, removals))
+      == laws.holds_by(history, verdicts, view, person, role, grant)
+  }
+
+  prove every grant in grants { is_in_play(history, verdicts, view, person, role, grant) }
+  prove every grant: Size {
+    if is_in_play(history, verdicts, view, person, role, grant) { grants.has(grant) }
+  } by {
+    prove record.has(grant)
+  }
+
   grants + removals.filter(at => grants.any(grant => history.saw(at, grant)))
 }
 
@@ -105,9 +127,23 @@ pub fn stakes(
 // that the author hadn't heard of does too, as it does in the list of members. But a removal that
 // the author hadn't seen takes none away, since it either voids the action or came after it.
 pub fn promotions_in_play(history: History, verdicts: [Verdict], at: Size) -> List<Size> {
+  claim if result.first() is some(first) {
+    gives_seniority(history, verdicts, at, first)
+      and every grant in 0..first { not gives_seniority(history, verdicts, at, grant) }
+  }
+
   author = history.actions[at].author
   earlier = history.done_to(author).filter(other => other < at)
   removals = earlier.filter(other => is_removal(history, other) and history.saw(at, other))
+  prove every grant in earlier {
+    falls(history, verdicts, grant, removals)
+      == laws.has_fallen(history, verdicts, at, author, grant)
+  }
+
+  prove every grant in 0..at {
+    if gives_seniority(history, verdicts, at, grant) { earlier.has(grant) }
+  }
+
   in_play(history, verdicts, earlier, removals, :admin)
 }
 
@@ -119,8 +155,39 @@ fn in_play(
   removals: [Size],
   role: Role,
 ) -> List<Size> {
+  proved require record.strictly_sorted((a, b) => a < b)
+  claim result.strictly_sorted((a, b) => a < b)
+  claim every grant in result {
+    record.has(grant) and is_live(history, verdicts, grant, removals, role)
+  }
+
+  claim every grant in record {
+    if is_live(history, verdicts, grant, removals, role) {
+      result.has(grant) == every earlier in record {
+        if earlier < grant and is_live(history, verdicts, earlier, removals, role) {
+          not stands(history, verdicts, earlier, removals)
+        }
+      }
+    }
+  }
+
+  claim every grant in record {
+    if is_live(history, verdicts, grant, removals, role) { result.size > 0 and result[0] <= grant }
+  }
+
   var grants = List<Size>()
-  for grant in record {
+  for done, grant in record {
+    invariant grants.strictly_sorted((a, b) => a < b)
+    invariant every found in grants {
+      record[..done].has(found) and is_live(history, verdicts, found, removals, role)
+    }
+
+    invariant every earlier in record[..done] {
+      if is_live(history, verdicts, earlier, removals, role) {
+        grants.has(earlier) and not stands(history, verdicts, earlier, removals)
+      }
+    }
+
     if not is_grant(history, grant, role) { continue }
     match grant_standing(history, verdicts, grant, removals) {
       :held(_) => return grants + [grant]
@@ -189,4 +256,16 @@ spec fn falls(history: History, verdicts: [Verdict], grant: Size, removals: [Siz
   laws.is_discarded(verdicts, grant) or any removal in removals {
     laws.saw(history, removal, grant) and laws.counts(verdicts, removal)
   }
+}
+
+spec fn is_live(
+  history: History,
+  verdicts: [Verdict],
+  grant: Size,
+  removals: [Size],
+  role: Role,
+) -> Bool {
+  grant < history.actions.size
+    and is_grant(history, grant, role)
+    and not falls(history, verdicts, grant, removals)
 }

@@ -8,6 +8,7 @@ import ./verdict { Verdict }
 pub fn decide(history: History, verdicts: [Verdict], at: Size) -> Verdict {
   require at < history.actions.size
   claim laws.is_lawful(history, verdicts, at, result)
+  claim result is not :discarded(:outranked(_))
 
   if at == 0 { return :counts }  // The founding needs nobody's permission.
 

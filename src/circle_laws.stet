@@ -1,0 +1,178 @@
+// What it takes for a removal to be outranked, stated for the proofs. A circle is gone once it's
+// settled, so these speak of `open`, the verdicts as they were just before.
+import ./history { History }
+import ./laws { counts, gives, has_fallen, holds, holds_by, is_discarded, removes, saw, threatens }
+import ./roles { Role }
+import ./verdict { Verdict }
+
+pub spec fn is_open(verdicts: [Verdict], at: Int) -> Bool {
+  0 <= at < verdicts.size and verdicts[at] is :undecided
+}
+
+// The author of `at` had seen this grant, it hasn't fallen, and no earlier one is known to stand.
+pub spec fn is_in_play(
+  history: History,
+  open: [Verdict],
+  at: Size,
+  person: Str,
+  role: Role,
+  grant: Int,
+) -> Bool {
+  gives(history, grant, person, role)
+    and saw(history, at, grant)
+    and not has_fallen(history, open, at, person, grant)
+    and every earlier in 0..grant { not holds_by(history, open, at, person, role, earlier) }
+}
+
+// `other` is such a grant, or a removal that would end one.
+pub spec fn is_at_stake(
+  history: History,
+  open: [Verdict],
+  at: Size,
+  person: Str,
+  role: Role,
+  other: Int,
+) -> Bool {
+  is_in_play(history, open, at, person, role, other)
+    or (removes(history, other, person)
+      and saw(history, at, other)
+      and any grant in 0..history.actions.size {
+        is_in_play(history, open, at, person, role, grant) and saw(history, other, grant)
+      })
+}
+
+// `other` is undecided, and would void the action, or decides a role that the action needs.
+pub spec fn waits_on(history: History, open: [Verdict], at: Size, other: Size) -> Bool {
+  opaque
+
+  claim if result {
+    is_open(open, other) and (threatens(history, other, at) or saw(history, at, other))
+  }
+
+  claim if threatens(history, other, at) and is_open(open, other) { result }
+
+  if at >= history.actions.size or not is_open(open, other) { return false }
+  action = history.actions[at]
+  threatens(history, other, at)
+    or is_at_stake(history, open, at, action.author, :admin, other)
+    or (action.verb is :promote
+      and not holds(history, open, at, action.subject, :member)
+      and is_at_stake(history, open, at, action.subject, :member, other))
+}
+
+// These actions are undecided, and wait on each other and on nothing else. However they're divided,
+// each side waits on the other.
+pub spec fn is_circle(history: History, open: [Verdict], circle: [Size]) -> Bool {
+  opaque
+
+  (every at in circle {
+    is_open(open, at) and circle.any(other => waits_on(history, open, other, at))
+  })
+    and (every at in circle {
+      every other: Size {
+        if waits_on(history, open, at, other) { circle.has(other) }
+      }
+    })
+    and every side: List<Size> { has_way_out(history, open, circle, side) }
+}
+
+pub spec fn has_way_out(history: History, open: [Verdict], circle: [Size], side: [Size]) -> Bool {
+  if circle.all(at => side.has(at)) or circle.all(at => not side.has(at)) { return true }
+  any at in circle {
+    any other in circle {
+      side.has(at) and not side.has(other) and waits_on(history, open, at, other)
+    }
+  }
+}
+
+// The author of `at` was given this promotion before then, whether or not they had heard of it. It
+// isn't void, and no removal that they had seen has ended it.
+pub spec fn gives_seniority(history: History, open: [Verdict], at: Size, grant: Int) -> Bool {
+  grant < at < history.actions.size
+    and gives(history, grant, history.actions[at].author, :admin)
+    and not has_fallen(history, open, at, history.actions[at].author, grant)
+}
+
+pub spec fn is_by(history: History, at: Int, person: Str) -> Bool {
+  0 <= at < history.actions.size and history.actions[at].author == person
+}
+
+// At each of their actions in the circle, this person's seniority dates from `limit` or earlier.
+pub spec fn is_senior_by(
+  history: History,
+  open: [Verdict],
+  circle: [Size],
+  person: Str,
+  limit: Int,
+) -> Bool {
+  every at in circle {
+    if is_by(history, at, person) {
+      any grant in 0..=limit { gives_seniority(history, open, at, grant) }
+    }
+  }
+}
+
+// This person acts in the circle, which would remove them.
+pub spec fn is_target(history: History, circle: [Size], person: Str) -> Bool {
+  circle.any(at => removes(history, at, person)) and circle.any(at => is_by(history, at, person))
+}
+
+// Nobody whom the circle would remove has been an administrator for longer than this person.
+pub spec fn is_most_senior(history: History, open: [Verdict], circle: [Size], person: Str) -> Bool {
+  opaque
+
+  is_target(history, circle, person) and every at in circle {
+    every limit in 0..history.actions.size {
+      if at < history.actions.size
+          and is_target(history, circle, history.actions[at].author)
+          and is_senior_by(history, open, circle, history.actions[at].author, limit) {
+        is_senior_by(history, open, circle, person, limit)
+      }
+    }
+  }
+}
+
+// The action is one of a circle's `removals`, and its subject is the most senior person there.
+pub spec fn is_outranked(
+  history: History,
+  open: [Verdict],
+  circle: [Size],
+  removals: [Size],
+  at: Size,
+) -> Bool {
+  at < history.actions.size
+    and removals.has(at)
+    and is_circle(history, open, circle)
+    and (every other: Size {
+      removals.has(other)
+        == (circle.has(other)
+          and other < history.actions.size
+          and history.actions[other].verb is :remove)
+    })
+    and is_most_senior(history, open, circle, history.actions[at].subject)
+}
+
+// This verdict was justified while the action was undecided, so it doesn't rest on itself.
+pub spec fn follows_from(history: History, open: [Verdict], at: Size, verdict: Verdict) -> Bool {
+  opaque
+
+  laws.are_lawful(history, open)
+    and is_open(open, at)
+    and laws.is_lawful(history, open, at, verdict)
+    and if verdict is :discarded(:outranked(removals)) {
+      any circle: List<Size> { is_outranked(history, open, circle, removals, at) }
+    } else {
+      true
+    }
+}
+
+// Each verdict follows from some of the others.
+pub spec fn are_grounded(history: History, verdicts: [Verdict]) -> Bool {
+  opaque
+
+  every at, verdict in verdicts {
+    verdict is :undecided or any open: List<Verdict> {
+      laws.keeps(open, verdicts) and follows_from(history, open, at, verdict)
+    }
+  }
+}

@@ -117,6 +117,15 @@ pub spec fn is_target(history: History, circle: [Size], person: Str) -> Bool {
   circle.any(at => removes(history, at, person)) and circle.any(at => is_by(history, at, person))
 }
 
+// Everyone whom the circle would remove has a promotion behind each of their actions there.
+pub spec fn have_ranks(history: History, open: [Verdict], circle: [Size]) -> Bool {
+  every at in circle {
+    if at < history.actions.size and is_target(history, circle, history.actions[at].author) {
+      is_senior_by(history, open, circle, history.actions[at].author, history.actions.size)
+    }
+  }
+}
+
 // Nobody whom the circle would remove has been an administrator for longer than this person.
 pub spec fn is_most_senior(history: History, open: [Verdict], circle: [Size], person: Str) -> Bool {
   opaque
@@ -149,6 +158,7 @@ pub spec fn is_outranked(
           and other < history.actions.size
           and history.actions[other].verb is :remove)
     })
+    and have_ranks(history, open, circle)
     and is_most_senior(history, open, circle, history.actions[at].subject)
 }
 

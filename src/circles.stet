@@ -132,6 +132,7 @@ fn waits_on(history: History, verdicts: [Verdict], at: Size) -> List<Size> {
 // senior one, but can't be used to oust one.
 pub fn outranked_removals(history: History, verdicts: [Verdict], circle: [Size]) -> List<Size> {
   claim every at in result { circle.has(at) and is_removal(history, at) }
+  claim circle_laws.have_ranks(history, verdicts, circle)
   claim every at in result {
     is_most_senior(history, verdicts, circle, history.actions[at].subject)
   }
@@ -182,6 +183,11 @@ pub fn outranked_removals(history: History, verdicts: [Verdict], circle: [Size])
   }
 
   prove is_most_senior(history, verdicts, circle, senior.key)
+  prove every person, rank in ranks {
+    rank <= history.actions.size
+      and is_senior_by(history, verdicts, circle, person, history.actions.size)
+  }
+
   removals.filter(at => history.actions[at].subject == senior.key)
 }
 
@@ -193,10 +199,12 @@ spec fn is_rank(
   person: Str,
   rank: Size,
 ) -> Bool {
-  is_senior_by(history, verdicts, actions, person, rank) and any at in actions {
-    is_by(history, at, person)
-      and every grant in 0..rank { not gives_seniority(history, verdicts, at, grant) }
-  }
+  rank < history.actions.size
+    and is_senior_by(history, verdicts, actions, person, rank)
+    and any at in actions {
+      is_by(history, at, person)
+        and every grant in 0..rank { not gives_seniority(history, verdicts, at, grant) }
+    }
 }
 
 // The position of the earliest promotion that may give this action's author their seniority. Lower

@@ -1,0 +1,418 @@
+// When two administrators remove only each other, the senior one stays. This proves it from what a
+// Group claims of its verdicts, and never looks at how circles are found or ranked.
+import ./circle_laws {
+  follows_from, gives_seniority, has_way_out, is_by, is_circle, is_open, is_outranked, is_senior_by,
+  is_target, waits_on,
+}
+import ./group { Group }
+import ./guarantees
+import ./history { History, seeing_is_transitive }
+import ./laws {
+  are_lawful, counts, gives, has_fallen, is_discarded, keeps, removes, saw, threatens,
+}
+import ./roles { Role }
+import ./verdict { Verdict }
+
+pub data Duel {
+  senior: Text,
+  junior: Text,
+  by_senior: Size,  // The senior's removal of the junior.
+  by_junior: Size,
+  promotion: Size,  // The senior's earliest, which neither of them need have heard of.
+}
+
+// They remove each other at the same time, and any other removal is before both or after both.
+pub spec fn is_duel(history: History, duel: Duel) -> Bool {
+  duel.senior != duel.junior
+    and is_by(history, duel.by_senior, duel.senior)
+    and removes(history, duel.by_senior, duel.junior)
+    and is_by(history, duel.by_junior, duel.junior)
+    and removes(history, duel.by_junior, duel.senior)
+    and not saw(history, duel.by_senior, duel.by_junior)
+    and not saw(history, duel.by_junior, duel.by_senior)
+    and every at, action in history.actions {
+      if action.verb is :remove and not is_part(duel, at) {
+        both_saw(history, duel, at)
+          or (saw(history, at, duel.by_senior) and saw(history, at, duel.by_junior))
+      }
+    }
+}
+
+spec fn is_part(duel: Duel, at: Int) -> Bool { at == duel.by_senior or at == duel.by_junior }
+
+spec fn both_saw(history: History, duel: Duel, at: Int) -> Bool {
+  saw(history, duel.by_senior, at) and saw(history, duel.by_junior, at)
+}
+
+// The next two ask what would stand but for the duel. If they went by the verdicts alone, a junior
+// who won could void the senior's promotion, and so put the case outside the claim.
+spec fn would_stand(
+  history: History,
+  verdicts: [Verdict],
+  duel: Duel,
+  view: Size,
+  person: Str,
+  role: Role,
+  grant: Size,
+) -> Bool {
+  decreases (grant, 1)
+
+  gives(history, grant, person, role)
+    and (every at in 0..history.actions.size {
+      if removes(history, at, person)
+          and saw(history, view, at)
+          and saw(history, at, grant)
+          and not is_part(duel, at) {
+        is_discarded(verdicts, at)
+      }
+    })
+    and would_count(history, verdicts, duel, grant)
+}
+
+spec fn would_count(history: History, verdicts: [Verdict], duel: Duel, grant: Size) -> Bool {
+  decreases (grant, 0)
+
+  if grant == 0 { return true }
+  if grant >= history.actions.size { return false }
+  action = history.actions[grant]
+  (any earlier in 0..grant {
+    saw(history, grant, earlier)
+      and would_stand(history, verdicts, duel, grant, action.author, :admin, earlier)
+  })
+    and (action.verb is not :promote or any earlier in 0..grant {
+      saw(history, grant, earlier)
+        and would_stand(history, verdicts, duel, grant, action.subject, :member, earlier)
+    })
+    and every at in 0..history.actions.size {
+      if threatens(history, at, grant) and not is_part(duel, at) { is_discarded(verdicts, at) }
+    }
+}
+
+// The senior's promotion would stand but for the duel. Any earlier promotion of the junior is one
+// that both had seen, and that is void or had been ended.
+pub spec fn is_senior(history: History, verdicts: [Verdict], duel: Duel) -> Bool {
+  duel.promotion < duel.by_senior
+    and would_stand(history, verdicts, duel, duel.by_senior, duel.senior, :admin, duel.promotion)
+    and every grant in 0..duel.promotion {
+      if gives(history, grant, duel.junior, :admin) {
+        both_saw(history, duel, grant)
+          and has_fallen(history, verdicts, duel.by_junior, duel.junior, grant)
+      }
+    }
+}
+
+// `authority` is a promotion that the senior had seen, which may be a later one than
+// `duel.promotion`.
+pub proof fn the_senior_one_stays(group: Group, duel: Duel, authority: Size) {
+  spec history = group.history
+  spec verdicts = group.verdicts
+
+  require is_duel(history, duel) and is_senior(history, verdicts, duel)
+  require saw(history, duel.by_senior, authority)
+    and would_stand(history, verdicts, duel, duel.by_senior, duel.senior, :admin, authority)
+
+  claim counts(verdicts, duel.by_senior) and is_discarded(verdicts, duel.by_junior)
+
+  // The senior is an administrator until a later removal, and the junior is out until asked back.
+  claim group.member(duel.senior)?.role == :admin or any at in 0..history.actions.size {
+    removes(history, at, duel.senior) and counts(verdicts, at) and saw(history, at, duel.by_senior)
+  }
+
+  claim if group.member(duel.junior) is some(member) { saw(history, member.since, duel.by_senior) }
+
+  prove every open: List<Verdict> {
+    if keeps(open, verdicts)
+        and follows_from(history, open, duel.by_senior, verdicts[duel.by_senior]) {
+      counts(verdicts, duel.by_senior)
+    }
+  } by {
+    nothing_discards_the_senior(history, open, verdicts, duel, authority)
+  }
+
+  prove counts(verdicts, duel.by_senior)
+  guarantees.a_removal_voids_concurrent_actions(group, duel.by_senior, duel.by_junior)
+  guarantees.the_removed_stay_out(group, duel.junior, duel.by_senior)
+  prove laws.is_authorized(history, verdicts, duel.by_senior)
+  prove every grant in 0..history.actions.size {
+    if laws.holds_by(history, verdicts, duel.by_senior, duel.senior, :admin, grant) {
+      laws.holds_by(history, verdicts, none, duel.senior, :admin, grant)
+        or any at in 0..history.actions.size {
+          removes(history, at, duel.senior)
+            and counts(verdicts, at)
+            and saw(history, at, duel.by_senior)
+        }
+    }
+  }
+}
+
+// Verdicts on the way to the final ones, while the senior's removal is still undecided.
+spec fn is_stage(history: History, open: [Verdict], verdicts: [Verdict], duel: Duel) -> Bool {
+  is_duel(history, duel)
+    and are_lawful(history, open)
+    and keeps(open, verdicts)
+    and is_open(open, duel.by_senior)
+}
+
+proof fn nothing_discards_the_senior(
+  history: History,
+  open: [Verdict],
+  verdicts: [Verdict],
+  duel: Duel,
+  authority: Size,
+) {
+  require is_duel(history, duel) and is_senior(history, verdicts, duel) and keeps(open, verdicts)
+  require verdicts.size == history.actions.size
+  require follows_from(history, open, duel.by_senior, verdicts[duel.by_senior])
+  require saw(history, duel.by_senior, authority)
+    and would_stand(history, verdicts, duel, duel.by_senior, duel.senior, :admin, authority)
+  claim not is_discarded(verdicts, duel.by_senior)
+
+  prove is_stage(history, open, verdicts, duel)
+
+  neither_counts_yet(history, open, verdicts, duel)
+  it_has_not_fallen(history, open, verdicts, duel, duel.by_senior, duel.senior, :admin, authority)
+  prove laws.is_lawful(history, open, duel.by_senior, verdicts[duel.by_senior])
+  prove every at in 0..history.actions.size {
+    if threatens(history, at, duel.by_senior) { at == duel.by_junior }
+  }
+
+  if verdicts[duel.by_senior] is :discarded(:outranked(removals)) {
+    prove every circle: List<Size> {
+      not is_outranked(history, open, circle, removals, duel.by_senior)
+    } by {
+      if is_outranked(history, open, circle, removals, duel.by_senior) {
+        the_junior_is_not_most_senior(history, open, verdicts, duel, circle)
+      }
+    }
+  }
+}
+
+proof fn neither_counts_yet(history: History, open: [Verdict], verdicts: [Verdict], duel: Duel) {
+  require is_stage(history, open, verdicts, duel)
+  claim not counts(open, duel.by_senior) and not counts(open, duel.by_junior)
+
+  prove threatens(history, duel.by_senior, duel.by_junior) and duel.by_junior != 0
+  prove laws.is_lawful(history, open, duel.by_junior, open[duel.by_junior])
+}
+
+proof fn it_has_not_fallen(
+  history: History,
+  open: [Verdict],
+  verdicts: [Verdict],
+  duel: Duel,
+  view: Size,
+  person: Str,
+  role: Role,
+  grant: Size,
+) {
+  require are_lawful(history, open) and keeps(open, verdicts)
+  require not counts(open, duel.by_senior) and not counts(open, duel.by_junior)
+  require would_stand(history, verdicts, duel, view, person, role, grant)
+  claim not has_fallen(history, open, view, person, grant)
+  decreases grant
+
+  prove gives(history, grant, person, role) and would_count(history, verdicts, duel, grant)
+  prove laws.is_lawful(history, open, grant, open[grant])
+
+  action = history.actions[grant]
+  prove every earlier in 0..grant {
+    if would_stand(history, verdicts, duel, grant, action.author, :admin, earlier) {
+      gives(history, earlier, action.author, :admin)
+        and not has_fallen(history, open, grant, action.author, earlier)
+    }
+  } by {
+    it_has_not_fallen(history, open, verdicts, duel, grant, action.author, :admin, earlier)
+  }
+
+  prove every earlier in 0..grant {
+    if would_stand(history, verdicts, duel, grant, action.subject, :member, earlier) {
+      gives(history, earlier, action.subject, :member)
+        and not has_fallen(history, open, grant, action.subject, earlier)
+    }
+  } by {
+    it_has_not_fallen(history, open, verdicts, duel, grant, action.subject, :member, earlier)
+  }
+
+  prove every at in 0..history.actions.size {
+    if threatens(history, at, grant) { not counts(open, at) }
+  }
+
+  prove not is_discarded(open, grant)
+}
+
+proof fn the_junior_is_not_most_senior(
+  history: History,
+  open: [Verdict],
+  verdicts: [Verdict],
+  duel: Duel,
+  circle: [Size],
+) {
+  require is_stage(history, open, verdicts, duel) and is_senior(history, verdicts, duel)
+  require is_circle(history, open, circle) and circle.has(duel.by_senior)
+  require circle_laws.have_ranks(history, open, circle)
+  claim not circle_laws.is_most_senior(history, open, circle, duel.junior)
+
+  neither_counts_yet(history, open, verdicts, duel)
+  the_circle_is_the_duel(history, open, duel, circle)
+  it_has_not_fallen(
+    history, open, verdicts, duel, duel.by_senior, duel.senior, :admin, duel.promotion,
+  )
+  prove is_target(history, circle, duel.senior)
+  prove every at in circle {
+    if is_by(history, at, duel.senior) {
+      any grant in 0..=duel.promotion { gives_seniority(history, open, at, grant) }
+    }
+  } by {
+    prove is_senior_by(history, open, circle, duel.senior, history.actions.size)
+    the_senior_keeps_their_rank(history, open, verdicts, duel, at)
+  }
+
+  prove is_senior_by(history, open, circle, duel.senior, duel.promotion)
+  prove every grant in 0..=duel.promotion {
+    not gives_seniority(history, open, duel.by_junior, grant)
+  } by {
+    if gives_seniority(history, open, duel.by_junior, grant) {
+      no_earlier_rank(history, open, verdicts, duel, circle, grant)
+    }
+  }
+
+  prove not is_senior_by(history, open, circle, duel.junior, duel.promotion)
+}
+
+// The duel's circle has both removals, nothing that both had seen, and nothing that came after
+// them.
+proof fn the_circle_is_the_duel(history: History, open: [Verdict], duel: Duel, circle: [Size]) {
+  require is_duel(history, duel) and is_circle(history, open, circle) and circle.has(duel.by_senior)
+  claim circle.has(duel.by_junior)
+  claim every at in circle {
+    not both_saw(history, duel, at) and is_known(history, duel, at)
+  }
+
+  prove every at: Size {
+    every other: Size {
+      if waits_on(history, open, at, other) { goes_back(history, duel, at, other) }
+    }
+  } by {
+    waiting_goes_back(history, open, duel, at, other)
+  }
+
+  shared = circle.filter(at => both_saw(history, duel, at))
+  prove has_way_out(history, open, circle, shared) and not shared.has(duel.by_senior)
+  prove every at in circle { not both_saw(history, duel, at) }
+
+  known = circle.filter(at => is_known(history, duel, at))
+  prove has_way_out(history, open, circle, known) and known.has(duel.by_senior)
+  prove every at in circle { is_known(history, duel, at) }
+
+  // Otherwise the senior's removal would be held up by what it had seen, which it can't void.
+  if not circle.has(duel.by_junior) {
+    seen = circle.filter(at => at == duel.by_senior or saw(history, duel.by_senior, at))
+    prove has_way_out(history, open, circle, seen) and seen.has(duel.by_senior)
+    prove every at in circle { seen.has(at) }
+    prove circle.any(at => waits_on(history, open, at, duel.by_senior))
+    prove false
+  }
+}
+
+// One of the two made this action, or had seen it.
+spec fn is_known(history: History, duel: Duel, at: Int) -> Bool {
+  is_part(duel, at) or saw(history, duel.by_senior, at) or saw(history, duel.by_junior, at)
+}
+
+spec fn goes_back(history: History, duel: Duel, at: Size, other: Size) -> Bool {
+  (not both_saw(history, duel, at) or both_saw(history, duel, other))
+    and (not is_known(history, duel, at) or is_known(history, duel, other))
+    and (not (at == duel.by_senior or saw(history, duel.by_senior, at))
+      or other == duel.by_junior
+      or saw(history, duel.by_senior, other))
+}
+
+proof fn waiting_goes_back(history: History, open: [Verdict], duel: Duel, at: Size, other: Size) {
+  require is_duel(history, duel) and waits_on(history, open, at, other)
+  claim goes_back(history, duel, at, other)
+
+  chain(history, duel.by_senior, at, other)
+  chain(history, duel.by_junior, at, other)
+  chain(history, other, duel.by_senior, at)
+  chain(history, other, duel.by_junior, at)
+}
+
+proof fn chain(history: History, last: Size, middle: Size, first: Size) {
+  claim if saw(history, last, middle) and saw(history, middle, first) { saw(history, last, first) }
+
+  if saw(history, last, middle) and saw(history, middle, first) {
+    seeing_is_transitive(history, last, middle, first)
+  }
+}
+
+proof fn the_senior_keeps_their_rank(
+  history: History,
+  open: [Verdict],
+  verdicts: [Verdict],
+  duel: Duel,
+  at: Size,
+) {
+  require is_duel(history, duel) and is_senior(history, verdicts, duel)
+  require not counts(open, duel.by_senior) and not counts(open, duel.by_junior)
+  require not has_fallen(history, open, duel.by_senior, duel.senior, duel.promotion)
+  require is_by(history, at, duel.senior) and is_known(history, duel, at)
+  require any grant in 0..at { gives_seniority(history, open, at, grant) }
+  claim any grant in 0..=duel.promotion { gives_seniority(history, open, at, grant) }
+
+  prove every other in 0..history.actions.size {
+    if removes(history, other, duel.senior) and counts(open, other) and saw(history, at, other) {
+      saw(history, duel.by_senior, other)
+    }
+  } by {
+    chain(history, duel.by_senior, at, other)
+    chain(history, duel.by_junior, at, other)
+  }
+
+  prove if duel.promotion < at { gives_seniority(history, open, at, duel.promotion) }
+}
+
+// An earlier promotion of the junior has already fallen, or the circle would be waiting on it.
+proof fn no_earlier_rank(
+  history: History,
+  open: [Verdict],
+  verdicts: [Verdict],
+  duel: Duel,
+  circle: [Size],
+  grant: Size,
+) {
+  require is_stage(history, open, verdicts, duel) and is_senior(history, verdicts, duel)
+  require is_circle(history, open, circle) and circle.has(duel.by_junior)
+  require every at in circle { not both_saw(history, duel, at) }
+  require grant <= duel.promotion
+  claim not gives_seniority(history, open, duel.by_junior, grant)
+
+  if gives_seniority(history, open, duel.by_junior, grant) {
+    prove grant < duel.promotion and both_saw(history, duel, grant)
+    prove every earlier in 0..=grant {
+      not laws.holds_by(history, open, duel.by_junior, duel.junior, :admin, earlier)
+    } by {
+      if gives(history, earlier, duel.junior, :admin) {
+        prove has_fallen(history, verdicts, duel.by_junior, duel.junior, earlier)
+      }
+    }
+
+    prove circle_laws.is_in_play(history, open, duel.by_junior, duel.junior, :admin, grant)
+    prove every other: Size {
+      if waits_on(history, open, duel.by_junior, other) { not both_saw(history, duel, other) }
+    }
+
+    prove not is_open(open, grant) by { prove not waits_on(history, open, duel.by_junior, grant) }
+    prove every other in 0..history.actions.size {
+      if removes(history, other, duel.junior)
+          and saw(history, duel.by_junior, other)
+          and saw(history, other, grant) {
+        is_discarded(open, other)
+      }
+    } by {
+      prove both_saw(history, duel, other) and not waits_on(history, open, duel.by_junior, other)
+      prove circle_laws.is_at_stake(history, open, duel.by_junior, duel.junior, :admin, other)
+    }
+
+    prove laws.holds_by(history, open, duel.by_junior, duel.junior, :admin, grant)
+  }
+}

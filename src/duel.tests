@@ -1,0 +1,46 @@
+// The proof would say nothing if no history met its conditions, so this tries them on real ones.
+import ./stories { Story }
+
+fn last_at(group: Group, sentence: Str) -> Size {
+  group.history.actions.find_last_where(action => action.sentence() == sentence)
+    else panic("it wasn't done")
+}
+
+// A story, which of bob's promotions gives him seniority, and whether that's senior to cy.
+const cases: List<(Text, Text, Bool)> = [
+  ("ann promotes bob, ann promotes cy, sync", "ann promotes bob", true),
+  ("ann promotes cy, ann promotes bob, sync", "ann promotes bob", false),
+  // Neither has heard of it, so it would be void if cy won.
+  (
+    "dee promotes bob, ann invites eve, ann promotes cy, ann promotes bob, bob hears ann, cy hears ann",
+    "dee promotes bob",
+    true,
+  ),
+  // cy was senior, but lost an earlier duel and came back.
+  (
+    "ann promotes cy, ann promotes bob, sync, cy removes dee, dee removes cy, sync, ann invites cy, ann promotes cy, sync",
+    "ann promotes bob",
+    true,
+  ),
+]
+
+test "the proof covers a duel that bob should win, and not one that he should lose" {
+  (steps, promotion, is_bob_senior) = cases[each(0..cases.size)]
+  var story = Story.new()
+  story.tell("ann invites bob, ann invites cy, ann invites dee, ann promotes dee, sync, {steps}")
+  story.tell("bob removes cy, cy removes bob, sync, ann removes dee")
+  group = Group.of(story.actions())
+  duel = Duel {
+    senior: "bob",
+    junior: "cy",
+    by_senior: last_at(group, "bob removes cy"),
+    by_junior: last_at(group, "cy removes bob"),
+    promotion: last_at(group, promotion),
+  }
+
+  authority = last_at(group, "ann promotes bob")
+  claim is_duel(group.history, duel)
+  claim would_stand(group.history, group.verdicts, duel, duel.by_senior, "bob", :admin, authority)
+  claim is_senior(group.history, group.verdicts, duel) == is_bob_senior
+  expect (group.member("bob") is not none) == is_bob_senior
+}

@@ -3,10 +3,19 @@
 import ./history { History }
 import ./laws { counts, gives, has_fallen, holds, holds_by, is_discarded, removes, saw, threatens }
 import ./roles { Role }
-import ./verdict { Verdict }
+import ./verdict { Reason, Verdict }
 
 pub spec fn is_open(verdicts: [Verdict], at: Int) -> Bool {
   0 <= at < verdicts.size and verdicts[at] is :undecided
+}
+
+// The ordinary rules can neither let this action count nor discard it.
+pub spec fn is_stuck(history: History, open: [Verdict], at: Size) -> Bool {
+  opaque
+
+  at < history.actions.size and not laws.is_authorized(history, open, at) and every reason: Reason {
+    reason is :outranked(_) or not laws.is_true_reason(history, open, at, reason)
+  }
 }
 
 // The author of `at` had seen this grant, it hasn't fallen, and no earlier one is known to stand.
@@ -141,7 +150,8 @@ pub spec fn is_most_senior(history: History, open: [Verdict], circle: [Size], pe
   }
 }
 
-// The action is one of a circle's `removals`, and its subject is the most senior person there.
+// The action is one of the `removals` in a circle that no other rule can settle, and its subject is
+// the most senior person there.
 pub spec fn is_outranked(
   history: History,
   open: [Verdict],
@@ -152,6 +162,7 @@ pub spec fn is_outranked(
   at < history.actions.size
     and removals.has(at)
     and is_circle(history, open, circle)
+    and circle.all(other => is_stuck(history, open, other))
     and (every other: Size {
       removals.has(other)
         == (circle.has(other)

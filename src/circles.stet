@@ -60,13 +60,16 @@ fn unheard_promotions(history: History, verdicts: [Verdict], at: Size) -> List<S
 // That's the whole knot, unless a promotion that someone hadn't heard of has tied more into it.
 pub fn Tangle.first_circle(self) -> List<Size> {
   claim is_loop(@waits, result)
+  claim @knots.size > 0 and every at in result { @knots[0].has(at) }
 
   var waiters = Links()
   for at in @knots[0] {
     invariant mirrors(waiters, @waits)
+    invariant every _, sources in waiters { sources.all(source => @knots[0].has(source)) }
 
     for other in @waits[at] {
       invariant mirrors(waiters, @waits)
+      invariant every _, sources in waiters { sources.all(source => @knots[0].has(source)) }
 
       waiters.get_or_insert(other, []).push(at)
     }
@@ -78,6 +81,7 @@ pub fn Tangle.first_circle(self) -> List<Size> {
     if ahead.size > 1 and behind.has_all(ahead) {
       circle = ahead.keys().sorted()
       proof both_ways_make_a_loop(@waits, waiters, ahead.keys(), behind.keys(), circle, start)
+      prove every at in behind.keys() { @knots[0].has(at) }
       return circle
     }
   }

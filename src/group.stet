@@ -1,6 +1,6 @@
 // What a set of actions adds up to: a verdict on each, and the members.
 import ./action { Action, Name }
-import ./circle_laws { are_grounded, follows_from, is_outranked }
+import ./circle_laws { are_grounded, follows_from, is_outranked, is_stuck }
 import ./circles
 import ./history { History }
 import ./laws
@@ -48,12 +48,15 @@ fn advance(history: History, edit verdicts: List<Verdict>, stuck: Size) {
   claim are_grounded(history, verdicts)
 
   tangle = circles.Tangle.of(history, verdicts, stuck)
-  if decide_each(history, edit verdicts, tangle.knots.join([])) { return }
+  held_up = tangle.knots.flat_map(knot => knot)
+  if decide_each(history, edit verdicts, held_up) { return }
 
   circle = tangle.first_circle()
   removals = circle.filter(at => is_removal(history, at))
   spec open = verdicts
   proof circles.a_loop_of_waits_is_a_circle(history, open, tangle.waits, circle)
+  prove every at in circle { held_up.has(at) and circle_laws.is_open(open, at) }
+  prove every at in circle { is_stuck(history, open, at) }
   outranked = circles.outranked_removals(history, verdicts, circle)
   prove every at in outranked { is_outranked(history, open, circle, removals, at) }
   for at in outranked {
@@ -74,9 +77,16 @@ fn decide_each(history: History, edit verdicts: List<Verdict>, positions: [Size]
   claim are_grounded(history, verdicts)
 
   claim result or verdicts == old verdicts
+  claim result or every at in positions {
+    not circle_laws.is_open(verdicts, at) or is_stuck(history, verdicts, at)
+  }
 
   var has_decided = false
-  for at in positions {
+  for done, at in positions {
+    invariant has_decided or every earlier in positions[..done] {
+      not circle_laws.is_open(verdicts, earlier) or is_stuck(history, verdicts, earlier)
+    }
+
     invariant laws.are_lawful(history, verdicts) and are_grounded(history, verdicts)
     invariant laws.keeps(old verdicts, verdicts) and (has_decided or verdicts == old verdicts)
 

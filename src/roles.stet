@@ -57,6 +57,7 @@ pub fn standing(
   }
 
   claim if result is :unknown { not laws.holds(history, verdicts, view, person, role) }
+  claim if result is not :lacking(_) { has_hope(history, verdicts, view, person, role) }
   claim if result is :lacking(lack) { laws.lacks(history, verdicts, view, person, role, lack) }
   claim if result is :unknown { verdicts.any(verdict => verdict is :undecided) }
 
@@ -65,6 +66,7 @@ pub fn standing(
   var so_far: Standing = :lacking(:never_granted)
   for done, grant in record {
     invariant so_far is not :held(_)
+    invariant if so_far is :unknown { has_hope(history, verdicts, view, person, role) }
     invariant every earlier in record[..done] {
       not laws.holds_by(history, verdicts, view, person, role, earlier)
     }
@@ -80,6 +82,11 @@ pub fn standing(
 
     if not is_grant(history, grant, role) { continue }
     next = grant_standing(history, verdicts, grant, removals)
+    prove if next is not :lacking(_) {
+      laws.gives(history, grant, person, role)
+        and not laws.has_fallen(history, verdicts, view, person, grant)
+    }
+
     if next is :held(_) { return next }
     if so_far is not :unknown { so_far = next }
   }
@@ -268,4 +275,19 @@ spec fn is_live(
   grant < history.actions.size
     and is_grant(history, grant, role)
     and not falls(history, verdicts, grant, removals)
+}
+
+// One of the person's grants hasn't fallen.
+pub spec fn has_hope(
+  history: History,
+  verdicts: [Verdict],
+  view: Size?,
+  person: Str,
+  role: Role,
+) -> Bool {
+  any grant in 0..history.actions.size {
+    laws.gives(history, grant, person, role)
+      and laws.is_in_view(history, view, grant)
+      and not laws.has_fallen(history, verdicts, view, person, grant)
+  }
 }

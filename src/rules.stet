@@ -1,4 +1,5 @@
 // Whether one action counts, given the verdicts on the others.
+import ./circle_laws { is_stuck }
 import ./history { History }
 import ./laws
 import ./roles { is_removal, standing }
@@ -9,6 +10,9 @@ pub fn decide(history: History, verdicts: [Verdict], at: Size) -> Verdict {
   require at < history.actions.size
   claim laws.is_lawful(history, verdicts, at, result)
   claim result is not :discarded(:outranked(_))
+  claim if result is :undecided and verdicts.size == history.actions.size {
+    is_stuck(history, verdicts, at)
+  }
 
   if at == 0 { return :counts }  // The founding needs nobody's permission.
 

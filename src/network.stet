@@ -1,9 +1,9 @@
 // A simulated network of peers, with delays, losses, splits and crashes. Time passes in ticks, and
 // all chance comes from one seed, so a run can be repeated exactly.
 import random
-import ./action { Change, Id, Name }
+import ./action { Action, Change, Id, Name }
 import ./action_set { ids_differ, same_heads_mean_the_same_actions }
-import ./peer { Message, Peer }
+import ./peer { Message, Peer, keeps_saved }
 
 // At 100, the peers would never get in sync.
 pub type Percent = Int where 0 <= it <= 99
@@ -33,6 +33,12 @@ pub type Network {
   arrivals: Map<Int, List<Envelope>> = Map(),  // By the tick in which they arrive.
   pub readonly totals: Totals = Totals {},
 }
+  claim every method { keep_saved(old @nodes, @nodes) }
+
+// No peer has lost an action that it had saved.
+spec fn keep_saved(before: [Node], after: [Node]) -> Bool {
+  before.size == after.size and every at, node in before { keeps_saved(node.peer, after[at].peer) }
+}
 
 // The first peer has founded the group.
 pub fn Network.new(names: [Name], faults: Faults, seed: Int) -> Network {
@@ -51,6 +57,12 @@ pub fn Network.is_stopped(self, at: Size) -> Bool { @nodes[at].state is :stopped
 // Someone who acts while their peer is rebooting is taken to have started it by hand.
 pub fn Network.act(edit self, author: Size, change: Change, subject: Str) {
   require not @is_stopped(author)
+  claim any action: Action {
+    @peer(author).has_saved(action)
+      and action.verb == change
+      and action.subject == subject
+      and not (old self).peer(author).held.actions.has(action)
+  }
 
   @nodes[author].state = :running
   announcement = @nodes[author].peer.act(change, subject)

@@ -14,6 +14,23 @@ pub type Peer {
   disk: List<Action> = [],  // Only this survives a crash.
   unsaved: List<Action> = [],
 }
+  claim every action in @held.actions {
+    action.verb is :found or @disk.has(action) or @unsaved.has(action)
+  }
+  claim every action in @disk { @held.actions.has(action) }
+  claim every action in @unsaved { @held.actions.has(action) }
+  claim every method { keeps_saved(old self, self) }
+
+pub spec fn Peer.has_saved(self, action: Action) -> Bool {
+  claim if result { @held.actions.has(action) }
+
+  @disk.has(action)
+}
+
+// Nothing that had been saved is lost.
+pub spec fn keeps_saved(before: Peer, after: Peer) -> Bool {
+  every action in before.disk { after.disk.has(action) }
+}
 
 pub fn Peer.new(name: Str, founder: Str) -> Peer {
   Peer { name, founder, held: ActionSet.new(founder) }
@@ -22,6 +39,15 @@ pub fn Peer.new(name: Str, founder: Str) -> Peer {
 // Returns the message that announces the new action. By then it's saved, along with its past, so
 // every action that anyone has heard of is safe on at least one disk.
 pub fn Peer.act(edit self, change: Change, subject: Str) -> Message {
+  claim result is :actions(made)
+    and made.size == 1
+    and @has_saved(made[0])
+    and made[0].author == @name
+    and made[0].verb == change
+    and made[0].subject == subject
+  claim result is :actions(made) and made.all(one => not (old @held.actions).has(one))
+  claim every held in old @held.actions { held.verb is :found or @has_saved(held) }
+
   action = @held.act(@name, change, subject)
   @unsaved.push(action)
   @save()
@@ -30,6 +56,12 @@ pub fn Peer.act(edit self, change: Change, subject: Str) -> Message {
 
 // Returns the reply, if there is one.
 pub fn Peer.receive(edit self, message: Message) -> Message? {
+  // It forgets nothing, and makes nothing up.
+  claim every action in old @held.actions { @held.actions.has(action) }
+  claim every action in @held.actions {
+    (old @held.actions).has(action) or (message is :actions(sent) and sent.has(action))
+  }
+
   match message {
     :summary(ids) => {
       missing = @actions_beyond(ids)
@@ -79,7 +111,13 @@ fn Peer.actions_beyond(self, ids: [Id]) -> List<Action> {
 
 pub fn Peer.save(edit self) { @disk.append(replace(edit @unsaved, [])) }
 
-pub fn Peer.is_saved(self) -> Bool { @unsaved.is_empty() }
+pub fn Peer.is_saved(self) -> Bool {
+  claim if result {
+    every action in @held.actions { action.verb is :found or @has_saved(action) }
+  }
+
+  @unsaved.is_empty()
+}
 
 // Forgets everything in memory, and reads the disk again.
 pub fn Peer.crash(edit self) {

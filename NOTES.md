@@ -6,6 +6,9 @@
   removed by a junior one can, at any time, make a "concurrent" removal of the remover, and win. The
   spec's rule for two administrators requires this, so it's followed.
 - **What is seniority?** It's taken to be time as an administrator, and not time as a member.
+- **Does a promotion give seniority before its subject hears of it?** It's taken to, so that a duel goes
+  to whoever is listed first. But any administrator can backdate a promotion, and so reorder those who
+  were promoted after them.
 - **Who stays in a circle of three or more?** No outcome there treats every removal alike. The most
   senior person whom the circle would remove is spared, and the ordinary rules settle the rest.
 - **Can an author be forged?** The spec doesn't mention signatures, so an action's author is believed.

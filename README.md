@@ -52,24 +52,46 @@ Each action names, by their hashes, the latest actions that its author had seen.
 can't be read, and 3 if output was lost.
 
 ## What's proved, and what's tested
-Proved for every history (src/guarantees.stet, src/laws.stet and src/group.stet):
+Proved for every history (src/guarantees.stet, src/duel.stet, and the laws that src/group.stet claims):
 - Peers that hold the same actions reach the same verdicts, members and roles.
+- An author had seen just the parents that their action names, and what those had seen.
 - Apart from the founding, an action only counts if its author was an administrator in what they had
   seen, by the founding or a promotion that counts.
 - A removal that counts voids what its subject did at the same time. It never voids an action that it
   had seen.
-- An action is only discarded for a true reason. Where that's a circle, the proof only shows that the
-  action is a removal.
+- An action is only discarded for a true reason, and no verdict rests on itself.
+- A removal is only outranked in a circle of actions that wait on each other and that no other rule can
+  settle, and only if its subject is the most senior person whom that circle would remove.
+- When two administrators remove only each other, the senior one stays and the junior one is out, even
+  if neither had heard of the senior's first promotion. The proof covers a duel in which every other
+  removal was seen by both or had seen both, and in which both had seen any earlier promotion of the
+  junior that is void or was ended.
 - The members are just those with a founding, invitation or promotion that counts, and that no removal
   which counts has come after. Someone who was removed only has a role again from an author who had seen that.
-- The group always has an administrator.
+- The group always has an administrator. Administrators are listed first, by their earliest promotion
+  that stands.
+
+Proved of the peers and the network:
+- An action is saved as it's made, and no crash or anything else loses one that a peer has saved.
+- The heads are the actions that no other names as a parent, and two peers have the same heads exactly
+  when they hold the same actions.
+- When a `sync` ends, peers that can reach each other have saved the same actions. Every peer is in a
+  view, and only shares it with peers that hold the same actions.
+
+The last two suppose that no two different actions have the same SHA-256 hash. All of the proofs are
+about calls that return, and none shows that the program can't panic.
+
+Checked on every call, with a panic if it fails:
+- That a history lists each action once, after its parents.
+- That a circle is found whenever judging is stuck. A library's unproved search says where to look.
 
 Only tested:
-- Which removals lose a circle, and so that the senior of two administrators stays. The tests compare
-  with a plain model, on generated quarrels and on every pattern of removals among four administrators.
-- Who had seen what, which the proofs take from `History.saw`, and that judging always finishes.
-- That no delay, loss, split or crash loses an action, and that the peers then catch up.
-- Scripts, the order of the members, and the wording of the report.
+- Duels outside that proof, against the listed order, between administrators who hold different actions.
+- Which circle is settled first, and that all of its removals of the spared person lose. The tests
+  compare with a plain model, on generated quarrels and on every pattern of removals among four
+  administrators. The model finds circles much as the code does, but finds seniority another way.
+- That judging always finishes, and that a `sync` does, whatever the delays, losses, splits and crashes.
+- Scripts, the order of the plain members, and the text of the report.
 
 Actions aren't signed, so this is a simulation and not yet a defense against forgers. Judging takes
 time and memory that grow with the square of the history: 100,000 invitations take about a second and

@@ -1,5 +1,5 @@
 // What a verdict has to mean, stated for the proofs. Nothing here runs, or calls the code that it
-// judges, apart from `History.saw`.
+// judges, apart from `History.saw`, which history.stet ties to the parents.
 import ./history { History }
 import ./roles { Role }
 import ./verdict { Lack, Reason, Verdict }

@@ -148,10 +148,7 @@ proof fn holds_the_rest(a: ActionSet, b: ActionSet, from: Size) {
       prove b.depths.has(action.id)
     } else {
       prove not is_parent(a.actions, action.id)
-      prove b.head_ids().has(action.id)
     }
-
-    prove b.actions.any(held => held.id == action.id)
   }
 }
 

@@ -7,7 +7,7 @@ import ./circle_laws {
 }
 import ./history { History }
 import ./laws
-import ./links { Links, both_ways_make_a_loop, is_loop, leads, linked, mirrors }
+import ./links { Links, both_ways_make_a_loop, is_loop, linked, mirrors }
 import ./roles { is_grant, is_removal, promotions_in_play, stakes, standing }
 import ./rules
 import ./verdict { Verdict }
@@ -98,19 +98,7 @@ pub proof fn a_loop_of_waits_is_a_circle(
   require are_waits(history, verdicts, waits) and is_loop(waits, circle)
   claim is_circle(history, verdicts, circle)
 
-  prove every at in circle {
-    every other: Size {
-      leads(waits, at, other) == circle_laws.waits_on(history, verdicts, at, other)
-    }
-  }
-
-  prove every at in circle {
-    circle.any(other => circle_laws.waits_on(history, verdicts, other, at))
-  }
-
-  prove every side: List<Size> { has_way_out(history, verdicts, circle, side) } by {
-    prove links.has_way_out(waits, circle, side)
-  }
+  prove every side: List<Size> { has_way_out(history, verdicts, circle, side) }
 }
 
 // The undecided actions that could change this one's verdict, or which of the promotions that its
@@ -126,6 +114,15 @@ fn waits_on(history: History, verdicts: [Verdict], at: Size) -> List<Size> {
   if action.verb is :promote
       and standing(history, verdicts, at, action.subject, :member) is :unknown {
     awaited += stakes(history, verdicts, at, action.subject, :member)
+  }
+
+  // If every grant to the subject has fallen, nothing is at stake. This step keeps the proof quick.
+  prove every other: Size {
+    if action.verb is :promote
+        and not laws.holds(history, verdicts, at, action.subject, :member)
+        and circle_laws.is_at_stake(history, verdicts, at, action.subject, :member, other) {
+      awaited.has(other)
+    }
   }
 
   awaited.filter(other => verdicts[other] is :undecided)

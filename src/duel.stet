@@ -129,6 +129,7 @@ pub proof fn the_senior_one_stays(group: Group, duel: Duel, authority: Size) {
     nothing_discards_the_senior(history, open, verdicts, duel, authority)
   }
 
+  // Its verdict follows from some earlier stage, and no stage can discard it. The rest follows.
   prove counts(verdicts, duel.by_senior)
   guarantees.a_removal_voids_concurrent_actions(group, duel.by_senior, duel.by_junior)
   guarantees.the_removed_stay_out(group, duel.junior, duel.by_senior)
@@ -167,14 +168,9 @@ proof fn nothing_discards_the_senior(
     and would_stand(history, verdicts, duel, duel.by_senior, duel.senior, :admin, authority)
   claim not is_discarded(verdicts, duel.by_senior)
 
-  prove is_stage(history, open, verdicts, duel)
-
   neither_counts_yet(history, open, verdicts, duel)
   it_has_not_fallen(history, open, verdicts, duel, duel.by_senior, duel.senior, :admin, authority)
   prove laws.is_lawful(history, open, duel.by_senior, verdicts[duel.by_senior])
-  prove every at in 0..history.actions.size {
-    if threatens(history, at, duel.by_senior) { at == duel.by_junior }
-  }
 
   if verdicts[duel.by_senior] is :discarded(:outranked(removals)) {
     prove every circle: List<Size> {
@@ -191,7 +187,7 @@ proof fn neither_counts_yet(history: History, open: [Verdict], verdicts: [Verdic
   require is_stage(history, open, verdicts, duel)
   claim not counts(open, duel.by_senior) and not counts(open, duel.by_junior)
 
-  prove threatens(history, duel.by_senior, duel.by_junior) and duel.by_junior != 0
+  // The junior's removal can't count until the senior's, which threatens it, has been discarded.
   prove laws.is_lawful(history, open, duel.by_junior, open[duel.by_junior])
 }
 
@@ -211,9 +207,6 @@ proof fn it_has_not_fallen(
   claim not has_fallen(history, open, view, person, grant)
   decreases grant
 
-  prove gives(history, grant, person, role) and would_count(history, verdicts, duel, grant)
-  prove laws.is_lawful(history, open, grant, open[grant])
-
   action = history.actions[grant]
   prove every earlier in 0..grant {
     if would_stand(history, verdicts, duel, grant, action.author, :admin, earlier) {
@@ -232,12 +225,6 @@ proof fn it_has_not_fallen(
   } by {
     it_has_not_fallen(history, open, verdicts, duel, grant, action.subject, :member, earlier)
   }
-
-  prove every at in 0..history.actions.size {
-    if threatens(history, at, grant) { not counts(open, at) }
-  }
-
-  prove not is_discarded(open, grant)
 }
 
 proof fn the_junior_is_not_most_senior(
@@ -252,7 +239,6 @@ proof fn the_junior_is_not_most_senior(
   require circle_laws.have_ranks(history, open, circle)
   claim not circle_laws.is_most_senior(history, open, circle, duel.junior)
 
-  neither_counts_yet(history, open, verdicts, duel)
   the_circle_is_the_duel(history, open, duel, circle)
   it_has_not_fallen(
     history, open, verdicts, duel, duel.by_senior, duel.senior, :admin, duel.promotion,
@@ -263,7 +249,6 @@ proof fn the_junior_is_not_most_senior(
       any grant in 0..=duel.promotion { gives_seniority(history, open, at, grant) }
     }
   } by {
-    prove is_senior_by(history, open, circle, duel.senior, history.actions.size)
     the_senior_keeps_their_rank(history, open, verdicts, duel, at)
   }
 
@@ -319,6 +304,8 @@ spec fn is_known(history: History, duel: Duel, at: Int) -> Bool {
   is_part(duel, at) or saw(history, duel.by_senior, at) or saw(history, duel.by_junior, at)
 }
 
+// Waiting never leads out of what both had seen, or what either had, or from the senior's side to
+// anything but the junior's removal.
 spec fn goes_back(history: History, duel: Duel, at: Size, other: Size) -> Bool {
   (not both_saw(history, duel, at) or both_saw(history, duel, other))
     and (not is_known(history, duel, at) or is_known(history, duel, other))
@@ -332,9 +319,6 @@ proof fn waiting_goes_back(history: History, open: [Verdict], duel: Duel, at: Si
   claim goes_back(history, duel, at, other)
 
   chain(history, duel.by_senior, at, other)
-  chain(history, duel.by_junior, at, other)
-  chain(history, other, duel.by_senior, at)
-  chain(history, other, duel.by_junior, at)
 }
 
 proof fn chain(history: History, last: Size, middle: Size, first: Size) {
@@ -358,17 +342,6 @@ proof fn the_senior_keeps_their_rank(
   require is_by(history, at, duel.senior) and is_known(history, duel, at)
   require any grant in 0..at { gives_seniority(history, open, at, grant) }
   claim any grant in 0..=duel.promotion { gives_seniority(history, open, at, grant) }
-
-  prove every other in 0..history.actions.size {
-    if removes(history, other, duel.senior) and counts(open, other) and saw(history, at, other) {
-      saw(history, duel.by_senior, other)
-    }
-  } by {
-    chain(history, duel.by_senior, at, other)
-    chain(history, duel.by_junior, at, other)
-  }
-
-  prove if duel.promotion < at { gives_seniority(history, open, at, duel.promotion) }
 }
 
 // An earlier promotion of the junior has already fallen, or the circle would be waiting on it.

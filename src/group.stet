@@ -56,16 +56,10 @@ fn advance(history: History, edit verdicts: List<Verdict>, stuck: Size) {
   spec open = verdicts
   proof circles.a_loop_of_waits_is_a_circle(history, open, tangle.waits, circle)
   prove every at in circle { held_up.has(at) and circle_laws.is_open(open, at) }
-  prove every at in circle { is_stuck(history, open, at) }
   outranked = circles.outranked_removals(history, verdicts, circle)
   prove every at in outranked { is_outranked(history, open, circle, removals, at) }
   for at in outranked {
-    invariant laws.are_lawful(history, verdicts) and are_grounded(history, verdicts)
-    invariant laws.keeps(open, verdicts)
-
     verdict = Verdict.discarded(:outranked(removals))
-    prove is_outranked(history, open, circle, removals, at)
-    prove follows_from(history, open, at, verdict)
     settle(history, edit verdicts, at, verdict)
   }
 }
@@ -82,18 +76,10 @@ fn decide_each(history: History, edit verdicts: List<Verdict>, positions: [Size]
   }
 
   var has_decided = false
-  for done, at in positions {
-    invariant has_decided or every earlier in positions[..done] {
-      not circle_laws.is_open(verdicts, earlier) or is_stuck(history, verdicts, earlier)
-    }
-
-    invariant laws.are_lawful(history, verdicts) and are_grounded(history, verdicts)
-    invariant laws.keeps(old verdicts, verdicts) and (has_decided or verdicts == old verdicts)
-
+  for at in positions {
     if verdicts[at] is not :undecided { continue }
     verdict = rules.decide(history, verdicts, at)
     if verdict is :undecided { continue }
-    prove laws.keeps(verdicts, verdicts) and follows_from(history, verdicts, at, verdict)
     settle(history, edit verdicts, at, verdict)
     has_decided = true
   }

@@ -67,22 +67,13 @@ pub proof fn both_ways_make_a_loop(
   require ahead.all(node => behind.has(node)) and ahead.any(node => node != start)
   claim is_loop(forth, nodes)
 
-  prove is_closed(forth, nodes)
   prove every side: List<Size> { has_way_out(forth, nodes, side) } by {
     if not has_way_out(forth, nodes, side) {
-      prove every from in nodes {
-        every to: Size {
-          if side.has(from) and leads(forth, from, to) { side.has(to) }
-        }
-      }
-
       if side.has(start) {
         all_stay_inside(forth, ahead, side, start, ahead.size)
       } else {
         none_lead_out(forth, back, behind, nodes, side, start, behind.size)
       }
-
-      prove false
     }
   }
 

@@ -239,12 +239,6 @@ fn grant_standing(
       }
     }
 
-    invariant every later in removals[done..] {
-      not (history.saw(later, grant) and laws.counts(verdicts, later))
-    }
-
-    invariant is_known or not stands(history, verdicts, grant, removals)
-
     if not history.saw(removal, grant) { continue }
     if verdicts[removal] is :counts { return :lacking(:removed(removal)) }
     if verdicts[removal] is :undecided { is_known = false }

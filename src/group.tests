@@ -202,6 +202,19 @@ test "a circle that waits on another is settled after it" {
   ]
 }
 
+// cy is an administrator, and senior to dee, whether or not bob's promotion of him counts. So
+// nothing that ann does can void his removal of her.
+test "a repeated promotion doesn't draw a removal into a circle" {
+  steps = "ann invites cy, sync, bob promotes cy, ann invites dee, ann promotes cy, "
+    + "ann promotes dee, dee hears ann, cy hears ann, {each("cy hears cy", "cy hears bob")}, "
+    + "ann removes bob, cy removes ann, cy removes dee, dee removes cy"
+  expect ending(["bob"], steps) == [
+    "bob* cy*",
+    "ann removes bob: while cy removes ann",
+    "dee removes cy: outranked in a circle of 2",
+  ]
+}
+
 test "a new administrator can defend a senior one, but can't oust one" {
   ousting = "ann removes bob, bob invites cy, bob promotes cy, cy hears bob, cy removes ann"
   expect ending(["bob"], ousting) == [

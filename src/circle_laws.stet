@@ -50,6 +50,18 @@ pub spec fn is_at_stake(
       })
 }
 
+// The person isn't yet known to hold the role, and `other` bears on whether they do.
+spec fn decides_role(
+  history: History,
+  open: [Verdict],
+  at: Size,
+  person: Str,
+  role: Role,
+  other: Int,
+) -> Bool {
+  not holds(history, open, at, person, role) and is_at_stake(history, open, at, person, role, other)
+}
+
 // `other` is undecided, and would void the action, or decides a role that the action needs.
 pub spec fn waits_on(history: History, open: [Verdict], at: Size, other: Size) -> Bool {
   opaque
@@ -63,10 +75,8 @@ pub spec fn waits_on(history: History, open: [Verdict], at: Size, other: Size) -
   if at >= history.actions.size or not is_open(open, other) { return false }
   action = history.actions[at]
   threatens(history, other, at)
-    or is_at_stake(history, open, at, action.author, :admin, other)
-    or (action.verb is :promote
-      and not holds(history, open, at, action.subject, :member)
-      and is_at_stake(history, open, at, action.subject, :member, other))
+    or decides_role(history, open, at, action.author, :admin, other)
+    or (action.verb is :promote and decides_role(history, open, at, action.subject, :member, other))
 }
 
 // These actions are undecided, and wait on each other and on nothing else. However they're divided,

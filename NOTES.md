@@ -31,8 +31,10 @@
 - Of two promotions made at the same time, the one with the shorter chain of actions behind it is
   earlier, and then the one with the lower hash.
 - While a circle is open, a promotion whose fate hangs on that circle still gives seniority in it. One
-  that hangs on another circle waits for that, and if two circles wait for each other, the earlier is
-  settled first.
+  that hangs on another circle waits for that, and if two circles wait for each other, the one whose
+  last action is earlier is settled first.
+- A circle only has actions that could change each other's verdicts. A promotion that only bears on
+  someone's seniority draws nothing into one.
 - A peer never refuses to make an action. The rules judge it, and a later arrival can change the
   verdict: what I did after seeing my removal counts if that removal turns out to be void.
 - Inviting a member, or promoting an administrator, counts and changes nothing. Removing someone who

@@ -2,6 +2,7 @@
 // settled, so these speak of `open`, the verdicts as they were just before.
 import ./history { History }
 import ./laws { counts, gives, has_fallen, holds, holds_by, is_discarded, removes, saw, threatens }
+import ./links { ends_by }
 import ./roles { Role }
 import ./verdict { Reason, Verdict }
 
@@ -51,7 +52,7 @@ pub spec fn is_at_stake(
 }
 
 // The person isn't yet known to hold the role, and `other` bears on whether they do.
-spec fn decides_role(
+pub spec fn decides_role(
   history: History,
   open: [Verdict],
   at: Size,
@@ -87,11 +88,7 @@ pub spec fn is_circle(history: History, open: [Verdict], circle: [Size]) -> Bool
   (every at in circle {
     is_open(open, at) and circle.any(other => waits_on(history, open, other, at))
   })
-    and (every at in circle {
-      every other: Size {
-        if waits_on(history, open, at, other) { circle.has(other) }
-      }
-    })
+    and waits_within(history, open, circle)
     and every side: List<Size> { has_way_out(history, open, circle, side) }
 }
 
@@ -110,6 +107,72 @@ pub spec fn gives_seniority(history: History, open: [Verdict], at: Size, grant: 
   grant < at < history.actions.size
     and gives(history, grant, history.actions[at].author, :admin)
     and not has_fallen(history, open, at, history.actions[at].author, grant)
+}
+
+// It gives seniority so far, and no earlier promotion is sure to.
+pub spec fn may_rank(history: History, open: [Verdict], at: Size, grant: Int) -> Bool {
+  gives_seniority(history, open, at, grant)
+    and every earlier in 0..grant { not is_sure_seniority(history, open, at, earlier) }
+}
+
+// It counts, and every removal that would have ended it is discarded.
+pub spec fn is_sure_seniority(history: History, open: [Verdict], at: Size, grant: Int) -> Bool {
+  gives_seniority(history, open, at, grant)
+    and counts(open, grant)
+    and every other in 0..history.actions.size {
+      if would_end(history, at, grant, other) { is_discarded(open, other) }
+    }
+}
+
+// The author of `at` had seen this removal of themselves, which came after the grant.
+pub spec fn would_end(history: History, at: Size, grant: Int, removal: Int) -> Bool {
+  saw(history, at, removal)
+    and removes(history, removal, history.actions[at].author)
+    and saw(history, removal, grant)
+}
+
+// `other` is a promotion that may rank the author of `at`, or a removal that would end one.
+pub spec fn bears_on_rank(history: History, open: [Verdict], at: Size, other: Size) -> Bool {
+  opaque
+
+  may_rank(history, open, at, other) or any grant in 0..history.actions.size {
+    may_rank(history, open, at, grant) and would_end(history, at, grant, other)
+  }
+}
+
+// `other` is undecided, and could change the action's verdict or its author's seniority.
+pub spec fn is_held_up_by(history: History, open: [Verdict], at: Size, other: Size) -> Bool {
+  opaque
+
+  claim if waits_on(history, open, at, other) { result }
+
+  waits_on(history, open, at, other)
+    or (is_open(open, other) and bears_on_rank(history, open, at, other))
+}
+
+// The knot has the circle and all that holds it up, and no earlier part could be settled by itself.
+pub spec fn is_next(history: History, open: [Verdict], knot: [Size], circle: [Size]) -> Bool {
+  opaque
+
+  circle.all(at => knot.has(at))
+    and (every at in knot {
+      every other: Size {
+        if is_held_up_by(history, open, at, other) { knot.has(other) }
+      }
+    })
+    and every side: List<Size> {
+      if side.any(at => knot.has(at)) and waits_within(history, open, side) {
+        ends_by(circle, side)
+      }
+    }
+}
+
+pub spec fn waits_within(history: History, open: [Verdict], actions: [Size]) -> Bool {
+  every at in actions {
+    every other: Size {
+      if waits_on(history, open, at, other) { actions.has(other) }
+    }
+  }
 }
 
 pub spec fn is_by(history: History, at: Int, person: Str) -> Bool {
@@ -172,6 +235,7 @@ pub spec fn is_outranked(
   at < history.actions.size
     and removals.has(at)
     and is_circle(history, open, circle)
+    and (any knot: List<Size> { is_next(history, open, knot, circle) })
     and circle.all(other => is_stuck(history, open, other))
     and (every other: Size {
       removals.has(other)

@@ -3,129 +3,118 @@
 import graph
 import ./action { Name }
 import ./circle_laws {
-  gives_seniority, has_way_out, is_by, is_circle, is_most_senior, is_open, is_senior_by, is_target,
+  gives_seniority, has_way_out, is_by, is_circle, is_held_up_by, is_most_senior, is_next,
+  is_senior_by, is_target,
 }
 import ./history { History }
 import ./laws
-import ./links { Links, both_ways_make_a_loop, is_loop, linked, mirrors }
-import ./roles { is_grant, is_removal, promotions_in_play, stakes, standing }
+import ./links { Links, first_loop, is_closed, is_first_loop }
+import ./roles { Role, is_removal, promotions_in_play, rank_stakes, stakes, standing }
 import ./rules
 import ./verdict { Verdict }
 
 // An undecided action, and those that hold it up, directly or not.
-pub data Tangle {
+pub type Tangle {
   // Actions that hold each other up are in one knot, which is only held up by the knots before it.
-  knots: List<List<Size>>,
-  waits: Links,
+  pub readonly knots: List<List<Size>>,
+  pub readonly waits: Links,   // To what could change an action's verdict. Only these make circles.
+  pub readonly delays: Links,  // To that, and to what could only change its author's seniority.
 }
+  claim every at, awaited in @waits {
+    @delays.get(at) is some(holdups) and awaited.all(other => holdups.has(other))
+  }
 
-pub spec fn are_waits(history: History, verdicts: [Verdict], waits: Links) -> Bool {
-  every at, awaited in waits {
+pub spec fn are_links(history: History, verdicts: [Verdict], waits: Links, delays: Links) -> Bool {
+  (every at, awaited in waits {
     every other: Size {
       awaited.has(other) == circle_laws.waits_on(history, verdicts, at, other)
     }
-  }
+  })
+    and every at, holdups in delays {
+      waits.has(at) and every other: Size {
+        holdups.has(other) == is_held_up_by(history, verdicts, at, other)
+      }
+    }
 }
 
 pub fn Tangle.of(history: History, verdicts: [Verdict], start: Size) -> Tangle {
-  claim are_waits(history, verdicts, result.waits)
+  claim are_links(history, verdicts, result.waits, result.delays)
 
-  var edges = List<(Size, Size)>(), waits = Links()
+  var edges = List<(Size, Size)>(), waits = Links(), delays = Links()
   reached = graph.reachable([start], at => {
-    invariant are_waits(history, verdicts, waits)
+    invariant are_links(history, verdicts, waits, delays)
 
     waits[at] = waits_on(history, verdicts, at)
-    delays = waits[at] + unheard_promotions(history, verdicts, at)
-    for other in delays { edges.push((at, other)) }
-    delays
+    delays[at] =
+      waits[at] + rank_stakes(history, verdicts, at).filter(other => verdicts[other] is :undecided)
+    for other in delays[at] { edges.push((at, other)) }
+    delays[at]
   })
 
   knots = graph.strongly_connected_components(reached.keys(), edges).map(knot => knot.sorted())
-  Tangle { knots, waits }
+  Tangle { knots, waits, delays }
 }
 
-// These can't void the action, but they hold it up until its author's seniority is known.
-fn unheard_promotions(history: History, verdicts: [Verdict], at: Size) -> List<Size> {
-  open = history.done_to(history.actions[at].author).filter(
-    other => other < at
-      and verdicts[other] is :undecided
-      and is_grant(history, other, :admin)
-      and not history.saw(at, other)
-  )
-  if open.is_empty() { return [] }
-  promotions_in_play(history, verdicts, at).filter(grant => open.has(grant))
-}
-
-// Returns the earliest actions in the first knot that all wait on each other, and on nothing else.
-// That's the whole knot, unless a promotion that someone hadn't heard of has tied more into it.
+// Returns actions in the first knot that all wait on each other, and on nothing else. That's the
+// whole knot, unless a question of seniority has tied more into it.
 pub fn Tangle.first_circle(self) -> List<Size> {
-  claim is_loop(@waits, result)
-  claim @knots.size > 0 and every at in result { @knots[0].has(at) }
-
-  var waiters = Links()
-  for at in @knots[0] {
-    invariant mirrors(waiters, @waits)
-    invariant every _, sources in waiters { sources.all(source => @knots[0].has(source)) }
-
-    for other in @waits[at] {
-      invariant mirrors(waiters, @waits)
-      invariant every _, sources in waiters { sources.all(source => @knots[0].has(source)) }
-
-      waiters.get_or_insert(other, []).push(at)
-    }
+  claim @knots.size > 0 and is_first_loop(@waits, @knots[0], result)
+  claim every at in @knots[0] {
+    @delays.has(at) and @delays[at].all(other => @knots[0].has(other))
   }
 
-  for start in @knots[0] {
-    ahead = linked(@waits, start)
-    behind = linked(waiters, start)
-    if ahead.size > 1 and behind.has_all(ahead) {
-      circle = ahead.keys().sorted()
-      proof both_ways_make_a_loop(@waits, waiters, ahead.keys(), behind.keys(), circle, start)
-      prove every at in behind.keys() { @knots[0].has(at) }
-      return circle
-    }
+  knot = Set.of(@knots[0])
+  if knot.any(at => @delays[at].any(other => not knot.has(other))) {
+    panic("the first knot is held up by nothing outside itself")
   }
 
-  panic("the first knot waits on nothing outside itself")
+  first_loop(@waits, @knots[0])
 }
 
-pub proof fn a_loop_of_waits_is_a_circle(
+pub proof fn the_first_loop_is_the_next_circle(
   history: History,
   verdicts: [Verdict],
-  waits: Links,
+  tangle: Tangle,
+  knot: [Size],
   circle: [Size],
 ) {
-  require are_waits(history, verdicts, waits) and is_loop(waits, circle)
-  claim is_circle(history, verdicts, circle)
+  require are_links(history, verdicts, tangle.waits, tangle.delays)
+  require is_first_loop(tangle.waits, knot, circle)
+  require every at in knot {
+    tangle.delays.has(at) and tangle.delays[at].all(other => knot.has(other))
+  }
+
+  claim is_circle(history, verdicts, circle) and is_next(history, verdicts, knot, circle)
 
   prove every side: List<Size> { has_way_out(history, verdicts, circle, side) }
+  prove every side: List<Size> {
+    if circle_laws.waits_within(history, verdicts, side) { is_closed(tangle.waits, side) }
+  }
 }
 
-// The undecided actions that could change this one's verdict, or which of the promotions that its
-// author had seen is the earliest to stand.
+// The undecided actions that could change this one's verdict.
 fn waits_on(history: History, verdicts: [Verdict], at: Size) -> List<Size> {
   claim every other: Size {
     result.has(other) == circle_laws.waits_on(history, verdicts, at, other)
   }
 
   action = history.actions[at]
-  var awaited = rules.threats(history, at)
-  awaited += stakes(history, verdicts, at, action.author, :admin)
-  if action.verb is :promote
-      and standing(history, verdicts, at, action.subject, :member) is :unknown {
-    awaited += stakes(history, verdicts, at, action.subject, :member)
-  }
-
-  // If every grant to the subject has fallen, nothing is at stake. This step keeps the proof quick.
-  prove every other: Size {
-    if action.verb is :promote
-        and not laws.holds(history, verdicts, at, action.subject, :member)
-        and circle_laws.is_at_stake(history, verdicts, at, action.subject, :member, other) {
-      awaited.has(other)
-    }
+  var awaited = rules.threats(history, at) + doubts(history, verdicts, at, action.author, :admin)
+  if action.verb is :promote {
+    awaited += doubts(history, verdicts, at, action.subject, :member)
   }
 
   awaited.filter(other => verdicts[other] is :undecided)
+}
+
+// What a role hangs on, unless it's known to be held.
+fn doubts(history: History, verdicts: [Verdict], at: Size, person: Str, role: Role) -> List<Size> {
+  claim every other: Size {
+    result.has(other) == circle_laws.decides_role(history, verdicts, at, person, role, other)
+  }
+
+  if standing(history, verdicts, at, person, role) is :held(_) { return [] }
+  stakes(history, verdicts, at, person, role)
 }
 
 // Of the people that a circle would remove, the most senior is spared. Returns its removals of that

@@ -1,8 +1,8 @@
 // When two administrators remove only each other, the senior one stays. This proves it from what a
 // Group claims of its verdicts, and never looks at how circles are found or ranked.
 import ./circle_laws {
-  follows_from, gives_seniority, has_way_out, is_by, is_circle, is_open, is_outranked, is_senior_by,
-  is_target, waits_on,
+  follows_from, gives_seniority, has_way_out, is_by, is_circle, is_held_up_by, is_next, is_open,
+  is_outranked, is_senior_by, is_sure_seniority, is_target, waits_on,
 }
 import ./group { Group }
 import ./guarantees
@@ -177,7 +177,11 @@ proof fn nothing_discards_the_senior(
       not is_outranked(history, open, circle, removals, duel.by_senior)
     } by {
       if is_outranked(history, open, circle, removals, duel.by_senior) {
-        the_junior_is_not_most_senior(history, open, verdicts, duel, circle)
+        prove every knot: List<Size> { not is_next(history, open, knot, circle) } by {
+          if is_next(history, open, knot, circle) {
+            the_junior_is_not_most_senior(history, open, verdicts, duel, knot, circle)
+          }
+        }
       }
     }
   }
@@ -232,14 +236,17 @@ proof fn the_junior_is_not_most_senior(
   open: [Verdict],
   verdicts: [Verdict],
   duel: Duel,
+  knot: [Size],
   circle: [Size],
 ) {
   require is_stage(history, open, verdicts, duel) and is_senior(history, verdicts, duel)
+  require is_next(history, open, knot, circle)
   require is_circle(history, open, circle) and circle.has(duel.by_senior)
   require circle_laws.have_ranks(history, open, circle)
   claim not circle_laws.is_most_senior(history, open, circle, duel.junior)
 
   the_circle_is_the_duel(history, open, duel, circle)
+  the_past_is_settled_first(history, open, duel, knot, circle)
   it_has_not_fallen(
     history, open, verdicts, duel, duel.by_senior, duel.senior, :admin, duel.promotion,
   )
@@ -257,7 +264,7 @@ proof fn the_junior_is_not_most_senior(
     not gives_seniority(history, open, duel.by_junior, grant)
   } by {
     if gives_seniority(history, open, duel.by_junior, grant) {
-      no_earlier_rank(history, open, verdicts, duel, circle, grant)
+      no_earlier_rank(history, open, verdicts, duel, knot, grant)
     }
   }
 
@@ -297,6 +304,33 @@ proof fn the_circle_is_the_duel(history: History, open: [Verdict], duel: Duel, c
     prove circle.any(at => waits_on(history, open, at, duel.by_senior))
     prove false
   }
+}
+
+// Nothing that both had seen is still holding up their circle.
+proof fn the_past_is_settled_first(
+  history: History,
+  open: [Verdict],
+  duel: Duel,
+  knot: [Size],
+  circle: [Size],
+) {
+  require is_duel(history, duel)
+    and is_next(history, open, knot, circle)
+    and circle.has(duel.by_senior)
+  claim every at in knot { not both_saw(history, duel, at) }
+
+  prove every at: Size {
+    every other: Size {
+      if waits_on(history, open, at, other) { goes_back(history, duel, at, other) }
+    }
+  } by {
+    waiting_goes_back(history, open, duel, at, other)
+  }
+
+  shared = knot.filter(at => both_saw(history, duel, at))
+  prove circle_laws.waits_within(history, open, shared)
+  prove every at in shared { at < duel.by_senior }
+  prove not shared.any(at => knot.has(at))
 }
 
 // One of the two made this action, or had seen it.
@@ -344,48 +378,47 @@ proof fn the_senior_keeps_their_rank(
   claim any grant in 0..=duel.promotion { gives_seniority(history, open, at, grant) }
 }
 
-// An earlier promotion of the junior has already fallen, or the circle would be waiting on it.
+// An earlier promotion of the junior has already fallen, or it would be holding up the circle.
 proof fn no_earlier_rank(
   history: History,
   open: [Verdict],
   verdicts: [Verdict],
   duel: Duel,
-  circle: [Size],
+  knot: [Size],
   grant: Size,
 ) {
   require is_stage(history, open, verdicts, duel) and is_senior(history, verdicts, duel)
-  require is_circle(history, open, circle) and circle.has(duel.by_junior)
-  require every at in circle { not both_saw(history, duel, at) }
+  require every other: Size {
+    if is_held_up_by(history, open, duel.by_junior, other) { knot.has(other) }
+  }
+
+  require every at in knot { not both_saw(history, duel, at) }
   require grant <= duel.promotion
   claim not gives_seniority(history, open, duel.by_junior, grant)
 
   if gives_seniority(history, open, duel.by_junior, grant) {
     prove grant < duel.promotion and both_saw(history, duel, grant)
     prove every earlier in 0..=grant {
-      not laws.holds_by(history, open, duel.by_junior, duel.junior, :admin, earlier)
+      not is_sure_seniority(history, open, duel.by_junior, earlier)
     } by {
       if gives(history, earlier, duel.junior, :admin) {
         prove has_fallen(history, verdicts, duel.by_junior, duel.junior, earlier)
       }
     }
 
-    prove circle_laws.is_in_play(history, open, duel.by_junior, duel.junior, :admin, grant)
-    prove every other: Size {
-      if waits_on(history, open, duel.by_junior, other) { not both_saw(history, duel, other) }
+    prove circle_laws.may_rank(history, open, duel.by_junior, grant)
+    prove not is_open(open, grant) by {
+      prove not is_held_up_by(history, open, duel.by_junior, grant)
     }
 
-    prove not is_open(open, grant) by { prove not waits_on(history, open, duel.by_junior, grant) }
     prove every other in 0..history.actions.size {
-      if removes(history, other, duel.junior)
-          and saw(history, duel.by_junior, other)
-          and saw(history, other, grant) {
-        is_discarded(open, other)
-      }
+      if circle_laws.would_end(history, duel.by_junior, grant, other) { is_discarded(open, other) }
     } by {
-      prove both_saw(history, duel, other) and not waits_on(history, open, duel.by_junior, other)
-      prove circle_laws.is_at_stake(history, open, duel.by_junior, duel.junior, :admin, other)
+      prove both_saw(history, duel, other)
+        and not is_held_up_by(history, open, duel.by_junior, other)
+      prove circle_laws.bears_on_rank(history, open, duel.by_junior, other)
     }
 
-    prove laws.holds_by(history, open, duel.by_junior, duel.junior, :admin, grant)
+    prove is_sure_seniority(history, open, duel.by_junior, grant)
   }
 }

@@ -54,7 +54,7 @@ fn advance(history: History, edit verdicts: List<Verdict>, stuck: Size) {
   circle = tangle.first_circle()
   removals = circle.filter(at => is_removal(history, at))
   spec open = verdicts
-  proof circles.a_loop_of_waits_is_a_circle(history, open, tangle.waits, circle)
+  proof circles.the_first_loop_is_the_next_circle(history, open, tangle, tangle.knots[0], circle)
   prove every at in circle { held_up.has(at) and circle_laws.is_open(open, at) }
   outranked = circles.outranked_removals(history, verdicts, circle)
   prove every at in outranked { is_outranked(history, open, circle, removals, at) }

@@ -4,10 +4,130 @@ import graph
 pub type Links = Map<Size, List<Size>>
 
 // Returns `start` and all that it leads to.
-pub fn linked(links: Links, start: Size) -> Set<Size> {
+fn linked(links: Links, start: Size) -> Set<Size> {
   claim is_search(links, start, result.keys())
 
   graph.reachable([start], at => links.get(at) else [])
+}
+
+// Of the loops among these nodes, returns the one that ends first.
+pub fn first_loop(links: Links, nodes: [Size]) -> List<Size> {
+  proved require is_closed(links, nodes)
+  claim is_first_loop(links, nodes, result)
+
+  var left = copy nodes
+  loop {
+    invariant is_closed(links, left) and left.all(node => nodes.has(node))
+    invariant every side: List<Size> {
+      if side.any(node => nodes.has(node)) and is_closed(links, side) {
+        side.any(node => left.has(node)) or ends_by(left, side)
+      }
+    }
+
+    // Whatever doesn't lead to the last node leads to a loop that ends before it.
+    last = left.max() else panic("there are some nodes")
+    apart = apart_from(links, left, last)
+    prove every side: List<Size> {
+      if side.has(last) { ends_by(left, side) }
+    }
+
+    if apart.is_empty() {
+      found = loop_through(links, left, last)
+      prove every side: List<Size> {
+        if ends_by(left, side) { ends_by(found, side) }
+      }
+
+      return found
+    }
+
+    prove every side: List<Size> {
+      if ends_by(left, side) { ends_by(apart, side) }
+    }
+
+    left = apart
+  }
+}
+
+// The nodes that don't lead to `end`.
+fn apart_from(links: Links, nodes: [Size], end: Size) -> List<Size> {
+  proved require is_closed(links, nodes)
+  claim is_closed(links, result) and result.all(node => nodes.has(node))
+  claim every side: List<Size> {
+    if side.any(node => nodes.has(node)) and is_closed(links, side) {
+      side.any(node => result.has(node)) or side.has(end)
+    }
+  }
+
+  back = turned_around(links, nodes)
+  behind = linked(back, end)
+  prove every side: List<Size> {
+    if is_closed(links, side) and side.any(node => behind.has(node)) { side.has(end) }
+  } by {
+    if not side.has(end) {
+      none_lead_out(links, back, behind.keys(), side, side, end, behind.size)
+    }
+  }
+
+  prove every from in nodes {
+    every to: Size {
+      if leads(links, from, to) and behind.has(to) { behind.has(from) }
+    }
+  } by {
+    prove leads(back, to, from) and behind.keys().has(to)
+    prove behind.keys().has(from)
+  }
+
+  nodes.filter(node => not behind.has(node))
+}
+
+fn loop_through(links: Links, nodes: [Size], start: Size) -> List<Size> {
+  proved require is_closed(links, nodes) and nodes.has(start)
+  claim is_loop(links, result) and result.all(node => nodes.has(node))
+
+  back = turned_around(links, nodes)
+  ahead = linked(links, start)
+  behind = linked(back, start)
+  if ahead.size < 2 or not behind.has_all(ahead) { panic("the start is in a loop") }
+  found = ahead.keys().sorted()
+  prove ahead.keys()[0] != ahead.keys()[1]
+  proof all_stay_inside(links, ahead.keys(), nodes, start, ahead.size)
+  proof both_ways_make_a_loop(links, back, ahead.keys(), behind.keys(), found, start)
+  found
+}
+
+// The links from these nodes, each in the other direction.
+fn turned_around(links: Links, nodes: [Size]) -> Links {
+  claim mirrors(result, links)
+  claim every from in nodes {
+    every to: Size {
+      if leads(links, from, to) { leads(result, to, from) }
+    }
+  }
+
+  var back = Links()
+  for done, from in nodes {
+    invariant mirrors(back, links)
+    invariant every earlier in nodes[..done] {
+      every to: Size {
+        if leads(links, earlier, to) { leads(back, to, earlier) }
+      }
+    }
+
+    for count, to in links[from] {
+      invariant mirrors(back, links)
+      invariant every earlier in nodes[..done] {
+        every other: Size {
+          if leads(links, earlier, other) { leads(back, other, earlier) }
+        }
+      }
+
+      invariant every other in links[from][..count] { leads(back, other, from) }
+
+      back.get_or_insert(to, []).push(from)
+    }
+  }
+
+  back
 }
 
 pub spec fn leads(links: Links, from: Size, to: Size) -> Bool {
@@ -15,7 +135,7 @@ pub spec fn leads(links: Links, from: Size, to: Size) -> Bool {
 }
 
 // Each of the `back` links is one of the `forth` links, turned around.
-pub spec fn mirrors(back: Links, forth: Links) -> Bool {
+spec fn mirrors(back: Links, forth: Links) -> Bool {
   every to, sources in back {
     every from in sources { leads(forth, from, to) }
   }
@@ -53,8 +173,21 @@ pub spec fn is_loop(links: Links, nodes: [Size]) -> Bool {
     and every side: List<Size> { has_way_out(links, nodes, side) }
 }
 
+pub spec fn ends_by(nodes: [Size], others: [Size]) -> Bool {
+  any last in others {
+    every node in nodes { node <= last }
+  }
+}
+
+// It's a loop among these nodes, and no part of them that leads nowhere else ends before it does.
+pub spec fn is_first_loop(links: Links, nodes: [Size], found: [Size]) -> Bool {
+  is_loop(links, found) and found.all(node => nodes.has(node)) and every side: List<Size> {
+    if side.any(node => nodes.has(node)) and is_closed(links, side) { ends_by(found, side) }
+  }
+}
+
 // If all that `start` leads to also leads back to it, that's a loop.
-pub proof fn both_ways_make_a_loop(
+proof fn both_ways_make_a_loop(
   forth: Links,
   back: Links,
   ahead: [Size],

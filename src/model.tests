@@ -96,7 +96,11 @@ fn Model.candidates(self, at: Int, person: Str, verb: Verb) -> List<Int> {
 fn Model.depends_on(self, at: Int) -> List<Int> {
   if @counts[at] != :maybe { return [] }
   action = @actions[at]
-  var grants = @candidates(at, action.author, :promote)
+  var grants = List<Int>()
+  if @holds(at, action.author, :promote) == :maybe {
+    grants += @candidates(at, action.author, :promote)
+  }
+
   if action.verb == :promote and @holds(at, action.subject, :invite) == :maybe {
     grants += @candidates(at, action.subject, :invite)
   }
@@ -105,15 +109,14 @@ fn Model.depends_on(self, at: Int) -> List<Int> {
   others.filter(other => @counts[other] == :maybe)
 }
 
-// The undecided promotions of this action's author, seen or not, with no earlier one that stands.
-fn Model.open_promotions(self, at: Int) -> List<Int> {
+// What's undecided about the promotions of this action's author, seen or not, that could be the
+// first to stand.
+fn Model.rank_depends_on(self, at: Int) -> List<Int> {
   if @counts[at] != :maybe { return [] }
-  grants = @grants(none, @actions[at].author, :promote)
+  live = @grants(none, @actions[at].author, :promote)
     .filter(grant => grant < at and @stands(at, grant) != :no)
-  grants.filter(
-    grant => @counts[grant] == :maybe
-      and not grants.any(other => other < grant and @stands(at, other) == :yes)
-  )
+  grants = live.filter(grant => not live.any(other => other < grant and @stands(at, other) == :yes))
+  (grants + grants.flat_map(grant => @endings(at, grant))).filter(other => @counts[other] == :maybe)
 }
 
 // Whether `at` leads back to itself, and to nothing that doesn't lead back.
@@ -124,13 +127,14 @@ fn is_in_last_loop(leads: Relation, at: Int) -> Bool {
 // It takes the last knot that it can, where the real code takes the first that it meets.
 fn Model.next_circle(self) -> List<Int> {
   needs = @all().map(at => @depends_on(at))
-  promotions = @all().map(at => @open_promotions(at))
+  ranks = @all().map(at => @rank_depends_on(at))
   leads = closure(@actions.size, (a, b) => needs[a].has(b))
-  delays = closure(@actions.size, (a, b) => needs[a].has(b) or promotions[a].has(b))
+  delays = closure(@actions.size, (a, b) => needs[a].has(b) or ranks[a].has(b))
   knot = @all().last_where(at => is_in_last_loop(delays, at)) else panic("there's no knot")
-  start = @all().first_where(at => delays[knot][at] and is_in_last_loop(leads, at))
-    else panic("there's no circle")
-  @all().filter(at => leads[start][at])
+  last = @all().first_where(
+    at => delays[knot][at] and is_in_last_loop(leads, at) and not leads[at][at + 1..].has(true)
+  ) else panic("there's no circle")
+  @all().filter(at => leads[last][at])
 }
 
 // Seniority as a user would work it out. Suppose that no removal which is still open had been made,

@@ -1,6 +1,8 @@
 // Whether a person holds a role, given the verdicts that have been reached so far.
 import ./action { Verb }
-import ./circle_laws { gives_seniority, is_at_stake, is_in_play }
+import ./circle_laws {
+  bears_on_rank, gives_seniority, is_at_stake, is_in_play, is_sure_seniority, may_rank,
+}
 import ./history { History }
 import ./laws
 import ./verdict { Lack, Verdict }
@@ -139,6 +141,8 @@ pub fn promotions_in_play(history: History, verdicts: [Verdict], at: Size) -> Li
       and every grant in 0..first { not gives_seniority(history, verdicts, at, grant) }
   }
 
+  claim every grant: Size { result.has(grant) == may_rank(history, verdicts, at, grant) }
+
   author = history.actions[at].author
   earlier = history.done_to(author).filter(other => other < at)
   removals = earlier.filter(other => is_removal(history, other) and history.saw(at, other))
@@ -151,7 +155,23 @@ pub fn promotions_in_play(history: History, verdicts: [Verdict], at: Size) -> Li
     if gives_seniority(history, verdicts, at, grant) { earlier.has(grant) }
   }
 
+  prove every grant in earlier {
+    (is_grant(history, grant, :admin) and stands(history, verdicts, grant, removals))
+      == is_sure_seniority(history, verdicts, at, grant)
+  }
+
   in_play(history, verdicts, earlier, removals, :admin)
+}
+
+// Those promotions, and the removals that would end them.
+pub fn rank_stakes(history: History, verdicts: [Verdict], at: Size) -> List<Size> {
+  claim every other: Size {
+    result.has(other) == bears_on_rank(history, verdicts, at, other)
+  }
+
+  grants = promotions_in_play(history, verdicts, at)
+  grants + record_of(history, at, history.actions[at].author)
+    .filter(other => is_removal(history, other) and grants.any(grant => history.saw(other, grant)))
 }
 
 // The grants in `record` that haven't fallen, as far as the first that stands.

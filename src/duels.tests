@@ -39,6 +39,16 @@ test "a duel waits for another that decides whether such a promotion is void" {
     == ["ann cy bob", "ann cy"]
 }
 
+// dee's promotion of cy is void, since eve removed dee. cy made eve an administrator, and bob
+// hasn't heard of that, so the duel puts it all in doubt.
+const void_promotion = "ann invites eve, sync, dee promotes cy, ann invites zed, ann promotes bob, "
+  + "ann promotes cy, bob hears ann, cy hears ann, cy promotes eve, eve hears cy, eve removes dee"
+
+test "a void promotion gives no seniority, even if the duel puts its fate in doubt" {
+  expect before_and_after_duel("{opening}, {void_promotion}, {each("cy hears cy", "cy hears eve")}")
+    == ["ann bob cy eve", "ann dee bob"]
+}
+
 test "a promotion that nobody in an old duel had heard of doesn't undo a later removal" {
   var story = Story.new()
   story.tell("{opening}, ann promotes bob")

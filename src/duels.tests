@@ -1,6 +1,6 @@
 // Duels between administrators who hold different actions. These tests have no idea of seniority of
 // their own. They expect the winner to be whoever the report listed first before the duel.
-import ./action { Action, Id }
+import ./action { Action }
 import ./group { Group }
 import ./stories { Story }
 
@@ -79,23 +79,15 @@ test "a duel that other removals hang on can be part of a larger circle" {
   expect admins_of(Group.of(story.actions())) == ["ann", "eve", "cy"]
 }
 
-fn removals_that_count(group: Group) -> Set<Id> {
-  var found = Set<Id>()
-  for at, action in group.history.actions {
-    if action.verb is :remove and group.verdicts[at] is :counts { found.add(action.id) }
-  }
-
-  found
-}
-
-// Whether this removal would count if it weren't answered, and leave the other removals as they
-// are.
-fn is_plain_removal(start: Story, author: Str, subject: Str) -> Bool {
+// Whether this removal would count, and leave its author in, if it weren't answered.
+fn works_unanswered(start: Story, author: Str, subject: Str) -> Bool {
   var story = copy start
   story.act(author, :remove, subject)
-  before = removals_that_count(Group.of(start.actions()))
-  after = removals_that_count(Group.of(story.actions()))
-  after.has_all(before) and after.size == before.size + 1
+  group = Group.of(story.actions())
+  before = start.actions()
+  removal = group.history.actions.find_where(action => not before.has(action))
+    else panic("it has just been made")
+  group.verdicts[removal] is :counts and group.member(author)?.role == :admin
 }
 
 // Whether a duel that followed these actions has drawn a third removal into its circle.
@@ -113,8 +105,8 @@ fn expect_listed_first_to_win(start: Story) -> Int {
   var duels = 0
   for rank, senior in admins {
     for junior in admins[rank + 1..] {
-      if not is_plain_removal(start, senior, junior) { continue }
-      if not is_plain_removal(start, junior, senior) { continue }
+      if not works_unanswered(start, senior, junior) { continue }
+      if not works_unanswered(start, junior, senior) { continue }
       var story = copy start
       story.tell("{senior} removes {junior}, {junior} removes {senior}")
       group = Group.of(story.actions())
@@ -138,4 +130,12 @@ test "such stories have plenty of duels" {
   }
 
   expect duels >= 200
+}
+
+// Only about one story in 300 has a seniority that its duel puts in doubt, so this takes many.
+test "the one who is listed first wins, even if other removals hang on the duel" {
+  set_time_limit(120s)
+  var duels = 0
+  for seed in 0..2000 { duels += expect_listed_first_to_win(Story.recruiting(seed)) }
+  expect duels >= 6000
 }

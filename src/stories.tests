@@ -98,6 +98,36 @@ pub fn Story.drifting(seed: Int, steps: Int) -> Story {
   story
 }
 
+// ann and dee each promote bob and cy, in their own order. Then people recruit others, who remove
+// someone. So seniority often hangs on a removal, and that removal on who recruited its author.
+pub fn Story.recruiting(seed: Int) -> Story {
+  var rng = random.new(seed), story = Story.new()
+  story.tell("ann invites bob, ann invites cy, ann invites dee, ann invites eve, ann promotes dee, sync")
+  for founder in ["ann", "dee"] {
+    var order = ["promotes bob", "promotes cy", "invites zed"]
+    rng.shuffle(edit order)
+    for deed in order { story.tell("{founder} {deed}") }
+    for listener in ["bob", "cy"] {
+      if rng.chance(0.7) { story.hear(listener, founder) }
+    }
+  }
+
+  for _ in 0..rng.between(1, 4) {
+    patron = people[rng.below(people.size)]
+    recruit = if rng.chance(0.5) { people[4] } else { people[rng.below(people.size)] }
+    target = people[rng.below(people.size)]
+    story.tell("{patron} promotes {recruit}, {recruit} hears {patron}, {recruit} removes {target}")
+    match rng.below(4) {
+      0 => story.act(target, :remove, recruit)
+      1 => story.tell("{recruit} invites {target}, {recruit} promotes {target}, {target} hears {recruit}")
+      2 => story.hear(patron, recruit)
+      else => {}
+    }
+  }
+
+  story
+}
+
 // Adds three pairs of people who remove each other, whatever they've heard.
 pub fn Story.with_feud(take self, seed: Int) -> Story {
   var rng = random.stream(seed, 1)

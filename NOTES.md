@@ -30,9 +30,11 @@
   that had seen that action doesn't change who wins.
 - Of two promotions made at the same time, the one with the shorter chain of actions behind it is
   earlier, and then the one with the lower hash.
-- While a circle is open, a promotion whose fate hangs on that circle still gives seniority in it. One
-  that hangs on another circle waits for that, and if two circles wait for each other, the one whose
-  last action is earlier is settled first.
+- A circle goes by the seniority that people would have if its removals hadn't been made. A later
+  removal whose fate hangs on the circle doesn't sway that, and nor does one that it answers.
+- Seniority that hangs on another circle waits for that. If two circles wait for each other, the one
+  whose last action is earlier is settled first. It supposes an outcome for the other, in which every
+  undecided promotion gives seniority.
 - A circle only has actions that could change each other's verdicts. A promotion that only bears on
   someone's seniority draws nothing into one.
 - A peer never refuses to make an action. The rules judge it, and a later arrival can change the

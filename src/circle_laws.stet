@@ -223,6 +223,50 @@ pub spec fn is_most_senior(history: History, open: [Verdict], circle: [Size], pe
   }
 }
 
+// It's one of the circle's removals, or a removal that had seen one of them.
+pub spec fn is_in_dispute(history: History, circle: [Size], at: Size) -> Bool {
+  at < history.actions.size and history.actions[at].verb is :remove and any other in circle {
+    other == at or (saw(history, at, other) and history.actions[other].verb is :remove)
+  }
+}
+
+// `peace` has a verdict on all of the knot, as if the removals in dispute hadn't been made.
+pub spec fn is_peace(
+  history: History,
+  open: [Verdict],
+  knot: [Size],
+  circle: [Size],
+  peace: [Verdict],
+) -> Bool {
+  laws.are_lawful(history, peace) and only_decides(open, peace, knot) and every at in knot {
+    not is_open(peace, at)
+      and not (is_open(open, at) and is_in_dispute(history, circle, at) and counts(peace, at))
+  }
+}
+
+// Any verdict that has changed is on one of these actions, and was undecided.
+pub spec fn only_decides(before: [Verdict], after: [Verdict], actions: [Size]) -> Bool {
+  laws.keeps(before, after)
+    and every at, verdict in before { actions.has(at) or after[at] == verdict }
+}
+
+// But for the circle, this person would be the most senior of those whom it would remove.
+pub spec fn is_spared(
+  history: History,
+  open: [Verdict],
+  knot: [Size],
+  circle: [Size],
+  peace: [Verdict],
+  person: Str,
+) -> Bool {
+  opaque
+
+  is_next(history, open, knot, circle)
+    and is_peace(history, open, knot, circle, peace)
+    and have_ranks(history, peace, circle)
+    and is_most_senior(history, peace, circle, person)
+}
+
 // The action is one of the `removals` in a circle that no other rule can settle, and its subject is
 // the most senior person there.
 pub spec fn is_outranked(
@@ -235,7 +279,6 @@ pub spec fn is_outranked(
   at < history.actions.size
     and removals.has(at)
     and is_circle(history, open, circle)
-    and (any knot: List<Size> { is_next(history, open, knot, circle) })
     and circle.all(other => is_stuck(history, open, other))
     and (every other: Size {
       removals.has(other)
@@ -243,8 +286,11 @@ pub spec fn is_outranked(
           and other < history.actions.size
           and history.actions[other].verb is :remove)
     })
-    and have_ranks(history, open, circle)
-    and is_most_senior(history, open, circle, history.actions[at].subject)
+    and any knot: List<Size> {
+      any peace: List<Verdict> {
+        is_spared(history, open, knot, circle, peace, history.actions[at].subject)
+      }
+    }
 }
 
 // This verdict was justified while the action was undecided, so it doesn't rest on itself.

@@ -117,6 +117,25 @@ fn doubts(history: History, verdicts: [Verdict], at: Size, person: Str, role: Ro
   stakes(history, verdicts, at, person, role)
 }
 
+// The removals in a knot that mustn't sway seniority in its circle: the circle's own, and those
+// that had seen one. Any that these answer are added, or they would seem to have gone unanswered.
+pub fn in_dispute(history: History, knot: [Size], circle: [Size]) -> List<Size> {
+  proved require circle.all(at => knot.has(at))
+  claim every at in result { knot.has(at) and is_removal(history, at) }
+  claim every at in knot {
+    if circle_laws.is_in_dispute(history, circle, at) { result.has(at) }
+  }
+
+  inside = Set.of(circle)
+  removals = knot.filter(at => is_removal(history, at))
+  own = removals.filter(at => inside.has(at))
+  later = removals.filter(at => not inside.has(at) and own.any(other => history.saw(at, other)))
+  answered = removals.filter(
+    at => not inside.has(at) and rules.threats(history, at).any(other => later.has(other))
+  )
+  own + later + answered
+}
+
 // Of the people that a circle would remove, the most senior is spared. Returns its removals of that
 // person. It goes by who is removed, and not by who removes, so a new administrator can defend a
 // senior one, but can't be used to oust one.

@@ -2,7 +2,7 @@
 // Group claims of its verdicts, and never looks at how circles are found or ranked.
 import ./circle_laws {
   follows_from, gives_seniority, has_way_out, is_by, is_circle, is_held_up_by, is_next, is_open,
-  is_outranked, is_senior_by, is_sure_seniority, is_target, waits_on,
+  is_outranked, is_senior_by, is_spared, is_sure_seniority, is_target, waits_on,
 }
 import ./group { Group }
 import ./guarantees
@@ -177,9 +177,13 @@ proof fn nothing_discards_the_senior(
       not is_outranked(history, open, circle, removals, duel.by_senior)
     } by {
       if is_outranked(history, open, circle, removals, duel.by_senior) {
-        prove every knot: List<Size> { not is_next(history, open, knot, circle) } by {
-          if is_next(history, open, knot, circle) {
-            the_junior_is_not_most_senior(history, open, verdicts, duel, knot, circle)
+        prove every knot: List<Size> {
+          every peace: List<Verdict> {
+            not is_spared(history, open, knot, circle, peace, duel.junior)
+          }
+        } by {
+          if is_spared(history, open, knot, circle, peace, duel.junior) {
+            the_junior_is_not_most_senior(history, open, peace, verdicts, duel, knot, circle)
           }
         }
       }
@@ -195,6 +199,20 @@ proof fn neither_counts_yet(history: History, open: [Verdict], verdicts: [Verdic
   prove laws.is_lawful(history, open, duel.by_junior, open[duel.by_junior])
 }
 
+// No removal counts here that's part of the duel, or that doesn't count in the end.
+spec fn leaves_out_the_duel(
+  history: History,
+  open: [Verdict],
+  verdicts: [Verdict],
+  duel: Duel,
+) -> Bool {
+  every at, action in history.actions {
+    if action.verb is :remove and counts(open, at) {
+      counts(verdicts, at) and not is_part(duel, at)
+    }
+  }
+}
+
 proof fn it_has_not_fallen(
   history: History,
   open: [Verdict],
@@ -205,8 +223,7 @@ proof fn it_has_not_fallen(
   role: Role,
   grant: Size,
 ) {
-  require are_lawful(history, open) and keeps(open, verdicts)
-  require not counts(open, duel.by_senior) and not counts(open, duel.by_junior)
+  require are_lawful(history, open) and leaves_out_the_duel(history, open, verdicts, duel)
   require would_stand(history, verdicts, duel, view, person, role, grant)
   claim not has_fallen(history, open, view, person, grant)
   decreases grant
@@ -234,6 +251,7 @@ proof fn it_has_not_fallen(
 proof fn the_junior_is_not_most_senior(
   history: History,
   open: [Verdict],
+  peace: [Verdict],
   verdicts: [Verdict],
   duel: Duel,
   knot: [Size],
@@ -241,34 +259,43 @@ proof fn the_junior_is_not_most_senior(
 ) {
   require is_stage(history, open, verdicts, duel) and is_senior(history, verdicts, duel)
   require is_next(history, open, knot, circle)
+    and circle_laws.is_peace(history, open, knot, circle, peace)
   require is_circle(history, open, circle) and circle.has(duel.by_senior)
-  require circle_laws.have_ranks(history, open, circle)
-  claim not circle_laws.is_most_senior(history, open, circle, duel.junior)
+  require circle_laws.have_ranks(history, peace, circle)
+  claim not circle_laws.is_most_senior(history, peace, circle, duel.junior)
 
   the_circle_is_the_duel(history, open, duel, circle)
   the_past_is_settled_first(history, open, duel, knot, circle)
+  prove every at in knot {
+    if at < history.actions.size and history.actions[at].verb is :remove {
+      circle_laws.is_in_dispute(history, circle, at)
+    }
+  }
+
+  neither_counts_yet(history, open, verdicts, duel)
+  prove leaves_out_the_duel(history, peace, verdicts, duel)
   it_has_not_fallen(
-    history, open, verdicts, duel, duel.by_senior, duel.senior, :admin, duel.promotion,
+    history, peace, verdicts, duel, duel.by_senior, duel.senior, :admin, duel.promotion,
   )
   prove is_target(history, circle, duel.senior)
   prove every at in circle {
     if is_by(history, at, duel.senior) {
-      any grant in 0..=duel.promotion { gives_seniority(history, open, at, grant) }
+      any grant in 0..=duel.promotion { gives_seniority(history, peace, at, grant) }
     }
   } by {
-    the_senior_keeps_their_rank(history, open, verdicts, duel, at)
+    the_senior_keeps_their_rank(history, peace, verdicts, duel, at)
   }
 
-  prove is_senior_by(history, open, circle, duel.senior, duel.promotion)
+  prove is_senior_by(history, peace, circle, duel.senior, duel.promotion)
   prove every grant in 0..=duel.promotion {
-    not gives_seniority(history, open, duel.by_junior, grant)
+    not gives_seniority(history, peace, duel.by_junior, grant)
   } by {
-    if gives_seniority(history, open, duel.by_junior, grant) {
+    if gives_seniority(history, peace, duel.by_junior, grant) {
       no_earlier_rank(history, open, verdicts, duel, knot, grant)
     }
   }
 
-  prove not is_senior_by(history, open, circle, duel.junior, duel.promotion)
+  prove not is_senior_by(history, peace, circle, duel.junior, duel.promotion)
 }
 
 // The duel's circle has both removals, nothing that both had seen, and nothing that came after

@@ -49,6 +49,30 @@ test "a void promotion gives no seniority, even if the duel puts its fate in dou
     == ["ann bob cy eve", "ann dee bob"]
 }
 
+test "nor does one that was ended in an earlier duel, which this one puts in doubt" {
+  steps = "{opening}, ann promotes cy, ann promotes bob, sync, ann removes cy, cy removes ann, "
+    + "bob hears ann, bob invites cy, bob promotes cy, cy hears bob"
+  expect before_and_after_duel(steps) == ["ann dee bob cy", "ann dee bob"]
+}
+
+test "the loser can't win after all by voiding the winner's promotion afterward" {
+  var story = Story.new()
+  story.tell(
+    "{opening}, {unseen_promotion}, bob removes cy, cy removes bob, cy hears bob, cy removes dee"
+  )
+  expect admins_of(Group.of(story.actions())) == ["ann", "dee", "bob"]
+}
+
+// If dee's removal of ann counted, it would void the promotion by which bob beat cy.
+test "a removal that has been answered doesn't reopen an earlier duel" {
+  var story = Story.new()
+  story.tell("{opening}, ann promotes bob, dee invites eve, dee promotes cy, dee promotes bob")
+  story.tell("bob hears dee, cy hears dee, bob removes cy, cy removes bob")
+  story.tell("cy removes ann, cy invites ann, cy promotes ann, ann hears cy")
+  story.tell("ann removes dee, dee removes ann")
+  expect admins_of(Group.of(story.actions())) == ["ann", "bob"]
+}
+
 test "a promotion that nobody in an old duel had heard of doesn't undo a later removal" {
   var story = Story.new()
   story.tell("{opening}, ann promotes bob")
@@ -77,6 +101,16 @@ test "a duel that other removals hang on can be part of a larger circle" {
   story.tell("dee promotes cy, cy hears dee, ann hears cy, cy hears eve")
   story.tell("cy removes ann, ann removes dee, dee removes eve, eve removes dee")
   expect admins_of(Group.of(story.actions())) == ["ann", "eve", "cy"]
+}
+
+// Without the first duel, cy is listed before bob. Without the second, ann is listed before dee.
+// But if cy wins, his removal of ann counts, so they can't both stay.
+test "of two duels that hang on each other, only one may go by the list" {
+  var story = Story.new()
+  story.tell("{opening}, ann promotes bob, dee invites eve, dee promotes cy, dee promotes bob")
+  story.tell("bob hears dee, ann hears dee, cy hears ann, cy removes ann")
+  story.tell("bob removes cy, cy removes bob, ann removes dee, dee removes ann")
+  expect admins_of(Group.of(story.actions())) == ["dee", "cy"]
 }
 
 // Whether this removal would count, and leave its author in, if it weren't answered.

@@ -1,6 +1,9 @@
 // What a set of actions adds up to: a verdict on each, and the members.
 import ./action { Action, Name }
-import ./circle_laws { are_grounded, follows_from, is_outranked, is_stuck }
+import ./circle_laws {
+  are_grounded, follows_from, is_in_dispute, is_open, is_outranked, is_peace, is_spared, is_stuck,
+  only_decides,
+}
 import ./circles
 import ./history { History }
 import ./laws
@@ -55,8 +58,13 @@ fn advance(history: History, edit verdicts: List<Verdict>, stuck: Size) {
   removals = circle.filter(at => is_removal(history, at))
   spec open = verdicts
   proof circles.the_first_loop_is_the_next_circle(history, open, tangle, tangle.knots[0], circle)
-  prove every at in circle { held_up.has(at) and circle_laws.is_open(open, at) }
-  outranked = circles.outranked_removals(history, verdicts, circle)
+  prove every at in circle { held_up.has(at) and is_open(open, at) }
+  peace = but_for(history, verdicts, tangle.knots[0], circle)
+  outranked = circles.outranked_removals(history, peace, circle)
+  prove every at in outranked {
+    is_spared(history, open, tangle.knots[0], circle, peace, history.actions[at].subject)
+  }
+
   prove every at in outranked { is_outranked(history, open, circle, removals, at) }
   for at in outranked {
     verdict = Verdict.discarded(:outranked(removals))
@@ -64,16 +72,60 @@ fn advance(history: History, edit verdicts: List<Verdict>, stuck: Size) {
   }
 }
 
+// How the knot would end if the circle's removals hadn't been made, nor any that followed them. The
+// circle goes by the seniority that people would then have, which is how they were listed before
+// it.
+fn but_for(history: History, verdicts: [Verdict], knot: [Size], circle: [Size]) -> List<Verdict> {
+  proved require laws.are_lawful(history, verdicts) and circle.all(at => knot.has(at))
+  claim is_peace(history, verdicts, knot, circle, result)
+
+  var peace = copy verdicts
+  set_aside(history, edit peace, circles.in_dispute(history, knot, circle))
+  spec start = peace
+  loop {
+    invariant laws.are_lawful(history, peace) and only_decides(start, peace, knot)
+
+    if decide_each(history, edit peace, knot) { continue }
+    stuck = knot.first_where(at => peace[at] is :undecided) else return peace
+
+    // Any other circle is ranked as things stand. To suppose again could take exponential time.
+    other = circles.Tangle.of(history, peace, stuck).first_circle()
+    outranked = circles.outranked_removals(history, peace, other)
+    if not outranked.all(at => knot.has(at)) { panic("a knot waits on nothing outside itself") }
+    set_aside(history, edit peace, outranked)
+  }
+}
+
+fn set_aside(history: History, edit peace: List<Verdict>, removals: [Size]) {
+  proved require laws.are_lawful(history, peace)
+  proved require every at in removals {
+    at < history.actions.size and history.actions[at].verb is :remove
+  }
+
+  claim laws.are_lawful(history, peace) and only_decides(old peace, peace, removals)
+  claim every at in removals {
+    if is_open(old peace, at) { laws.is_discarded(peace, at) }
+  }
+
+  for done, at in removals {
+    invariant laws.are_lawful(history, peace) and only_decides(old peace, peace, removals[..done])
+    invariant every other in removals[..done] {
+      if is_open(old peace, other) { laws.is_discarded(peace, other) }
+    }
+
+    if peace[at] is :undecided { settle(history, edit peace, at, :discarded(:outranked([]))) }
+  }
+}
+
 // Returns true if it reached any new verdict.
 fn decide_each(history: History, edit verdicts: List<Verdict>, positions: [Size]) -> Bool {
-  proved require laws.are_lawful(history, verdicts) and are_grounded(history, verdicts)
-  claim laws.are_lawful(history, verdicts) and laws.keeps(old verdicts, verdicts)
-  claim are_grounded(history, verdicts)
+  proved require laws.are_lawful(history, verdicts)
+  claim laws.are_lawful(history, verdicts) and only_decides(old verdicts, verdicts, positions)
+  claim if are_grounded(history, old verdicts) { are_grounded(history, verdicts) }
 
   claim result or verdicts == old verdicts
-  claim result or every at in positions {
-    not circle_laws.is_open(verdicts, at) or is_stuck(history, verdicts, at)
-  }
+  claim result
+    or every at in positions { not is_open(verdicts, at) or is_stuck(history, verdicts, at) }
 
   var has_decided = false
   for at in positions {
@@ -92,12 +144,17 @@ fn settle(history: History, edit verdicts: List<Verdict>, at: Size, take verdict
   require at < verdicts.size and verdicts[at] is :undecided
   proved require laws.are_lawful(history, verdicts)
     and laws.is_lawful(history, verdicts, at, verdict)
-  proved require are_grounded(history, verdicts) and any open: List<Verdict> {
-    laws.keeps(open, verdicts) and follows_from(history, open, at, verdict)
+  claim laws.are_lawful(history, verdicts) and laws.keeps(old verdicts, verdicts)
+  claim every other, now in verdicts {
+    now == if other == at { old verdict } else { (old verdicts)[other] }
   }
 
-  claim laws.are_lawful(history, verdicts) and laws.keeps(old verdicts, verdicts)
-  claim are_grounded(history, verdicts)
+  claim if are_grounded(history, old verdicts)
+      and (any open: List<Verdict> {
+        laws.keeps(open, old verdicts) and follows_from(history, open, at, old verdict)
+      }) {
+    are_grounded(history, verdicts)
+  }
 
   verdicts[at] = verdict
   prove every open: List<Verdict> {

@@ -1,7 +1,12 @@
 // What people in a group can rely on, proved for every history.
 import ./action_set { ActionSet, order_is_agreed }
+import ./circle_laws {
+  gives_seniority, is_held_up_by, is_open, is_spared, is_sure_seniority, may_rank, would_end,
+}
 import ./group { Group }
+import ./history { History }
 import ./laws { counts, is_discarded, removes, saw }
+import ./verdict { Verdict }
 
 pub proof fn same_actions_give_the_same_members(a: ActionSet, b: ActionSet) {
   require every action in a.actions { b.actions.has(action) }
@@ -42,6 +47,38 @@ pub proof fn a_removal_keeps_what_it_saw(group: Group, at: Size) {
 
   claim counts(group.verdicts, at)
     or (action.verb is :remove and group.verdicts[at] is :discarded(:outranked(_)))
+}
+
+// Whatever gives someone their rank in a circle is a promotion that stands but for that circle, and
+// never one that's merely undecided.
+pub proof fn rank_comes_from_a_promotion_that_stands(
+  history: History,
+  open: [Verdict],
+  knot: [Size],
+  circle: [Size],
+  peace: [Verdict],
+  spared: Str,
+  at: Size,
+  grant: Size,
+) {
+  require is_spared(history, open, knot, circle, peace, spared) and circle.has(at)
+  require gives_seniority(history, peace, at, grant)
+  require every earlier in 0..grant { not gives_seniority(history, peace, at, earlier) }
+  claim is_sure_seniority(history, peace, at, grant)
+
+  prove every earlier in 0..grant {
+    if is_sure_seniority(history, open, at, earlier) {
+      gives_seniority(history, peace, at, earlier)
+    }
+  }
+
+  prove may_rank(history, open, at, grant)
+  prove every other: Size {
+    if other == grant or would_end(history, at, grant, other) { not is_open(peace, other) }
+  } by {
+    prove circle_laws.bears_on_rank(history, open, at, other)
+    prove if is_open(open, other) { is_held_up_by(history, open, at, other) }
+  }
 }
 
 // Whoever has a role after being removed was given it by someone who had seen that removal.

@@ -1,6 +1,6 @@
 // The rules again, in a slow and plain way that shares no code with the real ones. It looks at all
 // of the actions on every pass, finds circles by a transitive closure, and finds seniority by
-// judging the history again without the removals that are in dispute.
+// judging the whole history again, and not just a knot.
 import ./action { Action, Name, Verb }
 import ./group { Group }
 import ./stories { Story }
@@ -137,8 +137,8 @@ fn Model.next_circle(self) -> List<Int> {
   @all().filter(at => leads[last][at])
 }
 
-// Seniority as a user would work it out. Suppose that no removal which is still open had been made,
-// and none that came after all that its subject did in the circle. Who would then be listed first?
+// Who would be listed first if no removal that's still open had been made, and none that came after
+// all that its subject did in the circle?
 fn Model.most_senior(self, circle: [Int]) -> Name {
   var peace = Model { ..self }
   for at, action in @actions {
@@ -161,11 +161,33 @@ fn Model.most_senior(self, circle: [Int]) -> Name {
   panic("a circle would remove an administrator")
 }
 
-fn Model.break_circle(edit self) {
-  circle = @next_circle()
-  for removal in @removals(@most_senior(circle)) {
+fn Model.spare(edit self, person: Str, circle: [Int]) {
+  for removal in @removals(person) {
     if circle.has(removal) { @counts[removal] = :no }
   }
+}
+
+// All of the history, judged without the removals that are in dispute.
+fn Model.without(self, circle: [Int]) -> Model {
+  var rest = Model { ..self }
+  removals = @all().filter(at => @actions[at].verb == :remove and @counts[at] == :maybe)
+  own = removals.filter(at => circle.has(at))
+  later = removals.filter(at => not circle.has(at) and own.any(other => @saw[at][other]))
+  answered = removals.filter(at => @rivals(at).any(other => later.has(other)))
+  for at in own + later + answered { rest.counts[at] = :no }
+
+  while rest.counts.has(:maybe) {
+    if rest.apply_rules() { continue }
+    other = rest.next_circle()
+    rest.spare(rest.most_senior(other), other)
+  }
+
+  rest
+}
+
+fn Model.break_circle(edit self) {
+  circle = @next_circle()
+  @spare(@without(circle).most_senior(circle), circle)
 }
 
 // Returns true if it decided anything.
@@ -205,6 +227,10 @@ test "the same holds when people are promoted twice, and don't know it" (seed: I
   for steps in [12, 24] {
     expect_agreement(Story.drifting(seed, steps).with_feud(seed))
   }
+}
+
+test "the same holds when seniority hangs on other removals" (seed: Int) {
+  expect_agreement(Story.recruiting(seed).with_feud(seed))
 }
 
 // Each of four administrators removes any set of the others, all at the same time.

@@ -102,7 +102,9 @@ pub fn Story.drifting(seed: Int, steps: Int) -> Story {
 // someone. So seniority often hangs on a removal, and that removal on who recruited its author.
 pub fn Story.recruiting(seed: Int) -> Story {
   var rng = random.new(seed), story = Story.new()
-  story.tell("ann invites bob, ann invites cy, ann invites dee, ann invites eve, ann promotes dee, sync")
+  story.tell(
+    "ann invites bob, ann invites cy, ann invites dee, ann invites eve, ann promotes dee, sync"
+  )
   for founder in ["ann", "dee"] {
     var order = ["promotes bob", "promotes cy", "invites zed"]
     rng.shuffle(edit order)
@@ -119,7 +121,9 @@ pub fn Story.recruiting(seed: Int) -> Story {
     story.tell("{patron} promotes {recruit}, {recruit} hears {patron}, {recruit} removes {target}")
     match rng.below(4) {
       0 => story.act(target, :remove, recruit)
-      1 => story.tell("{recruit} invites {target}, {recruit} promotes {target}, {target} hears {recruit}")
+      1 => story.tell(
+        "{recruit} invites {target}, {recruit} promotes {target}, {target} hears {recruit}"
+      )
       2 => story.hear(patron, recruit)
       else => {}
     }

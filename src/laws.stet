@@ -116,8 +116,12 @@ pub spec fn explains(
     :discarded_grant(at) => gives(history, at, person, role)
       and is_in_view(history, view, at)
       and is_discarded(verdicts, at)
-    :removed(at) =>
-      removes(history, at, person) and is_in_view(history, view, at) and counts(verdicts, at)
+    :removed(at) => removes(history, at, person)
+      and is_in_view(history, view, at)
+      and counts(verdicts, at)
+      and any grant in 0..history.actions.size {
+        gives(history, grant, person, role) and saw(history, at, grant)
+      }
   }
 }
 

@@ -35,7 +35,7 @@ Each action names, by their hashes, the latest actions that its author had seen.
 - An action falls with the invitation or promotion that it depended on.
 - If removals would void each other in a circle, the most senior person whom they would remove is
   spared, and the other rules settle the rest. Whoever became an administrator first is senior, and
-  administrators are listed in that order.
+  administrators are listed in that order. A circle goes by the list as it would be without its removals.
 
 ## Scripts
 | Line | What happens |
@@ -60,8 +60,9 @@ Proved for every history (src/guarantees.stet, src/duel.stet, and the laws that 
 - A removal that counts voids what its subject did at the same time. It never voids an action that it
   had seen.
 - An action is only discarded for a true reason, and no verdict rests on itself.
-- A removal is only outranked in a circle of actions that wait on each other and that no other rule can
-  settle, and only if its subject is the most senior person whom that circle would remove.
+- A removal is only outranked in a circle of actions whose verdicts wait on each other, and that no other
+  rule can settle. Its subject is the most senior person whom that circle would remove, by promotions
+  that stand in a supposed outcome without the circle's removals.
 - When two administrators remove only each other, the senior one stays and the junior one is out, even
   if neither had heard of the senior's first promotion. The proof covers a duel in which every other
   removal was seen by both or had seen both, and in which both had seen any earlier promotion of the
@@ -84,15 +85,21 @@ about calls that return, and none shows that the program can't panic.
 Checked on every call, with a panic if it fails:
 - That a history lists each action once, after its parents.
 - That a circle is found whenever judging is stuck. A library's unproved search says where to look.
+- That nothing outside what that search found could change a verdict or a seniority in the circle.
 
 Only tested:
-- Duels outside that proof, against the listed order, between administrators who hold different actions.
-- Which circle is settled first, and that all of its removals of the spared person lose. The tests
-  compare with a plain model, on generated quarrels and on every pattern of removals among four
-  administrators. The model finds circles much as the code does, but finds seniority another way.
+- Duels outside that proof, against the listed order, even where other removals hang on them. The senior
+  one can lose a duel that's part of a larger circle, or that hangs on another which hangs on it.
+- Which circle is settled first, how other removals fare in the supposed outcome, and that all of a
+  circle's removals of the spared person lose. The tests compare with a plain model, on generated
+  quarrels and on every pattern of removals among four administrators. The model shares no code with the
+  program, but it follows the same rules, so it can't show that they're the right ones.
 - That judging always finishes, and that a `sync` does, whatever the delays, losses, splits and crashes.
 - Scripts, the order of the plain members, and the text of the report.
 
-Actions aren't signed, so this is a simulation and not yet a defense against forgers. Judging takes
-time and memory that grow with the square of the history: 100,000 invitations take about a second and
-800 MB. `random` judges again before each action, so 1,000 actions take seconds, and 3,000 over a minute.
+Actions aren't signed, so this is a simulation and not yet a defense against forgers. Judging usually
+takes time and memory that grow with the square of the history: 100,000 invitations take about a second
+and 800 MB. It's far slower if one promotion, made offline, bears on the seniority in a long run of duels:
+100 such duels take half a second, and 400 a minute and a half. `random` judges again before each action,
+so 1,000 actions take seconds, and 3,000 over a minute. Every tick is played, so a `--max-delay` in the
+billions takes about an hour.

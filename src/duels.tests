@@ -93,6 +93,13 @@ test "a removal that had seen one side of a duel doesn't change who won it" {
   expect admins_of(Group.of(story.actions())) == ["ann"]
 }
 
+test "but it does if it voids the promotion that made the winner senior" {
+  var story = Story.new()
+  story.tell("{opening}, {unseen_promotion}")
+  story.tell("bob removes cy, cy removes bob, ann hears bob, ann removes bob")
+  expect admins_of(Group.of(story.actions())) == ["ann", "dee", "cy"]
+}
+
 // cy was promoted by both dee and eve, so their duel leaves cy's removal of ann open, and with it
 // ann's of dee. That's a circle of four removals, in which ann is the one who is spared.
 test "a duel that other removals hang on can be part of a larger circle" {

@@ -60,6 +60,10 @@ pub spec fn decides_role(
   role: Role,
   other: Int,
 ) -> Bool {
+  opaque
+
+  claim if result { saw(history, at, other) }
+
   not holds(history, open, at, person, role) and is_at_stake(history, open, at, person, role, other)
 }
 

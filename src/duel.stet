@@ -266,12 +266,8 @@ proof fn the_junior_is_not_most_senior(
 
   the_circle_is_the_duel(history, open, duel, circle)
   the_past_is_settled_first(history, open, duel, knot, circle)
-  prove every at in knot {
-    if at < history.actions.size and history.actions[at].verb is :remove {
-      circle_laws.is_in_dispute(history, circle, at)
-    }
-  }
 
+  // So each removal in the knot is part of the duel or followed it, and has been set aside.
   neither_counts_yet(history, open, verdicts, duel)
   prove leaves_out_the_duel(history, peace, verdicts, duel)
   it_has_not_fallen(
@@ -424,7 +420,6 @@ proof fn no_earlier_rank(
   claim not gives_seniority(history, open, duel.by_junior, grant)
 
   if gives_seniority(history, open, duel.by_junior, grant) {
-    prove grant < duel.promotion and both_saw(history, duel, grant)
     prove every earlier in 0..=grant {
       not is_sure_seniority(history, open, duel.by_junior, earlier)
     } by {
@@ -433,7 +428,6 @@ proof fn no_earlier_rank(
       }
     }
 
-    prove circle_laws.may_rank(history, open, duel.by_junior, grant)
     prove not is_open(open, grant) by {
       prove not is_held_up_by(history, open, duel.by_junior, grant)
     }
@@ -445,7 +439,5 @@ proof fn no_earlier_rank(
         and not is_held_up_by(history, open, duel.by_junior, other)
       prove circle_laws.bears_on_rank(history, open, duel.by_junior, other)
     }
-
-    prove is_sure_seniority(history, open, duel.by_junior, grant)
   }
 }

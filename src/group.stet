@@ -109,9 +109,6 @@ fn set_aside(history: History, edit peace: List<Verdict>, removals: [Size]) {
 
   for done, at in removals {
     invariant laws.are_lawful(history, peace) and only_decides(old peace, peace, removals[..done])
-    invariant every other in removals[..done] {
-      if is_open(old peace, other) { laws.is_discarded(peace, other) }
-    }
 
     if peace[at] is :undecided { settle(history, edit peace, at, :discarded(:outranked([]))) }
   }

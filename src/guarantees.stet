@@ -76,7 +76,6 @@ pub proof fn rank_comes_from_a_promotion_that_stands(
   prove every other: Size {
     if other == grant or would_end(history, at, grant, other) { not is_open(peace, other) }
   } by {
-    prove circle_laws.bears_on_rank(history, open, at, other)
     prove if is_open(open, other) { is_held_up_by(history, open, at, other) }
   }
 }

@@ -31,19 +31,7 @@ pub fn first_loop(links: Links, nodes: [Size]) -> List<Size> {
       if side.has(last) { ends_by(left, side) }
     }
 
-    if apart.is_empty() {
-      found = loop_through(links, left, last)
-      prove every side: List<Size> {
-        if ends_by(left, side) { ends_by(found, side) }
-      }
-
-      return found
-    }
-
-    prove every side: List<Size> {
-      if ends_by(left, side) { ends_by(apart, side) }
-    }
-
+    if apart.is_empty() { return loop_through(links, left, last) }
     left = apart
   }
 }
@@ -72,9 +60,6 @@ fn apart_from(links: Links, nodes: [Size], end: Size) -> List<Size> {
     every to: Size {
       if leads(links, from, to) and behind.has(to) { behind.has(from) }
     }
-  } by {
-    prove leads(back, to, from) and behind.keys().has(to)
-    prove behind.keys().has(from)
   }
 
   nodes.filter(node => not behind.has(node))

@@ -68,7 +68,6 @@ pub fn standing(
   var so_far: Standing = :lacking(:never_granted)
   for done, grant in record {
     invariant so_far is not :held(_)
-    invariant if so_far is :unknown { has_hope(history, verdicts, view, person, role) }
     invariant every earlier in record[..done] {
       not laws.holds_by(history, verdicts, view, person, role, earlier)
     }

@@ -50,8 +50,8 @@
 - A peer never refuses to make an action. The rules judge it, and a later arrival can change the
   verdict: what I did after seeing my removal counts if that removal turns out to be void.
 - Inviting a member, or promoting an administrator, counts. It changes nothing unless it's their
-  earliest that stands. Removing someone who isn't a member counts,
-  and voids any invitation of them at the same time.
+  earliest that stands. Removing someone who isn't a member counts, and voids any invitation of them at
+  the same time.
 - A removed person's peer still receives and passes on actions.
 - A peer saves its own action before it sends it, and saves what it hears in the next tick.
 - A peer that crashes by chance reboots by itself, or at once if its owner acts.

@@ -73,8 +73,7 @@ fn advance(history: History, edit verdicts: List<Verdict>, stuck: Size) {
 }
 
 // How the knot would end if the circle's removals hadn't been made, nor any that followed them. The
-// circle goes by the seniority that people would then have, which is how they were listed before
-// it.
+// circle goes by the seniority that people would then have, which is how they were listed.
 fn but_for(history: History, verdicts: [Verdict], knot: [Size], circle: [Size]) -> List<Verdict> {
   proved require laws.are_lawful(history, verdicts) and circle.all(at => knot.has(at))
   claim is_peace(history, verdicts, knot, circle, result)
@@ -96,6 +95,7 @@ fn but_for(history: History, verdicts: [Verdict], knot: [Size], circle: [Size]) 
   }
 }
 
+// Discards those that are undecided. The reason is never shown, since `peace` is only supposed.
 fn set_aside(history: History, edit peace: List<Verdict>, removals: [Size]) {
   proved require laws.are_lawful(history, peace)
   proved require every at in removals {

@@ -1,43 +1,45 @@
 # Notes
 
 ## Open questions about the spec
-- **May a removed senior administrator strike back later?** No peer can tell an action that was made
-  offline from one that only pretends not to have seen a removal. So a senior administrator who was
-  removed by a junior one can, at any time, make a "concurrent" removal of the remover, and win. The
-  spec's rule for two administrators requires this, so it's followed.
-- **What is seniority?** It's taken to be time as an administrator, and not time as a member.
-- **Does a promotion give seniority before its subject hears of it?** It's taken to, so that a duel goes
-  to whoever is listed first. But any administrator can backdate a promotion, and so reorder those who
-  were promoted after them.
-- **Who stays in a circle of three or more?** No outcome there treats every removal alike. The most
-  senior person whom the circle would remove is spared, and the ordinary rules settle the rest.
-- **Does "only each other" cover a pair whose duel is part of a larger circle?** It's taken not to. If
-  other removals both hang on the duel and could void it, the circle's most senior target is spared
-  first, and the senior of the pair can end up out. The alternative is to settle the pair first, which
-  can oust someone senior to both. Two duels that hang on each other can't always both go by the list.
-- **May a junior become senior by removing whoever promoted their rival?** It's taken that they may,
-  since a duel goes by the list as it would be without it. It only works if the junior hadn't seen that
-  promotion, and the rival is an administrator by a later one too. The alternative is to ignore such a
-  removal, and then the one who is listed first can lose.
-- **How long can a history get?** The spec gives no size. Hundreds of duels that hang on one promotion
-  take minutes to judge (see README.md).
-- **Can an author be forged?** The spec doesn't mention signatures, so an action's author is believed.
+- **Which action does "was no longer" name, if several would each have ended the role?** It's taken to be
+  the latest that the author had seen, as it is for two removals. So after a demotion and then a
+  removal, it names the removal.
 
 ## Rules that must always hold
 1. Peers that hold the same actions show exactly the same members and roles.
-2. Nothing that I do while I'm being removed counts, but my removal never undoes what my remover had
-   seen me do.
-3. When two administrators remove only each other, the senior one stays.
-4. Nobody gets in, is promoted or is removed except by an administrator, whose own promotion counts.
-5. Once I'm removed, I stay out until someone who knew of that invites me again.
-6. No action is discarded without a true reason, and the group is never left without an administrator.
-7. No delay, loss or crash loses an action, and peers that can reach each other end up with the same ones.
+2. Nothing that I do while I'm being removed or demoted counts, apart from leaving or resigning. But
+   that never undoes what its author had seen me do.
+3. When two administrators demote or remove only each other, the senior one remains an administrator,
+   unless they give that up themselves.
+4. Nobody gets in, or is promoted, demoted or removed, except by an administrator whose own promotion counts.
+5. Once I'm removed or demoted, I only get back what I lost from someone who knew of that.
+6. Once I've left or resigned, I only get back what I gave up from someone who had seen me go, unless my
+   departure is discarded to keep an administrator.
+7. No action is discarded without a true reason, and the group is never left without an administrator.
+8. No delay, loss or crash loses an action, and peers that can reach each other end up with the same ones.
 
 ## Other rules that a user would notice
-- Seniority runs from the earliest promotion that still stands, even one that its subject hasn't heard
-  of. A removal ends it, and someone who is invited back is a plain member.
-- A circle goes by the seniority that each person had at their last action in it. So a removal of them
-  that had seen that action doesn't change who wins, unless it voids a promotion that it hadn't seen.
+What's said here of removals in duels and circles goes for demotions too. The owner has settled these:
+- Seniority is time as an administrator, even from a promotion that's unheard of or backdated.
+- A circle spares its most senior target, even where a duel is part of it. So the senior of that pair can
+  end up out, and two duels that hang on each other can't always both go by the list.
+- A circle goes by the list as it would be without it. So a junior can become senior by also removing
+  whoever first promoted their rival, if they hadn't seen that promotion.
+- A removed senior may strike back late, by an action that doesn't name their removal, and win.
+- Nothing is signed, so an action's author is believed.
+- The histories that are known to be slow, such as hundreds of duels that hang on one promotion, may stay slow.
+
+And the rest:
+- A demotion follows the rules of a removal, but takes only the administrator's role, and voids no
+  invitation of its subject. Demoting someone who isn't an administrator counts, and demoting yourself doesn't.
+- Resigning works as a demotion of its author, and leaving as a removal. Anyone's departure counts, even a
+  non-member's, and is only ever discarded to keep an administrator.
+- A former administrator, even the founder, is listed among the plain members by when they joined.
+- Seniority runs from the earliest promotion that still stands. Whatever ends the role ends it, and
+  someone who is invited back is a plain member.
+- A circle goes by the seniority that each person had at their last action in it. So a removal of them, or
+  their departure, that had seen that action doesn't change who wins, unless it voids a promotion that it
+  hadn't seen.
 - Of two promotions made at the same time, the one with the shorter chain of actions behind it is
   earlier, and then the one with the lower hash.
 - A circle goes by the seniority that people would have if its removals hadn't been made. A later

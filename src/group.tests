@@ -24,10 +24,10 @@ fn said(group: Group, at: Size) -> Text { group.history.actions[at].sentence() }
 
 fn reason_text(group: Group, reason: Reason) -> Text {
   match reason {
-    :self_removal => "self"
+    :self_ousting => "self"
     :author_not_admin(lack) => "not admin, {lack_text(group, lack)}"
     :subject_not_member(lack) => "not member, {lack_text(group, lack)}"
-    :concurrent_removal(removal) => "while {said(group, removal)}"
+    :concurrent_ending(ending) => "while {said(group, ending)}"
     :outranked(circle) => "outranked in a circle of {circle.size}"
   }
 }
@@ -36,7 +36,7 @@ fn lack_text(group: Group, lack: Lack) -> Text {
   match lack {
     :never_granted => "never was"
     :discarded_grant(grant) => "needs {said(group, grant)}"
-    :removed(removal) => "after {said(group, removal)}"
+    :ended(ending) => "after {said(group, ending)}"
   }
 }
 

@@ -116,7 +116,7 @@ pub spec fn explains(
     :discarded_grant(at) => gives(history, at, person, role)
       and is_in_view(history, view, at)
       and is_discarded(verdicts, at)
-    :removed(at) => removes(history, at, person)
+    :ended(at) => removes(history, at, person)
       and is_in_view(history, view, at)
       and counts(verdicts, at)
       and any grant in 0..history.actions.size {
@@ -160,11 +160,11 @@ pub spec fn is_true_reason(
 
   action = history.actions[at]
   match reason {
-    :self_removal => removes(history, at, action.author)
+    :self_ousting => removes(history, at, action.author)
     :author_not_admin(lack) => lacks(history, verdicts, at, action.author, :admin, lack)
     :subject_not_member(lack) =>
       action.verb is :promote and lacks(history, verdicts, at, action.subject, :member, lack)
-    :concurrent_removal(removal) => threatens(history, removal, at) and counts(verdicts, removal)
+    :concurrent_ending(ending) => threatens(history, ending, at) and counts(verdicts, ending)
     :outranked(_) => action.verb is :remove
   }
 }

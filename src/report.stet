@@ -118,10 +118,10 @@ fn label(history: History, at: Size) -> Text {
 fn explain(history: History, at: Size, reason: Reason) -> Text {
   action = history.actions[at]
   match reason {
-    :self_removal => "nobody can remove themselves"
+    :self_ousting => "nobody can remove themselves"
     :author_not_admin(lack) => explain_lack(history, action.author, "an administrator", lack)
     :subject_not_member(lack) => explain_lack(history, action.subject, "a member", lack)
-    :concurrent_removal(removal) => "{history.actions[removal].subject} was being removed at the same time: {label(history, removal)}"
+    :concurrent_ending(ending) => "{history.actions[ending].subject} was being removed at the same time: {label(history, ending)}"
     :outranked(circle) => {
       others = list_some(history, circle.filter(other => other != at))
       "{action.subject} is the most senior in a circle of removals with {others}"
@@ -133,7 +133,7 @@ fn explain_lack(history: History, person: Str, role: Str, lack: Lack) -> Text {
   match lack {
     :never_granted => "{person} wasn't {role} in what its author had seen"
     :discarded_grant(grant) => "it depends on a discarded action: {label(history, grant)}"
-    :removed(removal) => "{person} was no longer {role}: {label(history, removal)}"
+    :ended(ending) => "{person} was no longer {role}: {label(history, ending)}"
   }
 }
 

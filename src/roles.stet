@@ -64,7 +64,7 @@ pub fn standing(
   claim if result is :unknown { verdicts.any(verdict => verdict is :undecided) }
 
   record = record_of(history, view, person)
-  removals = record.filter(at => is_removal(history, at))
+  endings = record.filter(at => is_removal(history, at))
   var so_far: Standing = :lacking(:never_granted)
   for done, grant in record {
     invariant so_far is not :held(_)
@@ -82,7 +82,7 @@ pub fn standing(
     }
 
     if not is_grant(history, grant, role) { continue }
-    next = grant_standing(history, verdicts, grant, removals)
+    next = grant_standing(history, verdicts, grant, endings)
     prove if next is not :lacking(_) {
       laws.gives(history, grant, person, role)
         and not laws.has_fallen(history, verdicts, view, person, grant)
@@ -95,7 +95,7 @@ pub fn standing(
   so_far
 }
 
-// The grants that may yet turn out to be the earliest that stands, and the removals that would end
+// The grants that may yet turn out to be the earliest that stands, and the endings that would end
 // them.
 pub fn stakes(
   history: History,
@@ -109,15 +109,15 @@ pub fn stakes(
   }
 
   record = record_of(history, view, person)
-  removals = record.filter(at => is_removal(history, at))
-  grants = in_play(history, verdicts, record, removals, role)
+  endings = record.filter(at => is_removal(history, at))
+  grants = in_play(history, verdicts, record, endings, role)
   prove every grant in record {
-    falls(history, verdicts, grant, removals)
+    falls(history, verdicts, grant, endings)
       == laws.has_fallen(history, verdicts, view, person, grant)
   }
 
   prove every grant in record {
-    (is_grant(history, grant, role) and stands(history, verdicts, grant, removals))
+    (is_grant(history, grant, role) and stands(history, verdicts, grant, endings))
       == laws.holds_by(history, verdicts, view, person, role, grant)
   }
 
@@ -128,11 +128,11 @@ pub fn stakes(
     prove record.has(grant)
   }
 
-  grants + removals.filter(at => grants.any(grant => history.saw(at, grant)))
+  grants + endings.filter(at => grants.any(grant => history.saw(at, grant)))
 }
 
 // The promotions that may yet turn out to give this action's author their seniority, in order. One
-// that the author hadn't heard of does too, as it does in the list of members. But a removal that
+// that the author hadn't heard of does too, as it does in the list of members. But an ending that
 // the author hadn't seen takes none away, since it either voids the action or came after it.
 pub fn promotions_in_play(history: History, verdicts: [Verdict], at: Size) -> List<Size> {
   claim if result.first() is some(first) {
@@ -144,9 +144,9 @@ pub fn promotions_in_play(history: History, verdicts: [Verdict], at: Size) -> Li
 
   author = history.actions[at].author
   earlier = history.done_to(author).filter(other => other < at)
-  removals = earlier.filter(other => is_removal(history, other) and history.saw(at, other))
+  endings = earlier.filter(other => is_removal(history, other) and history.saw(at, other))
   prove every grant in earlier {
-    falls(history, verdicts, grant, removals)
+    falls(history, verdicts, grant, endings)
       == laws.has_fallen(history, verdicts, at, author, grant)
   }
 
@@ -155,14 +155,14 @@ pub fn promotions_in_play(history: History, verdicts: [Verdict], at: Size) -> Li
   }
 
   prove every grant in earlier {
-    (is_grant(history, grant, :admin) and stands(history, verdicts, grant, removals))
+    (is_grant(history, grant, :admin) and stands(history, verdicts, grant, endings))
       == is_sure_seniority(history, verdicts, at, grant)
   }
 
-  in_play(history, verdicts, earlier, removals, :admin)
+  in_play(history, verdicts, earlier, endings, :admin)
 }
 
-// Those promotions, and the removals that would end them.
+// Those promotions, and the endings that would end them.
 pub fn rank_stakes(history: History, verdicts: [Verdict], at: Size) -> List<Size> {
   claim every other: Size {
     result.has(other) == bears_on_rank(history, verdicts, at, other)
@@ -178,44 +178,44 @@ fn in_play(
   history: History,
   verdicts: [Verdict],
   record: [Size],
-  removals: [Size],
+  endings: [Size],
   role: Role,
 ) -> List<Size> {
   proved require record.strictly_sorted((a, b) => a < b)
   claim result.strictly_sorted((a, b) => a < b)
   claim every grant in result {
-    record.has(grant) and is_live(history, verdicts, grant, removals, role)
+    record.has(grant) and is_live(history, verdicts, grant, endings, role)
   }
 
   claim every grant in record {
-    if is_live(history, verdicts, grant, removals, role) {
+    if is_live(history, verdicts, grant, endings, role) {
       result.has(grant) == every earlier in record {
-        if earlier < grant and is_live(history, verdicts, earlier, removals, role) {
-          not stands(history, verdicts, earlier, removals)
+        if earlier < grant and is_live(history, verdicts, earlier, endings, role) {
+          not stands(history, verdicts, earlier, endings)
         }
       }
     }
   }
 
   claim every grant in record {
-    if is_live(history, verdicts, grant, removals, role) { result.size > 0 and result[0] <= grant }
+    if is_live(history, verdicts, grant, endings, role) { result.size > 0 and result[0] <= grant }
   }
 
   var grants = List<Size>()
   for done, grant in record {
     invariant grants.strictly_sorted((a, b) => a < b)
     invariant every found in grants {
-      record[..done].has(found) and is_live(history, verdicts, found, removals, role)
+      record[..done].has(found) and is_live(history, verdicts, found, endings, role)
     }
 
     invariant every earlier in record[..done] {
-      if is_live(history, verdicts, earlier, removals, role) {
-        grants.has(earlier) and not stands(history, verdicts, earlier, removals)
+      if is_live(history, verdicts, earlier, endings, role) {
+        grants.has(earlier) and not stands(history, verdicts, earlier, endings)
       }
     }
 
     if not is_grant(history, grant, role) { continue }
-    match grant_standing(history, verdicts, grant, removals) {
+    match grant_standing(history, verdicts, grant, endings) {
       :held(_) => return grants + [grant]
       :unknown => grants.push(grant)
       :lacking(_) => {}
@@ -225,56 +225,50 @@ fn in_play(
   grants
 }
 
-// A grant stands if it counts, and no removal that counts has come after it.
-fn grant_standing(
-  history: History,
-  verdicts: [Verdict],
-  grant: Size,
-  removals: [Size],
-) -> Standing {
+// A grant stands if it counts, and no ending that counts has come after it.
+fn grant_standing(history: History, verdicts: [Verdict], grant: Size, endings: [Size]) -> Standing {
   claim match result {
-    :held(by) => by == grant and laws.counts(verdicts, grant) and every removal in removals {
-      if history.saw(removal, grant) { laws.is_discarded(verdicts, removal) }
+    :held(by) => by == grant and laws.counts(verdicts, grant) and every ending in endings {
+      if history.saw(ending, grant) { laws.is_discarded(verdicts, ending) }
     }
     :lacking(:discarded_grant(by)) => by == grant and laws.is_discarded(verdicts, grant)
-    :lacking(:removed(by)) =>
-      removals.has(by) and laws.counts(verdicts, by) and history.saw(by, grant)
+    :lacking(:ended(by)) => endings.has(by) and laws.counts(verdicts, by) and history.saw(by, grant)
     :lacking(:never_granted) => false
     :unknown => verdicts.any(verdict => verdict is :undecided)
   }
 
-  claim (result is :lacking(_)) == falls(history, verdicts, grant, removals)
-  claim (result is :held(_)) == stands(history, verdicts, grant, removals)
+  claim (result is :lacking(_)) == falls(history, verdicts, grant, endings)
+  claim (result is :held(_)) == stands(history, verdicts, grant, endings)
 
   if verdicts[grant] is :discarded(_) { return :lacking(:discarded_grant(grant)) }
 
   var is_known = verdicts[grant] is :counts
 
-  // The search starts from the latest removal, which has usually seen all the earlier grants.
-  for done, removal in reverse removals {
+  // The search starts from the latest ending, which has usually seen all the earlier grants.
+  for done, ending in reverse endings {
     invariant if is_known {
-      laws.counts(verdicts, grant) and every later in removals[done..] {
+      laws.counts(verdicts, grant) and every later in endings[done..] {
         if history.saw(later, grant) { laws.is_discarded(verdicts, later) }
       }
     }
 
-    if not history.saw(removal, grant) { continue }
-    if verdicts[removal] is :counts { return :lacking(:removed(removal)) }
-    if verdicts[removal] is :undecided { is_known = false }
+    if not history.saw(ending, grant) { continue }
+    if verdicts[ending] is :counts { return :lacking(:ended(ending)) }
+    if verdicts[ending] is :undecided { is_known = false }
   }
 
   if is_known { :held(grant) } else { :unknown }
 }
 
-spec fn stands(history: History, verdicts: [Verdict], grant: Size, removals: [Size]) -> Bool {
-  laws.counts(verdicts, grant) and every removal in removals {
-    if laws.saw(history, removal, grant) { laws.is_discarded(verdicts, removal) }
+spec fn stands(history: History, verdicts: [Verdict], grant: Size, endings: [Size]) -> Bool {
+  laws.counts(verdicts, grant) and every ending in endings {
+    if laws.saw(history, ending, grant) { laws.is_discarded(verdicts, ending) }
   }
 }
 
-spec fn falls(history: History, verdicts: [Verdict], grant: Size, removals: [Size]) -> Bool {
-  laws.is_discarded(verdicts, grant) or any removal in removals {
-    laws.saw(history, removal, grant) and laws.counts(verdicts, removal)
+spec fn falls(history: History, verdicts: [Verdict], grant: Size, endings: [Size]) -> Bool {
+  laws.is_discarded(verdicts, grant) or any ending in endings {
+    laws.saw(history, ending, grant) and laws.counts(verdicts, ending)
   }
 }
 
@@ -282,12 +276,12 @@ spec fn is_live(
   history: History,
   verdicts: [Verdict],
   grant: Size,
-  removals: [Size],
+  endings: [Size],
   role: Role,
 ) -> Bool {
   grant < history.actions.size
     and is_grant(history, grant, role)
-    and not falls(history, verdicts, grant, removals)
+    and not falls(history, verdicts, grant, endings)
 }
 
 // One of the person's grants hasn't fallen.

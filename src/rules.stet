@@ -17,14 +17,14 @@ pub fn decide(history: History, verdicts: [Verdict], at: Size) -> Verdict {
   if at == 0 { return :counts }  // The founding needs nobody's permission.
 
   action = history.actions[at]
-  if action.verb is :remove and action.subject == action.author { return :discarded(:self_removal) }
+  if action.verb is :remove and action.subject == action.author { return :discarded(:self_ousting) }
 
   author = standing(history, verdicts, at, action.author, :admin)
   if author is :lacking(lack) { return :discarded(:author_not_admin(lack)) }
 
-  removals = threats(history, at)
-  if removals.first_where(other => verdicts[other] is :counts) is some(removal) {
-    return :discarded(:concurrent_removal(removal))
+  endings = threats(history, at)
+  if endings.first_where(other => verdicts[other] is :counts) is some(ending) {
+    return :discarded(:concurrent_ending(ending))
   }
 
   if action.verb is :promote {
@@ -33,11 +33,11 @@ pub fn decide(history: History, verdicts: [Verdict], at: Size) -> Verdict {
     if subject is :unknown { return :undecided }
   }
 
-  is_safe = removals.all(removal => verdicts[removal] is :discarded(_))
+  is_safe = endings.all(ending => verdicts[ending] is :discarded(_))
   if author is :held(_) and is_safe { :counts } else { :undecided }
 }
 
-// The removals that void this action if they count: those of its author, and those of the person
+// The endings that void this action if they count: those of its author, and those of the person
 // that it invites or promotes, that were made at the same time.
 pub fn threats(history: History, at: Size) -> List<Size> {
   claim every other in result { laws.threatens(history, other, at) }
@@ -46,12 +46,12 @@ pub fn threats(history: History, at: Size) -> List<Size> {
   }
 
   action = history.actions[at]
-  of_author = concurrent_removals(history, at, action.author)
+  of_author = concurrent_endings(history, at, action.author)
   if action.verb is :remove { return of_author }
-  of_author + concurrent_removals(history, at, action.subject)
+  of_author + concurrent_endings(history, at, action.subject)
 }
 
-fn concurrent_removals(history: History, at: Size, person: Str) -> List<Size> {
+fn concurrent_endings(history: History, at: Size, person: Str) -> List<Size> {
   history.done_to(person)
     .filter(other => is_removal(history, other) and history.are_concurrent(at, other))
 }

@@ -3,13 +3,13 @@
 pub type Verdict = undecided | counts | discarded(Reason)
 
 pub type Reason =
-  | self_removal
+  | self_ousting
   | author_not_admin(Lack)
   | subject_not_member(Lack)
   // Its author, or the person that it lets in or promotes, was being removed.
-  | concurrent_removal(Size)
+  | concurrent_ending(Size)
   // It's one of this circle of removals, and its subject is the most senior.
   | outranked(List<Size>)
 
 // Why a person doesn't hold a role.
-pub type Lack = never_granted | discarded_grant(Size) | removed(Size)
+pub type Lack = never_granted | discarded_grant(Size) | ended(Size)

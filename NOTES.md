@@ -1,6 +1,10 @@
 # Notes
 
 ## Open questions about the spec
+- **Should a removal be explained as a demotion is?** Say that bob is demoted while he's being promoted
+  again, and acts after seeing both. The ticket's first case gives "bob was no longer an administrator".
+  After a removal, the reason has always been "it depends on a discarded action", naming that promotion.
+  Both are true, and both are kept, though the ticket says that a demotion follows the rules of a removal.
 - **Which action does "was no longer" name, if several would each have ended the role?** It's taken to be
   the latest that the author had seen, as it is for two removals. So after a demotion and then a
   removal, it names the removal.

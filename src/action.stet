@@ -7,11 +7,13 @@ pub type Name = Text
 // The hash of everything in an action, so peers that agree on an id agree on its whole past.
 pub type Id = [u8; 32]
 
-pub table Verb | word: Str {
-  found        | "founds"
-  invite       | "invites"
-  promote      | "promotes"
-  remove       | "removes"
+// `ongoing` is said of the subject, as in "bob was being removed".
+pub table Verb | word: Str  | ongoing: Str {
+  found        | "founds"   | "founding the group"
+  invite       | "invites"  | "being invited"
+  promote      | "promotes" | "being promoted"
+  remove       | "removes"  | "being removed"
+  demote       | "demotes"  | "being demoted"
 }
 
 // What a person may do once the group exists.

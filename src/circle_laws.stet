@@ -1,7 +1,10 @@
 // What it takes for a removal to be outranked, stated for the proofs. A circle is gone once it's
-// settled, so these speak of `open`, the verdicts as they were just before.
+// settled, so these speak of `open`, the verdicts as they were just before. The "removals" of a
+// circle include its demotions.
 import ./history { History }
-import ./laws { counts, gives, has_fallen, holds, holds_by, is_discarded, removes, saw, threatens }
+import ./laws {
+  counts, ends, gives, has_fallen, holds, holds_by, is_discarded, is_ousting, ousts, saw, threatens,
+}
 import ./links { ends_by }
 import ./roles { Role }
 import ./verdict { Reason, Verdict }
@@ -30,11 +33,11 @@ pub spec fn is_in_play(
 ) -> Bool {
   gives(history, grant, person, role)
     and saw(history, at, grant)
-    and not has_fallen(history, open, at, person, grant)
+    and not has_fallen(history, open, at, person, role, grant)
     and every earlier in 0..grant { not holds_by(history, open, at, person, role, earlier) }
 }
 
-// `other` is such a grant, or a removal that would end one.
+// `other` is such a grant, or an action that would end one.
 pub spec fn is_at_stake(
   history: History,
   open: [Verdict],
@@ -44,7 +47,7 @@ pub spec fn is_at_stake(
   other: Int,
 ) -> Bool {
   is_in_play(history, open, at, person, role, other)
-    or (removes(history, other, person)
+    or (ends(history, other, person, role)
       and saw(history, at, other)
       and any grant in 0..history.actions.size {
         is_in_play(history, open, at, person, role, grant) and saw(history, other, grant)
@@ -106,11 +109,11 @@ pub spec fn has_way_out(history: History, open: [Verdict], circle: [Size], side:
 }
 
 // The author of `at` was given this promotion before then, whether or not they had heard of it. It
-// isn't void, and no removal that they had seen has ended it.
+// isn't void, and nothing that they had seen has ended it.
 pub spec fn gives_seniority(history: History, open: [Verdict], at: Size, grant: Int) -> Bool {
   grant < at < history.actions.size
     and gives(history, grant, history.actions[at].author, :admin)
-    and not has_fallen(history, open, at, history.actions[at].author, grant)
+    and not has_fallen(history, open, at, history.actions[at].author, :admin, grant)
 }
 
 // It gives seniority so far, and no earlier promotion is sure to.
@@ -119,7 +122,7 @@ pub spec fn may_rank(history: History, open: [Verdict], at: Size, grant: Int) ->
     and every earlier in 0..grant { not is_sure_seniority(history, open, at, earlier) }
 }
 
-// It counts, and every removal that would have ended it is discarded.
+// It counts, and every action that would have ended it is discarded.
 pub spec fn is_sure_seniority(history: History, open: [Verdict], at: Size, grant: Int) -> Bool {
   gives_seniority(history, open, at, grant)
     and counts(open, grant)
@@ -128,14 +131,14 @@ pub spec fn is_sure_seniority(history: History, open: [Verdict], at: Size, grant
     }
 }
 
-// The author of `at` had seen this removal of themselves, which came after the grant.
-pub spec fn would_end(history: History, at: Size, grant: Int, removal: Int) -> Bool {
-  saw(history, at, removal)
-    and removes(history, removal, history.actions[at].author)
-    and saw(history, removal, grant)
+// The author of `at` had seen this ending of their authority, which came after the grant.
+pub spec fn would_end(history: History, at: Size, grant: Int, ending: Int) -> Bool {
+  saw(history, at, ending)
+    and ends(history, ending, history.actions[at].author, :admin)
+    and saw(history, ending, grant)
 }
 
-// `other` is a promotion that may rank the author of `at`, or a removal that would end one.
+// `other` is a promotion that may rank the author of `at`, or an action that would end one.
 pub spec fn bears_on_rank(history: History, open: [Verdict], at: Size, other: Size) -> Bool {
   opaque
 
@@ -200,7 +203,7 @@ pub spec fn is_senior_by(
 
 // This person acts in the circle, which would remove them.
 pub spec fn is_target(history: History, circle: [Size], person: Str) -> Bool {
-  circle.any(at => removes(history, at, person)) and circle.any(at => is_by(history, at, person))
+  circle.any(at => ousts(history, at, person)) and circle.any(at => is_by(history, at, person))
 }
 
 // Everyone whom the circle would remove has a promotion behind each of their actions there.
@@ -229,8 +232,8 @@ pub spec fn is_most_senior(history: History, open: [Verdict], circle: [Size], pe
 
 // It's one of the circle's removals, or a removal that had seen one of them.
 pub spec fn is_in_dispute(history: History, circle: [Size], at: Size) -> Bool {
-  at < history.actions.size and history.actions[at].verb is :remove and any other in circle {
-    other == at or (saw(history, at, other) and history.actions[other].verb is :remove)
+  is_ousting(history, at) and any other in circle {
+    other == at or (saw(history, at, other) and is_ousting(history, other))
   }
 }
 
@@ -285,10 +288,7 @@ pub spec fn is_outranked(
     and is_circle(history, open, circle)
     and circle.all(other => is_stuck(history, open, other))
     and (every other: Size {
-      removals.has(other)
-        == (circle.has(other)
-          and other < history.actions.size
-          and history.actions[other].verb is :remove)
+      removals.has(other) == (circle.has(other) and is_ousting(history, other))
     })
     and any knot: List<Size> {
       any peace: List<Verdict> {

@@ -1,5 +1,6 @@
 // Undecided actions can wait on each other in a circle, as when two administrators remove each
-// other. The rules can't settle that, so seniority does.
+// other. The rules can't settle that, so seniority does. A demotion plays the same part in a
+// circle as a removal, so the "removals" of a circle include its demotions.
 import graph
 import ./action { Name }
 import ./circle_laws {
@@ -9,7 +10,7 @@ import ./circle_laws {
 import ./history { History }
 import ./laws
 import ./links { Links, first_loop, is_closed, is_first_loop }
-import ./roles { Role, is_removal, promotions_in_play, rank_stakes, stakes, standing }
+import ./roles { Role, is_ousting, promotions_in_play, rank_stakes, stakes, standing }
 import ./rules
 import ./verdict { Verdict }
 
@@ -121,13 +122,13 @@ fn doubts(history: History, verdicts: [Verdict], at: Size, person: Str, role: Ro
 // that had seen one. Any that these answer are added, or they would seem to have gone unanswered.
 pub fn in_dispute(history: History, knot: [Size], circle: [Size]) -> List<Size> {
   proved require circle.all(at => knot.has(at))
-  claim every at in result { knot.has(at) and is_removal(history, at) }
+  claim every at in result { knot.has(at) and is_ousting(history, at) }
   claim every at in knot {
     if circle_laws.is_in_dispute(history, circle, at) { result.has(at) }
   }
 
   inside = Set.of(circle)
-  removals = knot.filter(at => is_removal(history, at))
+  removals = knot.filter(at => is_ousting(history, at))
   own = removals.filter(at => inside.has(at))
   later = removals.filter(at => not inside.has(at) and own.any(other => history.saw(at, other)))
   answered = removals.filter(
@@ -140,13 +141,13 @@ pub fn in_dispute(history: History, knot: [Size], circle: [Size]) -> List<Size> 
 // person. It goes by who is removed, and not by who removes, so a new administrator can defend a
 // senior one, but can't be used to oust one.
 pub fn outranked_removals(history: History, verdicts: [Verdict], circle: [Size]) -> List<Size> {
-  claim every at in result { circle.has(at) and is_removal(history, at) }
+  claim every at in result { circle.has(at) and is_ousting(history, at) }
   claim circle_laws.have_ranks(history, verdicts, circle)
   claim every at in result {
     is_most_senior(history, verdicts, circle, history.actions[at].subject)
   }
 
-  removals = circle.filter(at => is_removal(history, at))
+  removals = circle.filter(at => is_ousting(history, at))
   targets = Set.of(removals.map(at => history.actions[at].subject))
 
   // A removal is only in a circle because it threatens its subject's authority for an action there.
@@ -176,7 +177,7 @@ pub fn outranked_removals(history: History, verdicts: [Verdict], circle: [Size])
   senior = ranks.entry_list().min_by(entry => entry.value)
     else panic("a circle has an action by each person that it would remove")
   prove every person: Name {
-    targets.has(person) == circle.any(at => laws.removes(history, at, person))
+    targets.has(person) == circle.any(at => laws.ousts(history, at, person))
   }
 
   prove is_rank(history, verdicts, circle, senior.key, senior.value)

@@ -1,5 +1,6 @@
-// When two administrators remove only each other, the senior one stays. This proves it from what a
-// Group claims of its verdicts, and never looks at how circles are found or ranked.
+// When two administrators demote or remove only each other, the senior one stays an administrator.
+// This proves it from what a Group claims of its verdicts, and never looks at how circles are found
+// or ranked. "Removal" here covers a demotion too.
 import ./circle_laws {
   follows_from, gives_seniority, has_way_out, is_by, is_circle, is_held_up_by, is_next, is_open,
   is_outranked, is_senior_by, is_spared, is_sure_seniority, is_target, waits_on,
@@ -8,7 +9,8 @@ import ./group { Group }
 import ./guarantees
 import ./history { History, seeing_is_transitive }
 import ./laws {
-  are_lawful, counts, gives, has_fallen, is_discarded, keeps, removes, saw, threatens,
+  are_lawful, counts, ends, gives, has_fallen, is_discarded, is_ousting, keeps, ousts, saw,
+  threatens,
 }
 import ./roles { Role }
 import ./verdict { Verdict }
@@ -25,13 +27,13 @@ pub data Duel {
 pub spec fn is_duel(history: History, duel: Duel) -> Bool {
   duel.senior != duel.junior
     and is_by(history, duel.by_senior, duel.senior)
-    and removes(history, duel.by_senior, duel.junior)
+    and ousts(history, duel.by_senior, duel.junior)
     and is_by(history, duel.by_junior, duel.junior)
-    and removes(history, duel.by_junior, duel.senior)
+    and ousts(history, duel.by_junior, duel.senior)
     and not saw(history, duel.by_senior, duel.by_junior)
     and not saw(history, duel.by_junior, duel.by_senior)
-    and every at, action in history.actions {
-      if action.verb is :remove and not is_part(duel, at) {
+    and every at in 0..history.actions.size {
+      if is_ousting(history, at) and not is_part(duel, at) {
         both_saw(history, duel, at)
           or (saw(history, at, duel.by_senior) and saw(history, at, duel.by_junior))
       }
@@ -59,7 +61,7 @@ spec fn would_stand(
 
   gives(history, grant, person, role)
     and (every at in 0..history.actions.size {
-      if removes(history, at, person)
+      if ends(history, at, person, role)
           and saw(history, view, at)
           and saw(history, at, grant)
           and not is_part(duel, at) {
@@ -96,7 +98,7 @@ pub spec fn is_senior(history: History, verdicts: [Verdict], duel: Duel) -> Bool
     and every grant in 0..duel.promotion {
       if gives(history, grant, duel.junior, :admin) {
         both_saw(history, duel, grant)
-          and has_fallen(history, verdicts, duel.by_junior, duel.junior, grant)
+          and has_fallen(history, verdicts, duel.by_junior, duel.junior, :admin, grant)
       }
     }
 }
@@ -113,12 +115,18 @@ pub proof fn the_senior_one_stays(group: Group, duel: Duel, authority: Size) {
 
   claim counts(verdicts, duel.by_senior) and is_discarded(verdicts, duel.by_junior)
 
-  // The senior is an administrator until a later removal, and the junior is out until asked back.
+  // The senior is an administrator until a later removal, and what the junior lost only comes back
+  // from someone who had seen that.
   claim group.member(duel.senior)?.role == :admin or any at in 0..history.actions.size {
-    removes(history, at, duel.senior) and counts(verdicts, at) and saw(history, at, duel.by_senior)
+    ends(history, at, duel.senior, :admin)
+      and counts(verdicts, at)
+      and saw(history, at, duel.by_senior)
   }
 
-  claim if group.member(duel.junior) is some(member) { saw(history, member.since, duel.by_senior) }
+  claim if group.member(duel.junior) is some(member)
+      and ends(history, duel.by_senior, duel.junior, member.role) {
+    saw(history, member.since, duel.by_senior)
+  }
 
   prove every open: List<Verdict> {
     if keeps(open, verdicts)
@@ -138,7 +146,7 @@ pub proof fn the_senior_one_stays(group: Group, duel: Duel, authority: Size) {
     if laws.holds_by(history, verdicts, duel.by_senior, duel.senior, :admin, grant) {
       laws.holds_by(history, verdicts, none, duel.senior, :admin, grant)
         or any at in 0..history.actions.size {
-          removes(history, at, duel.senior)
+          ends(history, at, duel.senior, :admin)
             and counts(verdicts, at)
             and saw(history, at, duel.by_senior)
         }
@@ -207,7 +215,7 @@ spec fn leaves_out_the_duel(
   duel: Duel,
 ) -> Bool {
   every at, action in history.actions {
-    if action.verb is :remove and counts(open, at) {
+    if ends(history, at, action.subject, :admin) and counts(open, at) {
       counts(verdicts, at) and not is_part(duel, at)
     }
   }
@@ -225,14 +233,14 @@ proof fn it_has_not_fallen(
 ) {
   require are_lawful(history, open) and leaves_out_the_duel(history, open, verdicts, duel)
   require would_stand(history, verdicts, duel, view, person, role, grant)
-  claim not has_fallen(history, open, view, person, grant)
+  claim not has_fallen(history, open, view, person, role, grant)
   decreases grant
 
   action = history.actions[grant]
   prove every earlier in 0..grant {
     if would_stand(history, verdicts, duel, grant, action.author, :admin, earlier) {
       gives(history, earlier, action.author, :admin)
-        and not has_fallen(history, open, grant, action.author, earlier)
+        and not has_fallen(history, open, grant, action.author, :admin, earlier)
     }
   } by {
     it_has_not_fallen(history, open, verdicts, duel, grant, action.author, :admin, earlier)
@@ -241,7 +249,7 @@ proof fn it_has_not_fallen(
   prove every earlier in 0..grant {
     if would_stand(history, verdicts, duel, grant, action.subject, :member, earlier) {
       gives(history, earlier, action.subject, :member)
-        and not has_fallen(history, open, grant, action.subject, earlier)
+        and not has_fallen(history, open, grant, action.subject, :member, earlier)
     }
   } by {
     it_has_not_fallen(history, open, verdicts, duel, grant, action.subject, :member, earlier)
@@ -395,7 +403,7 @@ proof fn the_senior_keeps_their_rank(
 ) {
   require is_duel(history, duel) and is_senior(history, verdicts, duel)
   require not counts(open, duel.by_senior) and not counts(open, duel.by_junior)
-  require not has_fallen(history, open, duel.by_senior, duel.senior, duel.promotion)
+  require not has_fallen(history, open, duel.by_senior, duel.senior, :admin, duel.promotion)
   require is_by(history, at, duel.senior) and is_known(history, duel, at)
   require any grant in 0..at { gives_seniority(history, open, at, grant) }
   claim any grant in 0..=duel.promotion { gives_seniority(history, open, at, grant) }
@@ -424,7 +432,7 @@ proof fn no_earlier_rank(
       not is_sure_seniority(history, open, duel.by_junior, earlier)
     } by {
       if gives(history, earlier, duel.junior, :admin) {
-        prove has_fallen(history, verdicts, duel.by_junior, duel.junior, earlier)
+        prove has_fallen(history, verdicts, duel.by_junior, duel.junior, :admin, earlier)
       }
     }
 

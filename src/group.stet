@@ -7,7 +7,7 @@ import ./circle_laws {
 import ./circles
 import ./history { History }
 import ./laws
-import ./roles { Role, is_removal, standing }
+import ./roles { Role, is_ousting, standing }
 import ./rules
 import ./verdict { Verdict }
 
@@ -55,7 +55,7 @@ fn advance(history: History, edit verdicts: List<Verdict>, stuck: Size) {
   if decide_each(history, edit verdicts, held_up) { return }
 
   circle = tangle.first_circle()
-  removals = circle.filter(at => is_removal(history, at))
+  removals = circle.filter(at => is_ousting(history, at))
   spec open = verdicts
   proof circles.the_first_loop_is_the_next_circle(history, open, tangle, tangle.knots[0], circle)
   prove every at in circle { held_up.has(at) and is_open(open, at) }
@@ -98,9 +98,7 @@ fn but_for(history: History, verdicts: [Verdict], knot: [Size], circle: [Size]) 
 // Discards those that are undecided. The reason is never shown, since `peace` is only supposed.
 fn set_aside(history: History, edit peace: List<Verdict>, removals: [Size]) {
   proved require laws.are_lawful(history, peace)
-  proved require every at in removals {
-    at < history.actions.size and history.actions[at].verb is :remove
-  }
+  proved require every at in removals { laws.is_ousting(history, at) }
 
   claim laws.are_lawful(history, peace) and only_decides(old peace, peace, removals)
   claim every at in removals {

@@ -228,6 +228,29 @@ test "a new administrator can defend a senior one, but can't oust one" {
   expect ending(["bob"], defending) == ["ann* cy*", "bob removes ann: outranked in a circle of 2"]
 }
 
+test "a demotion takes the role and its seniority, and leaves a member's place in the list" {
+  expect ending(["bob"], "ann invites cy, sync, bob demotes ann") == ["bob* ann cy"]
+  expect ending(["bob", "cy"], "ann demotes bob, ann promotes bob") == ["ann* cy* bob*"]
+}
+
+test "a demotion voids a promotion at the same time, even of a plain member, but no invitation" {
+  expect ending(["bob"], "ann demotes cy, bob invites cy, bob promotes cy")
+    == ["ann* bob* cy", "bob promotes cy: while ann demotes cy"]
+}
+
+test "a circle spares its most senior target from both demotion and removal" {
+  expect ending(["bob"], "ann demotes bob, bob demotes ann, bob removes ann") == [
+    "ann* bob",
+    "bob demotes ann: outranked in a circle of 3",
+    "bob removes ann: outranked in a circle of 3",
+  ]
+  expect ending(["bob", "cy"], "ann demotes bob, bob removes cy, cy demotes ann") == [
+    "ann* cy* bob",
+    "bob removes cy: while ann demotes bob",
+    "cy demotes ann: outranked in a circle of 3",
+  ]
+}
+
 test "every action in a quarrel gets a verdict" (seed: Int) {
   group = Group.of(Story.random(seed, 30).actions())
   expect group.verdicts.all(verdict => verdict is not :undecided)

@@ -5,7 +5,7 @@ import ./circle_laws {
 }
 import ./group { Group }
 import ./history { History }
-import ./laws { counts, is_discarded, removes, saw }
+import ./laws { counts, ends, is_discarded, is_ousting, ousts, saw }
 import ./verdict { Verdict }
 
 pub proof fn same_actions_give_the_same_members(a: ActionSet, b: ActionSet) {
@@ -17,9 +17,10 @@ pub proof fn same_actions_give_the_same_members(a: ActionSet, b: ActionSet) {
   order_is_agreed(a, b)
 }
 
+// Here and below, `removal` may be any action that ends a role.
 pub proof fn a_removal_voids_concurrent_actions(group: Group, removal: Size, at: Size) {
   require at < group.history.actions.size and at != removal
-  require removes(group.history, removal, group.history.actions[at].author)
+  require ends(group.history, removal, group.history.actions[at].author, :admin)
   require counts(group.verdicts, removal)
   require not saw(group.history, removal, at) and not saw(group.history, at, removal)
   claim is_discarded(group.verdicts, at)
@@ -35,18 +36,19 @@ pub proof fn a_removal_keeps_what_it_saw(group: Group, at: Size) {
   require laws.holds(group.history, group.verdicts, at, action.author, :admin)
   require action.verb is not :promote
     or laws.holds(group.history, group.verdicts, at, action.subject, :member)
-  require not removes(group.history, at, action.author)
+  require not ousts(group.history, at, action.author)
   require every removal in 0..group.history.actions.size {
     if counts(group.verdicts, removal)
         and removal != at
-        and (removes(group.history, removal, action.author)
-          or removes(group.history, removal, action.subject)) {
+        and (ends(group.history, removal, action.author, :admin)
+          or ends(group.history, removal, action.subject, :member)
+          or (action.verb is :promote and ends(group.history, removal, action.subject, :admin))) {
       saw(group.history, removal, at) or saw(group.history, at, removal)
     }
   }
 
   claim counts(group.verdicts, at)
-    or (action.verb is :remove and group.verdicts[at] is :discarded(:outranked(_)))
+    or (is_ousting(group.history, at) and group.verdicts[at] is :discarded(:outranked(_)))
 }
 
 // Whatever gives someone their rank in a circle is a promotion that stands but for that circle, and
@@ -80,13 +82,16 @@ pub proof fn rank_comes_from_a_promotion_that_stands(
   }
 }
 
-// Whoever has a role after being removed was given it by someone who had seen that removal.
+// Whoever has a role after losing it was given it by someone who had seen them lose it.
 pub proof fn the_removed_stay_out(group: Group, person: Str, removal: Size) {
-  require removes(group.history, removal, person) and counts(group.verdicts, removal)
-  claim if group.member(person) is some(member) { saw(group.history, member.since, removal) }
+  require counts(group.verdicts, removal)
+  claim if group.member(person) is some(member)
+      and ends(group.history, removal, person, member.role) {
+    saw(group.history, member.since, removal)
+  }
 
   // Otherwise the removal would have ended the grant, or voided it.
-  if group.member(person) is some(member) {
+  if group.member(person) is some(member) and ends(group.history, removal, person, member.role) {
     prove not saw(group.history, removal, member.since) and member.since != 0
     prove not laws.threatens(group.history, removal, member.since)
   }
@@ -99,7 +104,7 @@ pub proof fn an_administrator_is_always_left(group: Group) {
 
   history = group.history
   last = range_list(0, history.actions.size)
-    .last_where(at => history.actions[at].verb is :remove and counts(group.verdicts, at))
+    .last_where(at => is_ousting(history, at) and counts(group.verdicts, at))
   person = if last is some(at) { history.actions[at].author } else { history.actions[0].subject }
   prove if last is none {
     laws.holds_by(history, group.verdicts, none, person, :admin, 0)
@@ -108,9 +113,7 @@ pub proof fn an_administrator_is_always_left(group: Group) {
   if last is some(at) {
     prove at != 0 and laws.is_authorized(history, group.verdicts, at)
     prove every other in 0..history.actions.size {
-      if removes(history, other, person) and counts(group.verdicts, other) {
-        saw(history, at, other)
-      }
+      if ousts(history, other, person) and counts(group.verdicts, other) { saw(history, at, other) }
     } by {
       prove other < at and not laws.threatens(history, other, at)
     }

@@ -4,10 +4,24 @@ import ./history { History }
 import ./roles { Role }
 import ./verdict { Lack, Reason, Verdict }
 
-pub spec fn removes(history: History, at: Int, person: Str) -> Bool {
+pub spec fn is_ousting(history: History, at: Int) -> Bool {
+  0 <= at < history.actions.size and history.actions[at].verb is :remove | :demote
+}
+
+// It removes or demotes this person.
+pub spec fn ousts(history: History, at: Int, person: Str) -> Bool {
+  is_ousting(history, at) and history.actions[at].subject == person
+}
+
+// It takes this role from this person.
+pub spec fn ends(history: History, at: Int, person: Str, role: Role) -> Bool {
   0 <= at < history.actions.size
-    and history.actions[at].verb is :remove
     and history.actions[at].subject == person
+    and match history.actions[at].verb {
+      :remove => true
+      :demote => role is :admin
+      :found | :invite | :promote => false
+    }
 }
 
 pub spec fn gives(history: History, at: Int, person: Str, role: Role) -> Bool {
@@ -17,7 +31,7 @@ pub spec fn gives(history: History, at: Int, person: Str, role: Role) -> Bool {
       :found => true
       :invite => role is :member
       :promote => role is :admin
-      :remove => false
+      :remove | :demote => false
     }
 }
 
@@ -40,7 +54,7 @@ pub spec fn is_in_view(history: History, view: Size?, at: Int) -> Bool {
   if view is some(viewer) { saw(history, viewer, at) } else { true }
 }
 
-// This grant counts, and every removal that came after it is discarded.
+// This grant counts, and every ending that came after it is discarded.
 pub spec fn holds_by(
   history: History,
   verdicts: [Verdict],
@@ -53,7 +67,7 @@ pub spec fn holds_by(
     and is_in_view(history, view, grant)
     and counts(verdicts, grant)
     and every at in 0..history.actions.size {
-      if removes(history, at, person)
+      if ends(history, at, person, role)
           and is_in_view(history, view, at)
           and saw(history, at, grant) {
         is_discarded(verdicts, at)
@@ -71,16 +85,17 @@ pub spec fn holds(
   any grant in 0..history.actions.size { holds_by(history, verdicts, view, person, role, grant) }
 }
 
-// This grant is discarded, or a removal that counts came after it.
+// This grant is discarded, or an ending that counts came after it.
 pub spec fn has_fallen(
   history: History,
   verdicts: [Verdict],
   view: Size?,
   person: Str,
+  role: Role,
   grant: Int,
 ) -> Bool {
   is_discarded(verdicts, grant) or any at in 0..history.actions.size {
-    removes(history, at, person)
+    ends(history, at, person, role)
       and is_in_view(history, view, at)
       and saw(history, at, grant)
       and counts(verdicts, at)
@@ -98,7 +113,7 @@ pub spec fn lacks(
 ) -> Bool {
   (every grant in 0..history.actions.size {
     if gives(history, grant, person, role) and is_in_view(history, view, grant) {
-      lack is not :never_granted and has_fallen(history, verdicts, view, person, grant)
+      lack is not :never_granted and has_fallen(history, verdicts, view, person, role, grant)
     }
   }) and explains(history, verdicts, view, person, role, lack)
 }
@@ -116,7 +131,7 @@ pub spec fn explains(
     :discarded_grant(at) => gives(history, at, person, role)
       and is_in_view(history, view, at)
       and is_discarded(verdicts, at)
-    :ended(at) => removes(history, at, person)
+    :ended(at) => ends(history, at, person, role)
       and is_in_view(history, view, at)
       and counts(verdicts, at)
       and any grant in 0..history.actions.size {
@@ -125,16 +140,17 @@ pub spec fn explains(
   }
 }
 
-// It was made at the same time as the action, and removes its author or the person that it
-// benefits.
-pub spec fn threatens(history: History, removal: Int, at: Int) -> Bool {
-  0 <= at < history.actions.size
-    and removal != at
-    and not saw(history, removal, at)
-    and not saw(history, at, removal)
-    and (removes(history, removal, history.actions[at].author)
-      or (history.actions[at].verb is not :remove
-        and removes(history, removal, history.actions[at].subject)))
+// It was made at the same time as the action, and takes its author's authority or the role that it
+// gives.
+pub spec fn threatens(history: History, ending: Int, at: Int) -> Bool {
+  if at < 0 or at >= history.actions.size { return false }
+  action = history.actions[at]
+  ending != at
+    and not saw(history, ending, at)
+    and not saw(history, at, ending)
+    and (ends(history, ending, action.author, :admin)
+      or (action.verb is :invite and ends(history, ending, action.subject, :member))
+      or (action.verb is :promote and ends(history, ending, action.subject, :admin)))
 }
 
 pub spec fn is_authorized(history: History, verdicts: [Verdict], at: Size) -> Bool {
@@ -142,14 +158,14 @@ pub spec fn is_authorized(history: History, verdicts: [Verdict], at: Size) -> Bo
 
   action = history.actions[at]
   holds(history, verdicts, at, action.author, :admin)
-    and not removes(history, at, action.author)
+    and not ousts(history, at, action.author)
     and (action.verb is not :promote or holds(history, verdicts, at, action.subject, :member))
     and every other in 0..history.actions.size {
       if threatens(history, other, at) { is_discarded(verdicts, other) }
     }
 }
 
-// Of a circle, this only says that the action is a removal. circle_laws.stet says the rest.
+// Of a circle, this only says that the action is an ousting. circle_laws.stet says the rest.
 pub spec fn is_true_reason(
   history: History,
   verdicts: [Verdict],
@@ -160,12 +176,12 @@ pub spec fn is_true_reason(
 
   action = history.actions[at]
   match reason {
-    :self_ousting => removes(history, at, action.author)
+    :self_ousting => ousts(history, at, action.author)
     :author_not_admin(lack) => lacks(history, verdicts, at, action.author, :admin, lack)
     :subject_not_member(lack) =>
       action.verb is :promote and lacks(history, verdicts, at, action.subject, :member, lack)
     :concurrent_ending(ending) => threatens(history, ending, at) and counts(verdicts, ending)
-    :outranked(_) => action.verb is :remove
+    :outranked(_) => is_ousting(history, at)
   }
 }
 

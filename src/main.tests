@@ -96,3 +96,58 @@ test "a reader that goes away ends the tool with 141" with scenarios {
     expect process.wait_for_exit(1m) == 141
   })
 }
+
+fn expect_report(arguments: Str, script: Str, report: Str) {
+  with_tool(() => {
+    expect run_command(arguments, input: script) == CommandResult { exit_code: 0, stdout: report }
+  })
+}
+
+test "a demotion voids what its subject did at the same time, and any promotion of them"
+    with scenarios {
+  script = """
+    peers ann bob cy
+    ann invites bob
+    ann promotes bob
+    ann invites cy
+    ann promotes cy
+    sync
+    bob invites dee
+    sync
+    split ann
+    ann demotes bob
+    bob invites eve
+    cy invites bob
+    cy promotes bob
+    heal
+    sync
+    bob removes dee
+    sync
+    cy demotes cy
+    cy demotes dee
+    sync
+    """
+
+  report = """
+    View of ann, bob, cy: 13 actions
+      Members:
+        administrator  ann
+        administrator  cy
+        member         bob
+        member         dee
+      Discarded:
+        [b54b509a] bob invites eve
+          bob was being demoted at the same time: [7fe9cd5d] ann demotes bob
+        [2e45c47e] cy promotes bob
+          bob was being demoted at the same time: [7fe9cd5d] ann demotes bob
+        [c3e6b220] bob removes dee
+          bob was no longer an administrator: [7fe9cd5d] ann demotes bob
+        [63a9cba8] cy demotes cy
+          nobody can demote themselves
+
+    Network: 73 ticks, 79 messages sent, 17 lost, 2 crashes
+
+    """
+
+  expect_report("run", script, report)
+}

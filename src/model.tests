@@ -38,8 +38,10 @@ type Model { actions: List<Action>, saw: Relation, counts: List<Truth> }
 
 fn Model.all(self) -> List<Int> { List.filled_by(@actions.size, at => at) }
 
-fn Model.removals(self, person: Str) -> List<Int> {
-  @all().filter(at => @actions[at].verb == :remove and @actions[at].subject == person)
+// The actions that take from this person what an invitation or a promotion gives.
+fn Model.undoing(self, person: Str, verb: Verb) -> List<Int> {
+  verbs: List<Verb> = if verb == :invite { [:remove] } else { [:remove, :demote] }
+  @all().filter(at => verbs.has(@actions[at].verb) and @actions[at].subject == person)
 }
 
 // In these, `viewer` is the action whose past is looked at, or none for everything.
@@ -52,8 +54,8 @@ fn Model.grants(self, viewer: Int?, person: Str, verb: Verb) -> List<Int> {
   })
 }
 
-fn Model.endings(self, viewer: Int?, grant: Int) -> List<Int> {
-  @removals(@actions[grant].subject).filter(at => @knows(viewer, at) and @saw[at][grant])
+fn Model.endings(self, viewer: Int?, grant: Int, verb: Verb) -> List<Int> {
+  @undoing(@actions[grant].subject, verb).filter(at => @knows(viewer, at) and @saw[at][grant])
 }
 
 fn Model.none_count(self, removals: [Int]) -> Truth {
@@ -62,50 +64,51 @@ fn Model.none_count(self, removals: [Int]) -> Truth {
   truth
 }
 
-fn Model.stands(self, viewer: Int?, grant: Int) -> Truth {
-  both(@counts[grant], @none_count(@endings(viewer, grant)))
+fn Model.stands(self, viewer: Int?, grant: Int, verb: Verb) -> Truth {
+  both(@counts[grant], @none_count(@endings(viewer, grant, verb)))
 }
 
 fn Model.holds(self, viewer: Int?, person: Str, verb: Verb) -> Truth {
   var truth = Truth.no
-  for grant in @grants(viewer, person, verb) { truth = either(truth, @stands(viewer, grant)) }
+  for grant in @grants(viewer, person, verb) { truth = either(truth, @stands(viewer, grant, verb)) }
   truth
 }
 
 fn Model.rivals(self, at: Int) -> List<Int> {
   action = @actions[at]
-  var removals = @removals(action.author)
-  if action.verb != :remove { removals += @removals(action.subject) }
+  var removals = @undoing(action.author, :promote)
+  if action.verb is :invite | :promote { removals += @undoing(action.subject, action.verb) }
   removals.filter(other => other != at and not @saw[at][other] and not @saw[other][at])
 }
 
 fn Model.is_allowed(self, at: Int) -> Truth {
   action = @actions[at]
   if at == 0 { return :yes }
-  if action.verb == :remove and action.author == action.subject { return :no }
+  if action.verb is :remove | :demote and action.author == action.subject { return :no }
   truth = both(@holds(at, action.author, :promote), @none_count(@rivals(at)))
   if action.verb == :promote { both(truth, @holds(at, action.subject, :invite)) } else { truth }
 }
 
-// The grants that could be the first to stand.
+// The grants that could be the first to stand, and what would end them.
 fn Model.candidates(self, at: Int, person: Str, verb: Verb) -> List<Int> {
-  grants = @grants(at, person, verb).filter(grant => @stands(at, grant) != :no)
-  grants.filter(grant => not grants.any(other => other < grant and @stands(at, other) == :yes))
+  live = @grants(at, person, verb).filter(grant => @stands(at, grant, verb) != :no)
+  grants =
+    live.filter(grant => not live.any(other => other < grant and @stands(at, other, verb) == :yes))
+  grants + grants.flat_map(grant => @endings(at, grant, verb))
 }
 
 fn Model.depends_on(self, at: Int) -> List<Int> {
   if @counts[at] != :maybe { return [] }
   action = @actions[at]
-  var grants = List<Int>()
+  var others = @rivals(at)
   if @holds(at, action.author, :promote) == :maybe {
-    grants += @candidates(at, action.author, :promote)
+    others += @candidates(at, action.author, :promote)
   }
 
   if action.verb == :promote and @holds(at, action.subject, :invite) == :maybe {
-    grants += @candidates(at, action.subject, :invite)
+    others += @candidates(at, action.subject, :invite)
   }
 
-  others = @rivals(at) + grants + grants.flat_map(grant => @endings(at, grant))
   others.filter(other => @counts[other] == :maybe)
 }
 
@@ -114,9 +117,13 @@ fn Model.depends_on(self, at: Int) -> List<Int> {
 fn Model.rank_depends_on(self, at: Int) -> List<Int> {
   if @counts[at] != :maybe { return [] }
   live = @grants(none, @actions[at].author, :promote)
-    .filter(grant => grant < at and @stands(at, grant) != :no)
-  grants = live.filter(grant => not live.any(other => other < grant and @stands(at, other) == :yes))
-  (grants + grants.flat_map(grant => @endings(at, grant))).filter(other => @counts[other] == :maybe)
+    .filter(grant => grant < at and @stands(at, grant, :promote) != :no)
+  grants = live.filter(
+    grant => not live.any(other => other < grant and @stands(at, other, :promote) == :yes)
+  )
+  (grants + grants.flat_map(grant => @endings(at, grant, :promote))).filter(
+    other => @counts[other] == :maybe
+  )
 }
 
 // Whether `at` leads back to itself, and to nothing that doesn't lead back.
@@ -142,7 +149,7 @@ fn Model.next_circle(self) -> List<Int> {
 fn Model.most_senior(self, circle: [Int]) -> Name {
   var peace = Model { ..self }
   for at, action in @actions {
-    if action.verb == :remove and @counts[at] == :maybe { peace.counts[at] = :no }
+    if action.verb is :remove | :demote and @counts[at] == :maybe { peace.counts[at] = :no }
   }
 
   while peace.apply_rules() {}
@@ -150,10 +157,10 @@ fn Model.most_senior(self, circle: [Int]) -> Name {
   for grant, action in @actions {
     person = action.subject
     deeds = circle.filter(at => @actions[at].author == person)
-    is_target = @removals(person).any(removal => circle.has(removal))
+    is_target = @undoing(person, :promote).any(removal => circle.has(removal))
     if is_target
         and @grants(none, person, :promote).has(grant)
-        and deeds.all(deed => peace.stands(deed, grant) == :yes) {
+        and deeds.all(deed => peace.stands(deed, grant, :promote) == :yes) {
       return person
     }
   }
@@ -162,7 +169,7 @@ fn Model.most_senior(self, circle: [Int]) -> Name {
 }
 
 fn Model.spare(edit self, person: Str, circle: [Int]) {
-  for removal in @removals(person) {
+  for removal in @undoing(person, :promote) {
     if circle.has(removal) { @counts[removal] = :no }
   }
 }
@@ -170,7 +177,7 @@ fn Model.spare(edit self, person: Str, circle: [Int]) {
 // All of the history, judged without the removals that are in dispute.
 fn Model.without(self, circle: [Int]) -> Model {
   var rest = Model { ..self }
-  removals = @all().filter(at => @actions[at].verb == :remove and @counts[at] == :maybe)
+  removals = @all().filter(at => @actions[at].verb is :remove | :demote and @counts[at] == :maybe)
   own = removals.filter(at => circle.has(at))
   later = removals.filter(at => not circle.has(at) and own.any(other => @saw[at][other]))
   answered = removals.filter(at => @rivals(at).any(other => later.has(other)))
@@ -231,6 +238,12 @@ test "the same holds when people are promoted twice, and don't know it" (seed: I
 
 test "the same holds when seniority hangs on other removals" (seed: Int) {
   expect_agreement(Story.recruiting(seed).with_feud(seed))
+}
+
+test "the same holds when roles end in every way" (seed: Int) {
+  for steps in [6, 12, 24] { expect_agreement(Story.random(seed, steps, :mixed)) }
+  expect_agreement(Story.drifting(seed, 20, :mixed).with_feud(seed))
+  expect_agreement(Story.recruiting(seed, :mixed).with_feud(seed))
 }
 
 // Each of four administrators removes any set of the others, all at the same time.

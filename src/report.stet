@@ -118,10 +118,13 @@ fn label(history: History, at: Size) -> Text {
 fn explain(history: History, at: Size, reason: Reason) -> Text {
   action = history.actions[at]
   match reason {
-    :self_ousting => "nobody can remove themselves"
+    :self_ousting => "nobody can {action.verb.name} themselves"
     :author_not_admin(lack) => explain_lack(history, action.author, "an administrator", lack)
     :subject_not_member(lack) => explain_lack(history, action.subject, "a member", lack)
-    :concurrent_ending(ending) => "{history.actions[ending].subject} was being removed at the same time: {label(history, ending)}"
+    :concurrent_ending(ending) => {
+      cause = history.actions[ending]
+      "{cause.subject} was {cause.verb.ongoing} at the same time: {label(history, ending)}"
+    }
     :outranked(circle) => {
       others = list_some(history, circle.filter(other => other != at))
       "{action.subject} is the most senior in a circle of removals with {others}"

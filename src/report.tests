@@ -28,6 +28,14 @@ test "a discarded grant is named" {
     == "it depends on a discarded action: ann promotes cy"
 }
 
+test "a demotion is named in place of a promotion that it voided, but a removal isn't" {
+  steps = "bob promotes bob, sync, bob invites cy"
+  expect reasons("ann demotes bob, {steps}")[1]
+    == "bob was no longer an administrator: ann demotes bob"
+  expect reasons("{each("ann removes bob", "ann demotes bob, sync")}, {steps}")[1]
+    == "it depends on a discarded action: bob promotes bob"
+}
+
 test "a large circle is cut short" {
   lines = reasons("ann removes bob, ".repeat(6) + "bob removes ann")
   expect lines.size == 1

@@ -23,7 +23,16 @@ pub fn is_grant(history: History, at: Size, role: Role) -> Bool {
   verb is :found or verb == role.granted_by
 }
 
-pub fn is_removal(history: History, at: Size) -> Bool { history.actions[at].verb is :remove }
+// An ending takes a role from its subject.
+pub fn is_ending(history: History, at: Size, role: Role) -> Bool {
+  verb = history.actions[at].verb
+  verb is :remove or (role is :admin and verb is :demote)
+}
+
+// An ousting is an ending that needs an administrator's authority, and so can be voided by another.
+pub fn is_ousting(history: History, at: Size) -> Bool {
+  history.actions[at].verb is :remove | :demote
+}
 
 // What has been done to a person, as far as the author of the action `view` knew. With no view,
 // it's all that has been done to them.
@@ -43,7 +52,8 @@ pub fn record_of(history: History, view: Size?, person: Str) -> List<Size> {
     .filter(at => if view is some(viewer) { history.saw(viewer, at) } else { true })
 }
 
-// A role is held by the earliest grant that stands. If it's lacking, the latest grant explains why.
+// A role is held by the earliest grant that stands. If it's lacking, the latest grant explains why,
+// unless the demotion that ended the role also voided that grant.
 pub fn standing(
   history: History,
   verdicts: [Verdict],
@@ -64,7 +74,7 @@ pub fn standing(
   claim if result is :unknown { verdicts.any(verdict => verdict is :undecided) }
 
   record = record_of(history, view, person)
-  endings = record.filter(at => is_removal(history, at))
+  endings = record.filter(at => is_ending(history, at, role))
   var so_far: Standing = :lacking(:never_granted)
   for done, grant in record {
     invariant so_far is not :held(_)
@@ -76,7 +86,8 @@ pub fn standing(
       laws.explains(history, verdicts, view, person, role, lack)
         and every earlier in record[..done] {
           if laws.gives(history, earlier, person, role) {
-            lack is not :never_granted and laws.has_fallen(history, verdicts, view, person, earlier)
+            lack is not :never_granted
+              and laws.has_fallen(history, verdicts, view, person, role, earlier)
           }
         }
     }
@@ -85,14 +96,26 @@ pub fn standing(
     next = grant_standing(history, verdicts, grant, endings)
     prove if next is not :lacking(_) {
       laws.gives(history, grant, person, role)
-        and not laws.has_fallen(history, verdicts, view, person, grant)
+        and not laws.has_fallen(history, verdicts, view, person, role, grant)
     }
 
     if next is :held(_) { return next }
+    if next is :lacking(:discarded_grant(_)) and was_being_demoted(history, so_far, grant) {
+      continue
+    }
+
     if so_far is not :unknown { so_far = next }
   }
 
   so_far
+}
+
+// Whether the role was lost to something that left the person a member, at the same time as this
+// grant.
+fn was_being_demoted(history: History, so_far: Standing, grant: Size) -> Bool {
+  so_far is :lacking(:ended(ending))
+    and not is_ending(history, ending, :member)
+    and history.are_concurrent(grant, ending)
 }
 
 // The grants that may yet turn out to be the earliest that stands, and the endings that would end
@@ -109,11 +132,11 @@ pub fn stakes(
   }
 
   record = record_of(history, view, person)
-  endings = record.filter(at => is_removal(history, at))
+  endings = record.filter(at => is_ending(history, at, role))
   grants = in_play(history, verdicts, record, endings, role)
   prove every grant in record {
     falls(history, verdicts, grant, endings)
-      == laws.has_fallen(history, verdicts, view, person, grant)
+      == laws.has_fallen(history, verdicts, view, person, role, grant)
   }
 
   prove every grant in record {
@@ -144,10 +167,10 @@ pub fn promotions_in_play(history: History, verdicts: [Verdict], at: Size) -> Li
 
   author = history.actions[at].author
   earlier = history.done_to(author).filter(other => other < at)
-  endings = earlier.filter(other => is_removal(history, other) and history.saw(at, other))
+  endings = earlier.filter(other => is_ending(history, other, :admin) and history.saw(at, other))
   prove every grant in earlier {
     falls(history, verdicts, grant, endings)
-      == laws.has_fallen(history, verdicts, at, author, grant)
+      == laws.has_fallen(history, verdicts, at, author, :admin, grant)
   }
 
   prove every grant in 0..at {
@@ -169,8 +192,9 @@ pub fn rank_stakes(history: History, verdicts: [Verdict], at: Size) -> List<Size
   }
 
   grants = promotions_in_play(history, verdicts, at)
-  grants + record_of(history, at, history.actions[at].author)
-    .filter(other => is_removal(history, other) and grants.any(grant => history.saw(other, grant)))
+  grants + record_of(history, at, history.actions[at].author).filter(
+    other => is_ending(history, other, :admin) and grants.any(grant => history.saw(other, grant))
+  )
 }
 
 // The grants in `record` that haven't fallen, as far as the first that stands.
@@ -295,6 +319,6 @@ pub spec fn has_hope(
   any grant in 0..history.actions.size {
     laws.gives(history, grant, person, role)
       and laws.is_in_view(history, view, grant)
-      and not laws.has_fallen(history, verdicts, view, person, grant)
+      and not laws.has_fallen(history, verdicts, view, person, role, grant)
   }
 }

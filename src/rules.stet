@@ -2,7 +2,7 @@
 import ./circle_laws { is_stuck }
 import ./history { History }
 import ./laws
-import ./roles { is_removal, standing }
+import ./roles { Role, is_ending, is_ousting, standing }
 import ./verdict { Verdict }
 
 // Returns `:undecided` if the answer hangs on an action that is. Any other answer is final.
@@ -17,7 +17,9 @@ pub fn decide(history: History, verdicts: [Verdict], at: Size) -> Verdict {
   if at == 0 { return :counts }  // The founding needs nobody's permission.
 
   action = history.actions[at]
-  if action.verb is :remove and action.subject == action.author { return :discarded(:self_ousting) }
+  if is_ousting(history, at) and action.subject == action.author {
+    return :discarded(:self_ousting)
+  }
 
   author = standing(history, verdicts, at, action.author, :admin)
   if author is :lacking(lack) { return :discarded(:author_not_admin(lack)) }
@@ -37,8 +39,8 @@ pub fn decide(history: History, verdicts: [Verdict], at: Size) -> Verdict {
   if author is :held(_) and is_safe { :counts } else { :undecided }
 }
 
-// The endings that void this action if they count: those of its author, and those of the person
-// that it invites or promotes, that were made at the same time.
+// The endings that void this action if they count: those that were made at the same time, and take
+// its author's authority, or the role that it gives.
 pub fn threats(history: History, at: Size) -> List<Size> {
   claim every other in result { laws.threatens(history, other, at) }
   claim every other in 0..history.actions.size {
@@ -46,12 +48,15 @@ pub fn threats(history: History, at: Size) -> List<Size> {
   }
 
   action = history.actions[at]
-  of_author = concurrent_endings(history, at, action.author)
-  if action.verb is :remove { return of_author }
-  of_author + concurrent_endings(history, at, action.subject)
+  of_author = concurrent_endings(history, at, action.author, :admin)
+  match action.verb {
+    :invite => of_author + concurrent_endings(history, at, action.subject, :member)
+    :promote => of_author + concurrent_endings(history, at, action.subject, :admin)
+    :found | :remove | :demote => of_author
+  }
 }
 
-fn concurrent_endings(history: History, at: Size, person: Str) -> List<Size> {
+fn concurrent_endings(history: History, at: Size, person: Str, role: Role) -> List<Size> {
   history.done_to(person)
-    .filter(other => is_removal(history, other) and history.are_concurrent(at, other))
+    .filter(other => is_ending(history, other, role) and history.are_concurrent(at, other))
 }

@@ -98,7 +98,7 @@ fn Parser.step(edit self, words: [Str]) -> Step {
     }
     ["show"] => :show
     else => fail Problem {
-      message: "expected A invites B, A promotes B, A removes B, wait N, sync, split A | B, heal, crash A, restart A or show",
+      message: "expected A invites B, A promotes B, A removes B, A demotes B, wait N, sync, split A | B, heal, crash A, restart A or show",
     }
   }
 }

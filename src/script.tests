@@ -5,6 +5,7 @@ const every_step = """
   ann invites zoë  # She needs no peer.
   bob promotes cy
   cy removes ann
+  cy demotes bob
   wait 5
   sync
   split ann|bob cy
@@ -21,6 +22,7 @@ test "every kind of step is read" {
       :act(0, :invite, "zoë"),
       :act(1, :promote, "cy"),
       :act(2, :remove, "ann"),
+      :act(2, :demote, "bob"),
       :wait(5),
       :sync,
       :split([[0], [1, 2]]),

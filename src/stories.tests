@@ -6,7 +6,13 @@ import ./action_set { ActionSet }
 pub const people: List<Name> = ["ann", "bob", "cy", "dee", "eve"]
 
 // A group that ann has founded.
-pub type Story { views: Map<Name, ActionSet> }
+pub type Story {
+  views: Map<Name, ActionSet>,
+  mixer: random.Rng? = none,  // If there is one, it picks how each generated attack is made.
+}
+
+// How roles end in a generated story.
+pub type Endings = removals | mixed
 
 pub fn Story.new() -> Story {
   Story { views: Map.of(people, person => (copy person, ActionSet.new("ann"))) }
@@ -39,6 +45,15 @@ pub fn Story.act(edit self, author: Str, change: Change, subject: Str) {
   _ = @views[author].act(author, change, subject)
 }
 
+fn Story.set_endings(edit self, endings: Endings, seed: Int) {
+  if endings is :mixed { @mixer = random.stream(seed, 2) }
+}
+
+fn Story.attack(edit self, author: Str, subject: Str) {
+  is_demotion = if edit @mixer is some(rng) { rng.chance(0.5) } else { false }
+  @act(author, if is_demotion { :demote } else { :remove }, subject)
+}
+
 pub fn Story.hear(edit self, listener: Str, speaker: Str) {
   for action in copy @views[speaker].actions { _ = @views[listener].add(action) }
 }
@@ -59,14 +74,15 @@ pub fn Story.actions(self) -> List<Action> {
 }
 
 // A quarrel among several administrators. People act whether or not they're allowed to.
-pub fn Story.random(seed: Int, steps: Int) -> Story {
+pub fn Story.random(seed: Int, steps: Int, endings: Endings = :removals) -> Story {
   var rng = random.new(seed)
   var story = Story.with_admins(["bob", "cy", "dee"][..rng.between(1, 3)])
+  story.set_endings(endings, seed)
   for _ in 0..steps {
     person = people[rng.below(people.size)]
     other = people[rng.below(people.size)]
     match rng.below(12) {
-      0..=3 => story.act(person, :remove, other)
+      0..=3 => story.attack(person, other)
       4 => story.act(person, :invite, other)
       5 => story.act(person, :promote, other)
       6..=7 =>
@@ -80,14 +96,15 @@ pub fn Story.random(seed: Int, steps: Int) -> Story {
 }
 
 // News travels slowly here, so people are often promoted twice, and often don't know it.
-pub fn Story.drifting(seed: Int, steps: Int) -> Story {
+pub fn Story.drifting(seed: Int, steps: Int, endings: Endings = :removals) -> Story {
   var rng = random.new(seed), story = Story.new()
+  story.set_endings(endings, seed)
   story.tell("ann invites bob, ann invites cy, ann invites dee, ann promotes dee, sync")
   for _ in 0..steps {
     person = people[rng.below(people.size)]
     other = people[rng.below(people.size)]
     match rng.below(10) {
-      0 => story.act(person, :remove, other)
+      0 => story.attack(person, other)
       1..=2 => story.act(person, :promote, other)
       3..=5 =>
         story.tell("{person} invites {other}, {person} promotes {other}, {other} hears {person}")
@@ -100,8 +117,9 @@ pub fn Story.drifting(seed: Int, steps: Int) -> Story {
 
 // ann and dee each promote bob and cy, in their own order. Then people recruit others, who remove
 // someone. So seniority often hangs on a removal, and that removal on who recruited its author.
-pub fn Story.recruiting(seed: Int) -> Story {
+pub fn Story.recruiting(seed: Int, endings: Endings = :removals) -> Story {
   var rng = random.new(seed), story = Story.new()
+  story.set_endings(endings, seed)
   story.tell(
     "ann invites bob, ann invites cy, ann invites dee, ann invites eve, ann promotes dee, sync"
   )
@@ -118,9 +136,10 @@ pub fn Story.recruiting(seed: Int) -> Story {
     patron = people[rng.below(people.size)]
     recruit = if rng.chance(0.5) { people[4] } else { people[rng.below(people.size)] }
     target = people[rng.below(people.size)]
-    story.tell("{patron} promotes {recruit}, {recruit} hears {patron}, {recruit} removes {target}")
+    story.tell("{patron} promotes {recruit}, {recruit} hears {patron}")
+    story.attack(recruit, target)
     match rng.below(4) {
-      0 => story.act(target, :remove, recruit)
+      0 => story.attack(target, recruit)
       1 => story.tell(
         "{recruit} invites {target}, {recruit} promotes {target}, {target} hears {recruit}"
       )
@@ -138,7 +157,8 @@ pub fn Story.with_feud(take self, seed: Int) -> Story {
   for _ in 0..3 {
     person = people[rng.below(people.size)]
     other = people[rng.below(people.size)]
-    @tell("{person} removes {other}, {other} removes {person}")
+    @attack(person, other)
+    @attack(other, person)
   }
 
   self

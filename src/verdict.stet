@@ -3,12 +3,13 @@
 pub type Verdict = undecided | counts | discarded(Reason)
 
 pub type Reason =
-  | self_ousting
+  | self_ousting  // Its author removes or demotes themselves.
   | author_not_admin(Lack)
   | subject_not_member(Lack)
-  // Its author, or the person that it lets in or promotes, was being removed.
+  // Its author, or the person that it lets in or promotes, was losing the role that it needs or
+  // gives.
   | concurrent_ending(Size)
-  // It's one of this circle of removals, and its subject is the most senior.
+  // It's one of this circle of removals and demotions, and its subject is the most senior.
   | outranked(List<Size>)
 
 // Why a person doesn't hold a role.

@@ -63,5 +63,6 @@ And the rest:
 - A peer that crashes by chance reboots by itself, or at once if its owner acts.
 - `--loss` and `--crashes` stop at 99, since at 100 a `sync` would never end. It's slow near there.
 - A name is any word with no `|`, `#` or control character. Upper and lower case differ.
+- If a peer is named "demotes", "resigns" or "leaves", a `split`, `crash` or `restart` of it is still that step.
 - A script is checked in full before any of it is played.
 - A circle's reason names up to four of its other removals, and counts the rest.

@@ -14,7 +14,11 @@ pub table Verb | word: Str  | ongoing: Str {
   promote      | "promotes" | "being promoted"
   remove       | "removes"  | "being removed"
   demote       | "demotes"  | "being demoted"
+  resign       | "resigns"  | "resigning"
+  leave        | "leaves"   | "leaving"
 }
+
+pub fn Verb.is_departure(self) -> Bool { self is :resign | :leave }
 
 // What a person may do once the group exists.
 pub type Change = Verb where it is not :found
@@ -23,11 +27,12 @@ pub type Action {
   pub readonly id: Id,
   pub readonly author: Name,
   pub readonly verb: Verb,
-  pub readonly subject: Name,      // Whom it's done to. For a founding, that's the founder.
+  pub readonly subject: Name,      // Whom it's done to. For a founding or a departure, its author.
   pub readonly parents: List<Id>,  // The latest actions that the author had seen.
   pub readonly depth: Size,        // The length of the longest chain of actions before this one.
 }
   claim (@verb is :found) == (@depth == 0) and (@verb is :found) == @parents.is_empty()
+  claim if @verb is :resign | :leave { @subject == @author }
 
 pub fn Action.founding(founder: Str) -> Action { hashed(founder, :found, founder, [], 0) }
 
@@ -45,6 +50,7 @@ pub fn Action.new(author: Str, change: Change, subject: Str, parents: [Action]) 
 
 fn hashed(author: Str, verb: Verb, subject: Str, take parents: List<Id>, depth: Size) -> Action {
   require (verb is :found) == (depth == 0) and (verb is :found) == parents.is_empty()
+  require not verb.is_departure() or subject == author
 
   // The sizes keep one field from running into the next.
   var hash = sha256.Sha256.new()
@@ -59,7 +65,12 @@ pub fn Action.precedes(self, other: Action) -> Bool { (@depth, @id) < (other.dep
 pub fn short_id(id: Id) -> Text { codec.hex(id[..4]) }
 
 pub fn Action.sentence(self) -> Text {
-  if @verb is :found { "{@author} founds the group" } else { "{@author} {@verb.word} {@subject}" }
+  if @verb is :found { "{@author} founds the group" } else { phrase(@author, @verb, @subject) }
+}
+
+// How a change is written, in scripts and in reports.
+pub fn phrase(author: Str, change: Change, subject: Str) -> Text {
+  if change.is_departure() { "{author} {change.word}" } else { "{author} {change.word} {subject}" }
 }
 
 // A group has one founding, which is its first action.

@@ -251,6 +251,20 @@ test "a circle spares its most senior target from both demotion and removal" {
   ]
 }
 
+test "a departure needs no authority, and no removal or demotion voids it" {
+  expect ending([], "eve leaves, eve resigns") == ["ann*"]
+  expect ending(["bob"], "ann demotes bob, bob leaves") == ["ann*"]
+  expect ending(["bob"], "bob invites cy, bob resigns, bob invites dee")
+    == ["ann* bob cy", "bob invites dee: not admin, after bob resigns"]
+}
+
+test "a departure after a duel doesn't change who won it" {
+  duel = "bob demotes cy, cy removes bob"
+  lost = "cy removes bob: outranked in a circle of 2"
+  expect ending(["bob", "cy"], "{duel}, bob resigns") == ["ann* bob cy", lost]
+  expect ending(["bob", "cy"], "{duel}, cy leaves") == ["ann* bob*", lost]
+}
+
 test "every action in a quarrel gets a verdict" (seed: Int) {
   group = Group.of(Story.random(seed, 30).actions())
   expect group.verdicts.all(verdict => verdict is not :undecided)

@@ -8,6 +8,10 @@ pub spec fn is_ousting(history: History, at: Int) -> Bool {
   0 <= at < history.actions.size and history.actions[at].verb is :remove | :demote
 }
 
+pub spec fn is_departure(history: History, at: Int) -> Bool {
+  0 <= at < history.actions.size and history.actions[at].verb is :resign | :leave
+}
+
 // It removes or demotes this person.
 pub spec fn ousts(history: History, at: Int, person: Str) -> Bool {
   is_ousting(history, at) and history.actions[at].subject == person
@@ -18,8 +22,8 @@ pub spec fn ends(history: History, at: Int, person: Str, role: Role) -> Bool {
   0 <= at < history.actions.size
     and history.actions[at].subject == person
     and match history.actions[at].verb {
-      :remove => true
-      :demote => role is :admin
+      :remove | :leave => true
+      :demote | :resign => role is :admin
       :found | :invite | :promote => false
     }
 }
@@ -31,7 +35,7 @@ pub spec fn gives(history: History, at: Int, person: Str, role: Role) -> Bool {
       :found => true
       :invite => role is :member
       :promote => role is :admin
-      :remove | :demote => false
+      :remove | :demote | :resign | :leave => false
     }
 }
 
@@ -141,11 +145,12 @@ pub spec fn explains(
 }
 
 // It was made at the same time as the action, and takes its author's authority or the role that it
-// gives.
+// gives. Nothing threatens a departure.
 pub spec fn threatens(history: History, ending: Int, at: Int) -> Bool {
   if at < 0 or at >= history.actions.size { return false }
   action = history.actions[at]
   ending != at
+    and not is_departure(history, at)
     and not saw(history, ending, at)
     and not saw(history, at, ending)
     and (ends(history, ending, action.author, :admin)
@@ -156,6 +161,7 @@ pub spec fn threatens(history: History, ending: Int, at: Int) -> Bool {
 pub spec fn is_authorized(history: History, verdicts: [Verdict], at: Size) -> Bool {
   require at < history.actions.size
 
+  if is_departure(history, at) { return true }
   action = history.actions[at]
   holds(history, verdicts, at, action.author, :admin)
     and not ousts(history, at, action.author)
@@ -174,6 +180,7 @@ pub spec fn is_true_reason(
 ) -> Bool {
   require at < history.actions.size
 
+  if is_departure(history, at) { return false }
   action = history.actions[at]
   match reason {
     :self_ousting => ousts(history, at, action.author)

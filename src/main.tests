@@ -151,3 +151,130 @@ test "a demotion voids what its subject did at the same time, and any promotion 
 
   expect_report("run", script, report)
 }
+
+test "a founder who resigns and is promoted again is the junior in a duel" with scenarios {
+  script = """
+    peers ann bob
+    ann invites bob
+    ann promotes bob
+    ann resigns
+    sync
+    bob promotes ann
+    sync
+    split ann | bob
+    ann removes bob
+    bob demotes ann
+    heal
+    sync
+    """
+
+  report = """
+    View of ann, bob: 7 actions
+      History:
+        [ae128fa1] ann founds the group
+        [b992fbbe] ann invites bob, after ae128fa1
+        [83df19a3] ann promotes bob, after b992fbbe
+        [1a3bf773] ann resigns, after 83df19a3
+        [c3b2a915] bob promotes ann, after 1a3bf773
+        [2472f14d] bob demotes ann, after c3b2a915
+        [96f7da9f] ann removes bob, after c3b2a915
+      Members:
+        administrator  bob
+        member         ann
+      Discarded:
+        [96f7da9f] ann removes bob
+          bob is the most senior in a circle of removals with [2472f14d] bob demotes ann
+
+    Network: 53 ticks, 35 messages sent, 8 lost, 1 crash
+
+    """
+
+  expect_report("run --history", script, report)
+}
+
+test "leaving voids an invitation at the same time, but not a later one" with scenarios {
+  script = """
+    peers ann bob cy
+    ann invites bob
+    ann promotes bob
+    sync
+    split ann
+    bob invites dee
+    bob leaves
+    cy leaves
+    ann invites cy
+    heal
+    sync
+    show
+    ann invites bob
+    sync
+    """
+
+  report = """
+    View of ann, bob, cy: 7 actions
+      Members:
+        administrator  ann
+        member         dee
+      Discarded:
+        [374b6d73] ann invites cy
+          cy was leaving at the same time: [ee60c7a6] cy leaves
+
+    ---
+
+    View of ann, bob, cy: 8 actions
+      Members:
+        administrator  ann
+        member         dee
+        member         bob
+      Discarded:
+        [374b6d73] ann invites cy
+          cy was leaving at the same time: [ee60c7a6] cy leaves
+
+    Network: 69 ticks, 63 messages sent, 17 lost, 0 crashes
+
+    """
+
+  expect_report("run", script, report)
+}
+
+test "a departure counts while its author is being removed or promoted" with scenarios {
+  script = """
+    peers ann bob cy
+    ann invites bob
+    ann invites cy
+    sync
+    split ann
+    bob leaves
+    cy resigns
+    ann removes bob
+    ann invites bob
+    ann promotes cy
+    heal
+    sync
+    """
+
+  report = """
+    View of ann, bob, cy: 8 actions
+      Members:
+        administrator  ann
+        member         cy
+      Discarded:
+        [d3f5fdad] ann invites bob
+          bob was leaving at the same time: [21b91b70] bob leaves
+        [a2ac736e] ann promotes cy
+          cy was resigning at the same time: [9e71b973] cy resigns
+
+    Network: 78 ticks, 69 messages sent, 20 lost, 1 crash
+
+    """
+
+  expect_report("run", script, report)
+}
+
+test "a crashed peer can't leave" with scenarios {
+  with_tool(() => {
+    result =
+      run_command("run", input: "peers ann bob\nann invites bob\nsync\ncrash bob\nbob leaves\n")
+    expect result.exit_code == 1 and result.stdout == "" and result.stderr.contains("crashed")
+  })
+}

@@ -40,7 +40,8 @@ fn Model.all(self) -> List<Int> { List.filled_by(@actions.size, at => at) }
 
 // The actions that take from this person what an invitation or a promotion gives.
 fn Model.undoing(self, person: Str, verb: Verb) -> List<Int> {
-  verbs: List<Verb> = if verb == :invite { [:remove] } else { [:remove, :demote] }
+  var verbs: List<Verb> = [:remove, :leave]
+  if verb == :promote { verbs += [:demote, :resign] }
   @all().filter(at => verbs.has(@actions[at].verb) and @actions[at].subject == person)
 }
 
@@ -76,6 +77,7 @@ fn Model.holds(self, viewer: Int?, person: Str, verb: Verb) -> Truth {
 
 fn Model.rivals(self, at: Int) -> List<Int> {
   action = @actions[at]
+  if action.verb is :resign | :leave { return [] }
   var removals = @undoing(action.author, :promote)
   if action.verb is :invite | :promote { removals += @undoing(action.subject, action.verb) }
   removals.filter(other => other != at and not @saw[at][other] and not @saw[other][at])
@@ -83,7 +85,7 @@ fn Model.rivals(self, at: Int) -> List<Int> {
 
 fn Model.is_allowed(self, at: Int) -> Truth {
   action = @actions[at]
-  if at == 0 { return :yes }
+  if action.verb is :found | :resign | :leave { return :yes }
   if action.verb is :remove | :demote and action.author == action.subject { return :no }
   truth = both(@holds(at, action.author, :promote), @none_count(@rivals(at)))
   if action.verb == :promote { both(truth, @holds(at, action.subject, :invite)) } else { truth }

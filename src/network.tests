@@ -91,7 +91,7 @@ fn expect_convergence(events: [Event], faults: Faults, seed: Int) {
   for event in events {
     match event {
       :act(author, change, subject) => if not network.is_stopped(author) {
-        network.act(author, change, names[subject])
+        network.act(author, change, names[if change.is_departure() { author } else { subject }])
         made.push_unique(network.peer(author).held.actions.last() else panic("it has just acted"))
       }
       :tick => network.tick()

@@ -23,6 +23,15 @@ test reasons {
   "ann removes bob, bob removes ann"      => ["ann is the most senior in a circle of removals with ann removes bob"]
 }
 
+test "a reason says how the role ended" {
+  expect reasons("bob resigns, ann promotes bob")
+    == ["bob was resigning at the same time: bob resigns"]
+  expect reasons("bob leaves, ann promotes bob") == ["bob was leaving at the same time: bob leaves"]
+  expect reasons("bob resigns, bob invites cy")
+    == ["bob was no longer an administrator: bob resigns"]
+  expect reasons("bob leaves, sync, ann promotes bob") == ["bob was no longer a member: bob leaves"]
+}
+
 test "a discarded grant is named" {
   expect reasons("ann promotes cy, sync, cy invites dee")[1]
     == "it depends on a discarded action: ann promotes cy"

@@ -26,7 +26,7 @@ pub fn is_grant(history: History, at: Size, role: Role) -> Bool {
 // An ending takes a role from its subject.
 pub fn is_ending(history: History, at: Size, role: Role) -> Bool {
   verb = history.actions[at].verb
-  verb is :remove or (role is :admin and verb is :demote)
+  verb is :remove | :leave or (role is :admin and verb is :demote | :resign)
 }
 
 // An ousting is an ending that needs an administrator's authority, and so can be voided by another.

@@ -17,6 +17,8 @@ pub fn decide(history: History, verdicts: [Verdict], at: Size) -> Verdict {
   if at == 0 { return :counts }  // The founding needs nobody's permission.
 
   action = history.actions[at]
+  if action.verb.is_departure() { return :counts }  // Nor does a departure.
+
   if is_ousting(history, at) and action.subject == action.author {
     return :discarded(:self_ousting)
   }
@@ -53,6 +55,7 @@ pub fn threats(history: History, at: Size) -> List<Size> {
     :invite => of_author + concurrent_endings(history, at, action.subject, :member)
     :promote => of_author + concurrent_endings(history, at, action.subject, :admin)
     :found | :remove | :demote => of_author
+    :resign | :leave => []
   }
 }
 

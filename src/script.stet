@@ -1,5 +1,5 @@
 // A script says who the peers are, and what happens to them, with one step on each line.
-import ./action { Change, Name, Verb }
+import ./action { Change, Name, Verb, phrase }
 
 // A peer is known by its position in `peers`. The first has founded the group.
 pub data Script { peers: List<Name>, steps: List<Step> }
@@ -20,7 +20,7 @@ pub fn Script.text(self) -> Text {
 
 fn Script.line(self, step: Step) -> Text {
   match step {
-    :act(author, change, subject) => "{@peers[author]} {change.word} {subject}"
+    :act(author, change, subject) => phrase(@peers[author], change, subject)
     :wait(ticks) => "wait {ticks}"
     :sync => "sync"
     :split(sides) => "split " + sides.map(side => side.map(at => @peers[at]).join(" ")).join(" | ")
@@ -71,13 +71,14 @@ fn Parser.new(words: [Str]) -> Parser {
 }
 
 fn Parser.step(edit self, words: [Str]) -> Step {
-  if words is [author, word, subject] and change_named(word) is some(change) {
+  if @change_in(words) is some(change) {
+    author = words[0]
     peer = @peer(author)
     if @crashed.has(peer) {
       fail Problem { message: "{author} has crashed, and can't act until a restart" }
     }
 
-    return :act(peer, change, name(subject))
+    return :act(peer, change, name(if change.is_departure() { author } else { words[2] }))
   }
 
   match words {
@@ -98,9 +99,22 @@ fn Parser.step(edit self, words: [Str]) -> Step {
     }
     ["show"] => :show
     else => fail Problem {
-      message: "expected A invites B, A promotes B, A removes B, A demotes B, wait N, sync, split A | B, heal, crash A, restart A or show",
+      message: "expected A invites B, A promotes B, A removes B, A demotes B, A resigns, A leaves, wait N, sync, split A | B, heal, crash A, restart A or show",
     }
   }
+}
+
+// What the line's author does, if it's an action.
+fn Parser.change_in(self, words: [Str]) -> Change? {
+  // Scripts from before these were verbs may have a peer of that name, as in "crash leaves".
+  if words is ["split", "demotes" | "resigns" | "leaves", ..] | ["crash" | "restart", _]
+      and @peers.has(words[1]) {
+    return none
+  }
+
+  change = try change_named(try words.get(1))
+  word_count = if change.is_departure() { 2 } else { 3 }
+  if words.size == word_count { change } else { none }
 }
 
 fn Parser.sides(self, words: [Str]) -> List<List<Size>> {

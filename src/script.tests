@@ -6,6 +6,8 @@ const every_step = """
   bob promotes cy
   cy removes ann
   cy demotes bob
+  cy resigns
+  bob leaves
   wait 5
   sync
   split ann|bob cy
@@ -23,6 +25,8 @@ test "every kind of step is read" {
       :act(1, :promote, "cy"),
       :act(2, :remove, "ann"),
       :act(2, :demote, "bob"),
+      :act(2, :resign, "cy"),
+      :act(1, :leave, "bob"),
       :wait(5),
       :sync,
       :split([[0], [1, 2]]),
@@ -42,6 +46,14 @@ test "a file from Windows is read" {
 
 test "a peer may have the name of a step" {
   expect parse("peers split\nsplit invites sync").steps == [:act(0, :invite, "sync")]
+  expect parse("peers crash\ncrash leaves").steps == [:act(0, :leave, "crash")]
+}
+
+test "a peer may have the name of a verb" {
+  expect parse("peers leaves demotes\ncrash leaves\nrestart leaves\nsplit leaves").steps
+    == [:crash(0), :restart(0), :split([[0]])]
+  expect parse("peers leaves demotes\nsplit demotes leaves\nleaves leaves").steps
+    == [:split([[1, 0]]), :act(0, :leave, "leaves")]
 }
 
 fn mistake(text: Str) -> Text {
@@ -57,6 +69,8 @@ test mistake {
   "peers ann\nbob invites cy"             => "2: bob isn't one of the peers"
   "peers ann\nann invites \u{1b}[2J"      => "2: a name can't have a | or a control character"
   "peers ann\ncrash ann\nann invites bob" => "3: ann has crashed, and can't act until a restart"
+  "peers ann\ncrash ann\nann leaves"      => "3: ann has crashed, and can't act until a restart"
+  "peers ann\nbob resigns"                => "2: bob isn't one of the peers"
   "peers ann\nrestart ann"                => "2: ann hasn't crashed"
   "peers ann\nwait -1"                    => "2: expected from 0 to 4,294,967,295 ticks"
   "peers ann\nwait 4294967296"            => "2: expected from 0 to 4,294,967,295 ticks"
@@ -65,3 +79,5 @@ test mistake {
 }
 
 expect mistake("peers ann\nann founds bob").starts_with("2: expected A invites B")
+expect mistake("peers ann\nann leaves bob").starts_with("2: expected A invites B")
+expect mistake("peers ann\nann demotes").starts_with("2: expected A invites B")

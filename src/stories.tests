@@ -31,6 +31,8 @@ pub fn Story.tell(edit self, steps: Str) {
   for step in steps.split(',') {
     match step.words().list() {
       ["sync"] => @sync()
+      [author, "resigns"] => @act(author, :resign, author)
+      [author, "leaves"] => @act(author, :leave, author)
       [listener, "hears", speaker] => @hear(listener, speaker)
       [author, word, subject] => {
         verb = Verb.all.first_where(verb => verb.word == word) else panic("unknown verb")
@@ -49,9 +51,22 @@ fn Story.set_endings(edit self, endings: Endings, seed: Int) {
   if endings is :mixed { @mixer = random.stream(seed, 2) }
 }
 
+fn Story.mixes(edit self, chance: F64) -> Bool {
+  if edit @mixer is some(rng) { rng.chance(chance) } else { false }
+}
+
+// With mixed endings, the attacker may go afterward, and the target may be going meanwhile.
 fn Story.attack(edit self, author: Str, subject: Str) {
-  is_demotion = if edit @mixer is some(rng) { rng.chance(0.5) } else { false }
-  @act(author, if is_demotion { :demote } else { :remove }, subject)
+  change: Change = if @mixes(0.5) { :demote } else { :remove }
+  @act(author, change, subject)
+  for person in [author, subject] {
+    if @mixes(0.15) { @depart(person) }
+  }
+}
+
+fn Story.depart(edit self, author: Str) {
+  change: Change = if @mixes(0.5) { :resign } else { :leave }
+  @act(author, change, author)
 }
 
 pub fn Story.hear(edit self, listener: Str, speaker: Str) {

@@ -38,6 +38,11 @@ And the rest:
   invitation of its subject. Demoting someone who isn't an administrator counts, and demoting yourself doesn't.
 - Resigning works as a demotion of its author, and leaving as a removal. Anyone's departure counts, even a
   non-member's, and is only ever discarded to keep an administrator.
+- If departures leave no administrator, take those whose authors were administrators in what they had seen,
+  by a promotion that no removal or demotion ends. Of those that no other of them had seen, the most senior
+  author's is discarded. All is then judged again, and so on until there's an administrator.
+- A departure that's discarded in one round of that stays so, even if a later round makes it needless. But
+  the rounds start afresh whenever a new action arrives, so it may count again then.
 - A former administrator, even the founder, is listed among the plain members by when they joined.
 - Seniority runs from the earliest promotion that still stands. Whatever ends the role ends it, and
   someone who is invited back is a plain member.

@@ -5,6 +5,7 @@ import ./circle_laws {
   only_decides,
 }
 import ./circles
+import ./departures
 import ./history { History }
 import ./laws
 import ./roles { Role, is_ousting, standing }
@@ -26,7 +27,17 @@ pub fn Group.of(actions: [Action]) -> Group {
   claim result.history.actions == actions
 
   history = History.of(actions)
-  var verdicts = List.filled(history.size(), Verdict.undecided)
+  var start = List.filled(history.size(), Verdict.undecided)
+  loop {
+    verdicts = judge(history, start)
+    if departures.has_administrator(history, verdicts) { return Group { history, verdicts } }
+    start[departures.to_discard(history, verdicts)] = :discarded(:no_administrator)
+  }
+}
+
+// Reaches every verdict. Those in `start` are on the departures that have been discarded so far.
+fn judge(history: History, start: [Verdict]) -> List<Verdict> {
+  var verdicts = copy start
   for at in 0..history.size() {
     invariant laws.are_lawful(history, verdicts) and are_grounded(history, verdicts)
     invariant every earlier in 0..at { verdicts[earlier] is not :undecided }
@@ -40,7 +51,7 @@ pub fn Group.of(actions: [Action]) -> Group {
     }
   }
 
-  Group { history, verdicts }
+  verdicts
 }
 
 // Decides at least one of the actions that hold this one up. Seniority is the last resort, and is

@@ -29,6 +29,7 @@ fn reason_text(group: Group, reason: Reason) -> Text {
     :subject_not_member(lack) => "not member, {lack_text(group, lack)}"
     :concurrent_ending(ending) => "while {said(group, ending)}"
     :outranked(circle) => "outranked in a circle of {circle.size}"
+    :no_administrator => "needed"
   }
 }
 
@@ -263,6 +264,50 @@ test "a departure after a duel doesn't change who won it" {
   lost = "cy removes bob: outranked in a circle of 2"
   expect ending(["bob", "cy"], "{duel}, bob resigns") == ["ann* bob cy", lost]
   expect ending(["bob", "cy"], "{duel}, cy leaves") == ["ann* bob*", lost]
+}
+
+test "the only administrator can't go, however often they try, and what they do next counts" {
+  expect ending([], "ann resigns, ann leaves, ann invites bob")
+    == ["ann* bob", "ann leaves: needed", "ann resigns: needed"]
+}
+
+test "of administrators who go in turn, the last stays, and at the same time, the senior" {
+  expect ending(["bob"], "ann leaves, sync, bob leaves") == ["bob*", "bob leaves: needed"]
+  expect ending(["bob"], "ann leaves, bob leaves") == ["ann*", "ann leaves: needed"]
+  expect ending(["bob", "cy"], "ann leaves, cy hears ann, cy resigns, bob resigns")
+    == ["bob* cy", "bob resigns: needed"]
+}
+
+test "only an administrator's departure is discarded, or sets another aside" {
+  expect ending(["bob"], "ann invites cy, ann leaves, bob leaves, cy hears ann, cy leaves")
+    == ["ann*", "ann leaves: needed"]
+}
+
+// Once her resignation is discarded, ann leaves as an administrator who had seen bob go.
+test "a departure stays discarded, and the next is chosen afresh" {
+  expect ending(["bob"], "ann resigns, bob resigns, ann hears bob, ann leaves")
+    == ["ann* bob", "ann leaves: needed", "ann resigns: needed"]
+}
+
+test "nobody is kept by a promotion that they hadn't seen, or that a demotion ended" {
+  expect ending([], "ann invites bob, ann promotes bob, ann leaves, bob leaves") == [
+    "ann*",
+    "ann invites bob: while bob leaves",
+    "ann leaves: needed",
+    "ann promotes bob: while bob leaves",
+  ]
+  expect ending(["bob"], "ann leaves, bob demotes ann, bob leaves")
+    == ["bob*", "bob leaves: needed"]
+}
+
+test "someone who went and came back is only as senior as their new promotion" {
+  expect ending(["bob"], "ann resigns, sync, bob promotes ann, sync, ann leaves, bob leaves")
+    == ["bob*", "bob leaves: needed"]
+}
+
+test "the winner of a duel can't leave the group to the loser, or to nobody" {
+  expect ending(["bob"], "ann demotes bob, bob demotes ann, ann leaves")
+    == ["ann* bob", "ann leaves: needed", "bob demotes ann: outranked in a circle of 2"]
 }
 
 test "every action in a quarrel gets a verdict" (seed: Int) {

@@ -180,7 +180,7 @@ pub spec fn is_true_reason(
 ) -> Bool {
   require at < history.actions.size
 
-  if is_departure(history, at) { return false }
+  if is_departure(history, at) { return reason is :no_administrator }
   action = history.actions[at]
   match reason {
     :self_ousting => ousts(history, at, action.author)
@@ -189,6 +189,7 @@ pub spec fn is_true_reason(
       action.verb is :promote and lacks(history, verdicts, at, action.subject, :member, lack)
     :concurrent_ending(ending) => threatens(history, ending, at) and counts(verdicts, ending)
     :outranked(_) => is_ousting(history, at)
+    :no_administrator => false
   }
 }
 

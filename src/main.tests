@@ -271,6 +271,123 @@ test "a departure counts while its author is being removed or promoted" with sce
   expect_report("run", script, report)
 }
 
+test "a departure that was discarded stays so once its author has a successor" with scenarios {
+  script = """
+    peers ann bob
+    ann invites bob
+    ann invites cy
+    ann leaves
+    sync
+    show
+    ann promotes bob
+    ann resigns
+    sync
+    """
+
+  report = """
+    View of ann, bob: 4 actions
+      Members:
+        administrator  ann
+        member         bob
+        member         cy
+      Discarded:
+        [777a52f8] ann leaves
+          the group would have had no administrator
+
+    ---
+
+    View of ann, bob: 6 actions
+      Members:
+        administrator  bob
+        member         ann
+        member         cy
+      Discarded:
+        [777a52f8] ann leaves
+          the group would have had no administrator
+
+    Network: 47 ticks, 27 messages sent, 5 lost, 2 crashes
+
+    """
+
+  expect_report("run", script, report)
+}
+
+test "of two last administrators who go at the same time, the senior stays" with scenarios {
+  script = """
+    peers ann bob cy
+    ann invites bob
+    ann promotes bob
+    ann invites cy
+    ann promotes cy
+    ann leaves
+    sync
+    split cy
+    bob leaves
+    cy resigns
+    sync
+    show
+    heal
+    sync
+    """
+
+  report = """
+    View of ann, bob: 7 actions
+      Members:
+        administrator  cy
+
+    View of cy: 7 actions
+      Members:
+        administrator  bob
+        member         cy
+
+    ---
+
+    View of ann, bob, cy: 8 actions
+      Members:
+        administrator  bob
+        member         cy
+      Discarded:
+        [3353d0ac] bob leaves
+          the group would have had no administrator
+
+    Network: 104 ticks, 78 messages sent, 14 lost, 2 crashes
+
+    """
+
+  expect_report("run", script, report)
+}
+
+test "an administrator who was being removed isn't the one who is kept" with scenarios {
+  script = """
+    peers ann bob
+    ann invites bob
+    ann promotes bob
+    ann invites cy
+    sync
+    split ann | bob
+    ann resigns
+    bob removes ann
+    bob leaves
+    heal
+    sync
+    """
+
+  report = """
+    View of ann, bob: 7 actions
+      Members:
+        administrator  bob
+        member         cy
+      Discarded:
+        [09955706] bob leaves
+          the group would have had no administrator
+
+    Network: 52 ticks, 35 messages sent, 11 lost, 1 crash
+
+    """
+
+  expect_report("run", script, report)
+}
+
 test "a crashed peer can't leave" with scenarios {
   with_tool(() => {
     result =

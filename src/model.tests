@@ -205,14 +205,39 @@ fn Model.apply_rules(edit self) -> Bool {
   replace(edit @counts, next) != @counts
 }
 
-fn Model.of(actions: [Action]) -> Model {
-  saw = closure(actions.size, (a, b) => actions[a].parents.has(actions[b].id))
-  var model = Model { actions, saw, counts: List.filled(actions.size, Truth.maybe) }
-  while model.counts.has(:maybe) {
-    if not model.apply_rules() { model.break_circle() }
+// Whether this is a counting departure, whose author was an administrator by this grant in what
+// they had seen, and no counting removal or demotion ends the grant.
+fn Model.gives_up(self, at: Int, grant: Int) -> Bool {
+  @actions[at].verb is :resign | :leave
+    and @counts[at] == :yes
+    and @grants(at, @actions[at].author, :promote).has(grant)
+    and @stands(at, grant, :promote) == :yes
+    and @endings(none, grant, :promote)
+      .all(other => @actions[other].verb is :resign | :leave or @counts[other] == :no)
+}
+
+fn Model.needed_departure(self) -> Int {
+  taken = @all().filter(at => @all().any(grant => @gives_up(at, grant)))
+  rest = taken.filter(at => not taken.any(other => @saw[other][at]))
+  for grant in @all() {
+    if rest.first_where(at => @gives_up(at, grant)) is some(at) { return at }
   }
 
-  model
+  panic("there's no departure to discard")
+}
+
+fn Model.of(actions: [Action]) -> Model {
+  saw = closure(actions.size, (a, b) => actions[a].parents.has(actions[b].id))
+  var counts = List.filled(actions.size, Truth.maybe)
+  loop {
+    var model = Model { actions, saw, counts }
+    while model.counts.has(:maybe) {
+      if not model.apply_rules() { model.break_circle() }
+    }
+
+    if actions.any(action => model.holds(none, action.subject, :promote) == :yes) { return model }
+    counts[model.needed_departure()] = :no
+  }
 }
 
 fn expect_agreement(story: Story) {
@@ -246,6 +271,23 @@ test "the same holds when roles end in every way" (seed: Int) {
   for steps in [6, 12, 24] { expect_agreement(Story.random(seed, steps, :mixed)) }
   expect_agreement(Story.drifting(seed, 20, :mixed).with_feud(seed))
   expect_agreement(Story.recruiting(seed, :mixed).with_feud(seed))
+}
+
+test "the same holds when everyone goes" (seed: Int) {
+  for steps in [0, 6, 12] {
+    expect_agreement(Story.random(seed, steps, :mixed).with_exodus(seed))
+  }
+
+  expect_agreement(Story.drifting(seed, 20, :mixed).with_exodus(seed))
+}
+
+test "such stories often have a departure discarded, and sometimes several" {
+  discarded = List.filled_by(200, seed => {
+    group = Group.of(Story.random(seed, 6, :mixed).with_exodus(seed).actions())
+    group.verdicts.count(verdict => verdict is :discarded(:no_administrator))
+  })
+
+  expect discarded.count(count => count > 0) >= 100 and discarded.count(count => count > 1) >= 20
 }
 
 // Each of four administrators removes any set of the others, all at the same time.

@@ -129,6 +129,7 @@ fn explain(history: History, at: Size, reason: Reason) -> Text {
       others = list_some(history, circle.filter(other => other != at))
       "{action.subject} is the most senior in a circle of removals with {others}"
     }
+    :no_administrator => "the group would have had no administrator"
   }
 }
 

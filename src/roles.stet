@@ -250,7 +250,12 @@ fn in_play(
 }
 
 // A grant stands if it counts, and no ending that counts has come after it.
-fn grant_standing(history: History, verdicts: [Verdict], grant: Size, endings: [Size]) -> Standing {
+pub fn grant_standing(
+  history: History,
+  verdicts: [Verdict],
+  grant: Size,
+  endings: [Size],
+) -> Standing {
   claim match result {
     :held(by) => by == grant and laws.counts(verdicts, grant) and every ending in endings {
       if history.saw(ending, grant) { laws.is_discarded(verdicts, ending) }

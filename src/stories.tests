@@ -178,3 +178,17 @@ pub fn Story.with_feud(take self, seed: Int) -> Story {
 
   self
 }
+
+// Everyone goes, and some go twice. A few first hear of others going, or hand over to someone.
+pub fn Story.with_exodus(take self, seed: Int) -> Story {
+  var rng = random.stream(seed, 3), order = people + people[..rng.below(people.size)]
+  rng.shuffle(edit order)
+  for person in order {
+    other = people[rng.below(people.size)]
+    if rng.chance(0.5) { @hear(person, other) }
+    if rng.chance(0.2) { @tell("{person} promotes {other}, {other} hears {person}") }
+    @depart(person)
+  }
+
+  self
+}

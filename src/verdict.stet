@@ -11,6 +11,7 @@ pub type Reason =
   | concurrent_ending(Size)
   // It's one of this circle of removals and demotions, and its subject is the most senior.
   | outranked(List<Size>)
+  | no_administrator  // It's a departure, and the group would have had none.
 
 // Why a person doesn't hold a role.
 pub type Lack = never_granted | discarded_grant(Size) | ended(Size)

@@ -59,11 +59,23 @@ fn next_step(network: Network, peers: [Name], edit rng: random.Rng) -> Step {
 
 fn next_action(peer: Peer, peers: [Name], edit rng: random.Rng) -> (Change, Name)? {
   subject = peers[rng.below(peers.size)]
-  if subject == peer.name { return none }
+  if subject == peer.name {
+    return if rng.chance(0.3) { (try departure(peer, edit rng), subject) } else { none }
+  }
+
   group = Group.of(peer.held.actions)
   if group.member(peer.name)?.role != :admin { return none }
 
   // Plain members are mostly promoted, so that there are enough administrators to disagree.
   member = group.member(subject) else return (:invite, subject)
-  if member.role is :member and rng.chance(0.9) { (:promote, subject) } else { (:remove, subject) }
+  if member.role is :member and rng.chance(0.9) { return (:promote, subject) }
+  if member.role is :admin and rng.chance(0.4) { (:demote, subject) } else { (:remove, subject) }
+}
+
+// Only a member goes, and only if they know of another administrator.
+fn departure(peer: Peer, edit rng: random.Rng) -> Change? {
+  members = Group.of(peer.held.actions).members()
+  member = try members.first_where(other => other.name == peer.name)
+  if not members.any(other => other.role is :admin and other.name != peer.name) { return none }
+  if member.role is :admin and rng.chance(0.6) { :resign } else { :leave }
 }

@@ -1,3 +1,4 @@
+import ./action { Verb }
 import ./script
 
 const faults = Faults { loss: 20, crashes: 2, max_delay: 5 }
@@ -32,4 +33,11 @@ test "quarrels often have circles, and nobody in them acts without leave" {
   }
 
   expect circles >= 5
+}
+
+test "quarrels have every kind of action" {
+  steps = List.filled_by(10, seed => invent(5, 30, faults, seed).steps).flat_map(made => made)
+  for change in [Verb.invite, :promote, :remove, :demote, :resign, :leave] {
+    expect steps.count(step => step is :act(_, made, _) and made == change) >= 5
+  }
 }

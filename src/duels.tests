@@ -1,6 +1,6 @@
 // Duels between administrators who hold different actions. These tests have no idea of seniority of
 // their own. They expect the winner to be whoever the report listed first before the duel.
-import ./action { Action }
+import ./action { Action, Change }
 import ./group { Group }
 import ./stories { Story }
 
@@ -120,10 +120,21 @@ test "of two duels that hang on each other, only one may go by the list" {
   expect admins_of(Group.of(story.actions())) == ["dee", "cy"]
 }
 
-// Whether this removal would count, and leave its author in, if it weren't answered.
-fn works_unanswered(start: Story, author: Str, subject: Str) -> Bool {
+// bob is listed first only because he demoted ann, and only stays because he's needed. She hasn't
+// heard of any of it, so her removal answers that demotion, and she was the senior then.
+test "a late strike can make a discarded departure count after all" {
+  var story = Story.with_admins(["bob"])
+  story.tell("bob demotes ann, bob leaves, bob promotes ann")
+  expect admins_of(Group.of(story.actions())) == ["bob", "ann"]
+  story.tell("bob removes ann, ann demotes bob")
+  group = Group.of(story.actions())
+  expect admins_of(group) == ["ann"] and group.member("bob") is none
+}
+
+// Whether this removal or demotion would count, and leave its author in, if it weren't answered.
+fn works_unanswered(start: Story, author: Str, change: Change, subject: Str) -> Bool {
   var story = copy start
-  story.act(author, :remove, subject)
+  story.act(author, change, subject)
   group = Group.of(story.actions())
   before = start.actions()
   removal = group.history.actions.find_where(action => not before.has(action))
@@ -141,18 +152,23 @@ fn has_larger_circle(group: Group, before: [Action]) -> Bool {
 }
 
 // Tries each duel that this story could end with, and returns how many there were.
-fn expect_listed_first_to_win(start: Story) -> Int {
+fn expect_listed_first_to_win(
+  start: Story,
+  by_senior: Change = :remove,
+  by_junior: Change = :remove,
+) -> Int {
   admins = admins_of(Group.of(start.actions()))
   var duels = 0
   for rank, senior in admins {
     for junior in admins[rank + 1..] {
-      if not works_unanswered(start, senior, junior) { continue }
-      if not works_unanswered(start, junior, senior) { continue }
+      if not works_unanswered(start, senior, by_senior, junior) { continue }
+      if not works_unanswered(start, junior, by_junior, senior) { continue }
       var story = copy start
-      story.tell("{senior} removes {junior}, {junior} removes {senior}")
+      story.tell("{senior} {by_senior.word} {junior}, {junior} {by_junior.word} {senior}")
       group = Group.of(story.actions())
       if has_larger_circle(group, start.actions()) { continue }
-      expect group.member(senior)?.role == :admin and group.member(junior) is none
+      expect group.member(senior)?.role == :admin and group.member(junior)?.role != :admin
+      expect by_senior is :demote or group.member(junior) is none
       duels += 1
     }
   }
@@ -179,4 +195,18 @@ test "the one who is listed first wins, even if other removals hang on the duel"
   var duels = 0
   for seed in 0..2000 { duels += expect_listed_first_to_win(Story.recruiting(seed)) }
   expect duels >= 6000
+}
+
+test "the one who is listed first wins by demotion or removal, whoever has come and gone" {
+  set_time_limit(120s)
+  by_senior: Change = each(:remove, :demote)
+  by_junior: Change = each(:remove, :demote)
+  var duels = 0
+  for seed in 0..200 {
+    for start in [Story.drifting(seed, 20, :mixed), Story.recruiting(seed, :mixed)] {
+      duels += expect_listed_first_to_win(start, by_senior, by_junior)
+    }
+  }
+
+  expect duels >= 600
 }

@@ -257,6 +257,11 @@ pub spec fn only_decides(before: [Verdict], after: [Verdict], actions: [Size]) -
     and every at, verdict in before { actions.has(at) or after[at] == verdict }
 }
 
+// A departure waits on nothing, so it's settled before any circle that it holds up.
+pub spec fn has_no_departure(history: History, open: [Verdict], knot: [Size]) -> Bool {
+  every at in knot { not (laws.is_departure(history, at) and is_open(open, at)) }
+}
+
 // But for the circle, this person would be the most senior of those whom it would remove.
 pub spec fn is_spared(
   history: History,
@@ -269,6 +274,7 @@ pub spec fn is_spared(
   opaque
 
   is_next(history, open, knot, circle)
+    and has_no_departure(history, open, knot)
     and is_peace(history, open, knot, circle, peace)
     and have_ranks(history, peace, circle)
     and is_most_senior(history, peace, circle, person)
@@ -311,12 +317,12 @@ pub spec fn follows_from(history: History, open: [Verdict], at: Size, verdict: V
     }
 }
 
-// Each verdict follows from some of the others.
+// Each verdict follows from some of the others, unless it discards a departure.
 pub spec fn are_grounded(history: History, verdicts: [Verdict]) -> Bool {
   opaque
 
   every at, verdict in verdicts {
-    verdict is :undecided or any open: List<Verdict> {
+    verdict is :undecided | :discarded(:no_administrator) or any open: List<Verdict> {
       laws.keeps(open, verdicts) and follows_from(history, open, at, verdict)
     }
   }

@@ -2,15 +2,15 @@
 // This proves it from what a Group claims of its verdicts, and never looks at how circles are found
 // or ranked. "Removal" here covers a demotion too.
 import ./circle_laws {
-  follows_from, gives_seniority, has_way_out, is_by, is_circle, is_held_up_by, is_next, is_open,
-  is_outranked, is_senior_by, is_spared, is_sure_seniority, is_target, waits_on,
+  follows_from, gives_seniority, has_no_departure, has_way_out, is_by, is_circle, is_held_up_by,
+  is_next, is_open, is_outranked, is_senior_by, is_spared, is_sure_seniority, is_target, waits_on,
 }
 import ./group { Group }
 import ./guarantees
 import ./history { History, seeing_is_transitive }
 import ./laws {
-  are_lawful, counts, ends, gives, has_fallen, is_discarded, is_ousting, keeps, ousts, saw,
-  threatens,
+  are_lawful, counts, ends, gives, has_fallen, is_departure, is_discarded, is_ousting, keeps, ousts,
+  saw, threatens,
 }
 import ./roles { Role }
 import ./verdict { Verdict }
@@ -94,6 +94,7 @@ spec fn would_count(history: History, verdicts: [Verdict], duel: Duel, grant: Si
 // that both had seen, and that is void or had been ended.
 pub spec fn is_senior(history: History, verdicts: [Verdict], duel: Duel) -> Bool {
   duel.promotion < duel.by_senior
+    and is_not_going(history, verdicts, duel)
     and would_stand(history, verdicts, duel, duel.by_senior, duel.senior, :admin, duel.promotion)
     and every grant in 0..duel.promotion {
       if gives(history, grant, duel.junior, :admin) {
@@ -101,6 +102,16 @@ pub spec fn is_senior(history: History, verdicts: [Verdict], duel: Duel) -> Bool
           and has_fallen(history, verdicts, duel.by_junior, duel.junior, :admin, grant)
       }
     }
+}
+
+// The senior wasn't leaving or resigning at the same time, which only a forger's actions could
+// show.
+spec fn is_not_going(history: History, verdicts: [Verdict], duel: Duel) -> Bool {
+  every at in 0..history.actions.size {
+    if is_departure(history, at) and threatens(history, at, duel.by_senior) {
+      is_discarded(verdicts, at)
+    }
+  }
 }
 
 // `authority` is a promotion that the senior had seen, which may be a later one than
@@ -115,8 +126,8 @@ pub proof fn the_senior_one_stays(group: Group, duel: Duel, authority: Size) {
 
   claim counts(verdicts, duel.by_senior) and is_discarded(verdicts, duel.by_junior)
 
-  // The senior is an administrator until a later removal, and what the junior lost only comes back
-  // from someone who had seen that.
+  // The senior is an administrator until a later removal or departure, and what the junior lost
+  // only comes back from someone who had seen that.
   claim group.member(duel.senior)?.role == :admin or any at in 0..history.actions.size {
     ends(history, at, duel.senior, :admin)
       and counts(verdicts, at)
@@ -207,7 +218,7 @@ proof fn neither_counts_yet(history: History, open: [Verdict], verdicts: [Verdic
   prove laws.is_lawful(history, open, duel.by_junior, open[duel.by_junior])
 }
 
-// No removal counts here that's part of the duel, or that doesn't count in the end.
+// No ending counts here that's part of the duel, or that's discarded in the end.
 spec fn leaves_out_the_duel(
   history: History,
   open: [Verdict],
@@ -216,7 +227,7 @@ spec fn leaves_out_the_duel(
 ) -> Bool {
   every at, action in history.actions {
     if ends(history, at, action.subject, :admin) and counts(open, at) {
-      counts(verdicts, at) and not is_part(duel, at)
+      not is_discarded(verdicts, at) and not is_part(duel, at)
     }
   }
 }
@@ -267,6 +278,7 @@ proof fn the_junior_is_not_most_senior(
 ) {
   require is_stage(history, open, verdicts, duel) and is_senior(history, verdicts, duel)
   require is_next(history, open, knot, circle)
+    and has_no_departure(history, open, knot)
     and circle_laws.is_peace(history, open, knot, circle, peace)
   require is_circle(history, open, circle) and circle.has(duel.by_senior)
   require circle_laws.have_ranks(history, peace, circle)
@@ -306,6 +318,7 @@ proof fn the_junior_is_not_most_senior(
 // them.
 proof fn the_circle_is_the_duel(history: History, open: [Verdict], duel: Duel, circle: [Size]) {
   require is_duel(history, duel) and is_circle(history, open, circle) and circle.has(duel.by_senior)
+  require has_no_departure(history, open, circle)
   claim circle.has(duel.by_junior)
   claim every at in circle {
     not both_saw(history, duel, at) and is_known(history, duel, at)
@@ -313,7 +326,9 @@ proof fn the_circle_is_the_duel(history: History, open: [Verdict], duel: Duel, c
 
   prove every at: Size {
     every other: Size {
-      if waits_on(history, open, at, other) { goes_back(history, duel, at, other) }
+      if waits_on(history, open, at, other) and not is_departure(history, other) {
+        goes_back(history, duel, at, other)
+      }
     }
   } by {
     waiting_goes_back(history, open, duel, at, other)
@@ -347,18 +362,32 @@ proof fn the_past_is_settled_first(
 ) {
   require is_duel(history, duel)
     and is_next(history, open, knot, circle)
+    and has_no_departure(history, open, knot)
     and circle.has(duel.by_senior)
   claim every at in knot { not both_saw(history, duel, at) }
 
   prove every at: Size {
     every other: Size {
-      if waits_on(history, open, at, other) { goes_back(history, duel, at, other) }
+      if waits_on(history, open, at, other) and not is_departure(history, other) {
+        goes_back(history, duel, at, other)
+      }
     }
   } by {
     waiting_goes_back(history, open, duel, at, other)
   }
 
   shared = knot.filter(at => both_saw(history, duel, at))
+  prove every at in shared {
+    every other: Size {
+      if waits_on(history, open, at, other) { shared.has(other) }
+    }
+  } by {
+    if waits_on(history, open, at, other) {
+      prove is_held_up_by(history, open, at, other) and knot.has(other)
+      prove goes_back(history, duel, at, other)
+    }
+  }
+
   prove circle_laws.waits_within(history, open, shared)
   prove every at in shared { at < duel.by_senior }
   prove not shared.any(at => knot.has(at))
@@ -381,6 +410,7 @@ spec fn goes_back(history: History, duel: Duel, at: Size, other: Size) -> Bool {
 
 proof fn waiting_goes_back(history: History, open: [Verdict], duel: Duel, at: Size, other: Size) {
   require is_duel(history, duel) and waits_on(history, open, at, other)
+  require not is_departure(history, other)
   claim goes_back(history, duel, at, other)
 
   chain(history, duel.by_senior, at, other)
@@ -402,11 +432,28 @@ proof fn the_senior_keeps_their_rank(
   at: Size,
 ) {
   require is_duel(history, duel) and is_senior(history, verdicts, duel)
-  require not counts(open, duel.by_senior) and not counts(open, duel.by_junior)
+  require leaves_out_the_duel(history, open, verdicts, duel)
   require not has_fallen(history, open, duel.by_senior, duel.senior, :admin, duel.promotion)
   require is_by(history, at, duel.senior) and is_known(history, duel, at)
   require any grant in 0..at { gives_seniority(history, open, at, grant) }
   claim any grant in 0..=duel.promotion { gives_seniority(history, open, at, grant) }
+
+  // A departure that the senior's removal hadn't seen was at the same time, and so doesn't count.
+  prove every other in 0..history.actions.size {
+    if ends(history, other, duel.senior, :admin)
+        and saw(history, at, other)
+        and counts(open, other) {
+      saw(history, duel.by_senior, other)
+    }
+  } by {
+    chain(history, duel.by_senior, at, other)
+    chain(history, duel.by_junior, at, other)
+    chain(history, duel.by_junior, other, duel.by_senior)
+    prove not is_discarded(verdicts, other) and not is_part(duel, other)
+    prove saw(history, duel.by_senior, other) or threatens(history, other, duel.by_senior)
+  }
+
+  prove not has_fallen(history, open, at, duel.senior, :admin, duel.promotion)
 }
 
 // An earlier promotion of the junior has already fallen, or it would be holding up the circle.
@@ -424,6 +471,7 @@ proof fn no_earlier_rank(
   }
 
   require every at in knot { not both_saw(history, duel, at) }
+  require has_no_departure(history, open, knot)
   require grant <= duel.promotion
   claim not gives_seniority(history, open, duel.by_junior, grant)
 
@@ -443,8 +491,8 @@ proof fn no_earlier_rank(
     prove every other in 0..history.actions.size {
       if circle_laws.would_end(history, duel.by_junior, grant, other) { is_discarded(open, other) }
     } by {
-      prove both_saw(history, duel, other)
-        and not is_held_up_by(history, open, duel.by_junior, other)
+      prove both_saw(history, duel, other) or is_departure(history, other)
+      prove not is_open(open, other) or not is_held_up_by(history, open, duel.by_junior, other)
       prove circle_laws.bears_on_rank(history, open, duel.by_junior, other)
     }
   }

@@ -22,19 +22,27 @@ const cases: List<(Text, Text, Bool)> = [
     "ann promotes bob",
     true,
   ),
+  // cy was senior, but resigned and was promoted again. Meanwhile dee is leaving.
+  (
+    "ann promotes cy, ann promotes bob, sync, cy resigns, sync, ann promotes cy, sync, dee leaves",
+    "ann promotes bob",
+    true,
+  ),
 ]
 
 test "the proof covers a duel that bob should win, and not one that he should lose" {
   (steps, promotion, is_bob_senior) = cases[each(0..cases.size)]
   var story = Story.new()
   story.tell("ann invites bob, ann invites cy, ann invites dee, ann promotes dee, sync, {steps}")
-  story.tell("bob removes cy, cy removes bob, sync, ann removes dee")
+  by_bob = "bob {each("removes", "demotes")} cy"
+  by_cy = "cy {each("removes", "demotes")} bob"
+  story.tell("{by_bob}, {by_cy}, sync, ann removes dee")
   group = Group.of(story.actions())
   duel = Duel {
     senior: "bob",
     junior: "cy",
-    by_senior: last_at(group, "bob removes cy"),
-    by_junior: last_at(group, "cy removes bob"),
+    by_senior: last_at(group, by_bob),
+    by_junior: last_at(group, by_cy),
     promotion: last_at(group, promotion),
   }
 
@@ -42,5 +50,6 @@ test "the proof covers a duel that bob should win, and not one that he should lo
   claim is_duel(group.history, duel)
   claim would_stand(group.history, group.verdicts, duel, duel.by_senior, "bob", :admin, authority)
   claim is_senior(group.history, group.verdicts, duel) == is_bob_senior
-  expect (group.member("bob") is not none) == is_bob_senior
+  expect (group.member("bob")?.role == :admin) == is_bob_senior
+  expect by_cy.contains("demotes") or (group.member("bob") is not none) == is_bob_senior
 }

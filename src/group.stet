@@ -5,6 +5,9 @@ import ./circle_laws {
   only_decides,
 }
 import ./circles
+import ./departure_laws {
+  are_needed, has_administrator, is_round, judging_discards_no_departure, one_more_is_needed,
+}
 import ./departures
 import ./history { History }
 import ./laws
@@ -16,6 +19,8 @@ pub type Group { pub readonly history: History, pub readonly verdicts: List<Verd
   claim laws.are_lawful(@history, @verdicts)
   claim are_grounded(@history, @verdicts)
   claim every verdict in @verdicts { verdict is not :undecided }
+  claim has_administrator(@history, @verdicts)
+  claim are_needed(@history, @verdicts)
 
 pub data Member {
   name: Name,
@@ -29,21 +34,39 @@ pub fn Group.of(actions: [Action]) -> Group {
   history = History.of(actions)
   var start = List.filled(history.size(), Verdict.undecided)
   loop {
+    invariant is_start(history, start) and are_needed(history, start)
+
     verdicts = judge(history, start)
+    proof judging_discards_no_departure(history, start, verdicts)
     if departures.has_administrator(history, verdicts) { return Group { history, verdicts } }
-    start[departures.to_discard(history, verdicts)] = :discarded(:no_administrator)
+    needed = departures.to_discard(history, verdicts)
+    proof one_more_is_needed(history, start, verdicts, needed)
+    start[needed] = :discarded(:no_administrator)
+  }
+}
+
+// Nothing has been decided, but to discard some departures.
+spec fn is_start(history: History, start: [Verdict]) -> Bool {
+  start.size == history.actions.size and every at, verdict in start {
+    verdict is :undecided
+      or (verdict is :discarded(:no_administrator) and laws.is_departure(history, at))
   }
 }
 
 // Reaches every verdict. Those in `start` are on the departures that have been discarded so far.
 fn judge(history: History, start: [Verdict]) -> List<Verdict> {
+  proved require is_start(history, start)
+  claim is_round(history, result) and laws.keeps(start, result)
+
   var verdicts = copy start
   for at in 0..history.size() {
+    invariant laws.keeps(start, verdicts)
     invariant laws.are_lawful(history, verdicts) and are_grounded(history, verdicts)
     invariant every earlier in 0..at { verdicts[earlier] is not :undecided }
 
     _ = decide_each(history, edit verdicts, [at])
     while verdicts[at] is :undecided {
+      invariant laws.keeps(start, verdicts)
       invariant laws.are_lawful(history, verdicts) and are_grounded(history, verdicts)
       invariant every earlier in 0..at { verdicts[earlier] is not :undecided }
 
@@ -69,7 +92,12 @@ fn advance(history: History, edit verdicts: List<Verdict>, stuck: Size) {
   removals = circle.filter(at => is_ousting(history, at))
   spec open = verdicts
   proof circles.the_first_loop_is_the_next_circle(history, open, tangle, tangle.knots[0], circle)
+  prove every at in tangle.knots[0] { held_up.has(at) }
   prove every at in circle { held_up.has(at) and is_open(open, at) }
+  prove circle_laws.has_no_departure(history, open, tangle.knots[0]) by {
+    prove every at in tangle.knots[0] { held_up.has(at) }
+  }
+
   peace = but_for(history, verdicts, tangle.knots[0], circle)
   outranked = circles.outranked_removals(history, peace, circle)
   prove every at in outranked {
@@ -150,6 +178,7 @@ fn settle(history: History, edit verdicts: List<Verdict>, at: Size, take verdict
   require at < verdicts.size and verdicts[at] is :undecided
   proved require laws.are_lawful(history, verdicts)
     and laws.is_lawful(history, verdicts, at, verdict)
+  proved require verdict is not :discarded(:no_administrator)
   claim laws.are_lawful(history, verdicts) and laws.keeps(old verdicts, verdicts)
   claim every other, now in verdicts {
     now == if other == at { old verdict } else { (old verdicts)[other] }
@@ -169,6 +198,7 @@ fn settle(history: History, edit verdicts: List<Verdict>, at: Size, take verdict
 }
 
 pub fn Group.member(self, name: Str) -> Member? {
+  claim never panics
   claim if result is some(member) {
     member.name == name
       and laws.holds_by(@history, @verdicts, none, name, member.role, member.since)

@@ -5,7 +5,7 @@ import ./circle_laws {
 }
 import ./group { Group }
 import ./history { History }
-import ./laws { counts, ends, is_discarded, is_ousting, ousts, saw }
+import ./laws { counts, ends, is_departure, is_discarded, is_ousting, ousts, saw }
 import ./verdict { Verdict }
 
 pub proof fn same_actions_give_the_same_members(a: ActionSet, b: ActionSet) {
@@ -20,6 +20,7 @@ pub proof fn same_actions_give_the_same_members(a: ActionSet, b: ActionSet) {
 // Here and below, `removal` may be any action that ends a role.
 pub proof fn a_removal_voids_concurrent_actions(group: Group, removal: Size, at: Size) {
   require at < group.history.actions.size and at != removal
+  require not is_departure(group.history, at)
   require ends(group.history, removal, group.history.actions[at].author, :admin)
   require counts(group.verdicts, removal)
   require not saw(group.history, removal, at) and not saw(group.history, at, removal)
@@ -29,7 +30,7 @@ pub proof fn a_removal_voids_concurrent_actions(group: Group, removal: Size, at:
 // An administrator's action is kept if each removal that counts, of its author or its subject, had
 // seen it or was seen by it. The one exception is a removal that's outranked in a circle.
 pub proof fn a_removal_keeps_what_it_saw(group: Group, at: Size) {
-  require at < group.history.actions.size
+  require at < group.history.actions.size and not is_departure(group.history, at)
 
   spec action = group.history.actions[at]
 
@@ -97,33 +98,28 @@ pub proof fn the_removed_stay_out(group: Group, person: Str, removal: Size) {
   }
 }
 
-// The author of the last removal that counts is still an administrator. With no such removal, the
-// founder is.
 pub proof fn an_administrator_is_always_left(group: Group) {
   claim group.members().any(member => member.role is :admin)
+}
 
-  history = group.history
-  last = range_list(0, history.actions.size)
-    .last_where(at => is_ousting(history, at) and counts(group.verdicts, at))
-  person = if last is some(at) { history.actions[at].author } else { history.actions[0].subject }
-  prove if last is none {
-    laws.holds_by(history, group.verdicts, none, person, :admin, 0)
+// Nothing that anyone else does to a person stops them from going.
+pub proof fn a_departure_counts_unless_needed(group: Group, at: Size) {
+  require is_departure(group.history, at)
+  claim group.verdicts[at] is :counts | :discarded(:no_administrator)
+}
+
+// Whoever has a role after giving it up was given it by someone who had seen them go, unless their
+// departure was discarded to keep an administrator.
+pub proof fn the_departed_stay_out(group: Group, departure: Size) {
+  require is_departure(group.history, departure)
+
+  spec action = group.history.actions[departure]
+
+  claim if group.member(action.author) is some(member)
+      and (action.verb is :leave or member.role is :admin) {
+    saw(group.history, member.since, departure)
+      or group.verdicts[departure] is :discarded(:no_administrator)
   }
 
-  if last is some(at) {
-    prove at != 0 and laws.is_authorized(history, group.verdicts, at)
-    prove every other in 0..history.actions.size {
-      if ousts(history, other, person) and counts(group.verdicts, other) { saw(history, at, other) }
-    } by {
-      prove other < at and not laws.threatens(history, other, at)
-    }
-
-    prove every grant in 0..history.actions.size {
-      if laws.holds_by(history, group.verdicts, at, person, :admin, grant) {
-        laws.holds_by(history, group.verdicts, none, person, :admin, grant)
-      }
-    }
-  }
-
-  prove laws.holds(history, group.verdicts, none, person, :admin)
+  if counts(group.verdicts, departure) { the_removed_stay_out(group, action.author, departure) }
 }

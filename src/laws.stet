@@ -171,7 +171,8 @@ pub spec fn is_authorized(history: History, verdicts: [Verdict], at: Size) -> Bo
     }
 }
 
-// Of a circle, this only says that the action is an ousting. circle_laws.stet says the rest.
+// Of a circle, this only says that the action is an ousting, and of a group with no administrator,
+// that it's a departure. circle_laws.stet and departure_laws.stet say the rest.
 pub spec fn is_true_reason(
   history: History,
   verdicts: [Verdict],
@@ -210,8 +211,10 @@ pub spec fn are_lawful(history: History, verdicts: [Verdict]) -> Bool {
     and every at in 0..verdicts.size { is_lawful(history, verdicts, at, verdicts[at]) }
 }
 
-// No verdict that had been reached has changed.
+// No verdict that had been reached has changed, and no more departures have been discarded.
 pub spec fn keeps(before: [Verdict], after: [Verdict]) -> Bool {
-  before.size == after.size
-    and every at, verdict in before { verdict is :undecided or after[at] == verdict }
+  before.size == after.size and every at, verdict in before {
+    after[at] == verdict
+      or (verdict is :undecided and after[at] is not :discarded(:no_administrator))
+  }
 }

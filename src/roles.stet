@@ -192,9 +192,25 @@ pub fn rank_stakes(history: History, verdicts: [Verdict], at: Size) -> List<Size
   }
 
   grants = promotions_in_play(history, verdicts, at)
-  grants + record_of(history, at, history.actions[at].author).filter(
+  record = record_of(history, at, history.actions[at].author)
+  endings = record.filter(
     other => is_ending(history, other, :admin) and grants.any(grant => history.saw(other, grant))
   )
+  prove every grant in 0..history.actions.size {
+    every other: Size {
+      if may_rank(history, verdicts, at, grant)
+          and circle_laws.would_end(history, at, grant, other) {
+        endings.has(other)
+      }
+    }
+  } by {
+    if may_rank(history, verdicts, at, grant) and circle_laws.would_end(history, at, grant, other) {
+      prove grants.has(grant) and record.has(other)
+    }
+  }
+
+  prove every other in endings { bears_on_rank(history, verdicts, at, other) }
+  grants + endings
 }
 
 // The grants in `record` that haven't fallen, as far as the first that stands.
@@ -289,7 +305,7 @@ pub fn grant_standing(
   if is_known { :held(grant) } else { :unknown }
 }
 
-spec fn stands(history: History, verdicts: [Verdict], grant: Size, endings: [Size]) -> Bool {
+pub spec fn stands(history: History, verdicts: [Verdict], grant: Size, endings: [Size]) -> Bool {
   laws.counts(verdicts, grant) and every ending in endings {
     if laws.saw(history, ending, grant) { laws.is_discarded(verdicts, ending) }
   }

@@ -9,7 +9,7 @@ import ./verdict { Verdict }
 pub fn decide(history: History, verdicts: [Verdict], at: Size) -> Verdict {
   require at < history.actions.size
   claim laws.is_lawful(history, verdicts, at, result)
-  claim result is not :discarded(:outranked(_))
+  claim result is not :discarded(:outranked(_) | :no_administrator)
   claim if result is :undecided and verdicts.size == history.actions.size {
     is_stuck(history, verdicts, at)
   }

@@ -32,5 +32,15 @@ awk 'BEGIN {
 expect_lines 100 '    administrator '
 expect_lines 1 'p0 is the most senior'
 
+# Two administrators hand over to each other 1,000 times, and then the last tries to go 300 times.
+awk 'BEGIN {
+  print "peers ann bob\nann invites bob"
+  for (i = 0; i < 500; i++) print "ann promotes bob\nann resigns\nsync\nbob promotes ann\nbob resigns\nsync"
+  for (i = 0; i < 300; i++) print "ann leaves"
+  print "sync"
+}' | "$PROGRAM" run > out
+expect_lines 1 '    administrator  ann'
+expect_lines 300 'the group would have had no administrator'
+
 "$PROGRAM" random --peers 20 --actions 500 > out
 expect_lines 1 'View of'

@@ -1,14 +1,17 @@
 // Makes up a script in which administrators fall out. Each only does what their own peer's view
 // allows, so whatever gets discarded is down to the network.
 import random
-import ./action { Change, Name }
+import ./action { Change, Id, Name }
 import ./driver
-import ./group { Group }
+import ./group { Group, Member }
 import ./network { Faults, Network }
 import ./peer { Peer }
 import ./script { Script, Step }
 
 pub type PeerCount = u16 where it >= 2
+
+// The members in each view that has been judged, by its heads.
+type Rosters = Map<List<Id>, List<Member>>
 
 const first_names: List<Name> = [
   "ann", "bob", "cy", "dee", "eve", "finn", "gus", "hal", "ivy", "jo",
@@ -19,9 +22,9 @@ const first_names: List<Name> = [
 pub fn invent(peer_count: PeerCount, action_count: u32, faults: Faults, seed: Int) -> Script {
   peers = List.filled_by(peer_count, at => copy first_names.get(at) else "peer{at + 1}")
   var network = Network.new(peers, faults, seed), rng = random.stream(seed, 1)
-  var steps = List<Step>(), actions_left = action_count
+  var steps = List<Step>(), actions_left = action_count, known = Rosters()
   while actions_left > 0 {
-    step = next_step(network, peers, edit rng)
+    step = next_step(network, peers, edit known, edit rng)
     if step is :act(..) { actions_left -= 1 }
     driver.apply(edit network, step)
     steps.push(step)
@@ -35,13 +38,13 @@ pub fn invent(peer_count: PeerCount, action_count: u32, faults: Faults, seed: In
 }
 
 // Mostly an action, if anyone can make one, and otherwise something that happens to the network.
-fn next_step(network: Network, peers: [Name], edit rng: random.Rng) -> Step {
+fn next_step(network: Network, peers: [Name], edit known: Rosters, edit rng: random.Rng) -> Step {
   var order = List.filled_by(peers.size, at => Size(at))
   rng.shuffle(edit order)
   if rng.chance(0.6) {
     for author in order {
       if network.is_stopped(author) { continue }
-      if next_action(network.peer(author), peers, edit rng) is some((change, subject)) {
+      if next_action(network.peer(author), peers, edit known, edit rng) is some((change, subject)) {
         return :act(author, change, subject)
       }
     }
@@ -57,25 +60,28 @@ fn next_step(network: Network, peers: [Name], edit rng: random.Rng) -> Step {
   }
 }
 
-fn next_action(peer: Peer, peers: [Name], edit rng: random.Rng) -> (Change, Name)? {
+fn next_action(
+  peer: Peer,
+  peers: [Name],
+  edit known: Rosters,
+  edit rng: random.Rng,
+) -> (Change, Name)? {
   subject = peers[rng.below(peers.size)]
-  if subject == peer.name {
-    return if rng.chance(0.3) { (try departure(peer, edit rng), subject) } else { none }
-  }
-
-  group = Group.of(peer.held.actions)
-  if group.member(peer.name)?.role != :admin { return none }
+  if subject == peer.name and not rng.chance(0.3) { return none }
+  members =
+    known.get_or_insert_by(peer.held.head_ids(), () => Group.of(peer.held.actions).members())
+  author = try members.first_where(member => member.name == peer.name)
+  if subject == peer.name { return (try departure(author, members, edit rng), subject) }
+  if author.role is not :admin { return none }
 
   // Plain members are mostly promoted, so that there are enough administrators to disagree.
-  member = group.member(subject) else return (:invite, subject)
+  member = members.first_where(other => other.name == subject) else return (:invite, subject)
   if member.role is :member and rng.chance(0.9) { return (:promote, subject) }
   if member.role is :admin and rng.chance(0.4) { (:demote, subject) } else { (:remove, subject) }
 }
 
-// Only a member goes, and only if they know of another administrator.
-fn departure(peer: Peer, edit rng: random.Rng) -> Change? {
-  members = Group.of(peer.held.actions).members()
-  member = try members.first_where(other => other.name == peer.name)
-  if not members.any(other => other.role is :admin and other.name != peer.name) { return none }
-  if member.role is :admin and rng.chance(0.6) { :resign } else { :leave }
+// A member only goes if they know of another administrator.
+fn departure(author: Member, members: [Member], edit rng: random.Rng) -> Change? {
+  if not members.any(other => other.role is :admin and other.name != author.name) { return none }
+  if author.role is :admin and rng.chance(0.6) { :resign } else { :leave }
 }

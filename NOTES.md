@@ -69,5 +69,6 @@ And the rest:
 - `--loss` and `--crashes` stop at 99, since at 100 a `sync` would never end. It's slow near there.
 - A name is any word with no `|`, `#` or control character. Upper and lower case differ.
 - If a peer is named "demotes", "resigns" or "leaves", a `split`, `crash` or `restart` of it is still that step.
+- In `random`, people only do what their own view allows, and only go if they know of another administrator.
 - A script is checked in full before any of it is played.
 - A circle's reason names up to four of its other removals, and counts the rest.

@@ -1,9 +1,9 @@
 # Group membership without a server
 
-Peers merge invitations, promotions and removals in a shared group, and each works out which of them
-count, even when their authors were being removed at the same time. This command runs the peers on a
-simulated network that delays and loses messages and crashes peers. It prints the members, and a
-reason for each discarded action.
+Peers merge invitations, promotions, demotions, removals and departures in a shared group, and each works
+out which of them count, even when their authors were being removed at the same time. This command runs
+the peers on a simulated network that delays and loses messages and crashes peers. It prints the members,
+and a reason for each discarded action.
 
     stet build
     tmp/main run examples/duel.txt
@@ -28,20 +28,32 @@ reason for each discarded action.
 ## The rules
 Each action names, by their hashes, the latest actions that its author had seen. Two actions are made
 *at the same time* if neither author had seen the other's.
-- The founder is the first administrator. Administrators invite people, promote members, and remove
-  anyone but themselves.
+- The founder is the first administrator. Administrators invite people, promote members, and demote or
+  remove anyone but themselves.
 - A removal voids what its subject did at the same time, and any invitation or promotion of them at
   the same time. It keeps what the remover had seen.
+- A demotion does the same, but only takes the administrator's role, and voids no invitation of its subject.
+- Anyone may resign, which works as a demotion of them, or leave, which works as a removal. These
+  *departures* need no authority, and no removal or demotion voids one.
 - An action falls with the invitation or promotion that it depended on.
-- If removals would void each other in a circle, the most senior person whom they would remove is
-  spared, and the other rules settle the rest. Whoever became an administrator first is senior, and
-  administrators are listed in that order. A circle goes by the list as it would be without its removals.
+- If removals and demotions would void each other in a circle, the most senior person whom they would
+  remove or demote is spared from both, and the other rules settle the rest. Whoever has been an
+  administrator longest is senior, and administrators are listed in that order. A circle goes by the list
+  as it would be without its removals and demotions.
+- If departures would leave no administrator, then of the administrators who were last to go, the most
+  senior has their departure discarded. Everything is judged again, until there's an administrator.
+
+**A late action can reverse a settled removal.** No peer can tell an action that was made offline from one
+that only pretends not to have seen something. So a senior administrator who was removed or demoted by a
+junior one can strike back at any time, by an action that doesn't name that, and win. A late action can
+also change which departure is discarded, and so bring back someone who seemed to have gone.
 
 ## Scripts
 | Line | What happens |
 |-|-|
 | `peers ann bob cy` | This comes first. The first peer has founded the group. |
-| `ann invites bob`, `ann promotes bob`, `ann removes bob` | ann acts on what her peer holds. bob needn't have a peer. |
+| `ann invites bob`, `ann promotes bob`, `ann demotes bob`, `ann removes bob` | ann acts on what her peer holds. bob needn't have a peer. |
+| `bob resigns`, `bob leaves` | bob stops being an administrator, or goes out of the group. Like any author, he needs a peer that hasn't crashed. |
 | `wait 10` | Ten ticks pass. Time only passes in a `wait` or a `sync`. |
 | `sync` | Time passes until the peers that can reach each other have saved the same actions. |
 | `split ann \| bob cy`, `heal` | The sides are cut off from each other, or joined again. Peers that aren't listed are one more side. |
@@ -52,25 +64,31 @@ Each action names, by their hashes, the latest actions that its author had seen.
 can't be read, and 3 if output was lost.
 
 ## What's proved, and what's tested
+In this section, what's said of a removal also goes for a demotion, and the role that it takes.
+
 Proved for every history (src/guarantees.stet, src/duel.stet, and the laws that src/group.stet claims):
 - Peers that hold the same actions reach the same verdicts, members and roles.
 - An author had seen just the parents that their action names, and what those had seen.
-- Apart from the founding, an action only counts if its author was an administrator in what they had
-  seen, by the founding or a promotion that counts.
-- A removal that counts voids what its subject did at the same time. It never voids an action that it
-  had seen.
+- Apart from the founding and departures, an action only counts if its author was an administrator in
+  what they had seen, by the founding or a promotion that counts.
+- A removal or departure that counts voids what its subject did at the same time, apart from departures.
+  It never voids an action that it had seen.
 - An action is only discarded for a true reason, and no verdict rests on itself.
 - A removal is only outranked in a circle of actions whose verdicts wait on each other, and that no other
   rule can settle. Its subject is the most senior person whom that circle would remove, by promotions
   that stand in a supposed outcome without the circle's removals.
-- When two administrators remove only each other, the senior one stays and the junior one is out, even
-  if neither had heard of the senior's first promotion. The proof covers a duel in which every other
-  removal was seen by both or had seen both, and in which both had seen any earlier promotion of the
-  junior that is void or was ended.
-- The members are just those with a founding, invitation or promotion that counts, and that no removal
-  which counts has come after. Someone who was removed only has a role again from an author who had seen that.
-- The group always has an administrator. Administrators are listed first, by their earliest promotion
-  that stands.
+- When two administrators remove only each other, the senior one wins, even if neither had heard of the
+  senior's first promotion, and is an administrator until a later removal or departure. The proof covers a
+  duel in which every other removal was seen by both or had seen both, the senior wasn't departing at the
+  same time, and both had seen any earlier promotion of the junior that is void or was ended.
+- The members are just those with a founding, invitation or promotion that counts, and that no removal or
+  departure which counts has ended. Someone who was removed only has a role again from an author who had
+  seen that. So does someone who left or resigned, unless that was discarded to keep an administrator.
+- A departure is only discarded if there's no administrator with every departure counting, and only as the
+  one that the rule picks in a round of judging that had none.
+- The group always has an administrator: judging goes on until it does, and until then there's always a
+  departure to discard.
+- Administrators are listed first, by their earliest promotion that stands.
 
 Proved of the peers and the network:
 - An action is saved as it's made, and no crash or anything else loses one that a peer has saved.
@@ -94,12 +112,15 @@ Only tested:
   circle's removals of the spared person lose. The tests compare with a plain model, on generated
   quarrels and on every pattern of removals among four administrators. The model shares no code with the
   program, but it follows the same rules, so it can't show that they're the right ones.
+- That the rounds of judging follow each other just as the rule says. The tests compare with the same
+  model, on generated stories in which everyone goes.
 - That judging always finishes, and that a `sync` does, whatever the delays, losses, splits and crashes.
 - Scripts, the order of the plain members, and the text of the report.
 
 Actions aren't signed, so this is a simulation and not yet a defense against forgers. Judging usually
 takes time and memory that grow with the square of the history: 100,000 invitations take about a second
 and 800 MB. It's far slower if one promotion, made offline, bears on the seniority in a long run of duels:
-100 such duels take half a second, and 400 a minute and a half. `random` judges again before each action,
-so 1,000 actions take seconds, and 3,000 over a minute. Every tick is played, so a `--max-delay` in the
-billions takes about an hour.
+100 such duels take half a second, and 400 a minute and a half. Each discarded departure takes another
+round of judging, so 1,000 of them take seconds, and 3,000 over a minute. `random` judges again before each
+action, so 1,000 actions take seconds, and 2,000 about a minute. Every tick is played, so a `--max-delay` in
+the billions takes about an hour.

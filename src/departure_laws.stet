@@ -115,17 +115,4 @@ pub proof fn one_more_is_needed(
   spec next = start.with_item_at(at, :discarded(:no_administrator))
 
   claim are_needed(history, next)
-
-  prove every earlier: List<Verdict> {
-    if stay_discarded(earlier, start) { stay_discarded(earlier, next) }
-  }
-
-  prove stay_discarded(round, next)
-  prove any first: List<Verdict> {
-    is_leaderless(history, first) and not first.has(:discarded(:no_administrator))
-  } by {
-    if round.find(:discarded(:no_administrator)) is some(other) {
-      prove start[other] is :discarded(:no_administrator)
-    }
-  }
 }

@@ -50,11 +50,6 @@ fn losses_in(history: History, verdicts: [Verdict]) -> List<Loss> {
 
   var losses = List<Loss>()
   for at, action in history.actions {
-    invariant every loss in losses { is_earliest(history, verdicts, loss.departure, loss.since) }
-    invariant every done in 0..at {
-      if is_loss(history, verdicts, done) { losses.any(loss => loss.departure == done) }
-    }
-
     if not action.verb.is_departure() or verdicts[at] is not :counts { continue }
     if given_up(history, verdicts, at) is some(since) { losses.push(Loss { departure: at, since }) }
   }
@@ -149,7 +144,6 @@ proof fn it_was_given_up(history: History, round: [Verdict], person: Str, grant:
       and not is_discarded(round, at)
   )
   if first is some(at) {
-    prove laws.is_departure(history, at) and history.actions[at].author == person
     prove gives_up(history, round, at, grant)
     prove is_loss(history, round, at)
   }

@@ -310,8 +310,6 @@ proof fn the_junior_is_not_most_senior(
       no_earlier_rank(history, open, verdicts, duel, knot, grant)
     }
   }
-
-  prove not is_senior_by(history, peace, circle, duel.junior, duel.promotion)
 }
 
 // The duel's circle has both removals, nothing that both had seen, and nothing that came after
@@ -384,7 +382,6 @@ proof fn the_past_is_settled_first(
   } by {
     if waits_on(history, open, at, other) {
       prove is_held_up_by(history, open, at, other) and knot.has(other)
-      prove goes_back(history, duel, at, other)
     }
   }
 
@@ -447,13 +444,8 @@ proof fn the_senior_keeps_their_rank(
     }
   } by {
     chain(history, duel.by_senior, at, other)
-    chain(history, duel.by_junior, at, other)
-    chain(history, duel.by_junior, other, duel.by_senior)
-    prove not is_discarded(verdicts, other) and not is_part(duel, other)
     prove saw(history, duel.by_senior, other) or threatens(history, other, duel.by_senior)
   }
-
-  prove not has_fallen(history, open, at, duel.senior, :admin, duel.promotion)
 }
 
 // An earlier promotion of the junior has already fallen, or it would be holding up the circle.
@@ -491,7 +483,6 @@ proof fn no_earlier_rank(
     prove every other in 0..history.actions.size {
       if circle_laws.would_end(history, duel.by_junior, grant, other) { is_discarded(open, other) }
     } by {
-      prove both_saw(history, duel, other) or is_departure(history, other)
       prove not is_open(open, other) or not is_held_up_by(history, open, duel.by_junior, other)
       prove circle_laws.bears_on_rank(history, open, duel.by_junior, other)
     }

@@ -60,6 +60,7 @@ fn judge(history: History, start: [Verdict]) -> List<Verdict> {
 
   var verdicts = copy start
   for at in 0..history.size() {
+    // Verdicts are only added, each with a lawful ground, and none discards another departure.
     invariant laws.keeps(start, verdicts)
     invariant laws.are_lawful(history, verdicts) and are_grounded(history, verdicts)
     invariant every earlier in 0..at { verdicts[earlier] is not :undecided }

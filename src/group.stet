@@ -95,10 +95,7 @@ fn advance(history: History, edit verdicts: List<Verdict>, stuck: Size) {
   proof circles.the_first_loop_is_the_next_circle(history, open, tangle, tangle.knots[0], circle)
   prove every at in tangle.knots[0] { held_up.has(at) }
   prove every at in circle { held_up.has(at) and is_open(open, at) }
-  prove circle_laws.has_no_departure(history, open, tangle.knots[0]) by {
-    prove every at in tangle.knots[0] { held_up.has(at) }
-  }
-
+  prove circle_laws.has_no_departure(history, open, tangle.knots[0])
   peace = but_for(history, verdicts, tangle.knots[0], circle)
   outranked = circles.outranked_removals(history, peace, circle)
   prove every at in outranked {
@@ -107,7 +104,13 @@ fn advance(history: History, edit verdicts: List<Verdict>, stuck: Size) {
 
   prove every at in outranked { is_outranked(history, open, circle, removals, at) }
   for at in outranked {
+    // Each of these verdicts follows from how things stood before the first of them.
+    invariant laws.are_lawful(history, verdicts)
+      and laws.keeps(open, verdicts)
+      and are_grounded(history, verdicts)
+
     verdict = Verdict.discarded(:outranked(removals))
+    prove follows_from(history, open, at, verdict)
     settle(history, edit verdicts, at, verdict)
   }
 }

@@ -1,16 +1,14 @@
 # Notes
 
 ## Open questions about the spec
-- **Should a removal be explained as a demotion is?** Say that bob is demoted while he's being promoted
-  again, and acts after seeing both. The ticket's first case gives "bob was no longer an administrator".
-  After a removal, the reason has always been "it depends on a discarded action", naming that promotion.
-  Both are true, and both are kept, though the ticket says that a demotion follows the rules of a removal.
-- **Which action does "was no longer" name, if several would each have ended the role?** It's taken to be
-  the latest that the author had seen, as it is for two removals. So after a demotion and then a
-  removal, it names the removal.
+- **Should the senior still stay in a duel with a stranger?** Say that bob invites and promotes cy while
+  ann is offline, and then ann and cy remove each other. To ann's removal, cy is a stranger. If it voided
+  nothing, as the ticket on strangers says, cy would put ann out, against rule 3 and the spec. So rule 3 is
+  kept: ann's removal is discarded and takes nothing from cy, but cy's is outranked, and both stay. That only
+  holds where the circle has no removal by or of anyone else.
 
 ## Rules that must always hold
-1. Peers that hold the same actions show exactly the same members and roles.
+1. Peers that hold the same actions show exactly the same members, roles and reasons.
 2. Nothing that I do while I'm being removed or demoted counts, apart from leaving or resigning. But
    that never undoes what its author had seen me do.
 3. When two administrators demote or remove only each other, the senior one remains an administrator,
@@ -21,6 +19,8 @@
    departure is discarded to keep an administrator.
 7. No action is discarded without a true reason, and the group is never left without an administrator.
 8. No delay, loss or crash loses an action, and peers that can reach each other end up with the same ones.
+9. If I remove or demote a name that didn't found the group and that nobody has ever invited, the report
+   lists that as discarded, and it changes nobody's role.
 
 ## Other rules that a user would notice
 What's said here of removals in duels and circles goes for demotions too. The owner has settled these:
@@ -32,10 +32,16 @@ What's said here of removals in duels and circles goes for demotions too. The ow
 - A removed senior may strike back late, by an action that doesn't name their removal, and win.
 - Nothing is signed, so an action's author is believed.
 - The histories that are known to be slow, such as hundreds of duels that hang on one promotion, may stay slow.
+- If I act after seeing both my demotion and a promotion that it voided, the reason is that I "was no
+  longer an administrator". After a removal, it's "it depends on a discarded action", naming that promotion.
+- If several actions would each have ended a role, "was no longer" names the latest that the author had seen.
 
 And the rest:
 - A demotion follows the rules of a removal, but takes only the administrator's role, and voids no
-  invitation of its subject. Demoting someone who isn't an administrator counts, and demoting yourself doesn't.
+  invitation of its subject. Demoting a plain member, or someone who is out, counts. Demoting yourself doesn't.
+- A removal or demotion of a stranger is discarded, because "nobody had invited" them. Only "nobody can
+  remove themselves", or "demote", comes before that reason. A stranger's own departure counts.
+- A circle's reason only names a removal of a stranger if the person who is spared made no other there.
 - Resigning works as a demotion of its author, and leaving as a removal. Anyone's departure counts, even a
   non-member's, and is only ever discarded to keep an administrator.
 - If departures leave no administrator, take those whose authors were administrators in what they had seen,
@@ -61,8 +67,8 @@ And the rest:
 - A peer never refuses to make an action. The rules judge it, and a later arrival can change the
   verdict: what I did after seeing my removal counts if that removal turns out to be void.
 - Inviting a member, or promoting an administrator, counts. It changes nothing unless it's their
-  earliest that stands. Removing someone who isn't a member counts, and voids any invitation of them at
-  the same time.
+  earliest that stands. Removing someone who is out, or whose invitation was discarded, counts, and voids
+  any invitation of them at the same time.
 - A removed person's peer still receives and passes on actions.
 - A peer saves its own action before it sends it, and saves what it hears in the next tick.
 - A peer that crashes by chance reboots by itself, or at once if its owner acts.

@@ -104,7 +104,7 @@ test "but it does if it voids the promotion that made the winner senior" {
 // ann's of dee. That's a circle of four removals, in which ann is the one who is spared.
 test "a duel that other removals hang on can be part of a larger circle" {
   var story = Story.new()
-  story.tell("{opening}, ann invites eve, ann promotes eve, eve hears ann, eve promotes cy")
+  story.tell("{opening}, ann invites eve, sync, ann promotes eve, eve hears ann, eve promotes cy")
   story.tell("dee promotes cy, cy hears dee, ann hears cy, cy hears eve")
   story.tell("cy removes ann, ann removes dee, dee removes eve, eve removes dee")
   expect admins_of(Group.of(story.actions())) == ["ann", "eve", "cy"]

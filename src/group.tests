@@ -25,6 +25,7 @@ fn said(group: Group, at: Size) -> Text { group.history.actions[at].sentence() }
 fn reason_text(group: Group, reason: Reason) -> Text {
   match reason {
     :self_ousting => "self"
+    :stranger => "stranger"
     :author_not_admin(lack) => "not admin, {lack_text(group, lack)}"
     :subject_not_member(lack) => "not member, {lack_text(group, lack)}"
     :concurrent_ending(ending) => "while {said(group, ending)}"
@@ -235,7 +236,7 @@ test "a demotion takes the role and its seniority, and leaves a member's place i
 }
 
 test "a demotion voids a promotion at the same time, even of a plain member, but no invitation" {
-  expect ending(["bob"], "ann demotes cy, bob invites cy, bob promotes cy")
+  expect ending(["bob"], "ann invites cy, sync, ann demotes cy, bob invites cy, bob promotes cy")
     == ["ann* bob* cy", "bob promotes cy: while ann demotes cy"]
 }
 
@@ -308,6 +309,48 @@ test "someone who went and came back is only as senior as their new promotion" {
 test "the winner of a duel can't leave the group to the loser, or to nobody" {
   expect ending(["bob"], "ann demotes bob, bob demotes ann, ann leaves")
     == ["ann* bob", "ann leaves: needed", "bob demotes ann: outranked in a circle of 2"]
+}
+
+test "a removal or demotion of a stranger is discarded, and voids nothing" {
+  ousting = "ann {each("removes", "demotes")} cy"
+  expect ending(
+    ["bob"],
+    "{ousting}, {each("sync", "bob hears bob")}, bob invites cy, bob promotes cy",
+  ) == ["ann* bob* cy*", "{ousting}: stranger"]
+  expect ending(["bob"], "bob invites cy, bob promotes cy, cy hears bob, cy invites dee, {ousting}")
+    == ["ann* bob* cy* dee", "{ousting}: stranger"]
+}
+
+test "the founder is no stranger, nor is anyone with an invitation, but a promotion won't do" {
+  expect ending(["bob"], "bob removes ann, bob removes ann, bob demotes ann") == ["bob*"]
+  expect ending(["bob"], "bob leaves, sync, ann removes bob, ann demotes bob") == ["ann*"]
+  expect ending([], "eve invites cy, sync, ann removes cy")
+    == ["ann*", "eve invites cy: not admin, never was"]
+  expect ending([], "ann promotes cy, ann removes cy")
+    == ["ann*", "ann promotes cy: not member, never was", "ann removes cy: stranger"]
+}
+
+test "only ousting oneself comes before that reason" {
+  expect ending([], "eve removes eve, eve demotes eve, eve removes cy")
+    == ["ann*", "eve demotes eve: self", "eve removes cy: stranger", "eve removes eve: self"]
+  expect ending(["bob"], "ann removes bob, bob removes cy, sync, bob demotes cy")
+    == ["ann*", "bob demotes cy: stranger", "bob removes cy: stranger"]
+}
+
+test "a mistyped name changes nobody's role, and no other verdict" (seed: Int) {
+  var story = Story.random(seed, 15, :mixed).with_feud(seed)
+  before = Group.of(story.actions())
+  for person in stories.people { story.tell("{person} removes Bob, {person} demotes bbo") }
+  after = Group.of(story.actions())
+  expect after.members().map(member => (copy member.name, member.role))
+    == before.members().map(member => (copy member.name, member.role))
+  for at, action in after.history.actions {
+    if before.history.actions.find(action) is some(earlier) {
+      expect (after.verdicts[at] is :counts) == (before.verdicts[earlier] is :counts)
+    } else {
+      expect after.verdicts[at] is :discarded(:stranger)
+    }
+  }
 }
 
 test "every action in a quarrel gets a verdict" (seed: Int) {

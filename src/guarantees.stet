@@ -5,7 +5,7 @@ import ./circle_laws {
 }
 import ./group { Group }
 import ./history { History }
-import ./laws { counts, ends, is_departure, is_discarded, is_ousting, ousts, saw }
+import ./laws { counts, ends, is_departure, is_discarded, is_ousting, ousts, ousts_stranger, saw }
 import ./verdict { Verdict }
 
 pub proof fn same_actions_give_the_same_members(a: ActionSet, b: ActionSet) {
@@ -28,7 +28,8 @@ pub proof fn a_removal_voids_concurrent_actions(group: Group, removal: Size, at:
 }
 
 // An administrator's action is kept if each removal that counts, of its author or its subject, had
-// seen it or was seen by it. The one exception is a removal that's outranked in a circle.
+// seen it or was seen by it. The exceptions are a removal of oneself or of a stranger, and one
+// that's outranked in a circle.
 pub proof fn a_removal_keeps_what_it_saw(group: Group, at: Size) {
   require at < group.history.actions.size and not is_departure(group.history, at)
 
@@ -37,7 +38,7 @@ pub proof fn a_removal_keeps_what_it_saw(group: Group, at: Size) {
   require laws.holds(group.history, group.verdicts, at, action.author, :admin)
   require action.verb is not :promote
     or laws.holds(group.history, group.verdicts, at, action.subject, :member)
-  require not ousts(group.history, at, action.author)
+  require not ousts(group.history, at, action.author) and not ousts_stranger(group.history, at)
   require every removal in 0..group.history.actions.size {
     if counts(group.verdicts, removal)
         and removal != at

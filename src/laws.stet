@@ -53,6 +53,20 @@ pub spec fn saw(history: History, later: Int, earlier: Int) -> Bool {
     and history.saw(later, earlier)
 }
 
+// The person didn't found the group, and the author of `at` had seen no invitation of them.
+pub spec fn is_stranger(history: History, at: Int, person: Str) -> Bool {
+  history.actions[0].subject != person and every other, action in history.actions {
+    if action.verb is :invite and action.subject == person { not saw(history, at, other) }
+  }
+}
+
+// It removes or demotes a stranger, other than its own author.
+pub spec fn ousts_stranger(history: History, at: Int) -> Bool {
+  is_ousting(history, at)
+    and history.actions[at].subject != history.actions[at].author
+    and is_stranger(history, at, history.actions[at].subject)
+}
+
 // A view is what the author of one action had seen, or with none, the whole history.
 pub spec fn is_in_view(history: History, view: Size?, at: Int) -> Bool {
   if view is some(viewer) { saw(history, viewer, at) } else { true }
@@ -165,6 +179,7 @@ pub spec fn is_authorized(history: History, verdicts: [Verdict], at: Size) -> Bo
   action = history.actions[at]
   holds(history, verdicts, at, action.author, :admin)
     and not ousts(history, at, action.author)
+    and not ousts_stranger(history, at)
     and (action.verb is not :promote or holds(history, verdicts, at, action.subject, :member))
     and every other in 0..history.actions.size {
       if threatens(history, other, at) { is_discarded(verdicts, other) }
@@ -182,6 +197,7 @@ pub spec fn is_true_reason(
   require at < history.actions.size
 
   if is_departure(history, at) { return reason is :no_administrator }
+  if ousts_stranger(history, at) { return reason is :stranger }
   action = history.actions[at]
   match reason {
     :self_ousting => ousts(history, at, action.author)
@@ -190,7 +206,7 @@ pub spec fn is_true_reason(
       action.verb is :promote and lacks(history, verdicts, at, action.subject, :member, lack)
     :concurrent_ending(ending) => threatens(history, ending, at) and counts(verdicts, ending)
     :outranked(_) => is_ousting(history, at)
-    :no_administrator => false
+    :stranger | :no_administrator => false
   }
 }
 

@@ -83,10 +83,16 @@ fn Model.rivals(self, at: Int) -> List<Int> {
   removals.filter(other => other != at and not @saw[at][other] and not @saw[other][at])
 }
 
+fn Model.names_stranger(self, at: Int) -> Bool {
+  action = @actions[at]
+  action.verb is :remove | :demote and @grants(at, action.subject, :invite).is_empty()
+}
+
 fn Model.is_allowed(self, at: Int) -> Truth {
   action = @actions[at]
   if action.verb is :found | :resign | :leave { return :yes }
   if action.verb is :remove | :demote and action.author == action.subject { return :no }
+  if @names_stranger(at) { return :no }
   truth = both(@holds(at, action.author, :promote), @none_count(@rivals(at)))
   if action.verb == :promote { both(truth, @holds(at, action.subject, :invite)) } else { truth }
 }
@@ -246,6 +252,11 @@ fn expect_agreement(story: Story) {
   group = Group.of(actions)
   expect group.verdicts.map(verdict => verdict is :counts)
     == model.counts.map(truth => truth == :yes)
+  for at, action in actions {
+    expect (group.verdicts[at] is :discarded(:stranger))
+      == (model.names_stranger(at) and action.subject != action.author)
+  }
+
   for person in stories.people {
     role = group.member(person)?.role
     expect (role is not none) == (model.holds(none, person, :invite) == :yes)

@@ -119,6 +119,7 @@ fn explain(history: History, at: Size, reason: Reason) -> Text {
   action = history.actions[at]
   match reason {
     :self_ousting => "nobody can {action.verb.name} themselves"
+    :stranger => "nobody had invited {action.subject} in what its author had seen"
     :author_not_admin(lack) => explain_lack(history, action.author, "an administrator", lack)
     :subject_not_member(lack) => explain_lack(history, action.subject, "a member", lack)
     :concurrent_ending(ending) => {

@@ -12,15 +12,16 @@ fn reasons(steps: Str) -> List<Text> {
 }
 
 test reasons {
-  "ann invites cy"                        => []
-  "ann removes ann"                       => ["nobody can remove themselves"]
-  "eve invites cy"                        => ["eve wasn't an administrator in what its author had seen"]
-  "ann promotes cy"                       => ["cy wasn't a member in what its author had seen"]
-  "ann removes bob, sync, bob invites cy" => ["bob was no longer an administrator: ann removes bob"]
-  "ann removes bob, ann promotes bob"     => ["bob was no longer a member: ann removes bob"]
-  "ann removes bob, bob invites cy"       => ["bob was being removed at the same time: ann removes bob"]
-  "ann removes cy, bob invites cy"        => ["cy was being removed at the same time: ann removes cy"]
-  "ann removes bob, bob removes ann"      => ["ann is the most senior in a circle of removals with ann removes bob"]
+  "ann invites cy"                                 => []
+  "ann removes ann"                                => ["nobody can remove themselves"]
+  "eve invites cy"                                 => ["eve wasn't an administrator in what its author had seen"]
+  "ann promotes cy"                                => ["cy wasn't a member in what its author had seen"]
+  "ann removes bob, sync, bob invites cy"          => ["bob was no longer an administrator: ann removes bob"]
+  "ann removes bob, ann promotes bob"              => ["bob was no longer a member: ann removes bob"]
+  "ann removes bob, bob invites cy"                => ["bob was being removed at the same time: ann removes bob"]
+  "ann removes cy, bob invites cy"                 => ["nobody had invited cy in what its author had seen"]
+  "ann invites cy, ann removes cy, bob invites cy" => ["cy was being removed at the same time: ann removes cy"]
+  "ann removes bob, bob removes ann"               => ["ann is the most senior in a circle of removals with ann removes bob"]
 }
 
 test "a reason says how the role ended" {

@@ -2,7 +2,7 @@
 import ./circle_laws { is_stuck }
 import ./history { History }
 import ./laws
-import ./roles { Role, is_ending, is_ousting, standing }
+import ./roles { Role, is_ending, is_ousting, ousts_stranger, standing }
 import ./verdict { Verdict }
 
 // Returns `:undecided` if the answer hangs on an action that is. Any other answer is final.
@@ -22,6 +22,8 @@ pub fn decide(history: History, verdicts: [Verdict], at: Size) -> Verdict {
   if is_ousting(history, at) and action.subject == action.author {
     return :discarded(:self_ousting)
   }
+
+  if ousts_stranger(history, at) { return :discarded(:stranger) }
 
   author = standing(history, verdicts, at, action.author, :admin)
   if author is :lacking(lack) { return :discarded(:author_not_admin(lack)) }

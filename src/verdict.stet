@@ -4,6 +4,7 @@ pub type Verdict = undecided | counts | discarded(Reason)
 
 pub type Reason =
   | self_ousting  // Its author removes or demotes themselves.
+  | stranger  // It removes or demotes someone whom nobody had invited, in what its author had seen.
   | author_not_admin(Lack)
   | subject_not_member(Lack)
   // Its author, or the person that it lets in or promotes, was losing the role that it needs or

@@ -3,20 +3,40 @@
 // circle include its demotions.
 import ./history { History }
 import ./laws {
-  counts, ends, gives, has_fallen, holds, holds_by, is_discarded, is_ousting, ousts, saw, threatens,
+  counts, ends, gives, has_fallen, holds, holds_by, is_discarded, is_ousting, ousts, ousts_stranger,
+  saw, threatens,
 }
 import ./links { ends_by }
-import ./roles { Role }
+import ./roles { Role, has_hope }
 import ./verdict { Reason, Verdict }
 
 pub spec fn is_open(verdicts: [Verdict], at: Int) -> Bool {
   0 <= at < verdicts.size and verdicts[at] is :undecided
 }
 
+// It ousts a stranger who may be an administrator, and who is ousting its author at the same time.
+// Nothing else would discard it yet, so it may be one side of a duel.
+pub spec fn is_defense(history: History, open: [Verdict], at: Size) -> Bool {
+  if not ousts_stranger(history, at) { return false }
+  action = history.actions[at]
+  (any grant in 0..history.actions.size { gives(history, grant, action.subject, :member) })
+    and (any other in 0..history.actions.size {
+      threatens(history, other, at)
+        and is_open(open, other)
+        and is_by(history, other, action.subject)
+        and not ousts_stranger(history, other)
+    })
+    and (every other in 0..history.actions.size {
+      if threatens(history, other, at) { not counts(open, other) }
+    })
+    and has_hope(history, open, at, action.author, :admin)
+}
+
 // The ordinary rules can neither let this action count nor discard it.
 pub spec fn is_stuck(history: History, open: [Verdict], at: Size) -> Bool {
   opaque
 
+  if ousts_stranger(history, at) { return is_defense(history, open, at) }
   at < history.actions.size and not laws.is_authorized(history, open, at) and every reason: Reason {
     reason is :outranked(_) or not laws.is_true_reason(history, open, at, reason)
   }
@@ -303,6 +323,20 @@ pub spec fn is_outranked(
     }
 }
 
+// The action is in a circle with a removal by or of someone other than its own two people.
+pub spec fn is_beyond_a_duel(history: History, open: [Verdict], circle: [Size], at: Size) -> Bool {
+  is_circle(history, open, circle)
+    and circle.has(at)
+    and circle.any(other => has_third_party(history, at, other))
+}
+
+pub spec fn has_third_party(history: History, at: Size, other: Size) -> Bool {
+  if at >= history.actions.size or not is_ousting(history, other) { return false }
+  action = history.actions[at]
+  not (is_by(history, other, action.author) or is_by(history, other, action.subject))
+    or not (ousts(history, other, action.author) or ousts(history, other, action.subject))
+}
+
 // This verdict was justified while the action was undecided, so it doesn't rest on itself.
 pub spec fn follows_from(history: History, open: [Verdict], at: Size, verdict: Verdict) -> Bool {
   opaque
@@ -310,10 +344,15 @@ pub spec fn follows_from(history: History, open: [Verdict], at: Size, verdict: V
   laws.are_lawful(history, open)
     and is_open(open, at)
     and laws.is_lawful(history, open, at, verdict)
-    and if verdict is :discarded(:outranked(removals)) {
-      any circle: List<Size> { is_outranked(history, open, circle, removals, at) }
-    } else {
-      true
+    and match verdict {
+      :discarded(:outranked(removals)) => any circle: List<Size> {
+        is_outranked(history, open, circle, removals, at)
+      }
+      :discarded(:stranger) => not is_defense(history, open, at) or any circle: List<Size> {
+        is_beyond_a_duel(history, open, circle, at)
+          or any removals: List<Size> { is_outranked(history, open, circle, removals, at) }
+      }
+      else => true
     }
 }
 

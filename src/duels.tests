@@ -110,6 +110,14 @@ test "a duel that other removals hang on can be part of a larger circle" {
   expect admins_of(Group.of(story.actions())) == ["ann", "eve", "cy"]
 }
 
+test "in such a circle, a removal of a stranger voids nothing" {
+  var story = Story.new()
+  story.tell("{opening}, ann invites eve, ann promotes eve, eve hears ann, eve promotes cy")
+  story.tell("dee promotes cy, cy hears dee, ann hears cy, cy hears eve")
+  story.tell("cy removes ann, ann removes dee, dee removes eve, eve removes dee")
+  expect admins_of(Group.of(story.actions())) == ["eve", "cy"]
+}
+
 // Without the first duel, cy is listed before bob. Without the second, ann is listed before dee.
 // But if cy wins, his removal of ann counts, so they can't both stay.
 test "of two duels that hang on each other, only one may go by the list" {
@@ -209,4 +217,27 @@ test "the one who is listed first wins by demotion or removal, whoever has come 
   }
 
   expect duels >= 600
+}
+
+test "the one who is listed first stays, whether or not the two had heard of each other" {
+  var with_strangers = 0
+  for seed in 0..40 {
+    start = Story.estranged(seed, 0)
+    admins = admins_of(Group.of(start.actions()))
+    for rank, senior in admins {
+      for junior in admins[rank + 1..] {
+        var story = copy start
+        story.tell("{senior} removes {junior}, {junior} removes {senior}")
+        group = Group.of(story.actions())
+        expect group.member(senior)?.role == :admin
+        if group.verdicts.has(:discarded(:stranger))
+            and group.verdicts.any(verdict => verdict is :discarded(:outranked(_))) {
+          expect admins_of(group) == admins
+          with_strangers += 1
+        }
+      }
+    }
+  }
+
+  expect with_strangers >= 50
 }

@@ -11,7 +11,7 @@ import ./departure_laws {
 import ./departures
 import ./history { History }
 import ./laws
-import ./roles { Role, is_ousting, standing }
+import ./roles { Role, is_ousting, ousts_stranger, standing }
 import ./rules
 import ./verdict { Verdict }
 
@@ -95,6 +95,21 @@ fn advance(history: History, edit verdicts: List<Verdict>, stuck: Size) {
   proof circles.the_first_loop_is_the_next_circle(history, open, tangle, tangle.knots[0], circle)
   prove every at in tangle.knots[0] { held_up.has(at) }
   prove every at in circle { held_up.has(at) and is_open(open, at) }
+  strays = circles.stray_removals(history, circle)
+  if not strays.is_empty() {
+    for at in strays {
+      invariant laws.are_lawful(history, verdicts)
+        and laws.keeps(open, verdicts)
+        and are_grounded(history, verdicts)
+
+      prove circle_laws.is_beyond_a_duel(history, open, circle, at)
+      prove follows_from(history, open, at, :discarded(:stranger))
+      settle(history, edit verdicts, at, :discarded(:stranger))
+    }
+
+    return
+  }
+
   prove circle_laws.has_no_departure(history, open, tangle.knots[0])
   peace = but_for(history, verdicts, tangle.knots[0], circle)
   outranked = circles.outranked_removals(history, peace, circle)
@@ -109,10 +124,15 @@ fn advance(history: History, edit verdicts: List<Verdict>, stuck: Size) {
       and laws.keeps(open, verdicts)
       and are_grounded(history, verdicts)
 
-    verdict = Verdict.discarded(:outranked(removals))
+    verdict = defeat(history, at, removals)
     prove follows_from(history, open, at, verdict)
     settle(history, edit verdicts, at, verdict)
   }
+}
+
+// The verdict on one of a circle's removals that has lost.
+fn defeat(history: History, at: Size, removals: [Size]) -> Verdict {
+  if ousts_stranger(history, at) { :discarded(:stranger) } else { :discarded(:outranked(removals)) }
 }
 
 // How the knot would end if the circle's removals hadn't been made, nor any that followed them. The
@@ -132,9 +152,10 @@ fn but_for(history: History, verdicts: [Verdict], knot: [Size], circle: [Size]) 
 
     // Any other circle is ranked as things stand. To suppose again could take exponential time.
     other = circles.Tangle.of(history, peace, stuck).first_circle()
-    outranked = circles.outranked_removals(history, peace, other)
-    if not outranked.all(at => knot.has(at)) { panic("a knot waits on nothing outside itself") }
-    set_aside(history, edit peace, outranked)
+    var losers = circles.stray_removals(history, other)
+    if losers.is_empty() { losers = circles.outranked_removals(history, peace, other) }
+    if not losers.all(at => knot.has(at)) { panic("a knot waits on nothing outside itself") }
+    set_aside(history, edit peace, losers)
   }
 }
 
@@ -151,7 +172,7 @@ fn set_aside(history: History, edit peace: List<Verdict>, removals: [Size]) {
   for done, at in removals {
     invariant laws.are_lawful(history, peace) and only_decides(old peace, peace, removals[..done])
 
-    if peace[at] is :undecided { settle(history, edit peace, at, :discarded(:outranked([]))) }
+    if peace[at] is :undecided { settle(history, edit peace, at, defeat(history, at, [])) }
   }
 }
 

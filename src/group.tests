@@ -337,6 +337,50 @@ test "only ousting oneself comes before that reason" {
     == ["ann*", "bob demotes cy: stranger", "bob removes cy: stranger"]
 }
 
+// ann doesn't hear of this, so cy is a stranger to her.
+const recruit = "bob invites cy, bob promotes cy, cy hears bob"
+
+test "the senior stays in a duel with a stranger, who loses nothing either" {
+  by_ann = "ann {each("removes", "demotes")} cy"
+  by_cy = "cy {each("removes", "demotes")} ann"
+  expect ending(["bob"], "{recruit}, {by_ann}, {by_cy}, cy invites dee")
+    == ["ann* bob* cy* dee", "{by_ann}: stranger", "{by_cy}: outranked in a circle of 2"]
+}
+
+test "two strangers who remove each other both stay" {
+  steps =
+    "{recruit}, ann invites dee, ann promotes dee, dee hears ann, cy removes dee, dee removes cy"
+  expect ending(["bob"], steps)[1..] == ["cy removes dee: stranger", "dee removes cy: stranger"]
+}
+
+test "removing a stranger is no defense for a junior, or for one who has no authority" {
+  expect ending(["bob"], "{recruit}, ann resigns, ann removes cy, cy removes ann")
+    == ["bob* cy*", "ann removes cy: stranger"]
+
+  // dee is promoted later than cy, and cy has heard of that, but dee hasn't heard of cy.
+  junior =
+    "{recruit}, ann invites eve, ann invites dee, ann promotes dee, dee hears ann, cy hears ann"
+  expect ending(["bob"], "{junior}, dee removes cy, cy removes dee")
+    == ["ann* bob* cy* eve", "dee removes cy: stranger"]
+}
+
+test "nor does it take part in any circle but a duel" {
+  expect ending(["bob"], "{recruit}, ann removes cy, cy removes bob, bob removes ann")
+    == ["ann* cy*", "ann removes cy: stranger", "bob removes ann: while cy removes bob"]
+  expect ending(
+    ["bob"],
+    "{recruit}, ann removes cy, cy removes ann, ann removes bob, bob removes ann",
+  )
+    == [
+      "ann*",
+      "ann removes cy: stranger",
+      "bob invites cy: while ann removes bob",
+      "bob promotes cy: while ann removes bob",
+      "bob removes ann: outranked in a circle of 3",
+      "cy removes ann: outranked in a circle of 3",
+    ]
+}
+
 test "a mistyped name changes nobody's role, and no other verdict" (seed: Int) {
   var story = Story.random(seed, 15, :mixed).with_feud(seed)
   before = Group.of(story.actions())

@@ -88,12 +88,26 @@ fn Model.names_stranger(self, at: Int) -> Bool {
   action.verb is :remove | :demote and @grants(at, action.subject, :invite).is_empty()
 }
 
+// Whether its subject, who has been invited at some time, may yet oust its author.
+fn Model.is_in_open_duel(self, at: Int) -> Bool {
+  subject = @actions[at].subject
+  not @grants(none, subject, :invite).is_empty()
+    and @rivals(at).any(
+      other => @actions[other].author == subject
+        and @counts[other] == :maybe
+        and not @names_stranger(other)
+    )
+}
+
 fn Model.is_allowed(self, at: Int) -> Truth {
   action = @actions[at]
   if action.verb is :found | :resign | :leave { return :yes }
   if action.verb is :remove | :demote and action.author == action.subject { return :no }
-  if @names_stranger(at) { return :no }
   truth = both(@holds(at, action.author, :promote), @none_count(@rivals(at)))
+  if @names_stranger(at) {
+    return if @is_in_open_duel(at) { truth } else { :no }
+  }
+
   if action.verb == :promote { both(truth, @holds(at, action.subject, :invite)) } else { truth }
 }
 
@@ -182,6 +196,16 @@ fn Model.spare(edit self, person: Str, circle: [Int]) {
   }
 }
 
+// If the circle is more than a duel, discards its removals of strangers. Returns true if it had
+// any.
+fn Model.drop_strangers(edit self, circle: [Int]) -> Bool {
+  removals = circle.filter(at => @actions[at].verb is :remove | :demote)
+  people = Set.of(removals.flat_map(at => [copy @actions[at].author, copy @actions[at].subject]))
+  dropped = removals.filter(at => people.size > 2 and @names_stranger(at))
+  for at in dropped { @counts[at] = :no }
+  not dropped.is_empty()
+}
+
 // All of the history, judged without the removals that are in dispute.
 fn Model.without(self, circle: [Int]) -> Model {
   var rest = Model { ..self }
@@ -194,7 +218,7 @@ fn Model.without(self, circle: [Int]) -> Model {
   while rest.counts.has(:maybe) {
     if rest.apply_rules() { continue }
     other = rest.next_circle()
-    rest.spare(rest.most_senior(other), other)
+    if not rest.drop_strangers(other) { rest.spare(rest.most_senior(other), other) }
   }
 
   rest
@@ -202,7 +226,7 @@ fn Model.without(self, circle: [Int]) -> Model {
 
 fn Model.break_circle(edit self) {
   circle = @next_circle()
-  @spare(@without(circle).most_senior(circle), circle)
+  if not @drop_strangers(circle) { @spare(@without(circle).most_senior(circle), circle) }
 }
 
 // Returns true if it decided anything.
@@ -282,6 +306,13 @@ test "the same holds when roles end in every way" (seed: Int) {
   for steps in [6, 12, 24] { expect_agreement(Story.random(seed, steps, :mixed)) }
   expect_agreement(Story.drifting(seed, 20, :mixed).with_feud(seed))
   expect_agreement(Story.recruiting(seed, :mixed).with_feud(seed))
+}
+
+test "the same holds when people fall out with strangers" (seed: Int) {
+  for steps in [4, 10] {
+    expect_agreement(Story.estranged(seed, steps))
+    expect_agreement(Story.estranged(seed, steps, :mixed).with_feud(seed))
+  }
 }
 
 test "the same holds when everyone goes" (seed: Int) {

@@ -46,6 +46,13 @@ test "a demotion is named in place of a promotion that it voided, but a removal 
     == "it depends on a discarded action: bob promotes bob"
 }
 
+test "a circle only names a removal of a stranger if it was the senior's only answer" {
+  duel = "bob invites cy, bob promotes cy, cy hears bob, ann demotes cy, cy removes ann"
+  circle = "ann is the most senior in a circle of removals with"
+  expect reasons(duel).has("{circle} ann demotes cy")
+  expect reasons("{duel}, ann hears bob, ann removes cy").has("{circle} ann removes cy")
+}
+
 test "a large circle is cut short" {
   lines = reasons("ann removes bob, ".repeat(6) + "bob removes ann")
   expect lines.size == 1

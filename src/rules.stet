@@ -1,8 +1,8 @@
 // Whether one action counts, given the verdicts on the others.
-import ./circle_laws { is_stuck }
+import ./circle_laws { is_defense, is_stuck }
 import ./history { History }
 import ./laws
-import ./roles { Role, is_ending, is_ousting, ousts_stranger, standing }
+import ./roles { Role, is_ending, is_grant, is_ousting, ousts_stranger, standing }
 import ./verdict { Verdict }
 
 // Returns `:undecided` if the answer hangs on an action that is. Any other answer is final.
@@ -10,6 +10,7 @@ pub fn decide(history: History, verdicts: [Verdict], at: Size) -> Verdict {
   require at < history.actions.size
   claim laws.is_lawful(history, verdicts, at, result)
   claim result is not :discarded(:outranked(_) | :no_administrator)
+  claim if result is :discarded(:stranger) { not is_defense(history, verdicts, at) }
   claim if result is :undecided and verdicts.size == history.actions.size {
     is_stuck(history, verdicts, at)
   }
@@ -23,7 +24,9 @@ pub fn decide(history: History, verdicts: [Verdict], at: Size) -> Verdict {
     return :discarded(:self_ousting)
   }
 
-  if ousts_stranger(history, at) { return :discarded(:stranger) }
+  if ousts_stranger(history, at) {
+    return if may_defend(history, verdicts, at) { :undecided } else { :discarded(:stranger) }
+  }
 
   author = standing(history, verdicts, at, action.author, :admin)
   if author is :lacking(lack) { return :discarded(:author_not_admin(lack)) }
@@ -41,6 +44,29 @@ pub fn decide(history: History, verdicts: [Verdict], at: Size) -> Verdict {
 
   is_safe = endings.all(ending => verdicts[ending] is :discarded(_))
   if author is :held(_) and is_safe { :counts } else { :undecided }
+}
+
+// An ousting of a stranger never counts, but the senior has to stay in a duel. So while the
+// stranger is ousting its author, and nothing else is wrong with it, it's left for their circle to
+// settle.
+fn may_defend(history: History, verdicts: [Verdict], at: Size) -> Bool {
+  proved require laws.ousts_stranger(history, at)
+  claim result == is_defense(history, verdicts, at)
+
+  action = history.actions[at]
+  if not history.done_to(action.subject).any(grant => is_grant(history, grant, :member)) {
+    return false  // Someone whom nobody has ever invited is no administrator.
+  }
+
+  endings = threats(history, at)
+  is_attacked = endings.any(
+    other => verdicts[other] is :undecided
+      and history.actions[other].author == action.subject
+      and not ousts_stranger(history, other)
+  )
+  is_attacked
+    and not endings.any(other => verdicts[other] is :counts)
+    and standing(history, verdicts, at, action.author, :admin) is not :lacking(_)
 }
 
 // The endings that void this action if they count: those that were made at the same time, and take

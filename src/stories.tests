@@ -166,6 +166,33 @@ pub fn Story.recruiting(seed: Int, endings: Endings = :removals) -> Story {
   story
 }
 
+// ann and bob recruit people without telling each other, so administrators are often strangers.
+// Most attacks are answered.
+pub fn Story.estranged(seed: Int, steps: Int, endings: Endings = :removals) -> Story {
+  var rng = random.new(seed), story = Story.with_admins(["bob"])
+  story.set_endings(endings, seed)
+  for at in 2..people.size {
+    (patron, recruit) = (people[rng.below(at)], people[at])
+    story.tell("{patron} invites {recruit}, {patron} promotes {recruit}, {recruit} hears {patron}")
+  }
+
+  for _ in 0..steps {
+    person = people[rng.below(people.size)]
+    other = people[rng.below(people.size)]
+    match rng.below(6) {
+      0..=1 => {
+        story.attack(person, other)
+        story.attack(other, person)
+      }
+      2 => story.attack(person, other)
+      3 => story.tell("{person} invites {other}, {person} promotes {other}, {other} hears {person}")
+      else => story.hear(person, other)
+    }
+  }
+
+  story
+}
+
 // Adds three pairs of people who remove each other, whatever they've heard.
 pub fn Story.with_feud(take self, seed: Int) -> Story {
   var rng = random.stream(seed, 1)

@@ -326,6 +326,7 @@ pub spec fn is_outranked(
 // The action is in a circle with a removal by or of someone other than its own two people.
 pub spec fn is_beyond_a_duel(history: History, open: [Verdict], circle: [Size], at: Size) -> Bool {
   is_circle(history, open, circle)
+    and has_no_departure(history, open, circle)
     and circle.has(at)
     and circle.any(other => has_third_party(history, at, other))
 }

@@ -10,7 +10,7 @@ import ./guarantees
 import ./history { History, seeing_is_transitive }
 import ./laws {
   are_lawful, counts, ends, gives, has_fallen, is_departure, is_discarded, is_ousting, keeps, ousts,
-  saw, threatens,
+  ousts_stranger, saw, threatens,
 }
 import ./roles { Role }
 import ./verdict { Verdict }
@@ -124,7 +124,9 @@ pub proof fn the_senior_one_stays(group: Group, duel: Duel, authority: Size) {
   require saw(history, duel.by_senior, authority)
     and would_stand(history, verdicts, duel, duel.by_senior, duel.senior, :admin, authority)
 
-  claim counts(verdicts, duel.by_senior) and is_discarded(verdicts, duel.by_junior)
+  // The junior loses even if they're a stranger to the senior, though they then keep their role.
+  claim is_discarded(verdicts, duel.by_junior)
+  claim counts(verdicts, duel.by_senior) or ousts_stranger(history, duel.by_senior)
 
   // The senior is an administrator until a later removal or departure, and what the junior lost
   // only comes back from someone who had seen that.
@@ -135,24 +137,26 @@ pub proof fn the_senior_one_stays(group: Group, duel: Duel, authority: Size) {
   }
 
   claim if group.member(duel.junior) is some(member)
+      and not ousts_stranger(history, duel.by_senior)
       and ends(history, duel.by_senior, duel.junior, member.role) {
     saw(history, member.since, duel.by_senior)
   }
 
-  prove every open: List<Verdict> {
-    if keeps(open, verdicts)
-        and follows_from(history, open, duel.by_senior, verdicts[duel.by_senior]) {
-      counts(verdicts, duel.by_senior)
-    }
-  } by {
-    nothing_discards_the_senior(history, open, verdicts, duel, authority)
+  if ousts_stranger(history, duel.by_senior) {
+    // It's discarded, which no stage could have done while the junior's removal might yet count.
+    if counts(verdicts, duel.by_junior) { no_stage_discards_the_senior(group, duel, authority) }
+    prove is_discarded(verdicts, duel.by_junior) and is_discarded(verdicts, duel.by_senior)
+    it_has_not_fallen(
+      history, verdicts, verdicts, duel, duel.by_senior, duel.senior, :admin, authority,
+    )
+    prove laws.holds_by(history, verdicts, duel.by_senior, duel.senior, :admin, authority)
+  } else {
+    no_stage_discards_the_senior(group, duel, authority)
+    guarantees.a_removal_voids_concurrent_actions(group, duel.by_senior, duel.by_junior)
+    guarantees.the_removed_stay_out(group, duel.junior, duel.by_senior)
+    prove laws.is_authorized(history, verdicts, duel.by_senior)
   }
 
-  // Its verdict follows from some earlier stage, and no stage can discard it. The rest follows.
-  prove counts(verdicts, duel.by_senior)
-  guarantees.a_removal_voids_concurrent_actions(group, duel.by_senior, duel.by_junior)
-  guarantees.the_removed_stay_out(group, duel.junior, duel.by_senior)
-  prove laws.is_authorized(history, verdicts, duel.by_senior)
   prove every grant in 0..history.actions.size {
     if laws.holds_by(history, verdicts, duel.by_senior, duel.senior, :admin, grant) {
       laws.holds_by(history, verdicts, none, duel.senior, :admin, grant)
@@ -162,6 +166,33 @@ pub proof fn the_senior_one_stays(group: Group, duel: Duel, authority: Size) {
             and saw(history, at, duel.by_senior)
         }
     }
+  }
+}
+
+// The senior's removal isn't of a stranger, or else the junior's removal is supposed to count.
+spec fn is_needed(history: History, verdicts: [Verdict], duel: Duel) -> Bool {
+  not ousts_stranger(history, duel.by_senior) or counts(verdicts, duel.by_junior)
+}
+
+// The verdict on the senior's removal follows from some earlier stage, and no stage can discard it.
+proof fn no_stage_discards_the_senior(group: Group, duel: Duel, authority: Size) {
+  spec history = group.history
+  spec verdicts = group.verdicts
+
+  require is_duel(history, duel) and is_senior(history, verdicts, duel)
+  require is_needed(history, verdicts, duel)
+  require saw(history, duel.by_senior, authority)
+    and would_stand(history, verdicts, duel, duel.by_senior, duel.senior, :admin, authority)
+
+  claim counts(verdicts, duel.by_senior)
+
+  prove every open: List<Verdict> {
+    if keeps(open, verdicts)
+        and follows_from(history, open, duel.by_senior, verdicts[duel.by_senior]) {
+      counts(verdicts, duel.by_senior)
+    }
+  } by {
+    nothing_discards_the_senior(history, open, verdicts, duel, authority)
   }
 }
 
@@ -181,7 +212,7 @@ proof fn nothing_discards_the_senior(
   authority: Size,
 ) {
   require is_duel(history, duel) and is_senior(history, verdicts, duel) and keeps(open, verdicts)
-  require verdicts.size == history.actions.size
+  require are_lawful(history, verdicts) and is_needed(history, verdicts, duel)
   require follows_from(history, open, duel.by_senior, verdicts[duel.by_senior])
   require saw(history, duel.by_senior, authority)
     and would_stand(history, verdicts, duel, duel.by_senior, duel.senior, :admin, authority)
@@ -191,19 +222,38 @@ proof fn nothing_discards_the_senior(
   it_has_not_fallen(history, open, verdicts, duel, duel.by_senior, duel.senior, :admin, authority)
   prove laws.is_lawful(history, open, duel.by_senior, verdicts[duel.by_senior])
 
-  if verdicts[duel.by_senior] is :discarded(:outranked(removals)) {
-    prove every circle: List<Size> {
+  prove every circle: List<Size> {
+    every removals: List<Size> {
       not is_outranked(history, open, circle, removals, duel.by_senior)
+    }
+  } by {
+    if is_outranked(history, open, circle, removals, duel.by_senior) {
+      prove every knot: List<Size> {
+        every peace: List<Verdict> {
+          not is_spared(history, open, knot, circle, peace, duel.junior)
+        }
+      } by {
+        if is_spared(history, open, knot, circle, peace, duel.junior) {
+          the_junior_is_not_most_senior(history, open, peace, verdicts, duel, knot, circle)
+        }
+      }
+    }
+  }
+
+  if ousts_stranger(history, duel.by_senior) {
+    prove laws.is_authorized(history, verdicts, duel.by_junior)
+    prove any grant in 0..history.actions.size { gives(history, grant, duel.junior, :member) }
+    prove is_open(open, duel.by_junior) and threatens(history, duel.by_junior, duel.by_senior)
+    prove circle_laws.is_defense(history, open, duel.by_senior)
+    prove every circle: List<Size> {
+      not circle_laws.is_beyond_a_duel(history, open, circle, duel.by_senior)
     } by {
-      if is_outranked(history, open, circle, removals, duel.by_senior) {
-        prove every knot: List<Size> {
-          every peace: List<Verdict> {
-            not is_spared(history, open, knot, circle, peace, duel.junior)
-          }
+      if circle_laws.is_beyond_a_duel(history, open, circle, duel.by_senior) {
+        the_circle_is_the_duel(history, open, duel, circle)
+        prove every at in circle {
+          if is_ousting(history, at) { is_part(duel, at) }
         } by {
-          if is_spared(history, open, knot, circle, peace, duel.junior) {
-            the_junior_is_not_most_senior(history, open, peace, verdicts, duel, knot, circle)
-          }
+          chain(history, duel.by_senior, at, duel.by_senior)
         }
       }
     }

@@ -53,3 +53,20 @@ test "the proof covers a duel that bob should win, and not one that he should lo
   expect (group.member("bob")?.role == :admin) == is_bob_senior
   expect by_cy.contains("demotes") or (group.member("bob") is not none) == is_bob_senior
 }
+
+test "the proof covers a duel in which the junior is a stranger to the senior" {
+  var story = Story.with_admins(["bob"])
+  story.tell("ann invites cy, ann promotes cy, cy hears ann, bob removes cy, cy removes bob")
+  group = Group.of(story.actions())
+  duel = Duel {
+    senior: "bob",
+    junior: "cy",
+    by_senior: last_at(group, "bob removes cy"),
+    by_junior: last_at(group, "cy removes bob"),
+    promotion: last_at(group, "ann promotes bob"),
+  }
+
+  claim is_duel(group.history, duel) and ousts_stranger(group.history, duel.by_senior)
+  claim is_senior(group.history, group.verdicts, duel)
+  expect group.member("bob")?.role == :admin and group.member("cy")?.role == :admin
+}

@@ -95,6 +95,7 @@ fn advance(history: History, edit verdicts: List<Verdict>, stuck: Size) {
   proof circles.the_first_loop_is_the_next_circle(history, open, tangle, tangle.knots[0], circle)
   prove every at in tangle.knots[0] { held_up.has(at) }
   prove every at in circle { held_up.has(at) and is_open(open, at) }
+  prove circle_laws.has_no_departure(history, open, tangle.knots[0])
   strays = circles.stray_removals(history, circle)
   if not strays.is_empty() {
     for at in strays {
@@ -110,7 +111,6 @@ fn advance(history: History, edit verdicts: List<Verdict>, stuck: Size) {
     return
   }
 
-  prove circle_laws.has_no_departure(history, open, tangle.knots[0])
   peace = but_for(history, verdicts, tangle.knots[0], circle)
   outranked = circles.outranked_removals(history, peace, circle)
   prove every at in outranked {

@@ -1,7 +1,8 @@
 // What people in a group can rely on, proved for every history.
 import ./action_set { ActionSet, order_is_agreed }
 import ./circle_laws {
-  gives_seniority, is_held_up_by, is_open, is_spared, is_sure_seniority, may_rank, would_end,
+  follows_from, gives_seniority, is_held_up_by, is_open, is_spared, is_stuck, is_sure_seniority,
+  may_rank, would_end,
 }
 import ./group { Group }
 import ./history { History }
@@ -123,4 +124,43 @@ pub proof fn the_departed_stay_out(group: Group, departure: Size) {
   }
 
   if counts(group.verdicts, departure) { the_removed_stay_out(group, action.author, departure) }
+}
+
+// An action is discarded for this reason exactly when it removes or demotes a stranger, other than
+// its own author.
+pub proof fn ousting_a_stranger_is_discarded(group: Group, at: Size) {
+  require at < group.history.actions.size
+  claim (group.verdicts[at] is :discarded(:stranger)) == ousts_stranger(group.history, at)
+}
+
+// Removing or demoting a name that nobody has ever invited is discarded. It isn't why any other
+// action is, and the name has no role to lose.
+pub proof fn a_mistyped_name_does_no_harm(group: Group, name: Str, typo: Size, at: Size) {
+  require ousts(group.history, typo, name) and at < group.history.actions.size
+  require every action in group.history.actions {
+    if action.verb is :found | :invite { action.subject != name }
+  }
+
+  claim is_discarded(group.verdicts, typo) and group.member(name) is none
+  claim match group.verdicts[at] {
+    :discarded(
+      :concurrent_ending(cause)
+        | :author_not_admin(:ended(cause))
+        | :subject_not_member(:ended(cause))
+    ) => cause != typo
+    :discarded(:outranked(circle)) => not circle.has(typo)
+    else => true
+  }
+
+  // Its verdict never waits on another, so it's in no circle.
+  if group.verdicts[at] is :discarded(:outranked(removals)) {
+    prove every open: List<Verdict> { not is_stuck(group.history, open, typo) } by {
+      prove ousts_stranger(group.history, typo)
+        or laws.is_true_reason(group.history, open, typo, :self_ousting)
+    }
+
+    prove every open: List<Verdict> {
+      if follows_from(group.history, open, at, group.verdicts[at]) { not removals.has(typo) }
+    }
+  }
 }

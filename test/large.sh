@@ -42,5 +42,18 @@ awk 'BEGIN {
 expect_lines 1 '    administrator  ann'
 expect_lines 300 'the group would have had no administrator'
 
+# 20,000 removals of strangers, and a duel with one in which each side strikes 300 times.
+awk 'BEGIN {
+  print "peers ann bob cy\nann invites bob\nann promotes bob"
+  for (i = 0; i < 20000; i++) print "bob removes guest" i
+  print "sync\nsplit ann\nbob invites cy\nbob promotes cy\nsync"
+  for (i = 0; i < 300; i++) print "ann removes cy\ncy removes ann"
+  print "heal\nsync"
+}' | "$PROGRAM" run > out
+expect_lines 3 '    administrator '
+expect_lines 20000 'nobody had invited guest'
+expect_lines 300 'nobody had invited cy'
+expect_lines 300 'ann is the most senior'
+
 "$PROGRAM" random --peers 20 --actions 500 > out
 expect_lines 1 'View of'

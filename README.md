@@ -33,6 +33,10 @@ Each action names, by their hashes, the latest actions that its author had seen.
 - A removal voids what its subject did at the same time, and any invitation or promotion of them at
   the same time. It keeps what the remover had seen.
 - A demotion does the same, but only takes the administrator's role, and voids no invitation of its subject.
+- A removal or demotion of a *stranger* is discarded, as in "nobody had invited Bob in what its author had
+  seen". That's someone who didn't found the group, and of whom the author had seen no invitation. Any
+  invitation will do, even one that's discarded or has been ended, but a promotion alone won't. Like any
+  discarded action, it ends no role and voids nothing, apart from the one case of a duel, below.
 - Anyone may resign, which works as a demotion of them, or leave, which works as a removal. These
   *departures* need no authority, and no removal or demotion voids one.
 - An action falls with the invitation or promotion that it depended on.
@@ -40,6 +44,8 @@ Each action names, by their hashes, the latest actions that its author had seen.
   remove or demote is spared from both, and the other rules settle the rest. Whoever has been an
   administrator longest is senior, and administrators are listed in that order. A circle goes by the list
   as it would be without its removals and demotions.
+- If two administrators remove or demote only each other, the senior stays even if the junior is a stranger
+  to them. Both actions are then discarded, so the junior stays too.
 - If departures would leave no administrator, then of the administrators who were last to go, the most
   senior has their departure discarded. Everything is judged again, until there's an administrator.
 
@@ -73,6 +79,9 @@ Proved for every history (src/guarantees.stet, src/duel.stet, and the laws that 
   what they had seen, by the founding or a promotion that counts.
 - A removal or departure that counts voids what its subject did at the same time, apart from departures.
   It never voids an action that it had seen.
+- An action is discarded for naming a stranger exactly when it removes one, other than its own author.
+- Removing a name that didn't found the group, and that nobody has invited, is always discarded. That name
+  has no role, and no other action's reason names the removal.
 - An action is only discarded for a true reason, and no verdict rests on itself.
 - A removal is only outranked in a circle of actions whose verdicts wait on each other, and that no other
   rule can settle. Its subject is the most senior person whom that circle would remove, by promotions
@@ -80,7 +89,8 @@ Proved for every history (src/guarantees.stet, src/duel.stet, and the laws that 
 - When two administrators remove only each other, the senior one wins, even if neither had heard of the
   senior's first promotion, and is an administrator until a later removal or departure. The proof covers a
   duel in which every other removal was seen by both or had seen both, the senior wasn't departing at the
-  same time, and both had seen any earlier promotion of the junior that is void or was ended.
+  same time, and both had seen any earlier promotion of the junior that is void or was ended. If the junior is
+  a stranger to the senior, winning only means that the junior's removal is discarded.
 - The members are just those with a founding, invitation or promotion that counts, and that no removal or
   departure which counts has ended. Someone who was removed only has a role again from an author who had
   seen that. So does someone who left or resigned, unless that was discarded to keep an administrator.
@@ -112,15 +122,17 @@ Only tested:
   circle's removals of the spared person lose. The tests compare with a plain model, on generated
   quarrels and on every pattern of removals among four administrators. The model shares no code with the
   program, but it follows the same rules, so it can't show that they're the right ones.
+- That a removal of a stranger changes no other verdict outside a duel, and that adding one with a mistyped
+  name leaves everyone's role as it was.
 - That the rounds of judging follow each other just as the rule says. The tests compare with the same
   model, on generated stories in which everyone goes.
 - That judging always finishes, and that a `sync` does, whatever the delays, losses, splits and crashes.
 - Scripts, the order of the plain members, and the text of the report.
 
-Actions aren't signed, so this is a simulation and not yet a defense against forgers. Judging usually
-takes time and memory that grow with the square of the history: 100,000 invitations take about a second
-and 800 MB. It's far slower if one promotion, made offline, bears on the seniority in a long run of duels:
-100 such duels take half a second, and 400 a minute and a half. Each discarded departure takes another
-round of judging, so 1,000 of them take seconds, and 3,000 over a minute. `random` judges again before each
-action, so 1,000 actions take seconds, and 2,000 about a minute. Every tick is played, so a `--max-delay` in
-the billions takes about an hour.
+Actions aren't signed, so this is a simulation and not yet a defense against forgers. Judging usually takes
+time and memory that grow with the square of the history: 100,000 invitations take about a second and 800
+MB. It's far slower if one promotion, made offline, bears on the seniority in a long run of duels: 100 such
+duels take half a second, and 400 a minute and a half. Each discarded departure takes another round of
+judging, so 1,000 of them take seconds, and 3,000 over a minute. 30,000 removals of the same stranger take
+about six seconds. `random` judges again before each action, so 1,000 actions take seconds, and 2,000 about
+a minute. Every tick is played, so a `--max-delay` in the billions takes about an hour.

@@ -143,8 +143,5 @@ proof fn it_was_given_up(history: History, round: [Verdict], person: Str, grant:
       and saw(history, at, grant)
       and not is_discarded(round, at)
   )
-  if first is some(at) {
-    prove gives_up(history, round, at, grant)
-    prove is_loss(history, round, at)
-  }
+  if first is some(at) { prove gives_up(history, round, at, grant) }
 }

@@ -63,12 +63,12 @@ fn judge(history: History, start: [Verdict]) -> List<Verdict> {
     // Verdicts are only added, each with a lawful ground, and none discards another departure.
     invariant laws.keeps(start, verdicts)
     invariant laws.are_lawful(history, verdicts) and are_grounded(history, verdicts)
+
+    // So when the loop ends, every action has one.
     invariant every earlier in 0..at { verdicts[earlier] is not :undecided }
 
     _ = decide_each(history, edit verdicts, [at])
     while verdicts[at] is :undecided {
-      invariant laws.keeps(start, verdicts)
-      invariant laws.are_lawful(history, verdicts) and are_grounded(history, verdicts)
       invariant every earlier in 0..at { verdicts[earlier] is not :undecided }
 
       advance(history, edit verdicts, at)

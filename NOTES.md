@@ -39,8 +39,8 @@ What's said here of removals in duels and circles goes for demotions too. The ow
 And the rest:
 - A demotion follows the rules of a removal, but takes only the administrator's role, and voids no
   invitation of its subject. Demoting a plain member, or someone who is out, counts. Demoting yourself doesn't.
-- A removal or demotion of a stranger is discarded, because "nobody had invited" them. Only "nobody can
-  remove themselves", or "demote", comes before that reason. A stranger's own departure counts.
+- Of the reasons for discarding a removal or demotion, "nobody can remove themselves" (or "demote") comes
+  first, then "nobody had invited" its subject, and then the others.
 - A circle's reason only names a removal of a stranger if the person who is spared made no other there.
 - Resigning works as a demotion of its author, and leaving as a removal. Anyone's departure counts, even a
   non-member's, and is only ever discarded to keep an administrator.

@@ -122,7 +122,7 @@ Only tested:
   circle's removals of the spared person lose. The tests compare with a plain model, on generated
   quarrels and on every pattern of removals among four administrators. The model shares no code with the
   program, but it follows the same rules, so it can't show that they're the right ones.
-- That a removal of a stranger changes no other verdict outside a duel, and that adding one with a mistyped
+- That a removal of a stranger plays no part in any circle but a duel, and that adding one with a mistyped
   name leaves everyone's role as it was.
 - That the rounds of judging follow each other just as the rule says. The tests compare with the same
   model, on generated stories in which everyone goes.

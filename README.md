@@ -70,40 +70,44 @@ also change which departure is discarded, and so bring back someone who seemed t
 can't be read, and 3 if output was lost.
 
 ## What's proved, and what's tested
-In this section, what's said of a removal also goes for a demotion, and the role that it takes.
+In this section, what's said of a removal also goes for a demotion, and the role that it takes. The proofs
+judge one set of actions at a time, so a verdict can still change when another action arrives. Of two
+promotions made at the same time, the *earlier* is the one with the shorter chain of actions behind it,
+whatever the clock said. Their hashes break a tie.
 
 Proved for every history (src/guarantees.stet, src/duel.stet, and the laws that src/group.stet claims):
 - Peers that hold the same actions reach the same verdicts, members and roles.
-- An author had seen just the parents that their action names, and what those had seen.
+- An author is taken to have seen just the actions that theirs names, and what those had seen.
 - Apart from the founding and departures, an action only counts if its author was an administrator in
   what they had seen, by the founding or a promotion that counts.
 - A removal or departure that counts voids what its subject did at the same time, apart from departures.
   It never voids an action that it had seen.
-- An action is discarded for naming a stranger exactly when it removes one, other than its own author.
+- Removing a stranger, other than yourself, is always discarded for that reason, and nothing else is.
 - Removing a name that didn't found the group, and that nobody has invited, is always discarded. That name
-  has no role, and no other action's reason names the removal.
+  has no role, and no other action's reason names the removal. It can still sway seniority, as said below.
 - An action is only discarded for a true reason, and no verdict rests on itself.
 - A removal is only outranked in a circle of actions whose verdicts wait on each other, and that no other
   rule can settle. Its subject is the most senior person whom that circle would remove, by promotions
   that stand in a supposed outcome without the circle's removals.
-- When two administrators remove only each other, the senior one wins, even if neither had heard of the
-  senior's first promotion, and is an administrator until a later removal or departure. The proof covers a
-  duel in which every other removal was seen by both or had seen both, the senior wasn't departing at the
-  same time, and both had seen any earlier promotion of the junior that is void or was ended. If the junior is
-  a stranger to the senior, winning only means that the junior's removal is discarded.
+- When two administrators remove only each other (a *duel*), the junior's removal is discarded, and the senior
+  is an administrator until a later removal or departure. The senior's removal counts, unless the junior is a
+  stranger to them. Neither need have heard of the senior's first promotion. This is only proved where:
+  - every other removal in the group, even a discarded one, was seen by both or had seen both
+  - nothing but the duel itself voids the senior's promotion, not even a later removal
+  - the senior wasn't departing at the same time
+  - both had seen any earlier promotion of the junior that is void or was ended.
 - The members are just those with a founding, invitation or promotion that counts, and that no removal or
-  departure which counts has ended. Someone who was removed only has a role again from an author who had
-  seen that. So does someone who left or resigned, unless that was discarded to keep an administrator.
-- A departure is only discarded if there's no administrator with every departure counting, and only as the
-  one that the rule picks in a round of judging that had none.
+  departure which counts has ended.
+- While a removal or departure counts, its subject only gets the role back from someone who had seen it.
+- A departure is only discarded if the group would have no administrator with every departure counting. It's
+  the one that the rule picks, in a round of judging that left no administrator.
 - The group always has an administrator: judging goes on until it does, and until then there's always a
   departure to discard.
 - Administrators are listed first, by their earliest promotion that stands.
 
 Proved of the peers and the network:
 - An action is saved as it's made, and no crash or anything else loses one that a peer has saved.
-- The heads are the actions that no other names as a parent, and two peers have the same heads exactly
-  when they hold the same actions.
+- Two peers hold the same actions exactly when they have the same latest ones, which no other action names.
 - When a `sync` ends, peers that can reach each other have saved the same actions. Every peer is in a
   view, and only shares it with peers that hold the same actions.
 
@@ -116,18 +120,24 @@ Checked on every call, with a panic if it fails:
 - That nothing outside what that search found could change a verdict or a seniority in the circle.
 
 Only tested:
-- Duels outside that proof, against the listed order, even where other removals hang on them. The senior
-  one can lose a duel that's part of a larger circle, or that hangs on another which hangs on it.
+- That whoever is listed first wins a duel outside that proof. There are exceptions, below.
 - Which circle is settled first, how other removals fare in the supposed outcome, and that all of a
   circle's removals of the spared person lose. The tests compare with a plain model, on generated
   quarrels and on every pattern of removals among four administrators. The model shares no code with the
   program, but it follows the same rules, so it can't show that they're the right ones.
-- That a removal of a stranger plays no part in any circle but a duel, and that adding one with a mistyped
-  name leaves everyone's role as it was.
+- That a removal of a stranger voids nothing in a circle wider than a duel.
+- That removing a mistyped name leaves everyone's role as it was, where no other kind of action follows it.
 - That the rounds of judging follow each other just as the rule says. The tests compare with the same
   model, on generated stories in which everyone goes.
 - That judging always finishes, and that a `sync` does, whatever the delays, losses, splits and crashes.
 - Scripts, the order of the plain members, and the text of the report.
+
+Known not to hold (REVIEWS.md has scripts for the bugs):
+- The senior can lose a duel that's part of a larger circle, or that hangs on another which hangs on it. If
+  the junior is a stranger to the senior, even the founder can lose in a larger circle.
+- A removal of a stranger can change other people's roles, though it's discarded. It can draw someone else's
+  duel into a larger circle. And even with a mistyped name, it lengthens the chain behind later promotions,
+  which can change who is senior, and so who wins a duel.
 
 Actions aren't signed, so this is a simulation and not yet a defense against forgers. Judging usually takes
 time and memory that grow with the square of the history: 100,000 invitations take about a second and 800

@@ -2,6 +2,7 @@
 // their own. They expect the winner to be whoever the report listed first before the duel.
 import ./action { Action, Change }
 import ./group { Group }
+import ./roles { Role }
 import ./stories { Story }
 
 fn admins_of(group: Group) -> List<Text> {
@@ -240,4 +241,35 @@ test "the one who is listed first stays, whether or not the two had heard of eac
   }
 
   expect with_strangers >= 50
+}
+
+fn roles_in(group: Group) -> List<(Text, Role)> {
+  group.members().map(member => (copy member.name, member.role))
+}
+
+test "whatever is done to others, the founder survives a duel, and a stranger's changes no role" {
+  set_time_limit(120s)
+  var with_strangers = 0
+  for seed in 0..300 {
+    start = Story.estranged(seed, 8, :mixed, is_founder_safe: true)
+    before = Group.of(start.actions())
+    for rival in stories.people[1..] {
+      var story = copy start
+      by_ann = if seed % 2 == 0 { "removes" } else { "demotes" }
+      by_rival = if seed % 3 == 0 { "demotes" } else { "removes" }
+      story.tell("ann {by_ann} {rival}, {rival} {by_rival} ann")
+      group = Group.of(story.actions())
+      expect group.member("ann")?.role == :admin
+      if stranger_count(group) > stranger_count(before) {
+        expect roles_in(group) == roles_in(before)
+        with_strangers += 1
+      }
+    }
+  }
+
+  expect with_strangers >= 200
+}
+
+fn stranger_count(group: Group) -> Int {
+  group.verdicts.count(verdict => verdict is :discarded(:stranger))
 }

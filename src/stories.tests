@@ -8,7 +8,8 @@ pub const people: List<Name> = ["ann", "bob", "cy", "dee", "eve"]
 // A group that ann has founded.
 pub type Story {
   views: Map<Name, ActionSet>,
-  mixer: random.Rng? = none,  // If there is one, it picks how each generated attack is made.
+  mixer: random.Rng? = none,      // If there is one, it picks how each generated attack is made.
+  is_founder_safe: Bool = false,  // Whether generated attacks and departures leave ann alone.
 }
 
 // How roles end in a generated story.
@@ -57,6 +58,7 @@ fn Story.mixes(edit self, chance: F64) -> Bool {
 
 // With mixed endings, the attacker may go afterward, and the target may be going meanwhile.
 fn Story.attack(edit self, author: Str, subject: Str) {
+  if @is_founder_safe and subject == "ann" { return }
   change: Change = if @mixes(0.5) { :demote } else { :remove }
   @act(author, change, subject)
   for person in [author, subject] {
@@ -65,6 +67,7 @@ fn Story.attack(edit self, author: Str, subject: Str) {
 }
 
 fn Story.depart(edit self, author: Str) {
+  if @is_founder_safe and author == "ann" { return }
   change: Change = if @mixes(0.5) { :resign } else { :leave }
   @act(author, change, author)
 }
@@ -168,8 +171,13 @@ pub fn Story.recruiting(seed: Int, endings: Endings = :removals) -> Story {
 
 // ann and bob recruit people without telling each other, so administrators are often strangers.
 // Most attacks are answered.
-pub fn Story.estranged(seed: Int, steps: Int, endings: Endings = :removals) -> Story {
-  var rng = random.new(seed), story = Story.with_admins(["bob"])
+pub fn Story.estranged(
+  seed: Int,
+  steps: Int,
+  endings: Endings = :removals,
+  is_founder_safe: Bool = false,
+) -> Story {
+  var rng = random.new(seed), story = Story { ..Story.with_admins(["bob"]), is_founder_safe }
   story.set_endings(endings, seed)
   for at in 2..people.size {
     (patron, recruit) = (people[rng.below(at)], people[at])

@@ -10,9 +10,7 @@ import ./circle_laws {
 import ./history { History }
 import ./laws
 import ./links { Links, first_loop, is_closed, is_first_loop }
-import ./roles {
-  Role, is_ousting, ousts_stranger, promotions_in_play, rank_stakes, stakes, standing,
-}
+import ./roles { Role, is_ousting, promotions_in_play, rank_stakes, stakes, standing }
 import ./rules
 import ./verdict { Verdict }
 
@@ -149,8 +147,7 @@ pub fn stray_removals(history: History, circle: [Size]) -> List<Size> {
 
   removals = circle.filter(at => is_ousting(history, at))
   removals.filter(
-    at => ousts_stranger(history, at)
-      and removals.any(other => not is_same_pair(history, at, other))
+    at => history.ousts_stranger(at) and removals.any(other => not is_same_pair(history, at, other))
   )
 }
 

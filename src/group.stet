@@ -11,7 +11,7 @@ import ./departure_laws {
 import ./departures
 import ./history { History }
 import ./laws
-import ./roles { Role, is_ousting, ousts_stranger, standing }
+import ./roles { Role, is_ousting, standing }
 import ./rules
 import ./verdict { Verdict }
 
@@ -132,7 +132,7 @@ fn advance(history: History, edit verdicts: List<Verdict>, stuck: Size) {
 
 // The verdict on one of a circle's removals that has lost.
 fn defeat(history: History, at: Size, removals: [Size]) -> Verdict {
-  if ousts_stranger(history, at) { :discarded(:stranger) } else { :discarded(:outranked(removals)) }
+  if history.ousts_stranger(at) { :discarded(:stranger) } else { :discarded(:outranked(removals)) }
 }
 
 // How the knot would end if the circle's removals hadn't been made, nor any that followed them. The

@@ -2,11 +2,13 @@
 // position in the agreed order.
 import bitset { BitSet }
 import ./action { Action, Id, Name, begins_with_founding }
+import ./laws
 
 pub type History {
   pub readonly actions: List<Action>,
   pasts: List<BitSet>,
   by_subject: Map<Name, List<Size>>,
+  names_stranger: List<Bool>,
 }
   claim begins_with_founding(@actions)
   claim @pasts.size == @actions.size
@@ -18,6 +20,8 @@ pub type History {
   claim every later in 1..@pasts.size { @pasts[later].has(0) }
   claim every later, past in @pasts { is_past_of(@actions, @pasts, later, past) }
   claim is_index(@by_subject, @actions)
+  claim @names_stranger.size == @actions.size
+  claim every at, is_so in @names_stranger { is_so == is_of_stranger(@actions, @pasts, at) }
 
 // An action's past is just its parents and their pasts.
 spec fn is_past_of(actions: [Action], pasts: [BitSet], later: Size, past: BitSet) -> Bool {
@@ -41,6 +45,20 @@ spec fn is_index(by_subject: Map<Name, List<Size>>, actions: [Action]) -> Bool {
   })
     and every at, action in actions {
       by_subject.get(action.subject) is some(record) and record.has(at)
+    }
+}
+
+spec fn is_of_stranger(actions: [Action], pasts: [BitSet], at: Size) -> Bool {
+  opaque
+
+  at < actions.size
+    and at < pasts.size
+    and actions[at].verb is :remove | :demote
+    and actions[at].subject != actions[at].author
+    and every earlier, other in actions {
+      if other.subject == actions[at].subject and other.verb is :found | :invite {
+        not pasts[at].has(earlier)
+      }
     }
 }
 
@@ -89,7 +107,16 @@ pub fn History.of(actions: [Action]) -> History {
     by_subject.get_or_insert(action.subject, []).push(at)
   }
 
-  History { actions, pasts, by_subject }
+  names_stranger = List.filled_by(actions.size, at => {
+    action = actions[at]
+    action.verb is :remove | :demote
+      and action.subject != action.author
+      and not by_subject[action.subject].any(
+        earlier => actions[earlier].verb is :found | :invite and pasts[at].has(earlier)
+      )
+  })
+
+  History { actions, pasts, by_subject, names_stranger }
 }
 
 pub fn History.size(self) -> Size { @actions.size }
@@ -135,6 +162,15 @@ pub proof fn seeing_is_transitive(history: History, last: Size, middle: Size, fi
 
 pub fn History.are_concurrent(self, a: Size, b: Size) -> Bool {
   a != b and not @saw(a, b) and not @saw(b, a)
+}
+
+// Whether it removes or demotes someone else, who isn't the founder, and of whom its author had
+// seen no invitation. What became of an invitation doesn't matter.
+pub fn History.ousts_stranger(self, at: Size) -> Bool {
+  require at < @actions.size
+  claim result == laws.ousts_stranger(self, at)
+
+  @names_stranger[at]
 }
 
 // The actions that were done to this person, in order.

@@ -4,7 +4,6 @@ import ./action_set { ids_differ, same_heads_mean_the_same_actions }
 import ./group { Group }
 import ./history { History }
 import ./network { Network }
-import ./roles { ousts_stranger }
 import ./verdict { Lack, Reason }
 
 // Peers that hold the same actions share one section.
@@ -139,7 +138,7 @@ fn explain(history: History, at: Size, reason: Reason) -> Text {
 // no other answer.
 fn rivals(history: History, circle: [Size], at: Size) -> List<Size> {
   others = circle.filter(other => other != at)
-  proper = others.filter(other => not ousts_stranger(history, other))
+  proper = others.filter(other => not history.ousts_stranger(other))
   spared = history.actions[at].subject
   has_answer = proper.any(other => history.actions[other].author == spared)
   if has_answer { proper } else { others }

@@ -34,18 +34,6 @@ pub fn is_ousting(history: History, at: Size) -> Bool {
   history.actions[at].verb is :remove | :demote
 }
 
-// Whether it ousts someone else, who isn't the founder, and of whom its author had seen no
-// invitation. What became of an invitation doesn't matter.
-pub fn ousts_stranger(history: History, at: Size) -> Bool {
-  claim result == laws.ousts_stranger(history, at)
-
-  action = history.actions[at]
-  is_ousting(history, at)
-    and action.subject != action.author
-    and not history.done_to(action.subject)
-      .any(grant => is_grant(history, grant, :member) and history.saw(at, grant))
-}
-
 // What has been done to a person, as far as the author of the action `view` knew. With no view,
 // it's all that has been done to them.
 pub fn record_of(history: History, view: Size?, person: Str) -> List<Size> {

@@ -2,7 +2,7 @@
 import ./circle_laws { is_defense, is_stuck }
 import ./history { History }
 import ./laws
-import ./roles { Role, is_ending, is_grant, is_ousting, ousts_stranger, standing }
+import ./roles { Role, is_ending, is_grant, is_ousting, standing }
 import ./verdict { Verdict }
 
 // Returns `:undecided` if the answer hangs on an action that is. Any other answer is final.
@@ -24,7 +24,7 @@ pub fn decide(history: History, verdicts: [Verdict], at: Size) -> Verdict {
     return :discarded(:self_ousting)
   }
 
-  if ousts_stranger(history, at) {
+  if history.ousts_stranger(at) {
     return if may_defend(history, verdicts, at) { :undecided } else { :discarded(:stranger) }
   }
 
@@ -62,7 +62,7 @@ fn may_defend(history: History, verdicts: [Verdict], at: Size) -> Bool {
   is_attacked = endings.any(
     other => verdicts[other] is :undecided
       and history.actions[other].author == action.subject
-      and not ousts_stranger(history, other)
+      and not history.ousts_stranger(other)
   )
   is_attacked
     and not endings.any(other => verdicts[other] is :counts)

@@ -1,11 +1,10 @@
 # Notes
 
 ## Open questions about the spec
-- **Should the senior still stay in a duel with a stranger?** Say that bob invites and promotes cy while
-  ann is offline, and then ann and cy remove each other. To ann's removal, cy is a stranger. If it voided
-  nothing, as the ticket on strangers says, cy would put ann out, against rule 3 and the spec. So rule 3 is
-  kept: ann's removal is discarded and takes nothing from cy, but cy's is outranked, and both stay. That only
-  holds where the circle has no removal by or of anyone else.
+- **Who is spared when a duel with a stranger is part of a wider circle?** The owner said that seniority settles
+  it "as usual". That's taken to mean the most senior target of the whole circle, as with any other duel, and
+  not the senior of the two. So a removal of a stranger can join the stranger's strike to a circle that then
+  spares a third person, and outranks a removal of them that would otherwise have counted.
 
 ## Rules that must always hold
 1. Peers that hold the same actions show exactly the same members, roles and reasons.
@@ -21,6 +20,10 @@
 8. No delay, loss or crash loses an action, and peers that can reach each other end up with the same ones.
 9. If I remove or demote a name that didn't found the group and that nobody has ever invited, the report
    lists that as discarded, and it changes nobody's role.
+10. If I founded the group and have been an administrator ever since, and a stranger and I remove or demote each
+    other at the same time, I stay an administrator, whatever is done to other people. That's so long as I don't
+    give it up, and nothing else removes or demotes me.
+11. Removing or demoting a stranger voids nothing, unless they were removing or demoting its author at the same time.
 
 ## Other rules that a user would notice
 What's said here of removals in duels and circles goes for demotions too. The owner has settled these:
@@ -29,6 +32,8 @@ What's said here of removals in duels and circles goes for demotions too. The ow
   end up out, and two duels that hang on each other can't always both go by the list.
 - A circle goes by the list as it would be without it. So a junior can become senior by also removing
   whoever first promoted their rival, if they hadn't seen that promotion.
+- A removal of a stranger is always discarded, and can only stop that stranger's removal of its author, made at
+  the same time. Those two are a circle like any other. If the author is spared, both are discarded.
 - A removed senior may strike back late, by an action that doesn't name their removal, and win.
 - Nothing is signed, so an action's author is believed.
 - The histories that are known to be slow, such as hundreds of duels that hang on one promotion, may stay slow.

@@ -323,21 +323,6 @@ pub spec fn is_outranked(
     }
 }
 
-// The action is in a circle with a removal by or of someone other than its own two people.
-pub spec fn is_beyond_a_duel(history: History, open: [Verdict], circle: [Size], at: Size) -> Bool {
-  is_circle(history, open, circle)
-    and has_no_departure(history, open, circle)
-    and circle.has(at)
-    and circle.any(other => has_third_party(history, at, other))
-}
-
-pub spec fn has_third_party(history: History, at: Size, other: Size) -> Bool {
-  if at >= history.actions.size or not is_ousting(history, other) { return false }
-  action = history.actions[at]
-  not (is_by(history, other, action.author) or is_by(history, other, action.subject))
-    or not (ousts(history, other, action.author) or ousts(history, other, action.subject))
-}
-
 // This verdict was justified while the action was undecided, so it doesn't rest on itself.
 pub spec fn follows_from(history: History, open: [Verdict], at: Size, verdict: Verdict) -> Bool {
   opaque
@@ -350,8 +335,7 @@ pub spec fn follows_from(history: History, open: [Verdict], at: Size, verdict: V
         is_outranked(history, open, circle, removals, at)
       }
       :discarded(:stranger) => not is_defense(history, open, at) or any circle: List<Size> {
-        is_beyond_a_duel(history, open, circle, at)
-          or any removals: List<Size> { is_outranked(history, open, circle, removals, at) }
+        any removals: List<Size> { is_outranked(history, open, circle, removals, at) }
       }
       else => true
     }

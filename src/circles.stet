@@ -137,26 +137,6 @@ pub fn in_dispute(history: History, knot: [Size], circle: [Size]) -> List<Size> 
   own + later + answered
 }
 
-// A removal of a stranger only has a place in a duel. Returns those in any wider circle.
-pub fn stray_removals(history: History, circle: [Size]) -> List<Size> {
-  claim every at in result {
-    circle.has(at)
-      and laws.ousts_stranger(history, at)
-      and circle.any(other => circle_laws.has_third_party(history, at, other))
-  }
-
-  removals = circle.filter(at => is_ousting(history, at))
-  removals.filter(
-    at => history.ousts_stranger(at) and removals.any(other => not is_same_pair(history, at, other))
-  )
-}
-
-fn is_same_pair(history: History, a: Size, b: Size) -> Bool {
-  (first, second) = (history.actions[a], history.actions[b])
-  (second.author == first.author or second.author == first.subject)
-    and (second.subject == first.author or second.subject == first.subject)
-}
-
 // Of the people that a circle would remove, the most senior is spared. Returns its removals of that
 // person. It goes by who is removed, and not by who removes, so a new administrator can defend a
 // senior one, but can't be used to oust one.

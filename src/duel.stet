@@ -245,18 +245,6 @@ proof fn nothing_discards_the_senior(
     prove any grant in 0..history.actions.size { gives(history, grant, duel.junior, :member) }
     prove is_open(open, duel.by_junior) and threatens(history, duel.by_junior, duel.by_senior)
     prove circle_laws.is_defense(history, open, duel.by_senior)
-    prove every circle: List<Size> {
-      not circle_laws.is_beyond_a_duel(history, open, circle, duel.by_senior)
-    } by {
-      if circle_laws.is_beyond_a_duel(history, open, circle, duel.by_senior) {
-        the_circle_is_the_duel(history, open, duel, circle)
-        prove every at in circle {
-          if is_ousting(history, at) { is_part(duel, at) }
-        } by {
-          chain(history, duel.by_senior, at, duel.by_senior)
-        }
-      }
-    }
   }
 }
 

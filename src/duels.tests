@@ -111,12 +111,13 @@ test "a duel that other removals hang on can be part of a larger circle" {
   expect admins_of(Group.of(story.actions())) == ["ann", "eve", "cy"]
 }
 
-test "in such a circle, a removal of a stranger voids nothing" {
+// Here eve is a stranger to dee, so dee's removal can't put her promotion of cy in doubt.
+test "but a removal of a stranger only stops their answer, and draws in nothing else of theirs" {
   var story = Story.new()
   story.tell("{opening}, ann invites eve, ann promotes eve, eve hears ann, eve promotes cy")
   story.tell("dee promotes cy, cy hears dee, ann hears cy, cy hears eve")
   story.tell("cy removes ann, ann removes dee, dee removes eve, eve removes dee")
-  expect admins_of(Group.of(story.actions())) == ["eve", "cy"]
+  expect admins_of(Group.of(story.actions())) == ["dee", "cy", "eve"]
 }
 
 // Without the first duel, cy is listed before bob. Without the second, ann is listed before dee.
@@ -260,7 +261,7 @@ test "whatever is done to others, the founder survives a duel, and a stranger's 
       story.tell("ann {by_ann} {rival}, {rival} {by_rival} ann")
       group = Group.of(story.actions())
       expect group.member("ann")?.role == :admin
-      if stranger_count(group) > stranger_count(before) {
+      if stranger_count(group) > stranger_count(before) and not may_sway_seniority(before) {
         expect roles_in(group) == roles_in(before)
         with_strangers += 1
       }
@@ -268,6 +269,16 @@ test "whatever is done to others, the founder survives a duel, and a stranger's 
   }
 
   expect with_strangers >= 200
+}
+
+// Whether a strike at ann could answer a removal of hers, which another circle's seniority would
+// then leave out, and so go by an earlier promotion.
+fn may_sway_seniority(group: Group) -> Bool {
+  actions = group.history.actions
+  promoted = actions.filter(action => action.verb is :promote).map(action => copy action.subject)
+  Set.of(promoted).size < promoted.size and any at, action in actions {
+    action.author == "ann" and action.verb is :remove | :demote and group.verdicts[at] is :counts
+  }
 }
 
 fn stranger_count(group: Group) -> Int {

@@ -96,21 +96,6 @@ fn advance(history: History, edit verdicts: List<Verdict>, stuck: Size) {
   prove every at in tangle.knots[0] { held_up.has(at) }
   prove every at in circle { held_up.has(at) and is_open(open, at) }
   prove circle_laws.has_no_departure(history, open, tangle.knots[0])
-  strays = circles.stray_removals(history, circle)
-  if not strays.is_empty() {
-    for at in strays {
-      invariant laws.are_lawful(history, verdicts)
-        and laws.keeps(open, verdicts)
-        and are_grounded(history, verdicts)
-
-      prove circle_laws.is_beyond_a_duel(history, open, circle, at)
-      prove follows_from(history, open, at, :discarded(:stranger))
-      settle(history, edit verdicts, at, :discarded(:stranger))
-    }
-
-    return
-  }
-
   peace = but_for(history, verdicts, tangle.knots[0], circle)
   outranked = circles.outranked_removals(history, peace, circle)
   prove every at in outranked {
@@ -152,8 +137,7 @@ fn but_for(history: History, verdicts: [Verdict], knot: [Size], circle: [Size]) 
 
     // Any other circle is ranked as things stand. To suppose again could take exponential time.
     other = circles.Tangle.of(history, peace, stuck).first_circle()
-    var losers = circles.stray_removals(history, other)
-    if losers.is_empty() { losers = circles.outranked_removals(history, peace, other) }
+    losers = circles.outranked_removals(history, peace, other)
     if not losers.all(at => knot.has(at)) { panic("a knot waits on nothing outside itself") }
     set_aside(history, edit peace, losers)
   }

@@ -364,9 +364,14 @@ test "removing a stranger is no defense for a junior, or for one who has no auth
     == ["ann* bob* cy* eve", "dee removes cy: stranger"]
 }
 
-test "nor does it take part in any circle but a duel" {
+test "nor does it stop the stranger from removing anyone else" {
   expect ending(["bob"], "{recruit}, ann removes cy, cy removes bob, bob removes ann")
     == ["ann* cy*", "ann removes cy: stranger", "bob removes ann: while cy removes bob"]
+  expect ending(["bob"], "{recruit}, ann removes cy, cy removes ann, cy removes bob")
+    == ["ann* cy*", "ann removes cy: stranger", "cy removes ann: outranked in a circle of 2"]
+}
+
+test "a wider circle around a duel with a stranger spares its most senior target" {
   expect ending(
     ["bob"],
     "{recruit}, ann removes cy, cy removes ann, ann removes bob, bob removes ann",
@@ -376,9 +381,26 @@ test "nor does it take part in any circle but a duel" {
       "ann removes cy: stranger",
       "bob invites cy: while ann removes bob",
       "bob promotes cy: while ann removes bob",
-      "bob removes ann: outranked in a circle of 3",
-      "cy removes ann: outranked in a circle of 3",
+      "bob removes ann: outranked in a circle of 4",
+      "cy removes ann: outranked in a circle of 4",
     ]
+
+  // ann is the one who is spared, and her demotion leaves dee no defense against cy.
+  steps = "{recruit}, dee removes cy, cy removes dee, dee removes ann, ann demotes dee"
+  expect ending(["bob", "dee"], steps)
+    == ["ann* bob* cy*", "dee removes ann: outranked in a circle of 4", "dee removes cy: stranger"]
+}
+
+test "the senior stays in duels with two strangers at once" {
+  steps = "{recruit}, bob invites dee, bob promotes dee, dee hears bob, "
+    + "ann removes cy, ann demotes dee, cy demotes ann, dee removes ann"
+  expect ending(["bob"], steps) == [
+    "ann* bob* cy* dee*",
+    "ann demotes dee: stranger",
+    "ann removes cy: stranger",
+    "cy demotes ann: outranked in a circle of 4",
+    "dee removes ann: outranked in a circle of 4",
+  ]
 }
 
 test "a mistyped name changes nobody's role, and no other verdict" (seed: Int) {

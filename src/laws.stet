@@ -159,7 +159,8 @@ pub spec fn explains(
 }
 
 // It was made at the same time as the action, and takes its author's authority or the role that it
-// gives. Nothing threatens a departure.
+// gives. Nothing threatens a departure, and an ousting of a stranger only threatens an ousting of
+// its own author.
 pub spec fn threatens(history: History, ending: Int, at: Int) -> Bool {
   if at < 0 or at >= history.actions.size { return false }
   action = history.actions[at]
@@ -167,6 +168,7 @@ pub spec fn threatens(history: History, ending: Int, at: Int) -> Bool {
     and not is_departure(history, at)
     and not saw(history, ending, at)
     and not saw(history, at, ending)
+    and (not ousts_stranger(history, ending) or ousts(history, at, history.actions[ending].author))
     and (ends(history, ending, action.author, :admin)
       or (action.verb is :invite and ends(history, ending, action.subject, :member))
       or (action.verb is :promote and ends(history, ending, action.subject, :admin)))

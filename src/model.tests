@@ -80,7 +80,15 @@ fn Model.rivals(self, at: Int) -> List<Int> {
   if action.verb is :resign | :leave { return [] }
   var removals = @undoing(action.author, :promote)
   if action.verb is :invite | :promote { removals += @undoing(action.subject, action.verb) }
+  removals.retain(other => not @names_stranger(other) or @is_aimed_at_author(at, other))
   removals.filter(other => other != at and not @saw[at][other] and not @saw[other][at])
+}
+
+// Whether the subject of `removal` removes or demotes its author, by this action.
+fn Model.is_aimed_at_author(self, at: Int, removal: Int) -> Bool {
+  @actions[at].verb is :remove | :demote
+    and @actions[at].author == @actions[removal].subject
+    and @actions[at].subject == @actions[removal].author
 }
 
 fn Model.names_stranger(self, at: Int) -> Bool {
@@ -196,16 +204,6 @@ fn Model.spare(edit self, person: Str, circle: [Int]) {
   }
 }
 
-// If the circle is more than a duel, discards its removals of strangers. Returns true if it had
-// any.
-fn Model.drop_strangers(edit self, circle: [Int]) -> Bool {
-  removals = circle.filter(at => @actions[at].verb is :remove | :demote)
-  people = Set.of(removals.flat_map(at => [copy @actions[at].author, copy @actions[at].subject]))
-  dropped = removals.filter(at => people.size > 2 and @names_stranger(at))
-  for at in dropped { @counts[at] = :no }
-  not dropped.is_empty()
-}
-
 // All of the history, judged without the removals that are in dispute.
 fn Model.without(self, circle: [Int]) -> Model {
   var rest = Model { ..self }
@@ -218,7 +216,7 @@ fn Model.without(self, circle: [Int]) -> Model {
   while rest.counts.has(:maybe) {
     if rest.apply_rules() { continue }
     other = rest.next_circle()
-    if not rest.drop_strangers(other) { rest.spare(rest.most_senior(other), other) }
+    rest.spare(rest.most_senior(other), other)
   }
 
   rest
@@ -226,7 +224,7 @@ fn Model.without(self, circle: [Int]) -> Model {
 
 fn Model.break_circle(edit self) {
   circle = @next_circle()
-  if not @drop_strangers(circle) { @spare(@without(circle).most_senior(circle), circle) }
+  @spare(@without(circle).most_senior(circle), circle)
 }
 
 // Returns true if it decided anything.

@@ -69,8 +69,8 @@ fn may_defend(history: History, verdicts: [Verdict], at: Size) -> Bool {
     and standing(history, verdicts, at, action.author, :admin) is not :lacking(_)
 }
 
-// The endings that void this action if they count: those that were made at the same time, and take
-// its author's authority, or the role that it gives.
+// The endings that have to be discarded before this action can count: those that were made at the
+// same time, and take its author's authority, or the role that it gives.
 pub fn threats(history: History, at: Size) -> List<Size> {
   claim every other in result { laws.threatens(history, other, at) }
   claim every other in 0..history.actions.size {
@@ -88,6 +88,15 @@ pub fn threats(history: History, at: Size) -> List<Size> {
 }
 
 fn concurrent_endings(history: History, at: Size, person: Str, role: Role) -> List<Size> {
-  history.done_to(person)
-    .filter(other => is_ending(history, other, role) and history.are_concurrent(at, other))
+  history.done_to(person).filter(
+    other => is_ending(history, other, role)
+      and history.are_concurrent(at, other)
+      and can_stop(history, other, at)
+  )
+}
+
+// All that an ousting of a stranger can stop is their ousting of its author.
+fn can_stop(history: History, ending: Size, at: Size) -> Bool {
+  not history.ousts_stranger(ending)
+    or (is_ousting(history, at) and history.actions[at].subject == history.actions[ending].author)
 }

@@ -419,6 +419,29 @@ test "a mistyped name changes nobody's role, and no other verdict" (seed: Int) {
   }
 }
 
+test "nor does an unanswered removal of a stranger, whatever they were doing" (seed: Int) {
+  start = Story.estranged(seed, 8, :mixed)
+  before = Group.of(start.actions())
+  for author in stories.people {
+    for subject in stories.people {
+      is_answered = before.history.actions.any(
+        action => action.verb is :remove | :demote
+          and action.author == subject
+          and action.subject == author
+      )
+      var story = copy start
+      story.act(author, :remove, subject)
+      after = Group.of(story.actions())
+      added = after.history.actions.find_where(action => not before.history.actions.has(action))
+        else panic("it has just been made")
+      if is_answered or after.verdicts[added] is not :discarded(:stranger) { continue }
+      var counts = after.verdicts.map(verdict => verdict is :counts)
+      _ = counts.remove(added)
+      expect counts == before.verdicts.map(verdict => verdict is :counts)
+    }
+  }
+}
+
 test "every action in a quarrel gets a verdict" (seed: Int) {
   group = Group.of(Story.random(seed, 30).actions())
   expect group.verdicts.all(verdict => verdict is not :undecided)

@@ -1,8 +1,8 @@
 // What people in a group can rely on, proved for every history.
 import ./action_set { ActionSet, order_is_agreed }
 import ./circle_laws {
-  follows_from, gives_seniority, is_held_up_by, is_open, is_spared, is_stuck, is_sure_seniority,
-  may_rank, would_end,
+  follows_from, gives_seniority, is_by, is_held_up_by, is_open, is_spared, is_stuck,
+  is_sure_seniority, may_rank, would_end,
 }
 import ./group { Group }
 import ./history { History }
@@ -133,6 +133,42 @@ pub proof fn ousting_a_stranger_is_discarded(group: Group, at: Size) {
   claim (group.verdicts[at] is :discarded(:stranger)) == ousts_stranger(group.history, at)
 }
 
+// The reason for this verdict names that ending.
+pub spec fn blames(verdict: Verdict, ending: Size) -> Bool {
+  match verdict {
+    :discarded(
+      :concurrent_ending(cause)
+        | :author_not_admin(:ended(cause))
+        | :subject_not_member(:ended(cause))
+    ) => cause == ending
+    :discarded(:outranked(circle)) => circle.has(ending)
+    else => false
+  }
+}
+
+// Ousting a stranger is in no circle, and isn't why any action is discarded, unless they were
+// ousting its author at the same time.
+pub proof fn ousting_a_stranger_voids_nothing(group: Group, removal: Size, at: Size) {
+  require ousts_stranger(group.history, removal) and at < group.history.actions.size
+
+  spec action = group.history.actions[removal]
+
+  require every other in 0..group.history.actions.size {
+    if is_by(group.history, other, action.subject) and ousts(group.history, other, action.author) {
+      saw(group.history, other, removal) or saw(group.history, removal, other)
+    }
+  }
+
+  claim not blames(group.verdicts[at], removal)
+
+  if group.verdicts[at] is :discarded(:outranked(removals)) {
+    prove every open: List<Verdict> { not is_stuck(group.history, open, removal) }
+    prove every open: List<Verdict> {
+      if follows_from(group.history, open, at, group.verdicts[at]) { not removals.has(removal) }
+    }
+  }
+}
+
 // Removing or demoting a name that nobody has ever invited is discarded. It isn't why any other
 // action is, and the name has no role to lose.
 pub proof fn a_mistyped_name_does_no_harm(group: Group, name: Str, typo: Size, at: Size) {
@@ -142,15 +178,7 @@ pub proof fn a_mistyped_name_does_no_harm(group: Group, name: Str, typo: Size, a
   }
 
   claim is_discarded(group.verdicts, typo) and group.member(name) is none
-  claim match group.verdicts[at] {
-    :discarded(
-      :concurrent_ending(cause)
-        | :author_not_admin(:ended(cause))
-        | :subject_not_member(:ended(cause))
-    ) => cause != typo
-    :discarded(:outranked(circle)) => not circle.has(typo)
-    else => true
-  }
+  claim not blames(group.verdicts[at], typo)
 
   // Its verdict never waits on another, so it's in no circle.
   if group.verdicts[at] is :discarded(:outranked(removals)) {

@@ -784,3 +784,33 @@ test "each duel with a stranger goes by its own seniority" with scenarios {
 
   expect_report("run", script, report)
 }
+
+test "a # in the middle of a word is a mistake, and nothing is played" with scenarios {
+  with_tool(() => {
+    message = "a # only begins a comment at the start of a line, or after a space or tab"
+    expect run_command(
+      "run",
+      input: "peers ann bob\nann invites bob\nsync\nshow\nann removes bob#2\nsync\n",
+    ) == CommandResult { exit_code: 1, stderr: "membership: line 5: {message}\n" }
+    expect run_command("run", input: "peers ann bob\nann invites bob\nsync# wait for bob\n")
+      == CommandResult { exit_code: 1, stderr: "membership: line 3: {message}\n" }
+  })
+}
+
+test "a comment may follow a space or a tab, and have a # of its own" with scenarios {
+  script = "#a club\npeers ann bob # ann is member#1\n  # bob#2 isn't here\n"
+    + "ann invites bob\t#2\nann invites cy #3\nsync\n"
+
+  report = """
+    View of ann, bob: 3 actions
+      Members:
+        administrator  ann
+        member         bob
+        member         cy
+
+    Network: 11 ticks, 9 messages sent, 2 lost, 0 crashes
+
+    """
+
+  expect_report("run", script, report)
+}

@@ -81,3 +81,29 @@ test mistake {
 expect mistake("peers ann\nann founds bob").starts_with("2: expected A invites B")
 expect mistake("peers ann\nann leaves bob").starts_with("2: expected A invites B")
 expect mistake("peers ann\nann demotes").starts_with("2: expected A invites B")
+
+table Piece | text: Str {
+  letter    | "b"
+  accent    | "ë"
+  hash      | "#"
+  space     | " "
+  tab       | "\t"
+  bar       | "|"
+  no_break  | "\u{a0}"
+  form_feed | "\u{c}"
+}
+
+// A line's words are set apart by spaces and tabs, and a comment is a run of whole words.
+test "no word is ever cut short" (pieces: List<Piece>) {
+  start = each("", "peers ann", "ann removes b", "ann removes ", "split ann|b", "wait 1", "sync")
+  line = start + pieces.first_items(6).map(piece => piece.text).join("")
+  words = line.split_in(ascii_set(" \t")).list()
+  kept = words[..words.find_where(word => word.starts_with("#")) else words.size].join(" ")
+  (before, number) = if start == "peers ann" { ("", 1) } else { ("peers ann b\n", 2) }
+  if kept.contains("#") {
+    expect mistake(before + line).starts_with("{number}: a # ")
+  } else {
+    expect mistake(before + line) == mistake(before + kept)
+    if mistake(before + line) == "none" { expect parse(before + line) == parse(before + kept) }
+  }
+}

@@ -66,8 +66,9 @@ also change which departure is discarded, and so bring back someone who seemed t
 | `crash bob`, `restart bob` | bob's peer loses what it hadn't saved, and is down until it's restarted. |
 | `show` | Each different view is printed, as it also is at the end. |
 
-`#` begins a comment. The exit code is 1 for a mistake in a script, 2 for a wrong option or input that
-can't be read, and 3 if output was lost.
+`#` begins a comment at the start of a line, or after a space or tab. Anywhere else outside a comment, it's a
+mistake. The exit code is 1 for a mistake in a script, 2 for a wrong option or input that can't be read, and
+3 if output was lost.
 
 ## What's proved, and what's tested
 In this section, what's said of a removal also goes for a demotion, and the role that it takes. The proofs

@@ -42,10 +42,10 @@ const no_peers = "a script begins by naming its peers, as in \"peers ann bob\""
 pub fn parse(text: Str) -> Script {
   var parser: Parser? = none, steps = List<Step>()
   for index, line in text.trim_prefix("\u{feff}").lines() {
-    spaced = line.cut('#').0.replace("|", " | ")
-    words = spaced.words().list()
-    if words.is_empty() { continue }
     {
+      spaced = without_comment(line).replace("|", " | ")
+      words = spaced.words().list()
+      if words.is_empty() { continue }
       if edit parser is some(started) {
         steps.push(started.step(words))
       } else {
@@ -58,6 +58,17 @@ pub fn parse(text: Str) -> Script {
 
   started = parser else fail Mistake { line: 1, message: no_peers }
   Script { peers: started.peers.keys(), steps }
+}
+
+fn without_comment(line: Str) -> Str {
+  (before, comment) = line.cut('#')
+  if comment is not none and before.bytes.last() is some(byte) and byte is not ' ' | '\t' {
+    fail Problem {
+      message: "a # only begins a comment at the start of a line, or after a space or tab",
+    }
+  }
+
+  before
 }
 
 fn Parser.new(words: [Str]) -> Parser {

@@ -13,6 +13,20 @@ awk 'BEGIN { print "peers ann bob cy"; for (i = 0; i < 20000; i++) print "ann in
 expect_lines 1 'View of ann, bob, cy: 20,001 actions'
 expect_lines 20000 '    member '
 
+# Crashes mustn't slow a long history. Each of these takes a second or two.
+awk 'BEGIN { print "peers ann bob cy dee eve"; for (i = 0; i < 20000; i++) print "ann invites guest" i "\nsync" }' |
+  timeout 15 "$PROGRAM" run > out || { echo "20,000 rounds failed, or took too long"; exit 1; }
+expect_lines 20000 '    member '
+expect_lines 1 'Network: 309,550 ticks, 452,365 messages sent, 100,640 lost, 17,736 crashes'
+
+awk 'BEGIN {
+  print "peers ann bob\nann invites bob\nann promotes bob\nsync\nsplit ann"
+  for (i = 0; i < 20000; i++) print "ann invites a" i "\nbob invites b" i
+  print "heal\nsync\nwait 10000"
+}' | timeout 40 "$PROGRAM" run > out || { echo "a wait after a long split failed, or took too long"; exit 1; }
+expect_lines 40000 '    member '
+expect_lines 1 'Network: 10,033 ticks, 43,942 messages sent, 40,843 lost, 140 crashes'
+
 # The same two administrators fall out 500 times.
 awk 'BEGIN {
   print "peers ann bob"

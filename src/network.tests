@@ -138,3 +138,22 @@ test "peers that act at once still agree under the worst loss, or the most crash
   expect_convergence(events, Faults { loss: 99, crashes: 0, max_delay: 1 }, 1)
   expect_convergence(events, Faults { loss: 0, crashes: 99, max_delay: 2 }, 1)
 }
+
+// This runs far past stet's usual limit on a test if each crash, or each exchange with nothing new
+// in it, goes through the whole history. So don't raise that limit.
+test "however a long history branched, later ticks, crashes and actions don't go over it again" {
+  var network = Network.new(names[..3], Faults { loss: 0, crashes: 25, max_delay: 1 }, 1)
+  network.split([[0]])
+  for n in 0..5000 { network.act(0, :invite, "a{n}") }
+  for n in 0..each(0, 1, 1000) { network.act(1, :invite, "b{n}") }
+  network.split([])
+  network.sync()
+
+  for _ in 0..40000 { network.tick() }
+  for n in 0..1000 {
+    network.act(n % 3, :invite, "c{n}")
+    network.sync()
+  }
+
+  expect network.totals.crashes > 10000
+}

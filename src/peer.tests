@@ -72,3 +72,33 @@ test "one exchange brings all that the other peer holds" (seed: Int) {
   _ = catch_up(edit asker, edit other)
   expect asker.held.actions == expected
 }
+
+type Deed = hear(u8) | act | save | crash
+
+// What a peer holds, what it tells others, and which actions its next one would name.
+fn outlook(take peer: Peer) -> (List<Action>, Message, Message) {
+  (copy peer.held.actions, peer.summary(), peer.act(:invite, "zed"))
+}
+
+test "after any crash, a peer is like a new one that has heard just what was saved" (
+  deeds: List<Deed>,
+  seed: Int,
+) {
+  news = Story.random(seed, 12).actions()
+  var peer = Peer.new("zoe", "ann"), saved = List<Action>()
+  for deed in deeds + [:crash] {
+    match deed {
+      :hear(count) => _ = peer.receive(:actions(news[..count % (news.size + 1)]))
+      :act => _ = peer.act(:invite, "guest")
+      :save => peer.save()
+      :crash => {
+        peer.crash()
+        var fresh = Peer.new("zoe", "ann")
+        _ = fresh.receive(:actions(saved))
+        expect peer.is_saved() and outlook(peer) == outlook(fresh)
+      }
+    }
+
+    if deed is :act | :save { saved = peer.held.actions }
+  }
+}

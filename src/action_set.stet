@@ -110,6 +110,67 @@ pub fn ActionSet.act(edit self, author: Str, change: Change, subject: Str) -> Ac
   action
 }
 
+// A set as it once was, for `roll_back`. Only its heads take up any memory.
+pub type Checkpoint { heads: List<Action>, pub readonly set: ProofOnly<ActionSet> }
+  claim @heads == @set.heads
+
+pub fn ActionSet.checkpoint(self) -> Checkpoint {
+  claim identical(result.set, self)
+
+  Checkpoint { heads: @heads, set: proof_only(self) }
+}
+
+// The set holds what it did at the checkpoint, and these other actions.
+pub spec fn ActionSet.has_gained(self, checkpoint: Checkpoint, added: [Action]) -> Bool {
+  every action: Action {
+    @actions.has(action) == (checkpoint.set.actions.has(action) or added.has(action))
+      and not (checkpoint.set.actions.has(action) and added.has(action))
+  }
+}
+
+// Takes out the actions that were added since the checkpoint. Like adding them, that only moves the
+// ones that come later in the order.
+pub fn ActionSet.roll_back(edit self, checkpoint: Checkpoint, added: [Action]) {
+  proved require @has_gained(checkpoint, added)
+  claim @actions == checkpoint.set.actions
+
+  spec before = self
+  lost = Set.of(added.map(action => action.id))
+  prove every action in @actions { lost.has(action.id) == added.has(action) }
+  prove every action in checkpoint.set.actions { @actions.has(action) and not lost.has(action.id) }
+  shallowest = added.map(action => action.depth).min() else {
+    proof order_is_agreed(self, checkpoint.set)
+    return
+  }
+
+  prove @actions.strictly_sorted((x, y) => x.precedes(y))
+  start = @actions.partition_point(held => held.depth < shallowest)
+  var later = @actions.split_off(start)
+  prove later.strictly_sorted((x, y) => x.precedes(y))
+  prove @actions.strictly_sorted((x, y) => x.precedes(y))
+  prove every held in later { held.depth >= shallowest }
+  prove every held in @actions { held.depth < shallowest }
+  later.retain(held => not lost.has(held.id))
+  prove later.strictly_sorted((x, y) => x.precedes(y))
+  prove every held in later { held.depth >= shallowest }
+  @actions.append(later)
+  prove @actions.strictly_sorted((x, y) => x.precedes(y))
+  proof same_members_sorted(@actions, checkpoint.set.actions, (x, y) => x.precedes(y))
+
+  for done, action in added {
+    invariant every id: Id {
+      @depths.get(id)
+        == if added[..done].any(gone => gone.id == id) { none } else { before.depths.get(id) }
+    }
+
+    _ = @depths.swap_remove(action.id)
+  }
+
+  prove every action in checkpoint.set.actions { @depths.get(action.id) == action.depth }
+  prove every id, _ in checkpoint.set.depths { @depths.get(id) == checkpoint.set.depths.get(id) }
+  @heads = checkpoint.heads
+}
+
 // Whatever order they arrived in, the same actions make the same list.
 pub proof fn order_is_agreed(a: ActionSet, b: ActionSet) {
   require every action in a.actions { b.actions.has(action) }

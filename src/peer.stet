@@ -1,7 +1,7 @@
 // What one node does: it keeps actions, and trades them with the others. No message is ever
 // acknowledged or sent again, since a later summary makes up for whatever was lost.
 import ./action { Action, Change, Id, Name }
-import ./action_set { ActionSet }
+import ./action_set { ActionSet, Checkpoint }
 
 pub type Message =
   | summary(List<Id>)      // The sender holds these actions, and so everything before them.
@@ -10,30 +10,26 @@ pub type Message =
 pub type Peer {
   pub readonly name: Name,
   pub readonly held: ActionSet,
-  founder: Name,
-  disk: List<Action> = [],  // Only this survives a crash.
+  saved: Checkpoint,  // Only this survives a crash.
   unsaved: List<Action> = [],
 }
-  claim every action in @held.actions {
-    action.verb is :found or @disk.has(action) or @unsaved.has(action)
-  }
-  claim every action in @disk { @held.actions.has(action) }
-  claim every action in @unsaved { @held.actions.has(action) }
+  claim @held.has_gained(@saved, @unsaved)
   claim every method { keeps_saved(old self, self) }
 
 pub spec fn Peer.has_saved(self, action: Action) -> Bool {
   claim if result { @held.actions.has(action) }
 
-  @disk.has(action)
+  @saved.set.actions.has(action)
 }
 
 // Nothing that had been saved is lost.
 pub spec fn keeps_saved(before: Peer, after: Peer) -> Bool {
-  every action in before.disk { after.disk.has(action) }
+  every action in before.saved.set.actions { after.saved.set.actions.has(action) }
 }
 
 pub fn Peer.new(name: Str, founder: Str) -> Peer {
-  Peer { name, founder, held: ActionSet.new(founder) }
+  held = ActionSet.new(founder)
+  Peer { name, saved: held.checkpoint(), held }
 }
 
 // Returns the message that announces the new action. By then it's saved, along with its past, so
@@ -93,7 +89,7 @@ pub fn Peer.summary(self) -> Message {
 // The actions here that aren't among these or before them, in order.
 fn Peer.actions_beyond(self, ids: [Id]) -> List<Action> {
   var known = Set.of(ids), missing = List<Action>()
-  var to_visit = Set.of(@held.head_ids())
+  var to_visit = Set.of(@held.head_ids()).difference(known)
   for action in reverse @held.actions {
     if to_visit.is_empty() or action.verb is :found { break }
     _ = to_visit.swap_remove(action.id)
@@ -109,7 +105,11 @@ fn Peer.actions_beyond(self, ids: [Id]) -> List<Action> {
   missing
 }
 
-pub fn Peer.save(edit self) { @disk.append(replace(edit @unsaved, [])) }
+pub fn Peer.save(edit self) {
+  if @unsaved.is_empty() { return }
+  @saved = @held.checkpoint()
+  @unsaved.clear()
+}
 
 pub fn Peer.is_saved(self) -> Bool {
   claim if result {
@@ -119,11 +119,10 @@ pub fn Peer.is_saved(self) -> Bool {
   @unsaved.is_empty()
 }
 
-// Forgets everything in memory, and reads the disk again.
 pub fn Peer.crash(edit self) {
+  // It loses just what it hadn't saved.
+  claim every action: Action { @held.actions.has(action) == (old self).has_saved(action) }
+
+  @held.roll_back(@saved, @unsaved)
   @unsaved.clear()
-  @held = ActionSet.new(@founder)
-  for action in @disk {
-    if @held.add(action) is not :added { panic("the disk has each action once, after its parents") }
-  }
 }

@@ -1,3 +1,4 @@
+import ./action { Verb }
 import ./network { Faults }
 import ./stories { Story }
 
@@ -77,4 +78,63 @@ test "each different view gets a section" {
 
 
     """
+}
+
+// The last action in the history that counts, that the author of `at` had seen, and that took from
+// this person what `grant` gives.
+fn last_ending(group: Group, at: Size, person: Str, grant: Verb) -> Size {
+  (history, actions) = (group.history, group.history.actions)
+  for ending, action in reverse actions {
+    takes_it =
+      action.verb is :remove | :leave or (grant is :promote and action.verb is :demote | :resign)
+    had_it = any earlier, other in actions {
+      other.subject == person
+        and (earlier == 0 or other.verb == grant)
+        and history.saw(ending, earlier)
+    }
+
+    if action.subject == person
+        and takes_it
+        and had_it
+        and group.verdicts[ending] is :counts
+        and history.saw(at, ending) {
+      return ending
+    }
+  }
+
+  panic("nothing ended that role")
+}
+
+// Returns how many such reasons there were.
+fn expect_last_endings(story: Story) -> Int {
+  group = Group.of(story.actions())
+  lines = discarded_section(group).lines().map(line => copy line.trim())
+  var found = 0
+  for at, action in group.history.actions {
+    index = lines.find(label(group.history, at)) else continue
+    (reason, some(named)) = lines[index + 1].cut_text(": ") else continue
+    ending = if reason == "{action.author} was no longer an administrator" {
+      last_ending(group, at, action.author, :promote)
+    } else if reason == "{action.subject} was no longer a member" {
+      last_ending(group, at, action.subject, :invite)
+    } else {
+      continue
+    }
+
+    expect named == label(group.history, ending)
+    found += 1
+  }
+
+  found
+}
+
+test "whatever order actions are judged in, \"was no longer\" names the last ending" {
+  set_time_limit(120s)
+  var found = 0
+  for seed in 0..300 {
+    found += expect_last_endings(Story.random(seed, 30, :mixed).with_feud(seed))
+    found += expect_last_endings(Story.estranged(seed, 12, :mixed).with_exodus(seed))
+  }
+
+  expect found >= 1000
 }

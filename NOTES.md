@@ -39,7 +39,8 @@ What's said here of removals in duels and circles goes for demotions too. The ow
 - The histories that are known to be slow, such as hundreds of duels that hang on one promotion, may stay slow.
 - If I act after seeing both my demotion and a promotion that it voided, the reason is that I "was no
   longer an administrator". After a removal, it's "it depends on a discarded action", naming that promotion.
-- If several actions would each have ended a role, "was no longer" names the latest that the author had seen.
+- If several actions would each have ended a role, "was no longer" names the one that `--history` lists last,
+  of those that count and that the author had seen.
 
 And the rest:
 - A demotion follows the rules of a removal, but takes only the administrator's role, and voids no

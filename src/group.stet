@@ -11,9 +11,9 @@ import ./departure_laws {
 import ./departures
 import ./history { History }
 import ./laws
-import ./roles { Role, is_ousting, standing }
+import ./roles { Role, is_ousting, last_ending, standing }
 import ./rules
-import ./verdict { Verdict }
+import ./verdict { Reason, Verdict }
 
 pub type Group { pub readonly history: History, pub readonly verdicts: List<Verdict> }
   claim laws.are_lawful(@history, @verdicts)
@@ -203,6 +203,35 @@ fn settle(history: History, edit verdicts: List<Verdict>, at: Size, take verdict
   verdicts[at] = verdict
   prove every open: List<Verdict> {
     if laws.keeps(open, old verdicts) { laws.keeps(open, verdicts) }
+  }
+}
+
+// Why this action is discarded, if it is. Its verdict was reached as soon as one ending of a role
+// was known to count, so only now can the last be named.
+pub fn Group.reason(self, at: Size) -> Reason? {
+  require at < @history.actions.size
+
+  spec action = @history.actions[at]
+
+  claim (result is none) == laws.counts(@verdicts, at)
+  claim if result is some(reason) {
+    laws.is_true_reason(@history, @verdicts, at, reason) and match reason {
+      :author_not_admin(:ended(last)) =>
+        laws.is_last_ending(@history, @verdicts, at, action.author, :admin, last)
+      :subject_not_member(:ended(last)) =>
+        laws.is_last_ending(@history, @verdicts, at, action.subject, :member, last)
+      else => @verdicts[at] == :discarded(reason)
+    }
+  }
+
+  :discarded(reason) = @verdicts[at] else return none
+  (author, subject) = (@history.actions[at].author, @history.actions[at].subject)
+  match reason {
+    :author_not_admin(:ended(_)) =>
+      :author_not_admin(:ended(last_ending(@history, @verdicts, at, author, :admin)))
+    :subject_not_member(:ended(_)) =>
+      :subject_not_member(:ended(last_ending(@history, @verdicts, at, subject, :member)))
+    else => reason
   }
 }
 

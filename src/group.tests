@@ -11,8 +11,8 @@ fn ending(admins: [Str], steps: Str) -> List<Text> {
   members =
     group.members().map(member => member.name + if member.role is :admin { "*" } else { "" })
   var discarded = List<Text>()
-  for at, verdict in group.verdicts {
-    if verdict is :discarded(reason) {
+  for at in 0..group.history.size() {
+    if group.reason(at) is some(reason) {
       discarded.push("{said(group, at)}: {reason_text(group, reason)}")
     }
   }

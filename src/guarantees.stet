@@ -7,7 +7,7 @@ import ./circle_laws {
 import ./group { Group }
 import ./history { History }
 import ./laws { counts, ends, is_departure, is_discarded, is_ousting, ousts, ousts_stranger, saw }
-import ./verdict { Verdict }
+import ./verdict { Reason, Verdict }
 
 pub proof fn same_actions_give_the_same_members(a: ActionSet, b: ActionSet) {
   require every action in a.actions { b.actions.has(action) }
@@ -133,15 +133,12 @@ pub proof fn ousting_a_stranger_is_discarded(group: Group, at: Size) {
   claim (group.verdicts[at] is :discarded(:stranger)) == ousts_stranger(group.history, at)
 }
 
-// The reason for this verdict names that ending.
-pub spec fn blames(verdict: Verdict, ending: Size) -> Bool {
-  match verdict {
-    :discarded(
-      :concurrent_ending(cause)
-        | :author_not_admin(:ended(cause))
-        | :subject_not_member(:ended(cause))
-    ) => cause == ending
-    :discarded(:outranked(circle)) => circle.has(ending)
+pub spec fn names(reason: Reason, ending: Size) -> Bool {
+  match reason {
+    :concurrent_ending(cause)
+      | :author_not_admin(:ended(cause))
+      | :subject_not_member(:ended(cause)) => cause == ending
+    :outranked(circle) => circle.has(ending)
     else => false
   }
 }
@@ -159,7 +156,7 @@ pub proof fn ousting_a_stranger_voids_nothing(group: Group, removal: Size, at: S
     }
   }
 
-  claim not blames(group.verdicts[at], removal)
+  claim if group.reason(at) is some(reason) { not names(reason, removal) }
 
   if group.verdicts[at] is :discarded(:outranked(removals)) {
     prove every open: List<Verdict> { not is_stuck(group.history, open, removal) }
@@ -178,7 +175,7 @@ pub proof fn a_mistyped_name_does_no_harm(group: Group, name: Str, typo: Size, a
   }
 
   claim is_discarded(group.verdicts, typo) and group.member(name) is none
-  claim not blames(group.verdicts[at], typo)
+  claim if group.reason(at) is some(reason) { not names(reason, typo) }
 
   // Its verdict never waits on another, so it's in no circle.
   if group.verdicts[at] is :discarded(:outranked(removals)) {

@@ -149,13 +149,40 @@ pub spec fn explains(
     :discarded_grant(at) => gives(history, at, person, role)
       and is_in_view(history, view, at)
       and is_discarded(verdicts, at)
-    :ended(at) => ends(history, at, person, role)
-      and is_in_view(history, view, at)
-      and counts(verdicts, at)
-      and any grant in 0..history.actions.size {
-        gives(history, grant, person, role) and saw(history, at, grant)
-      }
+    :ended(at) => has_ended(history, verdicts, view, person, role, at)
   }
+}
+
+// It counts, and takes away a role that it had seen given.
+pub spec fn has_ended(
+  history: History,
+  verdicts: [Verdict],
+  view: Size?,
+  person: Str,
+  role: Role,
+  at: Int,
+) -> Bool {
+  ends(history, at, person, role)
+    and is_in_view(history, view, at)
+    and counts(verdicts, at)
+    and any grant in 0..history.actions.size {
+      gives(history, grant, person, role) and saw(history, at, grant)
+    }
+}
+
+// Nothing later in the history, that the author of `at` had seen, has ended the role too.
+pub spec fn is_last_ending(
+  history: History,
+  verdicts: [Verdict],
+  at: Size,
+  person: Str,
+  role: Role,
+  ending: Size,
+) -> Bool {
+  has_ended(history, verdicts, at, person, role, ending)
+    and every later in 0..history.actions.size {
+      if has_ended(history, verdicts, at, person, role, later) { later <= ending }
+    }
 }
 
 // It was made at the same time as the action, and takes its author's authority or the role that it

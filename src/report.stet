@@ -102,8 +102,8 @@ fn members_section(group: Group) -> Text {
 
 fn discarded_section(group: Group) -> Text {
   var text = ""
-  for at, verdict in group.verdicts {
-    :discarded(reason) = verdict else continue
+  for at in 0..group.history.size() {
+    reason = group.reason(at) else continue
     text += "    {label(group.history, at)}\n      {explain(group.history, at, reason)}\n"
   }
 

@@ -34,6 +34,14 @@ test "a reason says how the role ended" {
   expect reasons("bob leaves, sync, ann promotes bob") == ["bob was no longer a member: bob leaves"]
 }
 
+test "it names the last ending, even one that a duel held up, and not one that's discarded" {
+  duel = "ann invites cy, ann promotes cy, sync, cy resigns, ann hears cy, ann removes cy, "
+    + "cy hears ann, cy invites dee, bob removes ann, ann removes bob"
+  expect reasons(duel).has("cy was no longer an administrator: ann removes cy")
+  expect reasons("ann demotes bob, eve hears ann, eve removes bob, sync, bob invites cy")[1]
+    == "bob was no longer an administrator: ann demotes bob"
+}
+
 test "a discarded grant is named" {
   expect reasons("ann promotes cy, sync, cy invites dee")[1]
     == "it depends on a discarded action: ann promotes cy"

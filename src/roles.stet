@@ -3,7 +3,7 @@ import ./action { Verb }
 import ./circle_laws {
   bears_on_rank, gives_seniority, is_at_stake, is_in_play, is_sure_seniority, may_rank,
 }
-import ./history { History }
+import ./history { History, seeing_is_transitive }
 import ./laws
 import ./verdict { Lack, Verdict }
 
@@ -116,6 +116,38 @@ fn was_being_demoted(history: History, so_far: Standing, grant: Size) -> Bool {
   so_far is :lacking(:ended(ending))
     and not is_ending(history, ending, :member)
     and history.are_concurrent(grant, ending)
+}
+
+// The last action that counts and ends this role, of those that the author of `at` had seen.
+pub fn last_ending(
+  history: History,
+  verdicts: [Verdict],
+  at: Size,
+  person: Str,
+  role: Role,
+) -> Size {
+  claim laws.is_last_ending(history, verdicts, at, person, role, result)
+
+  record = record_of(history, at, person)
+  grants = record.filter(other => is_grant(history, other, role))
+  endings = record.filter(
+    other => is_ending(history, other, role)
+      and verdicts[other] is :counts
+      and grants.any(grant => history.saw(other, grant))
+  )
+  prove every other in 0..history.actions.size {
+    if laws.has_ended(history, verdicts, at, person, role, other) { endings.has(other) }
+  } by {
+    prove every grant in 0..history.actions.size {
+      if laws.saw(history, other, grant) { history.saw(at, grant) }
+    } by {
+      seeing_is_transitive(history, at, other, grant)
+    }
+
+    prove record.has(other) and grants.any(grant => history.saw(other, grant))
+  }
+
+  endings.max() else panic("something has ended the role")
 }
 
 // The grants that may yet turn out to be the earliest that stands, and the endings that would end

@@ -14,5 +14,6 @@ pub type Reason =
   | outranked(List<Size>)
   | no_administrator  // It's a departure, and the group would have had none.
 
-// Why a person doesn't hold a role.
+// Why a person doesn't hold a role. In a verdict, `ended` has any one action that ended it, so show
+// people `Group.reason`, which has the last.
 pub type Lack = never_granted | discarded_grant(Size) | ended(Size)

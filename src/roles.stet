@@ -130,24 +130,29 @@ pub fn last_ending(
 
   record = record_of(history, at, person)
   grants = record.filter(other => is_grant(history, other, role))
-  endings = record.filter(
-    other => is_ending(history, other, role)
-      and verdicts[other] is :counts
-      and grants.any(grant => history.saw(other, grant))
-  )
-  prove every other in 0..history.actions.size {
-    if laws.has_ended(history, verdicts, at, person, role, other) { endings.has(other) }
-  } by {
-    prove every grant in 0..history.actions.size {
-      if laws.saw(history, other, grant) { history.saw(at, grant) }
-    } by {
-      seeing_is_transitive(history, at, other, grant)
+  for done, ending in reverse record {
+    invariant every later in record[done..] {
+      not laws.has_ended(history, verdicts, at, person, role, later)
     }
 
-    prove record.has(other) and grants.any(grant => history.saw(other, grant))
+    if not is_ending(history, ending, role) or verdicts[ending] is not :counts { continue }
+    if grants.any(grant => history.saw(ending, grant)) {
+      prove every other in record[..=done] { other <= ending }
+      prove every other in 0..history.actions.size {
+        if laws.has_ended(history, verdicts, at, person, role, other) { record.has(other) }
+      }
+
+      return ending
+    }
+
+    prove every grant in 0..history.actions.size {
+      if laws.saw(history, ending, grant) { history.saw(at, grant) }
+    } by {
+      seeing_is_transitive(history, at, ending, grant)
+    }
   }
 
-  endings.max() else panic("something has ended the role")
+  panic("something has ended the role")
 }
 
 // The grants that may yet turn out to be the earliest that stands, and the endings that would end

@@ -35,8 +35,8 @@ Each action names, by their hashes, the latest actions that its author had seen.
 - A demotion does the same, but only takes the administrator's role, and voids no invitation of its subject.
 - A removal or demotion of a *stranger* is discarded, as in "nobody had invited Bob in what its author had
   seen". That's someone who didn't found the group, and of whom the author had seen no invitation. Any
-  invitation will do, even one that's discarded or has been ended, but a promotion alone won't. Like any
-  discarded action, it ends no role and voids nothing, apart from the one case of a duel, below.
+  invitation will do, even one that's discarded or has been ended, but a promotion alone won't. It ends no role,
+  and the only thing that it can stop is that stranger's removal or demotion of its own author, as below.
 - Anyone may resign, which works as a demotion of them, or leave, which works as a removal. These
   *departures* need no authority, and no removal or demotion voids one.
 - An action falls with the invitation or promotion that it depended on.
@@ -44,8 +44,9 @@ Each action names, by their hashes, the latest actions that its author had seen.
   remove or demote is spared from both, and the other rules settle the rest. Whoever has been an
   administrator longest is senior, and administrators are listed in that order. A circle goes by the list
   as it would be without its removals and demotions.
-- If two administrators remove or demote only each other, the senior stays even if the junior is a stranger
-  to them. Both actions are then discarded, so the junior stays too.
+- If you and a stranger remove or demote each other at the same time, that's a circle like any other, and may
+  be part of a wider one. If you're spared, both actions are discarded, so the stranger stays too. All else
+  that they did, or that was done for them, is judged as usual.
 - If departures would leave no administrator, then of the administrators who were last to go, the most
   senior has their departure discarded. Everything is judged again, until there's an administrator.
 
@@ -53,6 +54,13 @@ Each action names, by their hashes, the latest actions that its author had seen.
 that only pretends not to have seen something. So a senior administrator who was removed or demoted by a
 junior one can strike back at any time, by an action that doesn't name that, and win. A late action can
 also change which departure is discarded, and so bring back someone who seemed to have gone.
+
+**Even a mistyped name can sway seniority.** Of two promotions made at the same time, the *earlier* is the one
+with the shorter chain of actions behind it, whatever the clock said. Their hashes break a tie. Any action, even
+a discarded one, lengthens the chain behind later promotions, and so can change who wins a duel.
+
+**Two names can look alike.** Names are compared exactly, so "bob" with an invisible space after it, as pasted
+text can have, is someone else. If both were invited, removing one leaves the other in the report.
 
 ## Scripts
 | Line | What happens |
@@ -72,11 +80,9 @@ mistake. The exit code is 1 for a mistake in a script, 2 for a wrong option or i
 
 ## What's proved, and what's tested
 In this section, what's said of a removal also goes for a demotion, and the role that it takes. The proofs
-judge one set of actions at a time, so a verdict can still change when another action arrives. Of two
-promotions made at the same time, the *earlier* is the one with the shorter chain of actions behind it,
-whatever the clock said. Their hashes break a tie.
+judge one set of actions at a time, so a verdict can still change when another action arrives.
 
-Proved for every history (src/guarantees.stet, src/duel.stet, and the laws that src/group.stet claims):
+Proved for every history (src/guarantees.stet, src/duel.stet, src/founder.stet, and what src/group.stet claims):
 - Peers that hold the same actions reach the same verdicts, members and roles.
 - An author is taken to have seen just the actions that theirs names, and what those had seen.
 - Apart from the founding and departures, an action only counts if its author was an administrator in
@@ -84,9 +90,12 @@ Proved for every history (src/guarantees.stet, src/duel.stet, and the laws that 
 - A removal or departure that counts voids what its subject did at the same time, apart from departures.
   It never voids an action that it had seen.
 - Removing a stranger, other than yourself, is always discarded for that reason, and nothing else is.
+- Unless the stranger was removing its author at the same time, no other action's reason names that removal.
 - Removing a name that didn't found the group, and that nobody has invited, is always discarded. That name
-  has no role, and no other action's reason names the removal. It can still sway seniority, as said below.
+  has no role, and no other action's reason names the removal. It can still sway seniority, as said above.
 - An action is only discarded for a true reason, and no verdict rests on itself.
+- "Was no longer" names the last action in the history that counts, that ended the role, and that the author
+  had seen.
 - A removal is only outranked in a circle of actions whose verdicts wait on each other, and that no other
   rule can settle. Its subject is the most senior person whom that circle would remove, by promotions
   that stand in a supposed outcome without the circle's removals.
@@ -97,6 +106,9 @@ Proved for every history (src/guarantees.stet, src/duel.stet, and the laws that 
   - nothing but the duel itself voids the senior's promotion, not even a later removal
   - the senior wasn't departing at the same time
   - both had seen any earlier promotion of the junior that is void or was ended.
+- If the founder and one other person, stranger or not, remove each other at the same time, the founder stays
+  an administrator, whatever is done to other people. That's so long as every other removal of the founder, and
+  every departure of theirs, is discarded, and no promotion of the founder that counts had seen one.
 - The members are just those with a founding, invitation or promotion that counts, and that no removal or
   departure which counts has ended.
 - While a removal or departure counts, its subject only gets the role back from someone who had seen it.
@@ -107,7 +119,8 @@ Proved for every history (src/guarantees.stet, src/duel.stet, and the laws that 
 - Administrators are listed first, by their earliest promotion that stands.
 
 Proved of the peers and the network:
-- An action is saved as it's made, and no crash or anything else loses one that a peer has saved.
+- An action is saved as it's made, and no crash or anything else loses one that a peer has saved. A crash
+  loses all the others.
 - Two peers hold the same actions exactly when they have the same latest ones, which no other action names.
 - When a `sync` ends, peers that can reach each other have saved the same actions. Every peer is in a
   view, and only shares it with peers that hold the same actions.
@@ -126,24 +139,35 @@ Only tested:
   circle's removals of the spared person lose. The tests compare with a plain model, on generated
   quarrels and on every pattern of removals among four administrators. The model shares no code with the
   program, but it follows the same rules, so it can't show that they're the right ones.
-- That a removal of a stranger voids nothing in a circle wider than a duel.
-- That removing a mistyped name leaves everyone's role as it was, where no other kind of action follows it.
+- That a removal of a stranger stops nothing else of theirs when they do strike back. The tests compare with the
+  same model.
+- That removing a mistyped name leaves everyone's role as it was, and that an unanswered removal of a stranger
+  doesn't change what counts, where no other kind of action follows them.
 - That the rounds of judging follow each other just as the rule says. The tests compare with the same
   model, on generated stories in which everyone goes.
 - That judging always finishes, and that a `sync` does, whatever the delays, losses, splits and crashes.
 - Scripts, the order of the plain members, and the text of the report.
 
-Known not to hold (REVIEWS.md has scripts for the bugs):
-- The senior can lose a duel that's part of a larger circle, or that hangs on another which hangs on it. If
-  the junior is a stranger to the senior, even the founder can lose in a larger circle.
-- A removal of a stranger can change other people's roles, though it's discarded. It can draw someone else's
-  duel into a larger circle. And even with a mistyped name, it lengthens the chain behind later promotions,
-  which can change who is senior, and so who wins a duel.
+Known not to hold (NOTES.md has the open questions):
+- The senior can lose a duel that's part of a larger circle, or that hangs on another which hangs on it.
+- A removal of a stranger who strikes back can join their strike to a larger circle, and so change whom that
+  circle spares.
+- Besides swaying later promotions, a mistyped name can change which of two circles is settled first, if each
+  decides seniority in the other. That too can change who wins.
 
-Actions aren't signed, so this is a simulation and not yet a defense against forgers. Judging usually takes
-time and memory that grow with the square of the history: 100,000 invitations take about a second and 800
-MB. It's far slower if one promotion, made offline, bears on the seniority in a long run of duels: 100 such
-duels take half a second, and 400 a minute and a half. Each discarded departure takes another round of
-judging, so 1,000 of them take seconds, and 3,000 over a minute. 30,000 removals of the same stranger take
-about six seconds. `random` judges again before each action, so 1,000 actions take seconds, and 2,000 about
-a minute. Every tick is played, so a `--max-delay` in the billions takes about an hour.
+Actions aren't signed, so this is a simulation and not yet a defense against forgers.
+
+## What's slow
+Judging usually takes time and memory that grow with the square of the history: 100,000 invitations take about a
+second and 800 MB, or two seconds with a `sync` after each, and 200,000 take 2.7 GB. These are slower:
+- Healing a long split. With 20,000 actions on each side, it takes two seconds for two peers, and four for
+  five. With 50,000 on each side, it takes 15 seconds for two.
+- One promotion, made offline, that bears on the seniority in a long run of duels. 100 such duels take half a
+  second, and 400 a minute and a half.
+- Discarded departures, which each take another round of judging. 1,000 of them take seconds, and 3,000 over a
+  minute. With a duel before each, 200 take two seconds, and 800 about four minutes.
+- Removing the same stranger again and again. 30,000 times takes about six seconds.
+- `random`, which judges again before each action. 1,000 actions take seconds, and 2,000 about a minute.
+- The highest fault rates. `random --loss 90 --crashes 90` takes under a second, but at 99 and 99 it had printed
+  nothing after minutes.
+- A long delay. Every tick is played, so a `--max-delay` in the billions takes about an hour.

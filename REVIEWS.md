@@ -1,4 +1,6 @@
 # Reviews
+Bugs 1, 2, 4 and 5 below have been fixed, and a `#` in a name is now refused. The owner has settled bug 3 and the
+other questions, and NOTES.md has the answers.
 
 ## 2027-01-07, at f3888b5
 Three bugs, all where the rule for strangers meets another rule. In the scripts below, `;` stands for a new

@@ -244,6 +244,13 @@ test "the one who is listed first stays, whether or not the two had heard of eac
   expect with_strangers >= 50
 }
 
+test "even a mistyped removal lengthens the chain behind a later promotion" {
+  race = "ann promotes bob, dee invites eve, dee promotes cy, sync"
+  expect before_and_after_duel("{opening}, {race}") == ["ann dee bob cy", "ann dee bob"]
+  expect before_and_after_duel("{opening}, ann removes Bob, ann demotes Bob, {race}")
+    == ["ann dee cy bob", "ann dee cy"]
+}
+
 fn roles_in(group: Group) -> List<(Text, Role)> {
   group.members().map(member => (copy member.name, member.role))
 }

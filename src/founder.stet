@@ -53,12 +53,8 @@ pub proof fn the_founder_stays(group: Group, removal: Size) {
     if counts(verdicts, strike) {
       // Then the founder's removal was discarded first, which no stage could have done.
       prove laws.is_authorized(history, verdicts, strike)
-      prove laws.threatens(history, removal, strike)
       prove is_discarded(verdicts, removal)
       prove laws.is_lawful(history, verdicts, removal, verdicts[removal])
-      prove any open: List<Verdict> {
-        keeps(open, verdicts) and follows_from(history, open, removal, verdicts[removal])
-      }
 
       prove every open: List<Verdict> {
         not (keeps(open, verdicts) and follows_from(history, open, removal, verdicts[removal]))
@@ -69,9 +65,6 @@ pub proof fn the_founder_stays(group: Group, removal: Size) {
       }
     }
   }
-
-  prove laws.is_lawful(history, verdicts, 0, verdicts[0])
-  prove laws.holds_by(history, verdicts, none, history.actions[0].subject, :admin, 0)
 }
 
 proof fn nothing_discards_the_founder(
@@ -154,8 +147,6 @@ proof fn the_rival_is_not_most_senior(
   prove circle_laws.waits_within(history, open, circle) and circle.all(at => knot.has(at))
   prove waits_on(history, open, removal, strike) and circle.has(strike)
   prove is_target(history, circle, founder)
-  prove laws.is_lawful(history, peace, 0, peace[0])
-  prove laws.is_lawful(history, open, 0, open[0])
   prove every at in circle {
     if is_by(history, at, founder) { gives_seniority(history, peace, at, 0) }
   } by {

@@ -128,33 +128,13 @@ pub spec fn ActionSet.has_gained(self, checkpoint: Checkpoint, added: [Action]) 
   }
 }
 
-// Takes out the actions that were added since the checkpoint. Like adding them, that only moves the
-// ones that come later in the order.
+// Takes out the actions that were added since the checkpoint.
 pub fn ActionSet.roll_back(edit self, checkpoint: Checkpoint, added: [Action]) {
   proved require @has_gained(checkpoint, added)
   claim @actions == checkpoint.set.actions
 
   spec before = self
-  lost = Set.of(added.map(action => action.id))
-  prove every action in @actions { lost.has(action.id) == added.has(action) }
-  prove every action in checkpoint.set.actions { @actions.has(action) and not lost.has(action.id) }
-  shallowest = added.map(action => action.depth).min() else {
-    proof order_is_agreed(self, checkpoint.set)
-    return
-  }
-
-  prove @actions.strictly_sorted((x, y) => x.precedes(y))
-  start = @actions.partition_point(held => held.depth < shallowest)
-  var later = @actions.split_off(start)
-  prove later.strictly_sorted((x, y) => x.precedes(y))
-  prove @actions.strictly_sorted((x, y) => x.precedes(y))
-  prove every held in later { held.depth >= shallowest }
-  prove every held in @actions { held.depth < shallowest }
-  later.retain(held => not lost.has(held.id))
-  prove later.strictly_sorted((x, y) => x.precedes(y))
-  prove every held in later { held.depth >= shallowest }
-  @actions.append(later)
-  prove @actions.strictly_sorted((x, y) => x.precedes(y))
+  take_out(edit @actions, added)
   proof same_members_sorted(@actions, checkpoint.set.actions, (x, y) => x.precedes(y))
 
   for done, action in added {
@@ -169,6 +149,26 @@ pub fn ActionSet.roll_back(edit self, checkpoint: Checkpoint, added: [Action]) {
   prove every action in checkpoint.set.actions { @depths.get(action.id) == action.depth }
   prove every id, _ in checkpoint.set.depths { @depths.get(id) == checkpoint.set.depths.get(id) }
   @heads = checkpoint.heads
+}
+
+// Like adding them, this only goes through the actions that come later in the order.
+fn take_out(edit actions: List<Action>, lost: [Action]) {
+  proved require actions.strictly_sorted((x, y) => x.precedes(y))
+  proved require lost.all(action => actions.has(action)) and ids_differ(actions, actions)
+  claim actions.strictly_sorted((x, y) => x.precedes(y))
+  claim every action: Action {
+    actions.has(action) == ((old actions).has(action) and not lost.has(action))
+  }
+
+  shallowest = lost.map(action => action.depth).min() else return
+  ids = Set.of(lost.map(action => action.id))
+  prove every action in actions { ids.has(action.id) == lost.has(action) }
+  var later = actions.split_off(actions.partition_point(held => held.depth < shallowest))
+  prove every held in actions { held.depth < shallowest }
+  later.retain(held => not ids.has(held.id))
+  prove later.strictly_sorted((x, y) => x.precedes(y))
+  prove every held in later { held.depth >= shallowest }
+  actions.append(later)
 }
 
 // Whatever order they arrived in, the same actions make the same list.

@@ -152,6 +152,7 @@ pub proof fn seeing_is_transitive(history: History, last: Size, middle: Size, fi
   claim history.saw(last, first)
   decreases last
 
+  // Whatever `last` had seen, it had seen through one of its parents.
   seeing_follows_the_parents(history, last, first)
   prove every parent in 0..last {
     if history.saw(parent, middle) { history.saw(parent, first) }

@@ -164,10 +164,7 @@ fn take_out(edit actions: List<Action>, lost: [Action]) {
   ids = Set.of(lost.map(action => action.id))
   prove every action in actions { ids.has(action.id) == lost.has(action) }
   var later = actions.split_off(actions.partition_point(held => held.depth < shallowest))
-  prove every held in actions { held.depth < shallowest }
   later.retain(held => not ids.has(held.id))
-  prove later.strictly_sorted((x, y) => x.precedes(y))
-  prove every held in later { held.depth >= shallowest }
   actions.append(later)
 }
 

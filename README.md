@@ -148,7 +148,7 @@ Only tested:
 - That judging always finishes, and that a `sync` does, whatever the delays, losses, splits and crashes.
 - Scripts, the order of the plain members, and the text of the report.
 
-Known not to hold (NOTES.md has the open questions):
+Known not to hold:
 - The senior can lose a duel that's part of a larger circle, or that hangs on another which hangs on it.
 - A removal of a stranger who strikes back can join their strike to a larger circle, and so change whom that
   circle spares.

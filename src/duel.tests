@@ -37,7 +37,7 @@ test "the proof covers a duel that bob should win, and not one that he should lo
   by_bob = "bob {each("removes", "demotes")} cy"
   by_cy = "cy {each("removes", "demotes")} bob"
   story.tell("{by_bob}, {by_cy}, sync, ann removes dee")
-  group = Group.of(story.actions())
+  group = story.group()
   duel = Duel {
     senior: "bob",
     junior: "cy",
@@ -56,8 +56,8 @@ test "the proof covers a duel that bob should win, and not one that he should lo
 
 test "the proof covers a duel in which the junior is a stranger to the senior" {
   var story = Story.with_admins(["bob"])
-  story.tell("ann invites cy, ann promotes cy, cy hears ann, bob removes cy, cy removes bob")
-  group = Group.of(story.actions())
+  story.tell("ann recruits cy, bob removes cy, cy removes bob")
+  group = story.group()
   duel = Duel {
     senior: "bob",
     junior: "cy",

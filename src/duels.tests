@@ -2,20 +2,16 @@
 // their own. They expect the winner to be whoever the report listed first before the duel.
 import ./action { Action, Change }
 import ./group { Group }
-import ./roles { Role }
+import ./outcomes { admins_of, roles_in, seniors_and_juniors }
 import ./stories { Story }
-
-fn admins_of(group: Group) -> List<Text> {
-  group.members().filter(member => member.role is :admin).map(member => copy member.name)
-}
 
 // The administrators after this story, and then after bob and cy have also removed each other.
 fn before_and_after_duel(steps: Str) -> List<Text> {
   var story = Story.new()
   story.tell(steps)
-  before = admins_of(Group.of(story.actions()))
+  before = admins_of(story.group())
   story.tell("bob removes cy, cy removes bob")
-  [before.join(" "), admins_of(Group.of(story.actions())).join(" ")]
+  [before.join(" "), admins_of(story.group()).join(" ")]
 }
 
 const opening = "ann invites bob, ann invites cy, ann invites dee, ann promotes dee, sync"
@@ -52,7 +48,7 @@ test "a void promotion gives no seniority, even if the duel puts its fate in dou
 
 test "nor does one that was ended in an earlier duel, which this one puts in doubt" {
   steps = "{opening}, ann promotes cy, ann promotes bob, sync, ann removes cy, cy removes ann, "
-    + "bob hears ann, bob invites cy, bob promotes cy, cy hears bob"
+    + "bob hears ann, bob recruits cy"
   expect before_and_after_duel(steps) == ["ann dee bob cy", "ann dee bob"]
 }
 
@@ -61,7 +57,7 @@ test "the loser can't win after all by voiding the winner's promotion afterward"
   story.tell(
     "{opening}, {unseen_promotion}, bob removes cy, cy removes bob, cy hears bob, cy removes dee"
   )
-  expect admins_of(Group.of(story.actions())) == ["ann", "dee", "bob"]
+  expect admins_of(story.group()) == ["ann", "dee", "bob"]
 }
 
 // If dee's removal of ann counted, it would void the promotion by which bob beat cy.
@@ -69,9 +65,9 @@ test "a removal that has been answered doesn't reopen an earlier duel" {
   var story = Story.new()
   story.tell("{opening}, ann promotes bob, dee invites eve, dee promotes cy, dee promotes bob")
   story.tell("bob hears dee, cy hears dee, bob removes cy, cy removes bob")
-  story.tell("cy removes ann, cy invites ann, cy promotes ann, ann hears cy")
+  story.tell("cy removes ann, cy recruits ann")
   story.tell("ann removes dee, dee removes ann")
-  expect admins_of(Group.of(story.actions())) == ["ann", "bob"]
+  expect admins_of(story.group()) == ["ann", "bob"]
 }
 
 test "a promotion that nobody in an old duel had heard of doesn't undo a later removal" {
@@ -79,26 +75,26 @@ test "a promotion that nobody in an old duel had heard of doesn't undo a later r
   story.tell("{opening}, ann promotes bob")
   story.tell("dee invites eve, dee promotes bob, dee promotes cy, bob hears dee, cy hears dee")
   story.tell("bob removes cy, cy removes bob, bob hears cy, bob removes ann")
-  expect admins_of(Group.of(story.actions())) == ["dee", "bob"]
+  expect admins_of(story.group()) == ["dee", "bob"]
 }
 
 test "a removal ends seniority, even for someone who comes back through their own recruit" {
   steps = "{opening}, ann promotes bob, ann promotes cy, sync, bob invites eve, bob promotes eve, "
-    + "ann hears bob, ann removes bob, eve hears ann, eve invites bob, eve promotes bob, bob hears eve"
+    + "ann hears bob, ann removes bob, eve hears ann, eve recruits bob"
   expect before_and_after_duel(steps) == ["ann dee cy eve bob", "ann dee cy"]
 }
 
 test "a removal that had seen one side of a duel doesn't change who won it" {
   var story = Story.with_admins(["bob", "cy"])
   story.tell("bob removes cy, cy removes bob, ann hears bob, ann removes bob")
-  expect admins_of(Group.of(story.actions())) == ["ann"]
+  expect admins_of(story.group()) == ["ann"]
 }
 
 test "but it does if it voids the promotion that made the winner senior" {
   var story = Story.new()
   story.tell("{opening}, {unseen_promotion}")
   story.tell("bob removes cy, cy removes bob, ann hears bob, ann removes bob")
-  expect admins_of(Group.of(story.actions())) == ["ann", "dee", "cy"]
+  expect admins_of(story.group()) == ["ann", "dee", "cy"]
 }
 
 // cy was promoted by both dee and eve, so their duel leaves cy's removal of ann open, and with it
@@ -108,16 +104,16 @@ test "a duel that other removals hang on can be part of a larger circle" {
   story.tell("{opening}, ann invites eve, sync, ann promotes eve, eve hears ann, eve promotes cy")
   story.tell("dee promotes cy, cy hears dee, ann hears cy, cy hears eve")
   story.tell("cy removes ann, ann removes dee, dee removes eve, eve removes dee")
-  expect admins_of(Group.of(story.actions())) == ["ann", "eve", "cy"]
+  expect admins_of(story.group()) == ["ann", "eve", "cy"]
 }
 
 // Here eve is a stranger to dee, so dee's removal can't put her promotion of cy in doubt.
 test "but a removal of a stranger only stops their answer, and draws in nothing else of theirs" {
   var story = Story.new()
-  story.tell("{opening}, ann invites eve, ann promotes eve, eve hears ann, eve promotes cy")
+  story.tell("{opening}, ann recruits eve, eve promotes cy")
   story.tell("dee promotes cy, cy hears dee, ann hears cy, cy hears eve")
   story.tell("cy removes ann, ann removes dee, dee removes eve, eve removes dee")
-  expect admins_of(Group.of(story.actions())) == ["dee", "cy", "eve"]
+  expect admins_of(story.group()) == ["dee", "cy", "eve"]
 }
 
 // Without the first duel, cy is listed before bob. Without the second, ann is listed before dee.
@@ -127,7 +123,7 @@ test "of two duels that hang on each other, only one may go by the list" {
   story.tell("{opening}, ann promotes bob, dee invites eve, dee promotes cy, dee promotes bob")
   story.tell("bob hears dee, ann hears dee, cy hears ann, cy removes ann")
   story.tell("bob removes cy, cy removes bob, ann removes dee, dee removes ann")
-  expect admins_of(Group.of(story.actions())) == ["dee", "cy"]
+  expect admins_of(story.group()) == ["dee", "cy"]
 }
 
 // bob is listed first only because he demoted ann, and only stays because he's needed. She hasn't
@@ -135,9 +131,9 @@ test "of two duels that hang on each other, only one may go by the list" {
 test "a late strike can make a discarded departure count after all" {
   var story = Story.with_admins(["bob"])
   story.tell("bob demotes ann, bob leaves, bob promotes ann")
-  expect admins_of(Group.of(story.actions())) == ["bob", "ann"]
+  expect admins_of(story.group()) == ["bob", "ann"]
   story.tell("bob removes ann, ann demotes bob")
-  group = Group.of(story.actions())
+  group = story.group()
   expect admins_of(group) == ["ann"] and group.member("bob") is none
 }
 
@@ -145,7 +141,7 @@ test "a late strike can make a discarded departure count after all" {
 fn works_unanswered(start: Story, author: Str, change: Change, subject: Str) -> Bool {
   var story = copy start
   story.act(author, change, subject)
-  group = Group.of(story.actions())
+  group = story.group()
   before = start.actions()
   removal = group.history.actions.find_where(action => not before.has(action))
     else panic("it has just been made")
@@ -167,20 +163,17 @@ fn expect_listed_first_to_win(
   by_senior: Change = :remove,
   by_junior: Change = :remove,
 ) -> Int {
-  admins = admins_of(Group.of(start.actions()))
   var duels = 0
-  for rank, senior in admins {
-    for junior in admins[rank + 1..] {
-      if not works_unanswered(start, senior, by_senior, junior) { continue }
-      if not works_unanswered(start, junior, by_junior, senior) { continue }
-      var story = copy start
-      story.tell("{senior} {by_senior.word} {junior}, {junior} {by_junior.word} {senior}")
-      group = Group.of(story.actions())
-      if has_larger_circle(group, start.actions()) { continue }
-      expect group.member(senior)?.role == :admin and group.member(junior)?.role != :admin
-      expect by_senior is :demote or group.member(junior) is none
-      duels += 1
-    }
+  for (senior, junior) in seniors_and_juniors(start.group()) {
+    if not works_unanswered(start, senior, by_senior, junior) { continue }
+    if not works_unanswered(start, junior, by_junior, senior) { continue }
+    var story = copy start
+    story.tell("{senior} {by_senior.word} {junior}, {junior} {by_junior.word} {senior}")
+    group = story.group()
+    if has_larger_circle(group, start.actions()) { continue }
+    expect group.member(senior)?.role == :admin and group.member(junior)?.role != :admin
+    expect by_senior is :demote or group.member(junior) is none
+    duels += 1
   }
 
   duels
@@ -225,18 +218,16 @@ test "the one who is listed first stays, whether or not the two had heard of eac
   var with_strangers = 0
   for seed in 0..40 {
     start = Story.estranged(seed, 0)
-    admins = admins_of(Group.of(start.actions()))
-    for rank, senior in admins {
-      for junior in admins[rank + 1..] {
-        var story = copy start
-        story.tell("{senior} removes {junior}, {junior} removes {senior}")
-        group = Group.of(story.actions())
-        expect group.member(senior)?.role == :admin
-        if group.verdicts.has(:discarded(:stranger))
-            and group.verdicts.any(verdict => verdict is :discarded(:outranked(_))) {
-          expect admins_of(group) == admins
-          with_strangers += 1
-        }
+    admins = admins_of(start.group())
+    for (senior, junior) in seniors_and_juniors(start.group()) {
+      var story = copy start
+      story.tell("{senior} removes {junior}, {junior} removes {senior}")
+      group = story.group()
+      expect group.member(senior)?.role == :admin
+      if group.verdicts.has(:discarded(:stranger))
+          and group.verdicts.any(verdict => verdict is :discarded(:outranked(_))) {
+        expect admins_of(group) == admins
+        with_strangers += 1
       }
     }
   }
@@ -251,22 +242,18 @@ test "even a mistyped removal lengthens the chain behind a later promotion" {
     == ["ann dee cy bob", "ann dee cy"]
 }
 
-fn roles_in(group: Group) -> List<(Text, Role)> {
-  group.members().map(member => (copy member.name, member.role))
-}
-
 test "whatever is done to others, the founder survives a duel, and a stranger's changes no role" {
   set_time_limit(120s)
   var with_strangers = 0
   for seed in 0..300 {
     start = Story.estranged(seed, 8, :mixed, is_founder_safe: true)
-    before = Group.of(start.actions())
+    before = start.group()
     for rival in stories.people[1..] {
       var story = copy start
       by_ann = if seed % 2 == 0 { "removes" } else { "demotes" }
       by_rival = if seed % 3 == 0 { "demotes" } else { "removes" }
       story.tell("ann {by_ann} {rival}, {rival} {by_rival} ann")
-      group = Group.of(story.actions())
+      group = story.group()
       expect group.member("ann")?.role == :admin
       if stranger_count(group) > stranger_count(before) and not may_sway_seniority(before) {
         expect roles_in(group) == roles_in(before)

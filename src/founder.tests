@@ -1,23 +1,20 @@
 // The proof would say nothing if no history met its conditions, so this tries them on real ones.
 import ./stories { Story }
 
-// ann doesn't hear of this, so cy is a stranger to her.
-const recruit = "bob invites cy, bob promotes cy, cy hears bob"
-
 // A story that ann's last removal of cy follows, and whether the proof covers it.
 const cases: List<(Text, Bool)> = [
-  (recruit, true),
-  ("{recruit}, cy demotes ann, dee removes cy, cy removes dee", true),
-  ("{recruit}, dee removes bob, bob promotes cy, cy hears bob", true),
-  ("ann removes dee, dee removes ann, sync, {recruit}", true),
-  ("{recruit}, dee removes ann", false),
+  ("bob recruits cy", true),
+  ("bob recruits cy, cy demotes ann, dee removes cy, cy removes dee", true),
+  ("bob recruits cy, dee removes bob, bob promotes cy, cy hears bob", true),
+  ("ann removes dee, dee removes ann, sync, bob recruits cy", true),
+  ("bob recruits cy, dee removes ann", false),
 ]
 
 test "the proof covers a duel with a stranger, unless something else removes the founder" {
   (steps, is_covered) = cases[each(0..cases.size)]
   var story = Story.with_admins(["bob", "dee"])
   story.tell("{steps}, ann removes cy, cy removes ann")
-  group = Group.of(story.actions())
+  group = story.group()
   removal = group.history.actions.find_where(action => action.sentence() == "ann removes cy")
     else panic("it has just been made")
   claim ousts_stranger(group.history, removal)

@@ -1,105 +1,65 @@
 import random
+import ./outcomes { admins_of, outcome, roles_in, seniors_and_juniors }
 import ./stories { Story }
-import ./verdict { Lack, Reason }
-
-// Tells a story that begins with ann and these other administrators. Returns the members, with a
-// star for an administrator, and then a line for each discarded action, in alphabetical order.
-fn ending(admins: [Str], steps: Str) -> List<Text> {
-  var story = Story.with_admins(admins)
-  story.tell(steps)
-  group = Group.of(story.actions())
-  members =
-    group.members().map(member => member.name + if member.role is :admin { "*" } else { "" })
-  var discarded = List<Text>()
-  for at in 0..group.history.size() {
-    if group.reason(at) is some(reason) {
-      discarded.push("{said(group, at)}: {reason_text(group, reason)}")
-    }
-  }
-
-  [members.join(" ")] + discarded.sorted()
-}
-
-fn said(group: Group, at: Size) -> Text { group.history.actions[at].sentence() }
-
-fn reason_text(group: Group, reason: Reason) -> Text {
-  match reason {
-    :self_ousting => "self"
-    :stranger => "stranger"
-    :author_not_admin(lack) => "not admin, {lack_text(group, lack)}"
-    :subject_not_member(lack) => "not member, {lack_text(group, lack)}"
-    :concurrent_ending(ending) => "while {said(group, ending)}"
-    :outranked(circle) => "outranked in a circle of {circle.size}"
-    :no_administrator => "needed"
-  }
-}
-
-fn lack_text(group: Group, lack: Lack) -> Text {
-  match lack {
-    :never_granted => "never was"
-    :discarded_grant(grant) => "needs {said(group, grant)}"
-    :ended(ending) => "after {said(group, ending)}"
-  }
-}
 
 test "administrators invite, promote and remove" {
-  expect ending([], "sync") == ["ann*"]
-  expect ending([], "ann invites bob, ann invites cy, ann promotes cy") == ["ann* cy* bob"]
-  expect ending(["bob"], "bob invites cy, bob removes ann") == ["bob* cy"]
+  expect outcome([], "sync") == ["ann*"]
+  expect outcome([], "ann invites bob, ann invites cy, ann promotes cy") == ["ann* cy* bob"]
+  expect outcome(["bob"], "bob invites cy, bob removes ann") == ["bob* cy"]
 }
 
 test "nobody else does" {
-  expect ending([], "ann invites bob, sync, bob invites cy, eve removes ann")
+  expect outcome([], "ann invites bob, sync, bob invites cy, eve removes ann")
     == ["ann* bob", "bob invites cy: not admin, never was", "eve removes ann: not admin, never was"]
 }
 
 test "a promotion only empowers someone who has seen it" {
-  expect ending([], "ann invites bob, sync, ann promotes bob, bob invites cy")
+  expect outcome([], "ann invites bob, sync, ann promotes bob, bob invites cy")
     == ["ann* bob*", "bob invites cy: not admin, never was"]
 }
 
 test "only a member can be promoted" {
-  expect ending([], "ann promotes bob, sync, bob invites cy") == [
+  expect outcome([], "ann promotes bob, sync, bob invites cy") == [
     "ann*",
     "ann promotes bob: not member, never was",
     "bob invites cy: not admin, needs ann promotes bob",
   ]
-  expect ending(["bob"], "ann removes bob, ann promotes bob")
+  expect outcome(["bob"], "ann removes bob, ann promotes bob")
     == ["ann*", "ann promotes bob: not member, after ann removes bob"]
 }
 
 test "a removal keeps what the remover had seen, and ends the role" {
-  expect ending(["bob"], "bob invites cy, sync, ann removes bob, sync, bob invites dee")
+  expect outcome(["bob"], "bob invites cy, sync, ann removes bob, sync, bob invites dee")
     == ["ann* cy", "bob invites dee: not admin, after ann removes bob"]
 }
 
 test "someone who is invited back starts again" {
-  expect ending(["bob", "cy"], "ann removes bob, ann invites bob") == ["ann* cy* bob"]
-  expect ending(["bob", "cy"], "ann removes bob, ann invites bob, ann promotes bob")
+  expect outcome(["bob", "cy"], "ann removes bob, ann invites bob") == ["ann* cy* bob"]
+  expect outcome(["bob", "cy"], "ann removes bob, ann invites bob, ann promotes bob")
     == ["ann* cy* bob*"]
 }
 
 test "a repeated invitation or promotion changes nothing" {
-  expect ending(["bob", "cy"], "ann invites bob, ann promotes bob") == ["ann* bob* cy*"]
+  expect outcome(["bob", "cy"], "ann invites bob, ann promotes bob") == ["ann* bob* cy*"]
 }
 
 test "nobody removes themselves" {
-  expect ending([], "ann removes ann") == ["ann*", "ann removes ann: self"]
+  expect outcome([], "ann removes ann") == ["ann*", "ann removes ann: self"]
 }
 
 test "a removal voids concurrent actions, and keeps those that the remover had seen" {
-  expect ending(["bob"], "bob invites cy, ann hears bob, bob invites dee, ann removes bob")
+  expect outcome(["bob"], "bob invites cy, ann hears bob, bob invites dee, ann removes bob")
     == ["ann* cy", "bob invites dee: while ann removes bob"]
 }
 
 test "a junior administrator can remove a senior one who doesn't answer" {
-  expect ending(["bob"], "ann invites cy, bob removes ann")
+  expect outcome(["bob"], "ann invites cy, bob removes ann")
     == ["bob*", "ann invites cy: while bob removes ann"]
 }
 
 test "an invitation falls with the voided actions that it depended on" {
-  steps = "ann removes bob, bob invites cy, bob promotes cy, cy hears bob, cy invites dee"
-  expect ending(["bob"], steps) == [
+  steps = "ann removes bob, bob recruits cy, cy invites dee"
+  expect outcome(["bob"], steps) == [
     "ann*",
     "bob invites cy: while ann removes bob",
     "bob promotes cy: while ann removes bob",
@@ -109,46 +69,46 @@ test "an invitation falls with the voided actions that it depended on" {
 
 test "a promotion falls with its invitation, unless the promoter had seen another" {
   steps = "ann removes bob, bob invites dee, cy hears bob"
-  expect ending(["bob", "cy"], "{steps}, cy promotes dee") == [
+  expect outcome(["bob", "cy"], "{steps}, cy promotes dee") == [
     "ann* cy*",
     "bob invites dee: while ann removes bob",
     "cy promotes dee: not member, needs bob invites dee",
   ]
-  expect ending(["bob", "cy"], "{steps}, cy invites dee, cy promotes dee")
+  expect outcome(["bob", "cy"], "{steps}, cy invites dee, cy promotes dee")
     == ["ann* cy* dee*", "bob invites dee: while ann removes bob"]
 }
 
 test "a voided removal voids nothing" {
-  expect ending(["bob", "cy"], "cy removes bob, bob removes ann, ann invites dee")
+  expect outcome(["bob", "cy"], "cy removes bob, bob removes ann, ann invites dee")
     == ["ann* cy* dee", "bob removes ann: while cy removes bob"]
 }
 
 test "an outsider's removal voids nothing" {
-  expect ending([], "eve removes ann, ann invites bob")
+  expect outcome([], "eve removes ann, ann invites bob")
     == ["ann* bob", "eve removes ann: not admin, never was"]
 }
 
 test "a removal beats an invitation or a promotion that was made at the same time" {
-  expect ending(["bob"], "ann invites cy, sync, ann promotes cy, bob removes cy")
+  expect outcome(["bob"], "ann invites cy, sync, ann promotes cy, bob removes cy")
     == ["ann* bob*", "ann promotes cy: while bob removes cy"]
-  expect ending(["bob", "cy"], "ann removes cy, ann invites cy, bob removes cy")
+  expect outcome(["bob", "cy"], "ann removes cy, ann invites cy, bob removes cy")
     == ["ann* bob*", "ann invites cy: while bob removes cy"]
 }
 
 test "with two removers, an action is only kept if both had seen it" {
-  expect ending(["bob", "cy"], "cy invites dee, ann hears cy, ann removes cy, bob removes cy")
+  expect outcome(["bob", "cy"], "cy invites dee, ann hears cy, ann removes cy, bob removes cy")
     == ["ann* bob*", "cy invites dee: while bob removes cy"]
 }
 
 test "it's too late to strike back once you've seen your removal" {
-  expect ending(["bob"], "bob removes ann, sync, ann removes bob")
+  expect outcome(["bob"], "bob removes ann, sync, ann removes bob")
     == ["bob*", "ann removes bob: not admin, after bob removes ann"]
 }
 
 test "when two administrators remove only each other, the senior one stays" {
-  expect ending(["bob"], "ann removes bob, bob removes ann")
+  expect outcome(["bob"], "ann removes bob, bob removes ann")
     == ["ann*", "bob removes ann: outranked in a circle of 2"]
-  expect ending(["cy", "bob"], "cy invites dee, cy removes bob, bob invites eve, bob removes cy")
+  expect outcome(["cy", "bob"], "cy invites dee, cy removes bob, bob invites eve, bob removes cy")
     == [
       "ann* cy* dee",
       "bob invites eve: while cy removes bob",
@@ -158,15 +118,15 @@ test "when two administrators remove only each other, the senior one stays" {
 
 test "seniority goes by promotion, and is lost by a removal" {
   duel = "sync, bob removes cy, cy removes bob"
-  expect ending([], "ann invites bob, ann invites cy, ann promotes cy, ann promotes bob, {duel}")
+  expect outcome([], "ann invites bob, ann invites cy, ann promotes cy, ann promotes bob, {duel}")
     == ["ann* cy*", "bob removes cy: outranked in a circle of 2"]
-  expect ending(["bob", "cy"], "ann removes bob, ann invites bob, ann promotes bob, {duel}")
+  expect outcome(["bob", "cy"], "ann removes bob, ann invites bob, ann promotes bob, {duel}")
     == ["ann* cy*", "bob removes cy: outranked in a circle of 2"]
 }
 
 test "a forged early promotion gives no seniority" {
   steps = "ann invites cy, cy hears ann, cy promotes cy, ann invites bob, ann promotes bob"
-  expect ending([], "{steps}, ann promotes cy, sync, bob removes cy, cy removes bob") == [
+  expect outcome([], "{steps}, ann promotes cy, sync, bob removes cy, cy removes bob") == [
     "ann* bob*",
     "cy promotes cy: not admin, never was",
     "cy removes bob: outranked in a circle of 2",
@@ -174,7 +134,7 @@ test "a forged early promotion gives no seniority" {
 }
 
 test "in a circle of three, the most senior is spared, and the rules settle the rest" {
-  expect ending(["bob", "cy"], "ann removes bob, bob removes cy, cy removes ann") == [
+  expect outcome(["bob", "cy"], "ann removes bob, bob removes cy, cy removes ann") == [
     "ann* cy*",
     "bob removes cy: while ann removes bob",
     "cy removes ann: outranked in a circle of 3",
@@ -183,7 +143,7 @@ test "in a circle of three, the most senior is spared, and the rules settle the 
 
 test "in a circle of four, every other administrator stays" {
   steps = "ann removes dee, dee removes bob, bob removes cy, cy removes ann"
-  expect ending(["bob", "cy", "dee"], steps) == [
+  expect outcome(["bob", "cy", "dee"], steps) == [
     "ann* bob*",
     "cy removes ann: outranked in a circle of 4",
     "dee removes bob: while ann removes dee",
@@ -191,13 +151,13 @@ test "in a circle of four, every other administrator stays" {
 }
 
 test "seniority doesn't save someone from a removal outside the circle" {
-  expect ending(["bob", "cy"], "ann removes bob, bob removes ann, cy removes ann")
+  expect outcome(["bob", "cy"], "ann removes bob, bob removes ann, cy removes ann")
     == ["bob* cy*", "ann removes bob: while cy removes ann"]
 }
 
 test "a circle that waits on another is settled after it" {
   steps = "ann removes bob, bob removes ann, ann removes cy, cy removes dee, dee removes cy"
-  expect ending(["bob", "cy", "dee"], steps) == [
+  expect outcome(["bob", "cy", "dee"], steps) == [
     "ann* dee*",
     "bob removes ann: outranked in a circle of 2",
     "cy removes dee: while ann removes cy",
@@ -210,7 +170,7 @@ test "a repeated promotion doesn't draw a removal into a circle" {
   steps = "ann invites cy, sync, bob promotes cy, ann invites dee, ann promotes cy, "
     + "ann promotes dee, dee hears ann, cy hears ann, {each("cy hears cy", "cy hears bob")}, "
     + "ann removes bob, cy removes ann, cy removes dee, dee removes cy"
-  expect ending(["bob"], steps) == [
+  expect outcome(["bob"], steps) == [
     "bob* cy*",
     "ann removes bob: while cy removes ann",
     "dee removes cy: outranked in a circle of 2",
@@ -218,35 +178,35 @@ test "a repeated promotion doesn't draw a removal into a circle" {
 }
 
 test "a new administrator can defend a senior one, but can't oust one" {
-  ousting = "ann removes bob, bob invites cy, bob promotes cy, cy hears bob, cy removes ann"
-  expect ending(["bob"], ousting) == [
+  ousting = "ann removes bob, bob recruits cy, cy removes ann"
+  expect outcome(["bob"], ousting) == [
     "ann*",
     "bob invites cy: while ann removes bob",
     "bob promotes cy: while ann removes bob",
     "cy removes ann: outranked in a circle of 2",
   ]
 
-  defending = "bob removes ann, ann invites cy, ann promotes cy, cy hears ann, cy removes bob"
-  expect ending(["bob"], defending) == ["ann* cy*", "bob removes ann: outranked in a circle of 2"]
+  defending = "bob removes ann, ann recruits cy, cy removes bob"
+  expect outcome(["bob"], defending) == ["ann* cy*", "bob removes ann: outranked in a circle of 2"]
 }
 
 test "a demotion takes the role and its seniority, and leaves a member's place in the list" {
-  expect ending(["bob"], "ann invites cy, sync, bob demotes ann") == ["bob* ann cy"]
-  expect ending(["bob", "cy"], "ann demotes bob, ann promotes bob") == ["ann* cy* bob*"]
+  expect outcome(["bob"], "ann invites cy, sync, bob demotes ann") == ["bob* ann cy"]
+  expect outcome(["bob", "cy"], "ann demotes bob, ann promotes bob") == ["ann* cy* bob*"]
 }
 
 test "a demotion voids a promotion at the same time, even of a plain member, but no invitation" {
-  expect ending(["bob"], "ann invites cy, sync, ann demotes cy, bob invites cy, bob promotes cy")
+  expect outcome(["bob"], "ann invites cy, sync, ann demotes cy, bob invites cy, bob promotes cy")
     == ["ann* bob* cy", "bob promotes cy: while ann demotes cy"]
 }
 
 test "a circle spares its most senior target from both demotion and removal" {
-  expect ending(["bob"], "ann demotes bob, bob demotes ann, bob removes ann") == [
+  expect outcome(["bob"], "ann demotes bob, bob demotes ann, bob removes ann") == [
     "ann* bob",
     "bob demotes ann: outranked in a circle of 3",
     "bob removes ann: outranked in a circle of 3",
   ]
-  expect ending(["bob", "cy"], "ann demotes bob, bob removes cy, cy demotes ann") == [
+  expect outcome(["bob", "cy"], "ann demotes bob, bob removes cy, cy demotes ann") == [
     "ann* cy* bob",
     "bob removes cy: while ann demotes bob",
     "cy demotes ann: outranked in a circle of 3",
@@ -254,127 +214,122 @@ test "a circle spares its most senior target from both demotion and removal" {
 }
 
 test "a departure needs no authority, and no removal or demotion voids it" {
-  expect ending([], "eve leaves, eve resigns") == ["ann*"]
-  expect ending(["bob"], "ann demotes bob, bob leaves") == ["ann*"]
-  expect ending(["bob"], "bob invites cy, bob resigns, bob invites dee")
+  expect outcome([], "eve leaves, eve resigns") == ["ann*"]
+  expect outcome(["bob"], "ann demotes bob, bob leaves") == ["ann*"]
+  expect outcome(["bob"], "bob invites cy, bob resigns, bob invites dee")
     == ["ann* bob cy", "bob invites dee: not admin, after bob resigns"]
 }
 
 test "a departure after a duel doesn't change who won it" {
   duel = "bob demotes cy, cy removes bob"
   lost = "cy removes bob: outranked in a circle of 2"
-  expect ending(["bob", "cy"], "{duel}, bob resigns") == ["ann* bob cy", lost]
-  expect ending(["bob", "cy"], "{duel}, cy leaves") == ["ann* bob*", lost]
+  expect outcome(["bob", "cy"], "{duel}, bob resigns") == ["ann* bob cy", lost]
+  expect outcome(["bob", "cy"], "{duel}, cy leaves") == ["ann* bob*", lost]
 }
 
 test "the only administrator can't go, however often they try, and what they do next counts" {
-  expect ending([], "ann resigns, ann leaves, ann invites bob")
+  expect outcome([], "ann resigns, ann leaves, ann invites bob")
     == ["ann* bob", "ann leaves: needed", "ann resigns: needed"]
 }
 
 test "of administrators who go in turn, the last stays, and at the same time, the senior" {
-  expect ending(["bob"], "ann leaves, sync, bob leaves") == ["bob*", "bob leaves: needed"]
-  expect ending(["bob"], "ann leaves, bob leaves") == ["ann*", "ann leaves: needed"]
-  expect ending(["bob", "cy"], "ann leaves, cy hears ann, cy resigns, bob resigns")
+  expect outcome(["bob"], "ann leaves, sync, bob leaves") == ["bob*", "bob leaves: needed"]
+  expect outcome(["bob"], "ann leaves, bob leaves") == ["ann*", "ann leaves: needed"]
+  expect outcome(["bob", "cy"], "ann leaves, cy hears ann, cy resigns, bob resigns")
     == ["bob* cy", "bob resigns: needed"]
 }
 
 test "only an administrator's departure is discarded, or sets another aside" {
-  expect ending(["bob"], "ann invites cy, ann leaves, bob leaves, cy hears ann, cy leaves")
+  expect outcome(["bob"], "ann invites cy, ann leaves, bob leaves, cy hears ann, cy leaves")
     == ["ann*", "ann leaves: needed"]
 }
 
 // Once her resignation is discarded, ann leaves as an administrator who had seen bob go.
 test "a departure stays discarded, and the next is chosen afresh" {
-  expect ending(["bob"], "ann resigns, bob resigns, ann hears bob, ann leaves")
+  expect outcome(["bob"], "ann resigns, bob resigns, ann hears bob, ann leaves")
     == ["ann* bob", "ann leaves: needed", "ann resigns: needed"]
 }
 
 test "nobody is kept by a promotion that they hadn't seen, or that a demotion ended" {
-  expect ending([], "ann invites bob, ann promotes bob, ann leaves, bob leaves") == [
+  expect outcome([], "ann invites bob, ann promotes bob, ann leaves, bob leaves") == [
     "ann*",
     "ann invites bob: while bob leaves",
     "ann leaves: needed",
     "ann promotes bob: while bob leaves",
   ]
-  expect ending(["bob"], "ann leaves, bob demotes ann, bob leaves")
+  expect outcome(["bob"], "ann leaves, bob demotes ann, bob leaves")
     == ["bob*", "bob leaves: needed"]
 }
 
 test "someone who went and came back is only as senior as their new promotion" {
-  expect ending(["bob"], "ann resigns, sync, bob promotes ann, sync, ann leaves, bob leaves")
+  expect outcome(["bob"], "ann resigns, sync, bob promotes ann, sync, ann leaves, bob leaves")
     == ["bob*", "bob leaves: needed"]
 }
 
 test "the winner of a duel can't leave the group to the loser, or to nobody" {
-  expect ending(["bob"], "ann demotes bob, bob demotes ann, ann leaves")
+  expect outcome(["bob"], "ann demotes bob, bob demotes ann, ann leaves")
     == ["ann* bob", "ann leaves: needed", "bob demotes ann: outranked in a circle of 2"]
 }
 
 test "a removal or demotion of a stranger is discarded, and voids nothing" {
   ousting = "ann {each("removes", "demotes")} cy"
-  expect ending(
+  expect outcome(
     ["bob"],
     "{ousting}, {each("sync", "bob hears bob")}, bob invites cy, bob promotes cy",
   ) == ["ann* bob* cy*", "{ousting}: stranger"]
-  expect ending(["bob"], "bob invites cy, bob promotes cy, cy hears bob, cy invites dee, {ousting}")
+  expect outcome(["bob"], "bob recruits cy, cy invites dee, {ousting}")
     == ["ann* bob* cy* dee", "{ousting}: stranger"]
 }
 
 test "the founder is no stranger, nor is anyone with an invitation, but a promotion won't do" {
-  expect ending(["bob"], "bob removes ann, bob removes ann, bob demotes ann") == ["bob*"]
-  expect ending(["bob"], "bob leaves, sync, ann removes bob, ann demotes bob") == ["ann*"]
-  expect ending([], "eve invites cy, sync, ann removes cy")
+  expect outcome(["bob"], "bob removes ann, bob removes ann, bob demotes ann") == ["bob*"]
+  expect outcome(["bob"], "bob leaves, sync, ann removes bob, ann demotes bob") == ["ann*"]
+  expect outcome([], "eve invites cy, sync, ann removes cy")
     == ["ann*", "eve invites cy: not admin, never was"]
-  expect ending([], "ann promotes cy, ann removes cy")
+  expect outcome([], "ann promotes cy, ann removes cy")
     == ["ann*", "ann promotes cy: not member, never was", "ann removes cy: stranger"]
 }
 
 test "only ousting oneself comes before that reason" {
-  expect ending([], "eve removes eve, eve demotes eve, eve removes cy")
+  expect outcome([], "eve removes eve, eve demotes eve, eve removes cy")
     == ["ann*", "eve demotes eve: self", "eve removes cy: stranger", "eve removes eve: self"]
-  expect ending(["bob"], "ann removes bob, bob removes cy, sync, bob demotes cy")
+  expect outcome(["bob"], "ann removes bob, bob removes cy, sync, bob demotes cy")
     == ["ann*", "bob demotes cy: stranger", "bob removes cy: stranger"]
 }
-
-// ann doesn't hear of this, so cy is a stranger to her.
-const recruit = "bob invites cy, bob promotes cy, cy hears bob"
 
 test "the senior stays in a duel with a stranger, who loses nothing either" {
   by_ann = "ann {each("removes", "demotes")} cy"
   by_cy = "cy {each("removes", "demotes")} ann"
-  expect ending(["bob"], "{recruit}, {by_ann}, {by_cy}, cy invites dee")
+  expect outcome(["bob"], "bob recruits cy, {by_ann}, {by_cy}, cy invites dee")
     == ["ann* bob* cy* dee", "{by_ann}: stranger", "{by_cy}: outranked in a circle of 2"]
 }
 
 test "two strangers who remove each other both stay" {
-  steps =
-    "{recruit}, ann invites dee, ann promotes dee, dee hears ann, cy removes dee, dee removes cy"
-  expect ending(["bob"], steps)[1..] == ["cy removes dee: stranger", "dee removes cy: stranger"]
+  steps = "bob recruits cy, ann recruits dee, cy removes dee, dee removes cy"
+  expect outcome(["bob"], steps)[1..] == ["cy removes dee: stranger", "dee removes cy: stranger"]
 }
 
 test "removing a stranger is no defense for a junior, or for one who has no authority" {
-  expect ending(["bob"], "{recruit}, ann resigns, ann removes cy, cy removes ann")
+  expect outcome(["bob"], "bob recruits cy, ann resigns, ann removes cy, cy removes ann")
     == ["bob* cy*", "ann removes cy: stranger"]
 
   // dee is promoted later than cy, and cy has heard of that, but dee hasn't heard of cy.
-  junior =
-    "{recruit}, ann invites eve, ann invites dee, ann promotes dee, dee hears ann, cy hears ann"
-  expect ending(["bob"], "{junior}, dee removes cy, cy removes dee")
+  junior = "bob recruits cy, ann invites eve, ann recruits dee, cy hears ann"
+  expect outcome(["bob"], "{junior}, dee removes cy, cy removes dee")
     == ["ann* bob* cy* eve", "dee removes cy: stranger"]
 }
 
 test "nor does it stop the stranger from removing anyone else" {
-  expect ending(["bob"], "{recruit}, ann removes cy, cy removes bob, bob removes ann")
+  expect outcome(["bob"], "bob recruits cy, ann removes cy, cy removes bob, bob removes ann")
     == ["ann* cy*", "ann removes cy: stranger", "bob removes ann: while cy removes bob"]
-  expect ending(["bob"], "{recruit}, ann removes cy, cy removes ann, cy removes bob")
+  expect outcome(["bob"], "bob recruits cy, ann removes cy, cy removes ann, cy removes bob")
     == ["ann* cy*", "ann removes cy: stranger", "cy removes ann: outranked in a circle of 2"]
 }
 
 test "a wider circle around a duel with a stranger spares its most senior target" {
-  expect ending(
+  expect outcome(
     ["bob"],
-    "{recruit}, ann removes cy, cy removes ann, ann removes bob, bob removes ann",
+    "bob recruits cy, ann removes cy, cy removes ann, ann removes bob, bob removes ann",
   )
     == [
       "ann*",
@@ -386,15 +341,15 @@ test "a wider circle around a duel with a stranger spares its most senior target
     ]
 
   // ann is the one who is spared, and her demotion leaves dee no defense against cy.
-  steps = "{recruit}, dee removes cy, cy removes dee, dee removes ann, ann demotes dee"
-  expect ending(["bob", "dee"], steps)
+  steps = "bob recruits cy, dee removes cy, cy removes dee, dee removes ann, ann demotes dee"
+  expect outcome(["bob", "dee"], steps)
     == ["ann* bob* cy*", "dee removes ann: outranked in a circle of 4", "dee removes cy: stranger"]
 }
 
 test "the senior stays in duels with two strangers at once" {
-  steps = "{recruit}, bob invites dee, bob promotes dee, dee hears bob, "
+  steps = "bob recruits cy, bob recruits dee, "
     + "ann removes cy, ann demotes dee, cy demotes ann, dee removes ann"
-  expect ending(["bob"], steps) == [
+  expect outcome(["bob"], steps) == [
     "ann* bob* cy* dee*",
     "ann demotes dee: stranger",
     "ann removes cy: stranger",
@@ -405,11 +360,10 @@ test "the senior stays in duels with two strangers at once" {
 
 test "a mistyped name changes nobody's role, and no other verdict" (seed: Int) {
   var story = Story.random(seed, 15, :mixed).with_feud(seed)
-  before = Group.of(story.actions())
+  before = story.group()
   for person in stories.people { story.tell("{person} removes Bob, {person} demotes bbo") }
-  after = Group.of(story.actions())
-  expect after.members().map(member => (copy member.name, member.role))
-    == before.members().map(member => (copy member.name, member.role))
+  after = story.group()
+  expect roles_in(after) == roles_in(before)
   for at, action in after.history.actions {
     if before.history.actions.find(action) is some(earlier) {
       expect (after.verdicts[at] is :counts) == (before.verdicts[earlier] is :counts)
@@ -421,7 +375,7 @@ test "a mistyped name changes nobody's role, and no other verdict" (seed: Int) {
 
 test "nor does an unanswered removal of a stranger, whatever they were doing" (seed: Int) {
   start = Story.estranged(seed, 8, :mixed)
-  before = Group.of(start.actions())
+  before = start.group()
   for author in stories.people {
     for subject in stories.people {
       is_answered = before.history.actions.any(
@@ -431,7 +385,7 @@ test "nor does an unanswered removal of a stranger, whatever they were doing" (s
       )
       var story = copy start
       story.act(author, :remove, subject)
-      after = Group.of(story.actions())
+      after = story.group()
       added = after.history.actions.find_where(action => not before.history.actions.has(action))
         else panic("it has just been made")
       if is_answered or after.verdicts[added] is not :discarded(:stranger) { continue }
@@ -443,7 +397,7 @@ test "nor does an unanswered removal of a stranger, whatever they were doing" (s
 }
 
 test "every action in a quarrel gets a verdict" (seed: Int) {
-  group = Group.of(Story.random(seed, 30).actions())
+  group = Story.random(seed, 30).group()
   expect group.verdicts.all(verdict => verdict is not :undecided)
 }
 
@@ -451,34 +405,27 @@ test "every action in a quarrel gets a verdict" (seed: Int) {
 fn after_quarrel(seed: Int) -> Story {
   var story = Story.random(seed, 12)
   story.sync()
-  leader = admins_of(story)[0]
+  leader = admins_of(story.group())[0]
   deputy = if leader == "eve" { "dee" } else { "eve" }
   story.tell("{leader} invites {deputy}, {leader} promotes {deputy}, sync")
   story
 }
 
-fn admins_of(story: Story) -> List<Text> {
-  members = Group.of(story.actions()).members()
-  members.filter(member => member.role is :admin).map(member => copy member.name)
-}
-
 test "whatever came before, the one who is listed first wins a duel" (seed: Int) {
   start = after_quarrel(seed)
-  admins = admins_of(start)
-  for rank, senior in admins {
-    for junior in admins[rank + 1..] {
-      var story = copy start
-      story.tell("{senior} removes {junior}, {junior} removes {senior}")
-      expect admins_of(story) == admins.filter(admin => admin != junior)
-    }
+  admins = admins_of(start.group())
+  for (senior, junior) in seniors_and_juniors(start.group()) {
+    var story = copy start
+    story.tell("{senior} removes {junior}, {junior} removes {senior}")
+    expect admins_of(story.group()) == admins.filter(admin => admin != junior)
   }
 }
 
 test "nothing that a junior and their recruits do stops a senior from removing them" (seed: Int) {
   var story = after_quarrel(seed), rng = random.new(seed)
-  admins = admins_of(story)
+  admins = admins_of(story.group())
   (senior, junior) = (admins[0], admins[admins.size - 1])
-  before = Group.of(story.actions()).members().map(member => (copy member.name, member.role))
+  before = roles_in(story.group())
   story.act(senior, :remove, junior)
 
   plotters = stories.people.filter(person => person == junior or not admins.has(person))
@@ -489,11 +436,10 @@ test "nothing that a junior and their recruits do stops a senior from removing t
       0 => story.act(author, :remove, senior)
       1 => story.act(author, :remove, stories.people[rng.below(stories.people.size)])
       2 => story.hear(author, other)
-      else =>
-        story.tell("{author} invites {other}, {author} promotes {other}, {other} hears {author}")
+      else => story.recruit(author, other)
     }
   }
 
-  after = Group.of(story.actions()).members().map(member => (copy member.name, member.role))
+  after = roles_in(story.group())
   expect after == before.filter(((name, _)) => name != junior)
 }

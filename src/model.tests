@@ -323,7 +323,7 @@ test "the same holds when everyone goes" (seed: Int) {
 
 test "such stories often have a departure discarded, and sometimes several" {
   discarded = List.filled_by(200, seed => {
-    group = Group.of(Story.random(seed, 6, :mixed).with_exodus(seed).actions())
+    group = Story.random(seed, 6, :mixed).with_exodus(seed).group()
     group.verdicts.count(verdict => verdict is :discarded(:no_administrator))
   })
 

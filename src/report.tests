@@ -6,7 +6,7 @@ import ./stories { Story }
 fn reasons(steps: Str) -> List<Text> {
   var story = Story.with_admins(["bob"])
   story.tell(steps)
-  group = Group.of(story.actions())
+  group = story.group()
   var text = discarded_section(group)
   for action in group.history.actions { text = text.replace("[{short_id(action.id)}] ", "") }
   text.lines().filter(line => line.starts_with("      ")).map(line => copy line.trim())
@@ -56,7 +56,7 @@ test "a demotion is named in place of a promotion that it voided, but a removal 
 }
 
 test "a circle only names a removal of a stranger if it was the senior's only answer" {
-  duel = "bob invites cy, bob promotes cy, cy hears bob, ann demotes cy, cy removes ann"
+  duel = "bob recruits cy, ann demotes cy, cy removes ann"
   circle = "ann is the most senior in a circle of removals with"
   expect reasons(duel).has("{circle} ann demotes cy")
   expect reasons("{duel}, ann hears bob, ann removes cy").has("{circle} ann removes cy")
@@ -115,7 +115,7 @@ fn last_ending(group: Group, at: Size, person: Str, grant: Verb) -> Size {
 
 // Returns how many such reasons there were.
 fn expect_last_endings(story: Story) -> Int {
-  group = Group.of(story.actions())
+  group = story.group()
   lines = discarded_section(group).lines().map(line => copy line.trim())
   var found = 0
   for at, action in group.history.actions {

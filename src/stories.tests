@@ -2,6 +2,7 @@
 import random
 import ./action { Action, Change, Name, Verb }
 import ./action_set { ActionSet }
+import ./group { Group }
 
 pub const people: List<Name> = ["ann", "bob", "cy", "dee", "eve"]
 
@@ -27,7 +28,7 @@ pub fn Story.with_admins(admins: [Str]) -> Story {
   story
 }
 
-// Takes steps such as "ann invites bob, bob hears ann, sync".
+// Takes steps such as "ann invites bob, bob hears ann, ann recruits cy, sync".
 pub fn Story.tell(edit self, steps: Str) {
   for step in steps.split(',') {
     match step.words().list() {
@@ -35,6 +36,7 @@ pub fn Story.tell(edit self, steps: Str) {
       [author, "resigns"] => @act(author, :resign, author)
       [author, "leaves"] => @act(author, :leave, author)
       [listener, "hears", speaker] => @hear(listener, speaker)
+      [patron, "recruits", newcomer] => @recruit(patron, newcomer)
       [author, word, subject] => {
         verb = Verb.all.first_where(verb => verb.word == word) else panic("unknown verb")
         @act(author, verb, subject)
@@ -46,6 +48,14 @@ pub fn Story.tell(edit self, steps: Str) {
 
 pub fn Story.act(edit self, author: Str, change: Change, subject: Str) {
   _ = @views[author].act(author, change, subject)
+}
+
+// Invites and promotes the newcomer, who hears of it. Nobody else does, so to them the newcomer may
+// be a stranger.
+pub fn Story.recruit(edit self, patron: Str, newcomer: Str) {
+  @act(patron, :invite, newcomer)
+  @act(patron, :promote, newcomer)
+  @hear(newcomer, patron)
 }
 
 fn Story.set_endings(edit self, endings: Endings, seed: Int) {
@@ -91,6 +101,8 @@ pub fn Story.actions(self) -> List<Action> {
   all.actions
 }
 
+pub fn Story.group(self) -> Group { Group.of(@actions()) }
+
 // A quarrel among several administrators. People act whether or not they're allowed to.
 pub fn Story.random(seed: Int, steps: Int, endings: Endings = :removals) -> Story {
   var rng = random.new(seed)
@@ -103,8 +115,7 @@ pub fn Story.random(seed: Int, steps: Int, endings: Endings = :removals) -> Stor
       0..=3 => story.attack(person, other)
       4 => story.act(person, :invite, other)
       5 => story.act(person, :promote, other)
-      6..=7 =>
-        story.tell("{person} invites {other}, {person} promotes {other}, {other} hears {person}")
+      6..=7 => story.recruit(person, other)
       8..=10 => story.hear(person, other)
       else => if rng.chance(0.3) { story.sync() }
     }
@@ -124,8 +135,7 @@ pub fn Story.drifting(seed: Int, steps: Int, endings: Endings = :removals) -> St
     match rng.below(10) {
       0 => story.attack(person, other)
       1..=2 => story.act(person, :promote, other)
-      3..=5 =>
-        story.tell("{person} invites {other}, {person} promotes {other}, {other} hears {person}")
+      3..=5 => story.recruit(person, other)
       else => story.hear(person, other)
     }
   }
@@ -158,9 +168,7 @@ pub fn Story.recruiting(seed: Int, endings: Endings = :removals) -> Story {
     story.attack(recruit, target)
     match rng.below(4) {
       0 => story.attack(target, recruit)
-      1 => story.tell(
-        "{recruit} invites {target}, {recruit} promotes {target}, {target} hears {recruit}"
-      )
+      1 => story.recruit(recruit, target)
       2 => story.hear(patron, recruit)
       else => {}
     }
@@ -179,10 +187,7 @@ pub fn Story.estranged(
 ) -> Story {
   var rng = random.new(seed), story = Story { ..Story.with_admins(["bob"]), is_founder_safe }
   story.set_endings(endings, seed)
-  for at in 2..people.size {
-    (patron, recruit) = (people[rng.below(at)], people[at])
-    story.tell("{patron} invites {recruit}, {patron} promotes {recruit}, {recruit} hears {patron}")
-  }
+  for at in 2..people.size { story.recruit(people[rng.below(at)], people[at]) }
 
   for _ in 0..steps {
     person = people[rng.below(people.size)]
@@ -193,7 +198,7 @@ pub fn Story.estranged(
         story.attack(other, person)
       }
       2 => story.attack(person, other)
-      3 => story.tell("{person} invites {other}, {person} promotes {other}, {other} hears {person}")
+      3 => story.recruit(person, other)
       else => story.hear(person, other)
     }
   }

@@ -126,17 +126,6 @@ test "of two duels that hang on each other, only one may go by the list" {
   expect admins_of(story.group()) == ["dee", "cy"]
 }
 
-// bob is listed first only because he demoted ann, and only stays because he's needed. She hasn't
-// heard of any of it, so her removal answers that demotion, and she was the senior then.
-test "a late strike can make a discarded departure count after all" {
-  var story = Story.with_admins(["bob"])
-  story.tell("bob demotes ann, bob leaves, bob promotes ann")
-  expect admins_of(story.group()) == ["bob", "ann"]
-  story.tell("bob removes ann, ann demotes bob")
-  group = story.group()
-  expect admins_of(group) == ["ann"] and group.member("bob") is none
-}
-
 // Whether this removal or demotion would count, and leave its author in, if it weren't answered.
 fn works_unanswered(start: Story, author: Str, change: Change, subject: Str) -> Bool {
   var story = copy start

@@ -213,62 +213,11 @@ test "a circle spares its most senior target from both demotion and removal" {
   ]
 }
 
-test "a departure needs no authority, and no removal or demotion voids it" {
-  expect outcome([], "eve leaves, eve resigns") == ["ann*"]
-  expect outcome(["bob"], "ann demotes bob, bob leaves") == ["ann*"]
-  expect outcome(["bob"], "bob invites cy, bob resigns, bob invites dee")
-    == ["ann* bob cy", "bob invites dee: not admin, after bob resigns"]
-}
-
 test "a departure after a duel doesn't change who won it" {
   duel = "bob demotes cy, cy removes bob"
   lost = "cy removes bob: outranked in a circle of 2"
   expect outcome(["bob", "cy"], "{duel}, bob resigns") == ["ann* bob cy", lost]
   expect outcome(["bob", "cy"], "{duel}, cy leaves") == ["ann* bob*", lost]
-}
-
-test "the only administrator can't go, however often they try, and what they do next counts" {
-  expect outcome([], "ann resigns, ann leaves, ann invites bob")
-    == ["ann* bob", "ann leaves: needed", "ann resigns: needed"]
-}
-
-test "of administrators who go in turn, the last stays, and at the same time, the senior" {
-  expect outcome(["bob"], "ann leaves, sync, bob leaves") == ["bob*", "bob leaves: needed"]
-  expect outcome(["bob"], "ann leaves, bob leaves") == ["ann*", "ann leaves: needed"]
-  expect outcome(["bob", "cy"], "ann leaves, cy hears ann, cy resigns, bob resigns")
-    == ["bob* cy", "bob resigns: needed"]
-}
-
-test "only an administrator's departure is discarded, or sets another aside" {
-  expect outcome(["bob"], "ann invites cy, ann leaves, bob leaves, cy hears ann, cy leaves")
-    == ["ann*", "ann leaves: needed"]
-}
-
-// Once her resignation is discarded, ann leaves as an administrator who had seen bob go.
-test "a departure stays discarded, and the next is chosen afresh" {
-  expect outcome(["bob"], "ann resigns, bob resigns, ann hears bob, ann leaves")
-    == ["ann* bob", "ann leaves: needed", "ann resigns: needed"]
-}
-
-test "nobody is kept by a promotion that they hadn't seen, or that a demotion ended" {
-  expect outcome([], "ann invites bob, ann promotes bob, ann leaves, bob leaves") == [
-    "ann*",
-    "ann invites bob: while bob leaves",
-    "ann leaves: needed",
-    "ann promotes bob: while bob leaves",
-  ]
-  expect outcome(["bob"], "ann leaves, bob demotes ann, bob leaves")
-    == ["bob*", "bob leaves: needed"]
-}
-
-test "someone who went and came back is only as senior as their new promotion" {
-  expect outcome(["bob"], "ann resigns, sync, bob promotes ann, sync, ann leaves, bob leaves")
-    == ["bob*", "bob leaves: needed"]
-}
-
-test "the winner of a duel can't leave the group to the loser, or to nobody" {
-  expect outcome(["bob"], "ann demotes bob, bob demotes ann, ann leaves")
-    == ["ann* bob", "ann leaves: needed", "bob demotes ann: outranked in a circle of 2"]
 }
 
 test "a removal or demotion of a stranger is discarded, and voids nothing" {

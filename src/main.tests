@@ -1,5 +1,6 @@
 // These tests run the real main on a simulated machine.
 import server/scenarios { CommandResult, run_command, start_command }
+import ./transcripts { expect_report }
 
 const duel: [u8] = embed "../examples/duel.txt"
 const duel_report: [u8] = embed "../test/duel.out"
@@ -97,12 +98,6 @@ test "a reader that goes away ends the tool with 141" with scenarios {
   })
 }
 
-fn expect_report(arguments: Str, script: Str, report: Str) {
-  with_tool(() => {
-    expect run_command(arguments, input: script) == CommandResult { exit_code: 0, stdout: report }
-  })
-}
-
 test "a demotion voids what its subject did at the same time, and any promotion of them"
     with scenarios {
   script = """
@@ -190,202 +185,6 @@ test "a founder who resigns and is promoted again is the junior in a duel" with 
     """
 
   expect_report("run --history", script, report)
-}
-
-test "leaving voids an invitation at the same time, but not a later one" with scenarios {
-  script = """
-    peers ann bob cy
-    ann invites bob
-    ann promotes bob
-    sync
-    split ann
-    bob invites dee
-    bob leaves
-    cy leaves
-    ann invites cy
-    heal
-    sync
-    show
-    ann invites bob
-    sync
-    """
-
-  report = """
-    View of ann, bob, cy: 7 actions
-      Members:
-        administrator  ann
-        member         dee
-      Discarded:
-        [374b6d73] ann invites cy
-          cy was leaving at the same time: [ee60c7a6] cy leaves
-
-    ---
-
-    View of ann, bob, cy: 8 actions
-      Members:
-        administrator  ann
-        member         dee
-        member         bob
-      Discarded:
-        [374b6d73] ann invites cy
-          cy was leaving at the same time: [ee60c7a6] cy leaves
-
-    Network: 69 ticks, 63 messages sent, 17 lost, 0 crashes
-
-    """
-
-  expect_report("run", script, report)
-}
-
-test "a departure counts while its author is being removed or promoted" with scenarios {
-  script = """
-    peers ann bob cy
-    ann invites bob
-    ann invites cy
-    sync
-    split ann
-    bob leaves
-    cy resigns
-    ann removes bob
-    ann invites bob
-    ann promotes cy
-    heal
-    sync
-    """
-
-  report = """
-    View of ann, bob, cy: 8 actions
-      Members:
-        administrator  ann
-        member         cy
-      Discarded:
-        [d3f5fdad] ann invites bob
-          bob was leaving at the same time: [21b91b70] bob leaves
-        [a2ac736e] ann promotes cy
-          cy was resigning at the same time: [9e71b973] cy resigns
-
-    Network: 78 ticks, 69 messages sent, 20 lost, 1 crash
-
-    """
-
-  expect_report("run", script, report)
-}
-
-test "a departure that was discarded stays so once its author has a successor" with scenarios {
-  script = """
-    peers ann bob
-    ann invites bob
-    ann invites cy
-    ann leaves
-    sync
-    show
-    ann promotes bob
-    ann resigns
-    sync
-    """
-
-  report = """
-    View of ann, bob: 4 actions
-      Members:
-        administrator  ann
-        member         bob
-        member         cy
-      Discarded:
-        [777a52f8] ann leaves
-          the group would have had no administrator
-
-    ---
-
-    View of ann, bob: 6 actions
-      Members:
-        administrator  bob
-        member         ann
-        member         cy
-      Discarded:
-        [777a52f8] ann leaves
-          the group would have had no administrator
-
-    Network: 47 ticks, 27 messages sent, 5 lost, 2 crashes
-
-    """
-
-  expect_report("run", script, report)
-}
-
-test "of two last administrators who go at the same time, the senior stays" with scenarios {
-  script = """
-    peers ann bob cy
-    ann invites bob
-    ann promotes bob
-    ann invites cy
-    ann promotes cy
-    ann leaves
-    sync
-    split cy
-    bob leaves
-    cy resigns
-    sync
-    show
-    heal
-    sync
-    """
-
-  report = """
-    View of ann, bob: 7 actions
-      Members:
-        administrator  cy
-
-    View of cy: 7 actions
-      Members:
-        administrator  bob
-        member         cy
-
-    ---
-
-    View of ann, bob, cy: 8 actions
-      Members:
-        administrator  bob
-        member         cy
-      Discarded:
-        [3353d0ac] bob leaves
-          the group would have had no administrator
-
-    Network: 104 ticks, 78 messages sent, 14 lost, 2 crashes
-
-    """
-
-  expect_report("run", script, report)
-}
-
-test "an administrator who was being removed isn't the one who is kept" with scenarios {
-  script = """
-    peers ann bob
-    ann invites bob
-    ann promotes bob
-    ann invites cy
-    sync
-    split ann | bob
-    ann resigns
-    bob removes ann
-    bob leaves
-    heal
-    sync
-    """
-
-  report = """
-    View of ann, bob: 7 actions
-      Members:
-        administrator  bob
-        member         cy
-      Discarded:
-        [09955706] bob leaves
-          the group would have had no administrator
-
-    Network: 52 ticks, 35 messages sent, 11 lost, 1 crash
-
-    """
-
-  expect_report("run", script, report)
 }
 
 test "a crashed peer can't leave" with scenarios {

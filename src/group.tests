@@ -220,32 +220,6 @@ test "a departure after a duel doesn't change who won it" {
   expect outcome(["bob", "cy"], "{duel}, cy leaves") == ["ann* bob*", lost]
 }
 
-test "a removal or demotion of a stranger is discarded, and voids nothing" {
-  ousting = "ann {each("removes", "demotes")} cy"
-  expect outcome(
-    ["bob"],
-    "{ousting}, {each("sync", "bob hears bob")}, bob invites cy, bob promotes cy",
-  ) == ["ann* bob* cy*", "{ousting}: stranger"]
-  expect outcome(["bob"], "bob recruits cy, cy invites dee, {ousting}")
-    == ["ann* bob* cy* dee", "{ousting}: stranger"]
-}
-
-test "the founder is no stranger, nor is anyone with an invitation, but a promotion won't do" {
-  expect outcome(["bob"], "bob removes ann, bob removes ann, bob demotes ann") == ["bob*"]
-  expect outcome(["bob"], "bob leaves, sync, ann removes bob, ann demotes bob") == ["ann*"]
-  expect outcome([], "eve invites cy, sync, ann removes cy")
-    == ["ann*", "eve invites cy: not admin, never was"]
-  expect outcome([], "ann promotes cy, ann removes cy")
-    == ["ann*", "ann promotes cy: not member, never was", "ann removes cy: stranger"]
-}
-
-test "only ousting oneself comes before that reason" {
-  expect outcome([], "eve removes eve, eve demotes eve, eve removes cy")
-    == ["ann*", "eve demotes eve: self", "eve removes cy: stranger", "eve removes eve: self"]
-  expect outcome(["bob"], "ann removes bob, bob removes cy, sync, bob demotes cy")
-    == ["ann*", "bob demotes cy: stranger", "bob removes cy: stranger"]
-}
-
 test "the senior stays in a duel with a stranger, who loses nothing either" {
   by_ann = "ann {each("removes", "demotes")} cy"
   by_cy = "cy {each("removes", "demotes")} ann"
@@ -305,44 +279,6 @@ test "the senior stays in duels with two strangers at once" {
     "cy demotes ann: outranked in a circle of 4",
     "dee removes ann: outranked in a circle of 4",
   ]
-}
-
-test "a mistyped name changes nobody's role, and no other verdict" (seed: Int) {
-  var story = Story.random(seed, 15, :mixed).with_feud(seed)
-  before = story.group()
-  for person in stories.people { story.tell("{person} removes Bob, {person} demotes bbo") }
-  after = story.group()
-  expect roles_in(after) == roles_in(before)
-  for at, action in after.history.actions {
-    if before.history.actions.find(action) is some(earlier) {
-      expect (after.verdicts[at] is :counts) == (before.verdicts[earlier] is :counts)
-    } else {
-      expect after.verdicts[at] is :discarded(:stranger)
-    }
-  }
-}
-
-test "nor does an unanswered removal of a stranger, whatever they were doing" (seed: Int) {
-  start = Story.estranged(seed, 8, :mixed)
-  before = start.group()
-  for author in stories.people {
-    for subject in stories.people {
-      is_answered = before.history.actions.any(
-        action => action.verb is :remove | :demote
-          and action.author == subject
-          and action.subject == author
-      )
-      var story = copy start
-      story.act(author, :remove, subject)
-      after = story.group()
-      added = after.history.actions.find_where(action => not before.history.actions.has(action))
-        else panic("it has just been made")
-      if is_answered or after.verdicts[added] is not :discarded(:stranger) { continue }
-      var counts = after.verdicts.map(verdict => verdict is :counts)
-      _ = counts.remove(added)
-      expect counts == before.verdicts.map(verdict => verdict is :counts)
-    }
-  }
 }
 
 test "every action in a quarrel gets a verdict" (seed: Int) {

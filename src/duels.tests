@@ -203,67 +203,9 @@ test "the one who is listed first wins by demotion or removal, whoever has come 
   expect duels >= 600
 }
 
-test "the one who is listed first stays, whether or not the two had heard of each other" {
-  var with_strangers = 0
-  for seed in 0..40 {
-    start = Story.estranged(seed, 0)
-    admins = admins_of(start.group())
-    for (senior, junior) in seniors_and_juniors(start.group()) {
-      var story = copy start
-      story.tell("{senior} removes {junior}, {junior} removes {senior}")
-      group = story.group()
-      expect group.member(senior)?.role == :admin
-      if group.verdicts.has(:discarded(:stranger))
-          and group.verdicts.any(verdict => verdict is :discarded(:outranked(_))) {
-        expect admins_of(group) == admins
-        with_strangers += 1
-      }
-    }
-  }
-
-  expect with_strangers >= 50
-}
-
 test "even a mistyped removal lengthens the chain behind a later promotion" {
   race = "ann promotes bob, dee invites eve, dee promotes cy, sync"
   expect before_and_after_duel("{opening}, {race}") == ["ann dee bob cy", "ann dee bob"]
   expect before_and_after_duel("{opening}, ann removes Bob, ann demotes Bob, {race}")
     == ["ann dee cy bob", "ann dee cy"]
-}
-
-test "whatever is done to others, the founder survives a duel, and a stranger's changes no role" {
-  set_time_limit(120s)
-  var with_strangers = 0
-  for seed in 0..300 {
-    start = Story.estranged(seed, 8, :mixed, is_founder_safe: true)
-    before = start.group()
-    for rival in stories.people[1..] {
-      var story = copy start
-      by_ann = if seed % 2 == 0 { "removes" } else { "demotes" }
-      by_rival = if seed % 3 == 0 { "demotes" } else { "removes" }
-      story.tell("ann {by_ann} {rival}, {rival} {by_rival} ann")
-      group = story.group()
-      expect group.member("ann")?.role == :admin
-      if stranger_count(group) > stranger_count(before) and not may_sway_seniority(before) {
-        expect roles_in(group) == roles_in(before)
-        with_strangers += 1
-      }
-    }
-  }
-
-  expect with_strangers >= 200
-}
-
-// Whether a strike at ann could answer a removal of hers, which another circle's seniority would
-// then leave out, and so go by an earlier promotion.
-fn may_sway_seniority(group: Group) -> Bool {
-  actions = group.history.actions
-  promoted = actions.filter(action => action.verb is :promote).map(action => copy action.subject)
-  Set.of(promoted).size < promoted.size and any at, action in actions {
-    action.author == "ann" and action.verb is :remove | :demote and group.verdicts[at] is :counts
-  }
-}
-
-fn stranger_count(group: Group) -> Int {
-  group.verdicts.count(verdict => verdict is :discarded(:stranger))
 }

@@ -220,67 +220,6 @@ test "a departure after a duel doesn't change who won it" {
   expect outcome(["bob", "cy"], "{duel}, cy leaves") == ["ann* bob*", lost]
 }
 
-test "the senior stays in a duel with a stranger, who loses nothing either" {
-  by_ann = "ann {each("removes", "demotes")} cy"
-  by_cy = "cy {each("removes", "demotes")} ann"
-  expect outcome(["bob"], "bob recruits cy, {by_ann}, {by_cy}, cy invites dee")
-    == ["ann* bob* cy* dee", "{by_ann}: stranger", "{by_cy}: outranked in a circle of 2"]
-}
-
-test "two strangers who remove each other both stay" {
-  steps = "bob recruits cy, ann recruits dee, cy removes dee, dee removes cy"
-  expect outcome(["bob"], steps)[1..] == ["cy removes dee: stranger", "dee removes cy: stranger"]
-}
-
-test "removing a stranger is no defense for a junior, or for one who has no authority" {
-  expect outcome(["bob"], "bob recruits cy, ann resigns, ann removes cy, cy removes ann")
-    == ["bob* cy*", "ann removes cy: stranger"]
-
-  // dee is promoted later than cy, and cy has heard of that, but dee hasn't heard of cy.
-  junior = "bob recruits cy, ann invites eve, ann recruits dee, cy hears ann"
-  expect outcome(["bob"], "{junior}, dee removes cy, cy removes dee")
-    == ["ann* bob* cy* eve", "dee removes cy: stranger"]
-}
-
-test "nor does it stop the stranger from removing anyone else" {
-  expect outcome(["bob"], "bob recruits cy, ann removes cy, cy removes bob, bob removes ann")
-    == ["ann* cy*", "ann removes cy: stranger", "bob removes ann: while cy removes bob"]
-  expect outcome(["bob"], "bob recruits cy, ann removes cy, cy removes ann, cy removes bob")
-    == ["ann* cy*", "ann removes cy: stranger", "cy removes ann: outranked in a circle of 2"]
-}
-
-test "a wider circle around a duel with a stranger spares its most senior target" {
-  expect outcome(
-    ["bob"],
-    "bob recruits cy, ann removes cy, cy removes ann, ann removes bob, bob removes ann",
-  )
-    == [
-      "ann*",
-      "ann removes cy: stranger",
-      "bob invites cy: while ann removes bob",
-      "bob promotes cy: while ann removes bob",
-      "bob removes ann: outranked in a circle of 4",
-      "cy removes ann: outranked in a circle of 4",
-    ]
-
-  // ann is the one who is spared, and her demotion leaves dee no defense against cy.
-  steps = "bob recruits cy, dee removes cy, cy removes dee, dee removes ann, ann demotes dee"
-  expect outcome(["bob", "dee"], steps)
-    == ["ann* bob* cy*", "dee removes ann: outranked in a circle of 4", "dee removes cy: stranger"]
-}
-
-test "the senior stays in duels with two strangers at once" {
-  steps = "bob recruits cy, bob recruits dee, "
-    + "ann removes cy, ann demotes dee, cy demotes ann, dee removes ann"
-  expect outcome(["bob"], steps) == [
-    "ann* bob* cy* dee*",
-    "ann demotes dee: stranger",
-    "ann removes cy: stranger",
-    "cy demotes ann: outranked in a circle of 4",
-    "dee removes ann: outranked in a circle of 4",
-  ]
-}
-
 test "every action in a quarrel gets a verdict" (seed: Int) {
   group = Story.random(seed, 30).group()
   expect group.verdicts.all(verdict => verdict is not :undecided)

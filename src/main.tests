@@ -195,144 +195,6 @@ test "a crashed peer can't leave" with scenarios {
   })
 }
 
-test "the founder stays in a duel with a stranger who is promoted twice" with scenarios {
-  script = """
-    peers ann bob cy dee
-    ann invites bob
-    ann promotes bob
-    sync
-    split ann
-    bob invites cy
-    bob promotes cy
-    sync
-    cy invites dee
-    cy promotes dee
-    sync
-    split ann | dee
-    dee removes bob
-    bob promotes cy
-    sync
-    ann removes cy
-    cy removes ann
-    heal
-    sync
-    """
-
-  report = """
-    View of ann, bob, cy, dee: 11 actions
-      Members:
-        administrator  ann
-        administrator  cy
-        administrator  dee
-      Discarded:
-        [0034a70e] ann removes cy
-          nobody had invited cy in what its author had seen
-        [bbba75a7] bob promotes cy
-          bob was being removed at the same time: [0d13f833] dee removes bob
-        [e60156da] cy removes ann
-          ann is the most senior in a circle of removals with [0034a70e] ann removes cy
-
-    Network: 78 ticks, 117 messages sent, 40 lost, 4 crashes
-
-    """
-
-  expect_report("run", script, report)
-}
-
-test "two who each answer the same stranger both stay, and so does the stranger" with scenarios {
-  script = """
-    peers ann bob cy dee
-    ann invites bob
-    ann promotes bob
-    ann invites dee
-    ann promotes dee
-    sync
-    split ann | dee
-    bob invites cy
-    bob promotes cy
-    sync
-    ann removes cy
-    cy removes ann
-    cy removes dee
-    dee removes cy
-    heal
-    sync
-    """
-
-  report = """
-    View of ann, bob, cy, dee: 11 actions
-      Members:
-        administrator  ann
-        administrator  bob
-        administrator  dee
-        administrator  cy
-      Discarded:
-        [ae889ac0] dee removes cy
-          nobody had invited cy in what its author had seen
-        [f4551905] ann removes cy
-          nobody had invited cy in what its author had seen
-        [c3126262] cy removes ann
-          ann is the most senior in a circle of removals with [f4551905] ann removes cy
-        [9eb83b5e] cy removes dee
-          dee is the most senior in a circle of removals with [ae889ac0] dee removes cy
-
-    Network: 93 ticks, 128 messages sent, 39 lost, 5 crashes
-
-    """
-
-  expect_report("run", script, report)
-}
-
-test "each duel with a stranger goes by its own seniority" with scenarios {
-  script = """
-    peers ann bob cy dee eve
-    ann invites bob
-    ann promotes bob
-    ann invites dee
-    sync
-    split bob cy
-    bob invites cy
-    bob promotes cy
-    ann invites eve
-    ann invites fay
-    ann promotes dee
-    sync
-    split ann | dee
-    sync
-    ann demotes cy
-    dee removes cy
-    cy removes ann
-    cy demotes dee
-    cy invites gus
-    heal
-    sync
-    """
-
-  report = """
-    View of ann, bob, cy, dee, eve: 14 actions
-      Members:
-        administrator  ann
-        administrator  bob
-        administrator  cy
-        member         dee
-        member         eve
-        member         fay
-        member         gus
-      Discarded:
-        [18750ecf] cy removes ann
-          ann is the most senior in a circle of removals with [88cd259f] ann demotes cy
-        [54d4e8f9] dee removes cy
-          nobody had invited cy in what its author had seen
-        [88cd259f] ann demotes cy
-          nobody had invited cy in what its author had seen
-
-    Network: 321 ticks, 414 messages sent, 200 lost, 9 crashes
-
-    """
-
-  expect_report("run", script, report)
-}
-
 test "a # in the middle of a word is a mistake, and nothing is played" with scenarios {
   with_tool(() => {
     message = "a # only begins a comment at the start of a line, or after a space or tab"

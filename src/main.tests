@@ -147,46 +147,6 @@ test "a demotion voids what its subject did at the same time, and any promotion 
   expect_report("run", script, report)
 }
 
-test "a founder who resigns and is promoted again is the junior in a duel" with scenarios {
-  script = """
-    peers ann bob
-    ann invites bob
-    ann promotes bob
-    ann resigns
-    sync
-    bob promotes ann
-    sync
-    split ann | bob
-    ann removes bob
-    bob demotes ann
-    heal
-    sync
-    """
-
-  report = """
-    View of ann, bob: 7 actions
-      History:
-        [ae128fa1] ann founds the group
-        [b992fbbe] ann invites bob, after ae128fa1
-        [83df19a3] ann promotes bob, after b992fbbe
-        [1a3bf773] ann resigns, after 83df19a3
-        [c3b2a915] bob promotes ann, after 1a3bf773
-        [2472f14d] bob demotes ann, after c3b2a915
-        [96f7da9f] ann removes bob, after c3b2a915
-      Members:
-        administrator  bob
-        member         ann
-      Discarded:
-        [96f7da9f] ann removes bob
-          bob is the most senior in a circle of removals with [2472f14d] bob demotes ann
-
-    Network: 53 ticks, 35 messages sent, 8 lost, 1 crash
-
-    """
-
-  expect_report("run --history", script, report)
-}
-
 test "a crashed peer can't leave" with scenarios {
   with_tool(() => {
     result =

@@ -6,6 +6,9 @@ import ./group { Group }
 
 pub const people: List<Name> = ["ann", "bob", "cy", "dee", "eve"]
 
+// bob and cy are members, whom either ann or dee can promote.
+pub const opening = "ann invites bob, ann invites cy, ann invites dee, ann promotes dee, sync"
+
 // A group that ann has founded.
 pub type Story {
   views: Map<Name, ActionSet>,
@@ -128,7 +131,7 @@ pub fn Story.random(seed: Int, steps: Int, endings: Endings = :removals) -> Stor
 pub fn Story.drifting(seed: Int, steps: Int, endings: Endings = :removals) -> Story {
   var rng = random.new(seed), story = Story.new()
   story.set_endings(endings, seed)
-  story.tell("ann invites bob, ann invites cy, ann invites dee, ann promotes dee, sync")
+  story.tell(opening)
   for _ in 0..steps {
     person = people[rng.below(people.size)]
     other = people[rng.below(people.size)]

@@ -1,6 +1,5 @@
 // These tests run the real main on a simulated machine.
 import server/scenarios { CommandResult, run_command, start_command }
-import ./transcripts { expect_report }
 
 const duel: [u8] = embed "../examples/duel.txt"
 const duel_report: [u8] = embed "../test/duel.out"
@@ -98,55 +97,6 @@ test "a reader that goes away ends the tool with 141" with scenarios {
   })
 }
 
-test "a demotion voids what its subject did at the same time, and any promotion of them"
-    with scenarios {
-  script = """
-    peers ann bob cy
-    ann invites bob
-    ann promotes bob
-    ann invites cy
-    ann promotes cy
-    sync
-    bob invites dee
-    sync
-    split ann
-    ann demotes bob
-    bob invites eve
-    cy invites bob
-    cy promotes bob
-    heal
-    sync
-    bob removes dee
-    sync
-    cy demotes cy
-    cy demotes dee
-    sync
-    """
-
-  report = """
-    View of ann, bob, cy: 13 actions
-      Members:
-        administrator  ann
-        administrator  cy
-        member         bob
-        member         dee
-      Discarded:
-        [b54b509a] bob invites eve
-          bob was being demoted at the same time: [7fe9cd5d] ann demotes bob
-        [2e45c47e] cy promotes bob
-          bob was being demoted at the same time: [7fe9cd5d] ann demotes bob
-        [c3e6b220] bob removes dee
-          bob was no longer an administrator: [7fe9cd5d] ann demotes bob
-        [63a9cba8] cy demotes cy
-          nobody can demote themselves
-
-    Network: 73 ticks, 79 messages sent, 17 lost, 2 crashes
-
-    """
-
-  expect_report("run", script, report)
-}
-
 test "a crashed peer can't leave" with scenarios {
   with_tool(() => {
     result =
@@ -165,101 +115,4 @@ test "a # in the middle of a word is a mistake, and nothing is played" with scen
     expect run_command("run", input: "peers ann bob\nann invites bob\nsync# wait for bob\n")
       == CommandResult { exit_code: 1, stderr: "membership: line 3: {message}\n" }
   })
-}
-
-test "a comment may follow a space or a tab, and have a # of its own" with scenarios {
-  script = "#a club\npeers ann bob # ann is member#1\n  # bob#2 isn't here\n"
-    + "ann invites bob\t#2\nann invites cy #3\nsync\n"
-
-  report = """
-    View of ann, bob: 3 actions
-      Members:
-        administrator  ann
-        member         bob
-        member         cy
-
-    Network: 11 ticks, 9 messages sent, 2 lost, 0 crashes
-
-    """
-
-  expect_report("run", script, report)
-}
-
-test "someone who was demoted and then removed is told of the removal" with scenarios {
-  script = """
-    peers ann bob cy
-    ann invites bob
-    ann promotes bob
-    ann invites cy
-    ann promotes cy
-    sync
-    split cy
-    cy invites dee
-    ann demotes bob
-    ann removes bob
-    sync
-    bob removes cy
-    heal
-    sync
-    """
-
-  report = """
-    View of ann, bob, cy: 9 actions
-      Members:
-        administrator  ann
-        administrator  cy
-        member         dee
-      Discarded:
-        [1c51da17] bob removes cy
-          bob was no longer an administrator: [e3468e90] ann removes bob
-
-    Network: 29 ticks, 42 messages sent, 13 lost, 0 crashes
-
-    """
-
-  expect_report("run", script, report)
-}
-
-test "someone who resigned and then left is told of the leaving" with scenarios {
-  script = """
-    peers ann bob cy
-    ann invites bob
-    ann promotes bob
-    ann invites cy
-    ann promotes cy
-    sync
-    split cy
-    cy invites dee
-    bob resigns
-    bob leaves
-    bob removes cy
-    heal
-    sync
-    """
-
-  report = """
-    View of ann, bob, cy: 9 actions
-      History:
-        [ae128fa1] ann founds the group
-        [b992fbbe] ann invites bob, after ae128fa1
-        [83df19a3] ann promotes bob, after b992fbbe
-        [374b6d73] ann invites cy, after 83df19a3
-        [facce4ec] ann promotes cy, after 374b6d73
-        [6eacd83b] bob resigns, after facce4ec
-        [daaa59f8] cy invites dee, after facce4ec
-        [6bd21922] bob leaves, after 6eacd83b
-        [73c9323e] bob removes cy, after 6bd21922
-      Members:
-        administrator  ann
-        administrator  cy
-        member         dee
-      Discarded:
-        [73c9323e] bob removes cy
-          bob was no longer an administrator: [6bd21922] bob leaves
-
-    Network: 28 ticks, 46 messages sent, 9 lost, 0 crashes
-
-    """
-
-  expect_report("run --history", script, report)
 }

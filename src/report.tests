@@ -1,6 +1,8 @@
+import server/scenarios
 import ./action { Verb }
 import ./network { Faults }
 import ./stories { Story }
+import ./transcripts { expect_report }
 
 // The reasons for what's discarded in a story about ann and bob, without the ids.
 fn reasons(steps: Str) -> List<Text> {
@@ -40,6 +42,85 @@ test "it names the last ending, even one that a duel held up, and not one that's
   expect reasons(duel).has("cy was no longer an administrator: ann removes cy")
   expect reasons("ann demotes bob, eve hears ann, eve removes bob, sync, bob invites cy")[1]
     == "bob was no longer an administrator: ann demotes bob"
+}
+
+test "someone who was demoted and then removed is told of the removal" with scenarios {
+  script = """
+    peers ann bob cy
+    ann invites bob
+    ann promotes bob
+    ann invites cy
+    ann promotes cy
+    sync
+    split cy
+    cy invites dee
+    ann demotes bob
+    ann removes bob
+    sync
+    bob removes cy
+    heal
+    sync
+    """
+
+  report = """
+    View of ann, bob, cy: 9 actions
+      Members:
+        administrator  ann
+        administrator  cy
+        member         dee
+      Discarded:
+        [1c51da17] bob removes cy
+          bob was no longer an administrator: [e3468e90] ann removes bob
+
+    Network: 29 ticks, 42 messages sent, 13 lost, 0 crashes
+
+    """
+
+  expect_report("run", script, report)
+}
+
+test "someone who resigned and then left is told of the leaving" with scenarios {
+  script = """
+    peers ann bob cy
+    ann invites bob
+    ann promotes bob
+    ann invites cy
+    ann promotes cy
+    sync
+    split cy
+    cy invites dee
+    bob resigns
+    bob leaves
+    bob removes cy
+    heal
+    sync
+    """
+
+  report = """
+    View of ann, bob, cy: 9 actions
+      History:
+        [ae128fa1] ann founds the group
+        [b992fbbe] ann invites bob, after ae128fa1
+        [83df19a3] ann promotes bob, after b992fbbe
+        [374b6d73] ann invites cy, after 83df19a3
+        [facce4ec] ann promotes cy, after 374b6d73
+        [6eacd83b] bob resigns, after facce4ec
+        [daaa59f8] cy invites dee, after facce4ec
+        [6bd21922] bob leaves, after 6eacd83b
+        [73c9323e] bob removes cy, after 6bd21922
+      Members:
+        administrator  ann
+        administrator  cy
+        member         dee
+      Discarded:
+        [73c9323e] bob removes cy
+          bob was no longer an administrator: [6bd21922] bob leaves
+
+    Network: 28 ticks, 46 messages sent, 9 lost, 0 crashes
+
+    """
+
+  expect_report("run --history", script, report)
 }
 
 test "a discarded grant is named" {

@@ -1,3 +1,6 @@
+import server/scenarios
+import ./transcripts { expect_report }
+
 const every_step = """
   # Comments and blank lines are skipped.
   peers ann bob cy
@@ -106,4 +109,22 @@ test "no word is ever cut short" (pieces: List<Piece>) {
     expect mistake(before + line) == mistake(before + kept)
     if mistake(before + line) == "none" { expect parse(before + line) == parse(before + kept) }
   }
+}
+
+test "a comment may follow a space or a tab, and have a # of its own" with scenarios {
+  script = "#a club\npeers ann bob # ann is member#1\n  # bob#2 isn't here\n"
+    + "ann invites bob\t#2\nann invites cy #3\nsync\n"
+
+  report = """
+    View of ann, bob: 3 actions
+      Members:
+        administrator  ann
+        member         bob
+        member         cy
+
+    Network: 11 ticks, 9 messages sent, 2 lost, 0 crashes
+
+    """
+
+  expect_report("run", script, report)
 }

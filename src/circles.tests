@@ -1,6 +1,8 @@
 // Circles that are wider than a duel, or that wait for each other.
+import server/scenarios
 import ./outcomes { admins_of, outcome }
 import ./stories { Story, opening }
+import ./transcripts { expect_report }
 
 test "in a circle of three, the most senior is spared, and the rules settle the rest" {
   expect outcome(["bob", "cy"], "ann removes bob, bob removes cy, cy removes ann") == [
@@ -99,4 +101,116 @@ test "of two duels that hang on each other, only one may go by the list" {
   story.tell("bob hears dee, ann hears dee, cy hears ann, cy removes ann")
   story.tell("bob removes cy, cy removes bob, ann removes dee, dee removes ann")
   expect admins_of(story.group()) == ["dee", "cy"]
+}
+
+test "whom a circle removes is no longer a member, and can't be promoted" with scenarios {
+  script = """
+    peers ann bob cy
+    ann invites bob
+    ann promotes bob
+    ann invites cy
+    ann promotes cy
+    sync
+    split ann | bob | cy
+    ann removes bob
+    bob removes cy
+    cy removes ann
+    heal
+    sync
+    ann promotes bob
+    sync
+    """
+
+  report = """
+    View of ann, bob, cy: 9 actions
+      History:
+        [ae128fa1] ann founds the group
+        [b992fbbe] ann invites bob, after ae128fa1
+        [83df19a3] ann promotes bob, after b992fbbe
+        [374b6d73] ann invites cy, after 83df19a3
+        [facce4ec] ann promotes cy, after 374b6d73
+        [14019449] ann removes bob, after facce4ec
+        [2da8b7bb] cy removes ann, after facce4ec
+        [af43c879] bob removes cy, after facce4ec
+        [0fc900e4] ann promotes bob, after 14019449 2da8b7bb af43c879
+      Members:
+        administrator  ann
+        administrator  cy
+      Discarded:
+        [2da8b7bb] cy removes ann
+          ann is the most senior in a circle of removals with [14019449] ann removes bob, [af43c879] bob removes cy
+        [af43c879] bob removes cy
+          bob was being removed at the same time: [14019449] ann removes bob
+        [0fc900e4] ann promotes bob
+          bob was no longer a member: [14019449] ann removes bob
+
+    Network: 67 ticks, 61 messages sent, 21 lost, 1 crash
+
+    """
+
+  expect_report("run --history", script, report)
+}
+
+test "a mistyped name can sway which of two circles is settled first" with scenarios {
+  script = """
+    peers ann a b c d j k
+    ann invites b
+    ann promotes b
+    ann invites a
+    ann promotes a
+    ann invites c
+    ann promotes c
+    ann invites d
+    ann promotes d
+    ann invites j
+    ann promotes j
+    ann invites k
+    ann promotes k
+    sync
+    split a | d
+    a demotes j
+    d demotes k
+    j demotes c
+    k demotes b
+    sync
+    ann promotes b
+    ann promotes c
+    sync
+    split a j | d k | b | c
+    sync
+    split a | d | b | c
+    a removes Bob
+    a removes b
+    b removes a
+    c removes d
+    d removes c
+    heal
+    sync
+    """
+
+  report = """
+    View of ann, a, b, c, d, j, k: 24 actions
+      Members:
+        administrator  ann
+        administrator  b
+        administrator  d
+        administrator  j
+        member         k
+      Discarded:
+        [4a4d96d1] a demotes j
+          a was being removed at the same time: [658e2067] b removes a
+        [ff42ec84] k demotes b
+          k was being demoted at the same time: [8c2da792] d demotes k
+        [26c580d0] c removes d
+          d is the most senior in a circle of removals with [7115dd3b] d removes c
+        [905d6d36] a removes Bob
+          nobody had invited Bob in what its author had seen
+        [dd002d10] a removes b
+          b is the most senior in a circle of removals with [658e2067] b removes a
+
+    Network: 277 ticks, 610 messages sent, 304 lost, 15 crashes
+
+    """
+
+  expect_report("run", script, report)
 }

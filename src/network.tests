@@ -1,5 +1,7 @@
+import server/scenarios
 import ./action { Action }
 import ./group { Group }
+import ./transcripts { expect_report }
 
 const names: List<Name> = ["ann", "bob", "cy", "dee"]
 const calm = Faults { loss: 0, crashes: 0, max_delay: 1 }
@@ -156,4 +158,47 @@ test "however a long history branched, later ticks, crashes and actions don't go
   }
 
   expect network.totals.crashes > 10000
+}
+
+test "a crashed peer is shown with just what it had saved" with scenarios {
+  script = """
+    peers ann bob cy
+    ann invites bob
+    sync
+    ann invites cy
+    wait 1
+    crash bob
+    wait 1
+    crash cy
+    show
+    restart bob
+    restart cy
+    sync
+    """
+
+  report = """
+    View of ann, cy (crashed): 3 actions
+      Members:
+        administrator  ann
+        member         bob
+        member         cy
+
+    View of bob (crashed): 2 actions
+      Members:
+        administrator  ann
+        member         bob
+
+    ---
+
+    View of ann, bob, cy: 3 actions
+      Members:
+        administrator  ann
+        member         bob
+        member         cy
+
+    Network: 6 ticks, 26 messages sent, 1 lost, 2 crashes
+
+    """
+
+  expect_report("run --loss 0 --crashes 0 --max-delay 1", script, report)
 }

@@ -227,3 +227,82 @@ test "whatever order actions are judged in, \"was no longer\" names the last end
 
   expect found >= 1000
 }
+
+test "a voided promotion is named after a removal, and not after a demotion" with scenarios {
+  script = """
+    peers ann bob cy dee
+    ann invites bob
+    ann promotes bob
+    ann invites cy
+    ann promotes cy
+    ann invites dee
+    ann promotes dee
+    sync
+    split ann
+    ann demotes bob
+    ann removes cy
+    dee promotes bob
+    dee promotes cy
+    heal
+    sync
+    bob invites eve
+    sync
+    cy invites fay
+    sync
+    """
+
+  report = """
+    View of ann, bob, cy, dee: 13 actions
+      Members:
+        administrator  ann
+        administrator  dee
+        member         bob
+      Discarded:
+        [8688be35] dee promotes bob
+          bob was being demoted at the same time: [42ffe41b] ann demotes bob
+        [c3c849b1] dee promotes cy
+          cy was being removed at the same time: [e605c594] ann removes cy
+        [24dd651b] bob invites eve
+          bob was no longer an administrator: [42ffe41b] ann demotes bob
+        [d869b469] cy invites fay
+          it depends on a discarded action: [c3c849b1] dee promotes cy
+
+    Network: 97 ticks, 129 messages sent, 30 lost, 5 crashes
+
+    """
+
+  expect_report("run", script, report)
+}
+
+test "a circle's reason names four of its removals and demotions, in order" with scenarios {
+  script = """
+    peers ann bob
+    ann invites bob
+    ann promotes bob
+    sync
+    split ann | bob
+    ann demotes bob
+    ann removes bob
+    ann removes bob
+    ann removes bob
+    ann removes bob
+    ann removes bob
+    bob removes ann
+    heal
+    sync
+    """
+
+  report = """
+    View of ann, bob: 10 actions
+      Members:
+        administrator  ann
+      Discarded:
+        [cb95978a] bob removes ann
+          ann is the most senior in a circle of removals with [f4486abc] ann demotes bob, [33f13d57] ann removes bob, [72bdbec9] ann removes bob, [9306dab3] ann removes bob and 2 more
+
+    Network: 26 ticks, 20 messages sent, 9 lost, 1 crash
+
+    """
+
+  expect_report("run", script, report)
+}

@@ -59,6 +59,35 @@ test "a peer may have the name of a verb" {
     == [:split([[1, 0]]), :act(0, :leave, "leaves")]
 }
 
+// The step that one line is read as, or else the mistake in it.
+fn reading(peers: Str, line: Str) -> Text {
+  script = parse("peers {peers}\n{line}") catch e { return e.message }
+  match script.steps[0] {
+    :act(author, change, _) => "{change.name} by {script.peers[author]}"
+    :split(_) => "split"
+    :crash(peer) => "crash of {script.peers[peer]}"
+    else => "another step"
+  }
+}
+
+test reading {
+  "crash", "crash leaves"                  => "leave by crash"
+  "crash leaves", "crash leaves"           => "crash of leaves"
+  "crash resigns", "crash resigns"         => "crash of resigns"
+  "ann", "crash leaves"                    => "crash isn't one of the peers"
+  "restart", "restart resigns"             => "resign by restart"
+  "restart resigns", "restart resigns"     => "resigns hasn't crashed"
+  "split", "split leaves"                  => "leave by split"
+  "split leaves", "split leaves"           => "split"
+  "split ann", "split demotes ann"         => "demote by split"
+  "split demotes ann", "split demotes ann" => "split"
+  "split demotes", "split demotes zed"     => "zed isn't one of the peers"
+  "split removes ann", "split removes ann" => "remove by split"
+  "invites ann", "split invites ann"       => "split isn't one of the peers"
+  "crash demotes", "crash demotes ann"     => "demote by crash"
+  "wait leaves", "wait leaves"             => "leave by wait"
+}
+
 fn mistake(text: Str) -> Text {
   _ = parse(text) catch e { return "{e.line}: {e.message}" }
   "none"
@@ -127,4 +156,41 @@ test "a comment may follow a space or a tab, and have a # of its own" with scena
     """
 
   expect_report("run", script, report)
+}
+
+test "peers that are named like steps and verbs can act, crash and be split" with scenarios {
+  script = """
+    peers crash leaves demotes
+    crash invites leaves
+    crash promotes leaves
+    crash invites demotes
+    sync
+    crash leaves
+    restart leaves
+    split demotes leaves
+    leaves demotes crash
+    heal
+    sync
+    demotes leaves
+    sync
+    """
+
+  report = """
+    View of crash, leaves, demotes: 6 actions
+      History:
+        [b2652d0f] crash founds the group
+        [934f74a2] crash invites leaves, after b2652d0f
+        [8ebf31d8] crash promotes leaves, after 934f74a2
+        [fe856dfc] crash invites demotes, after 8ebf31d8
+        [057e2fa5] leaves demotes crash, after fe856dfc
+        [0eb471a5] demotes leaves, after 057e2fa5
+      Members:
+        administrator  leaves
+        member         crash
+
+    Network: 46 ticks, 34 messages sent, 8 lost, 3 crashes
+
+    """
+
+  expect_report("run --history", script, report)
 }

@@ -224,3 +224,41 @@ test "each duel with a stranger goes by its own seniority" with scenarios {
 
   expect_report("run", script, report)
 }
+
+test "a defense isn't named if the one who is spared had another answer" with scenarios {
+  script = """
+    peers ann bob cy
+    ann invites bob
+    ann promotes bob
+    sync
+    split ann
+    bob invites cy
+    bob promotes cy
+    sync
+    split ann | bob | cy
+    ann demotes cy
+    cy removes ann
+    split ann bob | cy
+    sync
+    ann removes cy
+    heal
+    sync
+    """
+
+  report = """
+    View of ann, bob, cy: 8 actions
+      Members:
+        administrator  ann
+        administrator  bob
+      Discarded:
+        [8f6bace7] ann demotes cy
+          nobody had invited cy in what its author had seen
+        [bef84ef5] cy removes ann
+          ann is the most senior in a circle of removals with [3e90879a] ann removes cy
+
+    Network: 117 ticks, 92 messages sent, 36 lost, 1 crash
+
+    """
+
+  expect_report("run", script, report)
+}

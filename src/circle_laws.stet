@@ -1,6 +1,5 @@
-// What it takes for a removal to be outranked, stated for the proofs. A circle is gone once it's
-// settled, so these speak of `open`, the verdicts as they were just before. The "removals" of a
-// circle include its demotions.
+// What it takes for an ousting to be outranked, stated for the proofs. A circle is gone once it's
+// settled, so these speak of `open`, the verdicts as they were just before.
 import ./history { History }
 import ./laws {
   counts, ends, gives, has_fallen, holds, holds_by, is_discarded, is_ousting, ousts, ousts_stranger,
@@ -221,12 +220,12 @@ pub spec fn is_senior_by(
   }
 }
 
-// This person acts in the circle, which would remove them.
+// This person acts in the circle, which would oust them.
 pub spec fn is_target(history: History, circle: [Size], person: Str) -> Bool {
   circle.any(at => ousts(history, at, person)) and circle.any(at => is_by(history, at, person))
 }
 
-// Everyone whom the circle would remove has a promotion behind each of their actions there.
+// Everyone whom the circle would oust has a promotion behind each of their actions there.
 pub spec fn have_ranks(history: History, open: [Verdict], circle: [Size]) -> Bool {
   every at in circle {
     if at < history.actions.size and is_target(history, circle, history.actions[at].author) {
@@ -235,7 +234,7 @@ pub spec fn have_ranks(history: History, open: [Verdict], circle: [Size]) -> Boo
   }
 }
 
-// Nobody whom the circle would remove has been an administrator for longer than this person.
+// Nobody whom the circle would oust has been an administrator for longer than this person.
 pub spec fn is_most_senior(history: History, open: [Verdict], circle: [Size], person: Str) -> Bool {
   opaque
 
@@ -250,14 +249,14 @@ pub spec fn is_most_senior(history: History, open: [Verdict], circle: [Size], pe
   }
 }
 
-// It's one of the circle's removals, or a removal that had seen one of them.
+// It's one of the circle's oustings, or an ousting that had seen one of them.
 pub spec fn is_in_dispute(history: History, circle: [Size], at: Size) -> Bool {
   is_ousting(history, at) and any other in circle {
     other == at or (saw(history, at, other) and is_ousting(history, other))
   }
 }
 
-// `peace` has a verdict on all of the knot, as if the removals in dispute hadn't been made.
+// `peace` has a verdict on all of the knot, as if the oustings in dispute hadn't been made.
 pub spec fn is_peace(
   history: History,
   open: [Verdict],
@@ -282,7 +281,7 @@ pub spec fn has_no_departure(history: History, open: [Verdict], knot: [Size]) ->
   every at in knot { not (laws.is_departure(history, at) and is_open(open, at)) }
 }
 
-// But for the circle, this person would be the most senior of those whom it would remove.
+// But for the circle, this person would be the most senior of those whom it would oust.
 pub spec fn is_spared(
   history: History,
   open: [Verdict],
@@ -300,21 +299,21 @@ pub spec fn is_spared(
     and is_most_senior(history, peace, circle, person)
 }
 
-// The action is one of the `removals` in a circle that no other rule can settle, and its subject is
+// The action is one of the `oustings` in a circle that no other rule can settle, and its subject is
 // the most senior person there.
 pub spec fn is_outranked(
   history: History,
   open: [Verdict],
   circle: [Size],
-  removals: [Size],
+  oustings: [Size],
   at: Size,
 ) -> Bool {
   at < history.actions.size
-    and removals.has(at)
+    and oustings.has(at)
     and is_circle(history, open, circle)
     and circle.all(other => is_stuck(history, open, other))
     and (every other: Size {
-      removals.has(other) == (circle.has(other) and is_ousting(history, other))
+      oustings.has(other) == (circle.has(other) and is_ousting(history, other))
     })
     and any knot: List<Size> {
       any peace: List<Verdict> {
@@ -331,11 +330,11 @@ pub spec fn follows_from(history: History, open: [Verdict], at: Size, verdict: V
     and is_open(open, at)
     and laws.is_lawful(history, open, at, verdict)
     and match verdict {
-      :discarded(:outranked(removals)) => any circle: List<Size> {
-        is_outranked(history, open, circle, removals, at)
+      :discarded(:outranked(oustings)) => any circle: List<Size> {
+        is_outranked(history, open, circle, oustings, at)
       }
       :discarded(:stranger) => not is_defense(history, open, at) or any circle: List<Size> {
-        any removals: List<Size> { is_outranked(history, open, circle, removals, at) }
+        any oustings: List<Size> { is_outranked(history, open, circle, oustings, at) }
       }
       else => true
     }

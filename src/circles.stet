@@ -1,6 +1,5 @@
-// Undecided actions can wait on each other in a circle, as when two administrators remove each
-// other. The rules can't settle that, so seniority does. A demotion plays the same part in a
-// circle as a removal, so the "removals" of a circle include its demotions.
+// Undecided actions can wait on each other in a circle, as when two administrators oust each
+// other. The rules can't settle that, so seniority does.
 import graph
 import ./action { Name }
 import ./circle_laws {
@@ -118,7 +117,7 @@ fn doubts(history: History, verdicts: [Verdict], at: Size, person: Str, role: Ro
   stakes(history, verdicts, at, person, role)
 }
 
-// The removals in a knot that mustn't sway seniority in its circle: the circle's own, and those
+// The oustings in a knot that mustn't sway seniority in its circle: the circle's own, and those
 // that had seen one. Any that these answer are added, or they would seem to have gone unanswered.
 pub fn in_dispute(history: History, knot: [Size], circle: [Size]) -> List<Size> {
   proved require circle.all(at => knot.has(at))
@@ -128,30 +127,30 @@ pub fn in_dispute(history: History, knot: [Size], circle: [Size]) -> List<Size> 
   }
 
   inside = Set.of(circle)
-  removals = knot.filter(at => is_ousting(history, at))
-  own = removals.filter(at => inside.has(at))
-  later = removals.filter(at => not inside.has(at) and own.any(other => history.saw(at, other)))
-  answered = removals.filter(
+  oustings = knot.filter(at => is_ousting(history, at))
+  own = oustings.filter(at => inside.has(at))
+  later = oustings.filter(at => not inside.has(at) and own.any(other => history.saw(at, other)))
+  answered = oustings.filter(
     at => not inside.has(at) and rules.threats(history, at).any(other => later.has(other))
   )
   own + later + answered
 }
 
-// Of the people that a circle would remove, the most senior is spared. Returns its removals of that
-// person. It goes by who is removed, and not by who removes, so a new administrator can defend a
+// Of the people that a circle would oust, the most senior is spared. Returns its oustings of that
+// person. It goes by who is ousted, and not by who ousts, so a new administrator can defend a
 // senior one, but can't be used to oust one.
-pub fn outranked_removals(history: History, verdicts: [Verdict], circle: [Size]) -> List<Size> {
+pub fn outranked_oustings(history: History, verdicts: [Verdict], circle: [Size]) -> List<Size> {
   claim every at in result { circle.has(at) and is_ousting(history, at) }
   claim circle_laws.have_ranks(history, verdicts, circle)
   claim every at in result {
     is_most_senior(history, verdicts, circle, history.actions[at].subject)
   }
 
-  removals = circle.filter(at => is_ousting(history, at))
-  targets = Set.of(removals.map(at => history.actions[at].subject))
+  oustings = circle.filter(at => is_ousting(history, at))
+  targets = Set.of(oustings.map(at => history.actions[at].subject))
 
-  // A removal is only in a circle because it threatens its subject's authority for an action there.
-  // Someone who was removed and came back may have actions from both times, and the later one
+  // An ousting is only in a circle because it threatens its subject's authority for an action
+  // there. Someone who was ousted and came back may have actions from both times, and the later one
   // holds.
   var ranks = Map<Name, Size>()
   for done, at in circle {
@@ -175,7 +174,7 @@ pub fn outranked_removals(history: History, verdicts: [Verdict], circle: [Size])
   }
 
   senior = ranks.entry_list().min_by(entry => entry.value)
-    else panic("a circle has an action by each person that it would remove")
+    else panic("a circle has an action by each person that it would oust")
   prove every person: Name {
     targets.has(person) == circle.any(at => laws.ousts(history, at, person))
   }
@@ -198,7 +197,7 @@ pub fn outranked_removals(history: History, verdicts: [Verdict], circle: [Size])
       and is_senior_by(history, verdicts, circle, person, history.actions.size)
   }
 
-  removals.filter(at => history.actions[at].subject == senior.key)
+  oustings.filter(at => history.actions[at].subject == senior.key)
 }
 
 // This is the latest seniority that the person has at any of these actions.

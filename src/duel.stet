@@ -1,6 +1,6 @@
-// When two administrators demote or remove only each other, the senior one stays an administrator.
+// When two administrators oust only each other, the senior one stays an administrator.
 // This proves it from what a Group claims of its verdicts, and never looks at how circles are found
-// or ranked. "Removal" here covers a demotion too.
+// or ranked.
 import ./circle_laws {
   follows_from, gives_seniority, has_no_departure, has_way_out, is_by, is_circle, is_held_up_by,
   is_next, is_open, is_outranked, is_senior_by, is_spared, is_sure_seniority, is_target, waits_on,
@@ -18,12 +18,12 @@ import ./verdict { Verdict }
 pub data Duel {
   senior: Text,
   junior: Text,
-  by_senior: Size,  // The senior's removal of the junior.
+  by_senior: Size,  // The senior's ousting of the junior.
   by_junior: Size,
   promotion: Size,  // The senior's earliest, which neither of them need have heard of.
 }
 
-// They remove each other at the same time, and any other removal is before both or after both.
+// They oust each other at the same time, and any other ousting is before both or after both.
 pub spec fn is_duel(history: History, duel: Duel) -> Bool {
   duel.senior != duel.junior
     and is_by(history, duel.by_senior, duel.senior)
@@ -128,7 +128,7 @@ pub proof fn the_senior_one_stays(group: Group, duel: Duel, authority: Size) {
   claim is_discarded(verdicts, duel.by_junior)
   claim counts(verdicts, duel.by_senior) or ousts_stranger(history, duel.by_senior)
 
-  // The senior is an administrator until a later removal or departure, and what the junior lost
+  // The senior is an administrator until a later ousting or departure, and what the junior lost
   // only comes back from someone who had seen that.
   claim group.member(duel.senior)?.role == :admin or any at in 0..history.actions.size {
     ends(history, at, duel.senior, :admin)
@@ -143,7 +143,7 @@ pub proof fn the_senior_one_stays(group: Group, duel: Duel, authority: Size) {
   }
 
   if ousts_stranger(history, duel.by_senior) {
-    // It's discarded, which no stage could have done while the junior's removal might yet count.
+    // It's discarded, which no stage could have done while the junior's ousting might yet count.
     if counts(verdicts, duel.by_junior) { no_stage_discards_the_senior(group, duel, authority) }
     prove is_discarded(verdicts, duel.by_junior) and is_discarded(verdicts, duel.by_senior)
     it_has_not_fallen(
@@ -152,8 +152,8 @@ pub proof fn the_senior_one_stays(group: Group, duel: Duel, authority: Size) {
     prove laws.holds_by(history, verdicts, duel.by_senior, duel.senior, :admin, authority)
   } else {
     no_stage_discards_the_senior(group, duel, authority)
-    guarantees.a_removal_voids_concurrent_actions(group, duel.by_senior, duel.by_junior)
-    guarantees.the_removed_stay_out(group, duel.junior, duel.by_senior)
+    guarantees.an_ending_voids_concurrent_actions(group, duel.by_senior, duel.by_junior)
+    guarantees.an_ending_lasts(group, duel.junior, duel.by_senior)
     prove laws.is_authorized(history, verdicts, duel.by_senior)
   }
 
@@ -169,12 +169,12 @@ pub proof fn the_senior_one_stays(group: Group, duel: Duel, authority: Size) {
   }
 }
 
-// The senior's removal isn't of a stranger, or else the junior's removal is supposed to count.
+// The senior's ousting isn't of a stranger, or else the junior's ousting is supposed to count.
 spec fn is_needed(history: History, verdicts: [Verdict], duel: Duel) -> Bool {
   not ousts_stranger(history, duel.by_senior) or counts(verdicts, duel.by_junior)
 }
 
-// The verdict on the senior's removal follows from some earlier stage, and no stage can discard it.
+// The verdict on the senior's ousting follows from some earlier stage, and no stage can discard it.
 proof fn no_stage_discards_the_senior(group: Group, duel: Duel, authority: Size) {
   spec history = group.history
   spec verdicts = group.verdicts
@@ -196,7 +196,7 @@ proof fn no_stage_discards_the_senior(group: Group, duel: Duel, authority: Size)
   }
 }
 
-// Verdicts on the way to the final ones, while the senior's removal is still undecided.
+// Verdicts on the way to the final ones, while the senior's ousting is still undecided.
 spec fn is_stage(history: History, open: [Verdict], verdicts: [Verdict], duel: Duel) -> Bool {
   is_duel(history, duel)
     and are_lawful(history, open)
@@ -223,11 +223,11 @@ proof fn nothing_discards_the_senior(
   prove laws.is_lawful(history, open, duel.by_senior, verdicts[duel.by_senior])
 
   prove every circle: List<Size> {
-    every removals: List<Size> {
-      not is_outranked(history, open, circle, removals, duel.by_senior)
+    every oustings: List<Size> {
+      not is_outranked(history, open, circle, oustings, duel.by_senior)
     }
   } by {
-    if is_outranked(history, open, circle, removals, duel.by_senior) {
+    if is_outranked(history, open, circle, oustings, duel.by_senior) {
       prove every knot: List<Size> {
         every peace: List<Verdict> {
           not is_spared(history, open, knot, circle, peace, duel.junior)
@@ -252,7 +252,7 @@ proof fn neither_counts_yet(history: History, open: [Verdict], verdicts: [Verdic
   require is_stage(history, open, verdicts, duel)
   claim not counts(open, duel.by_senior) and not counts(open, duel.by_junior)
 
-  // The junior's removal can't count until the senior's, which threatens it, has been discarded.
+  // The junior's ousting can't count until the senior's, which threatens it, has been discarded.
   prove laws.is_lawful(history, open, duel.by_junior, open[duel.by_junior])
 }
 
@@ -325,7 +325,7 @@ proof fn the_junior_is_not_most_senior(
   the_circle_is_the_duel(history, open, duel, circle)
   the_past_is_settled_first(history, open, duel, knot, circle)
 
-  // So each removal in the knot is part of the duel or followed it, and has been set aside.
+  // So each ousting in the knot is part of the duel or followed it, and has been set aside.
   neither_counts_yet(history, open, verdicts, duel)
   prove leaves_out_the_duel(history, peace, verdicts, duel)
   it_has_not_fallen(
@@ -350,7 +350,7 @@ proof fn the_junior_is_not_most_senior(
   }
 }
 
-// The duel's circle has both removals, nothing that both had seen, and nothing that came after
+// The duel's circle has both oustings, nothing that both had seen, and nothing that came after
 // them.
 proof fn the_circle_is_the_duel(history: History, open: [Verdict], duel: Duel, circle: [Size]) {
   require is_duel(history, duel) and is_circle(history, open, circle) and circle.has(duel.by_senior)
@@ -378,7 +378,7 @@ proof fn the_circle_is_the_duel(history: History, open: [Verdict], duel: Duel, c
   prove has_way_out(history, open, circle, known) and known.has(duel.by_senior)
   prove every at in circle { is_known(history, duel, at) }
 
-  // Otherwise the senior's removal would be held up by what it had seen, which it can't void.
+  // Otherwise the senior's ousting would be held up by what it had seen, which it can't void.
   if not circle.has(duel.by_junior) {
     seen = circle.filter(at => at == duel.by_senior or saw(history, duel.by_senior, at))
     prove has_way_out(history, open, circle, seen) and seen.has(duel.by_senior)
@@ -434,7 +434,7 @@ spec fn is_known(history: History, duel: Duel, at: Int) -> Bool {
 }
 
 // Waiting never leads out of what both had seen, or what either had, or from the senior's side to
-// anything but the junior's removal.
+// anything but the junior's ousting.
 spec fn goes_back(history: History, duel: Duel, at: Size, other: Size) -> Bool {
   (not both_saw(history, duel, at) or both_saw(history, duel, other))
     and (not is_known(history, duel, at) or is_known(history, duel, other))
@@ -473,7 +473,7 @@ proof fn the_senior_keeps_their_rank(
   require any grant in 0..at { gives_seniority(history, open, at, grant) }
   claim any grant in 0..=duel.promotion { gives_seniority(history, open, at, grant) }
 
-  // A departure that the senior's removal hadn't seen was at the same time, and so doesn't count.
+  // A departure that the senior's ousting hadn't seen was at the same time, and so doesn't count.
   prove every other in 0..history.actions.size {
     if ends(history, other, duel.senior, :admin)
         and saw(history, at, other)

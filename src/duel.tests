@@ -70,12 +70,12 @@ fn works_unanswered(start: Story, author: Str, change: Change, subject: Str) -> 
   story.act(author, change, subject)
   group = story.group()
   before = start.actions()
-  removal = group.history.actions.find_where(action => not before.has(action))
+  ousting = group.history.actions.find_where(action => not before.has(action))
     else panic("it has just been made")
-  group.verdicts[removal] is :counts and group.member(author)?.role == :admin
+  group.verdicts[ousting] is :counts and group.member(author)?.role == :admin
 }
 
-// Whether a duel that followed these actions has drawn a third removal into its circle.
+// Whether a duel that followed these actions has drawn a third ousting into its circle.
 fn has_larger_circle(group: Group, before: [Action]) -> Bool {
   group.verdicts.any(
     verdict => verdict is :discarded(:outranked(circle))

@@ -17,10 +17,10 @@ test "the proof covers a duel with a stranger, unless something else removes the
   var story = Story.with_admins(["bob", "dee"])
   story.tell("{steps}, ann removes cy, cy removes ann")
   group = story.group()
-  removal = group.history.actions.find_where(action => action.sentence() == "ann removes cy")
+  ousting = group.history.actions.find_where(action => action.sentence() == "ann removes cy")
     else panic("it has just been made")
-  claim ousts_stranger(group.history, removal)
-  claim is_founders_duel(group.history, group.verdicts, removal) == is_covered
+  claim ousts_stranger(group.history, ousting)
+  claim is_founders_duel(group.history, group.verdicts, ousting) == is_covered
   expect (group.member("ann")?.role == :admin) == is_covered
 }
 
@@ -47,7 +47,7 @@ test "whatever is done to others, the founder survives a duel, and a stranger's 
   expect with_strangers >= 200
 }
 
-// Whether a strike at ann could answer a removal of hers, which another circle's seniority would
+// Whether a strike at ann could answer an ousting of hers, which another circle's seniority would
 // then leave out, and so go by an earlier promotion.
 fn may_sway_seniority(group: Group) -> Bool {
   actions = group.history.actions

@@ -90,37 +90,37 @@ fn advance(history: History, edit verdicts: List<Verdict>, stuck: Size) {
   if decide_each(history, edit verdicts, held_up) { return }
 
   circle = tangle.first_circle()
-  removals = circle.filter(at => is_ousting(history, at))
+  oustings = circle.filter(at => is_ousting(history, at))
   spec open = verdicts
   proof circles.the_first_loop_is_the_next_circle(history, open, tangle, tangle.knots[0], circle)
   prove every at in tangle.knots[0] { held_up.has(at) }
   prove every at in circle { held_up.has(at) and is_open(open, at) }
   prove circle_laws.has_no_departure(history, open, tangle.knots[0])
   peace = but_for(history, verdicts, tangle.knots[0], circle)
-  outranked = circles.outranked_removals(history, peace, circle)
+  outranked = circles.outranked_oustings(history, peace, circle)
   prove every at in outranked {
     is_spared(history, open, tangle.knots[0], circle, peace, history.actions[at].subject)
   }
 
-  prove every at in outranked { is_outranked(history, open, circle, removals, at) }
+  prove every at in outranked { is_outranked(history, open, circle, oustings, at) }
   for at in outranked {
     // Each of these verdicts follows from how things stood before the first of them.
     invariant laws.are_lawful(history, verdicts)
       and laws.keeps(open, verdicts)
       and are_grounded(history, verdicts)
 
-    verdict = defeat(history, at, removals)
+    verdict = defeat(history, at, oustings)
     prove follows_from(history, open, at, verdict)
     settle(history, edit verdicts, at, verdict)
   }
 }
 
-// The verdict on one of a circle's removals that has lost.
-fn defeat(history: History, at: Size, removals: [Size]) -> Verdict {
-  if history.ousts_stranger(at) { :discarded(:stranger) } else { :discarded(:outranked(removals)) }
+// The verdict on one of a circle's oustings that has lost.
+fn defeat(history: History, at: Size, oustings: [Size]) -> Verdict {
+  if history.ousts_stranger(at) { :discarded(:stranger) } else { :discarded(:outranked(oustings)) }
 }
 
-// How the knot would end if the circle's removals hadn't been made, nor any that followed them. The
+// How the knot would end if the circle's oustings hadn't been made, nor any that followed them. The
 // circle goes by the seniority that people would then have, which is how they were listed.
 fn but_for(history: History, verdicts: [Verdict], knot: [Size], circle: [Size]) -> List<Verdict> {
   proved require laws.are_lawful(history, verdicts) and circle.all(at => knot.has(at))
@@ -137,24 +137,24 @@ fn but_for(history: History, verdicts: [Verdict], knot: [Size], circle: [Size]) 
 
     // Any other circle is ranked as things stand. To suppose again could take exponential time.
     other = circles.Tangle.of(history, peace, stuck).first_circle()
-    losers = circles.outranked_removals(history, peace, other)
+    losers = circles.outranked_oustings(history, peace, other)
     if not losers.all(at => knot.has(at)) { panic("a knot waits on nothing outside itself") }
     set_aside(history, edit peace, losers)
   }
 }
 
 // Discards those that are undecided. The reason is never shown, since `peace` is only supposed.
-fn set_aside(history: History, edit peace: List<Verdict>, removals: [Size]) {
+fn set_aside(history: History, edit peace: List<Verdict>, oustings: [Size]) {
   proved require laws.are_lawful(history, peace)
-  proved require every at in removals { laws.is_ousting(history, at) }
+  proved require every at in oustings { laws.is_ousting(history, at) }
 
-  claim laws.are_lawful(history, peace) and only_decides(old peace, peace, removals)
-  claim every at in removals {
+  claim laws.are_lawful(history, peace) and only_decides(old peace, peace, oustings)
+  claim every at in oustings {
     if is_open(old peace, at) { laws.is_discarded(peace, at) }
   }
 
-  for done, at in removals {
-    invariant laws.are_lawful(history, peace) and only_decides(old peace, peace, removals[..done])
+  for done, at in oustings {
+    invariant laws.are_lawful(history, peace) and only_decides(old peace, peace, oustings[..done])
 
     if peace[at] is :undecided { settle(history, edit peace, at, defeat(history, at, [])) }
   }

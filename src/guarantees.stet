@@ -18,20 +18,19 @@ pub proof fn same_actions_give_the_same_members(a: ActionSet, b: ActionSet) {
   order_is_agreed(a, b)
 }
 
-// Here and below, `removal` may be any action that ends a role.
-pub proof fn a_removal_voids_concurrent_actions(group: Group, removal: Size, at: Size) {
-  require at < group.history.actions.size and at != removal
+pub proof fn an_ending_voids_concurrent_actions(group: Group, ending: Size, at: Size) {
+  require at < group.history.actions.size and at != ending
   require not is_departure(group.history, at)
-  require ends(group.history, removal, group.history.actions[at].author, :admin)
-  require counts(group.verdicts, removal)
-  require not saw(group.history, removal, at) and not saw(group.history, at, removal)
+  require ends(group.history, ending, group.history.actions[at].author, :admin)
+  require counts(group.verdicts, ending)
+  require not saw(group.history, ending, at) and not saw(group.history, at, ending)
   claim is_discarded(group.verdicts, at)
 }
 
-// An administrator's action is kept if each removal that counts, of its author or its subject, had
-// seen it or was seen by it. The exceptions are a removal of oneself or of a stranger, and one
+// An administrator's action is kept if each ending that counts, of its author or its subject, had
+// seen it or was seen by it. The exceptions are an ousting of oneself or of a stranger, and one
 // that's outranked in a circle.
-pub proof fn a_removal_keeps_what_it_saw(group: Group, at: Size) {
+pub proof fn an_ending_keeps_what_it_saw(group: Group, at: Size) {
   require at < group.history.actions.size and not is_departure(group.history, at)
 
   spec action = group.history.actions[at]
@@ -40,13 +39,13 @@ pub proof fn a_removal_keeps_what_it_saw(group: Group, at: Size) {
   require action.verb is not :promote
     or laws.holds(group.history, group.verdicts, at, action.subject, :member)
   require not ousts(group.history, at, action.author) and not ousts_stranger(group.history, at)
-  require every removal in 0..group.history.actions.size {
-    if counts(group.verdicts, removal)
-        and removal != at
-        and (ends(group.history, removal, action.author, :admin)
-          or ends(group.history, removal, action.subject, :member)
-          or (action.verb is :promote and ends(group.history, removal, action.subject, :admin))) {
-      saw(group.history, removal, at) or saw(group.history, at, removal)
+  require every ending in 0..group.history.actions.size {
+    if counts(group.verdicts, ending)
+        and ending != at
+        and (ends(group.history, ending, action.author, :admin)
+          or ends(group.history, ending, action.subject, :member)
+          or (action.verb is :promote and ends(group.history, ending, action.subject, :admin))) {
+      saw(group.history, ending, at) or saw(group.history, at, ending)
     }
   }
 
@@ -86,17 +85,17 @@ pub proof fn rank_comes_from_a_promotion_that_stands(
 }
 
 // Whoever has a role after losing it was given it by someone who had seen them lose it.
-pub proof fn the_removed_stay_out(group: Group, person: Str, removal: Size) {
-  require counts(group.verdicts, removal)
+pub proof fn an_ending_lasts(group: Group, person: Str, ending: Size) {
+  require counts(group.verdicts, ending)
   claim if group.member(person) is some(member)
-      and ends(group.history, removal, person, member.role) {
-    saw(group.history, member.since, removal)
+      and ends(group.history, ending, person, member.role) {
+    saw(group.history, member.since, ending)
   }
 
-  // Otherwise the removal would have ended the grant, or voided it.
-  if group.member(person) is some(member) and ends(group.history, removal, person, member.role) {
-    prove not saw(group.history, removal, member.since) and member.since != 0
-    prove not laws.threatens(group.history, removal, member.since)
+  // Otherwise the ending would have ended the grant, or voided it.
+  if group.member(person) is some(member) and ends(group.history, ending, person, member.role) {
+    prove not saw(group.history, ending, member.since) and member.since != 0
+    prove not laws.threatens(group.history, ending, member.since)
   }
 }
 
@@ -123,7 +122,7 @@ pub proof fn the_departed_stay_out(group: Group, departure: Size) {
       or group.verdicts[departure] is :discarded(:no_administrator)
   }
 
-  if counts(group.verdicts, departure) { the_removed_stay_out(group, action.author, departure) }
+  if counts(group.verdicts, departure) { an_ending_lasts(group, action.author, departure) }
 }
 
 // An action is discarded for this reason exactly when it removes or demotes a stranger, other than
@@ -145,23 +144,23 @@ pub spec fn names(reason: Reason, ending: Size) -> Bool {
 
 // Ousting a stranger is in no circle, and isn't why any action is discarded, unless they were
 // ousting its author at the same time.
-pub proof fn ousting_a_stranger_voids_nothing(group: Group, removal: Size, at: Size) {
-  require ousts_stranger(group.history, removal) and at < group.history.actions.size
+pub proof fn ousting_a_stranger_voids_nothing(group: Group, ousting: Size, at: Size) {
+  require ousts_stranger(group.history, ousting) and at < group.history.actions.size
 
-  spec action = group.history.actions[removal]
+  spec action = group.history.actions[ousting]
 
   require every other in 0..group.history.actions.size {
     if is_by(group.history, other, action.subject) and ousts(group.history, other, action.author) {
-      saw(group.history, other, removal) or saw(group.history, removal, other)
+      saw(group.history, other, ousting) or saw(group.history, ousting, other)
     }
   }
 
-  claim if group.reason(at) is some(reason) { not names(reason, removal) }
+  claim if group.reason(at) is some(reason) { not names(reason, ousting) }
 
-  if group.verdicts[at] is :discarded(:outranked(removals)) {
-    prove every open: List<Verdict> { not is_stuck(group.history, open, removal) }
+  if group.verdicts[at] is :discarded(:outranked(oustings)) {
+    prove every open: List<Verdict> { not is_stuck(group.history, open, ousting) }
     prove every open: List<Verdict> {
-      if follows_from(group.history, open, at, group.verdicts[at]) { not removals.has(removal) }
+      if follows_from(group.history, open, at, group.verdicts[at]) { not oustings.has(ousting) }
     }
   }
 }
@@ -178,14 +177,14 @@ pub proof fn a_mistyped_name_does_no_harm(group: Group, name: Str, typo: Size, a
   claim if group.reason(at) is some(reason) { not names(reason, typo) }
 
   // Its verdict never waits on another, so it's in no circle.
-  if group.verdicts[at] is :discarded(:outranked(removals)) {
+  if group.verdicts[at] is :discarded(:outranked(oustings)) {
     prove every open: List<Verdict> { not is_stuck(group.history, open, typo) } by {
       prove ousts_stranger(group.history, typo)
         or laws.is_true_reason(group.history, open, typo, :self_ousting)
     }
 
     prove every open: List<Verdict> {
-      if follows_from(group.history, open, at, group.verdicts[at]) { not removals.has(typo) }
+      if follows_from(group.history, open, at, group.verdicts[at]) { not oustings.has(typo) }
     }
   }
 }

@@ -59,9 +59,9 @@ fn Model.endings(self, viewer: Int?, grant: Int, verb: Verb) -> List<Int> {
   @undoing(@actions[grant].subject, verb).filter(at => @knows(viewer, at) and @saw[at][grant])
 }
 
-fn Model.none_count(self, removals: [Int]) -> Truth {
+fn Model.none_count(self, actions: [Int]) -> Truth {
   var truth = Truth.yes
-  for at in removals { truth = both(truth, opposite(@counts[at])) }
+  for at in actions { truth = both(truth, opposite(@counts[at])) }
   truth
 }
 
@@ -78,17 +78,17 @@ fn Model.holds(self, viewer: Int?, person: Str, verb: Verb) -> Truth {
 fn Model.rivals(self, at: Int) -> List<Int> {
   action = @actions[at]
   if action.verb is :resign | :leave { return [] }
-  var removals = @undoing(action.author, :promote)
-  if action.verb is :invite | :promote { removals += @undoing(action.subject, action.verb) }
-  removals.retain(other => not @names_stranger(other) or @is_aimed_at_author(at, other))
-  removals.filter(other => other != at and not @saw[at][other] and not @saw[other][at])
+  var endings = @undoing(action.author, :promote)
+  if action.verb is :invite | :promote { endings += @undoing(action.subject, action.verb) }
+  endings.retain(other => not @names_stranger(other) or @is_aimed_at_author(at, other))
+  endings.filter(other => other != at and not @saw[at][other] and not @saw[other][at])
 }
 
-// Whether the subject of `removal` removes or demotes its author, by this action.
-fn Model.is_aimed_at_author(self, at: Int, removal: Int) -> Bool {
+// Whether the subject of `ousting` removes or demotes its author, by this action.
+fn Model.is_aimed_at_author(self, at: Int, ousting: Int) -> Bool {
   @actions[at].verb is :remove | :demote
-    and @actions[at].author == @actions[removal].subject
-    and @actions[at].subject == @actions[removal].author
+    and @actions[at].author == @actions[ousting].subject
+    and @actions[at].subject == @actions[ousting].author
 }
 
 fn Model.names_stranger(self, at: Int) -> Bool {
@@ -174,7 +174,7 @@ fn Model.next_circle(self) -> List<Int> {
   @all().filter(at => leads[last][at])
 }
 
-// Who would be listed first if no removal that's still open had been made, and none that came after
+// Who would be listed first if no ousting that's still open had been made, and none that came after
 // all that its subject did in the circle?
 fn Model.most_senior(self, circle: [Int]) -> Name {
   var peace = Model { ..self }
@@ -187,7 +187,7 @@ fn Model.most_senior(self, circle: [Int]) -> Name {
   for grant, action in @actions {
     person = action.subject
     deeds = circle.filter(at => @actions[at].author == person)
-    is_target = @undoing(person, :promote).any(removal => circle.has(removal))
+    is_target = @undoing(person, :promote).any(ousting => circle.has(ousting))
     if is_target
         and @grants(none, person, :promote).has(grant)
         and deeds.all(deed => peace.stands(deed, grant, :promote) == :yes) {
@@ -195,22 +195,22 @@ fn Model.most_senior(self, circle: [Int]) -> Name {
     }
   }
 
-  panic("a circle would remove an administrator")
+  panic("a circle would oust an administrator")
 }
 
 fn Model.spare(edit self, person: Str, circle: [Int]) {
-  for removal in @undoing(person, :promote) {
-    if circle.has(removal) { @counts[removal] = :no }
+  for ousting in @undoing(person, :promote) {
+    if circle.has(ousting) { @counts[ousting] = :no }
   }
 }
 
-// All of the history, judged without the removals that are in dispute.
+// All of the history, judged without the oustings that are in dispute.
 fn Model.without(self, circle: [Int]) -> Model {
   var rest = Model { ..self }
-  removals = @all().filter(at => @actions[at].verb is :remove | :demote and @counts[at] == :maybe)
-  own = removals.filter(at => circle.has(at))
-  later = removals.filter(at => not circle.has(at) and own.any(other => @saw[at][other]))
-  answered = removals.filter(at => @rivals(at).any(other => later.has(other)))
+  oustings = @all().filter(at => @actions[at].verb is :remove | :demote and @counts[at] == :maybe)
+  own = oustings.filter(at => circle.has(at))
+  later = oustings.filter(at => not circle.has(at) and own.any(other => @saw[at][other]))
+  answered = oustings.filter(at => @rivals(at).any(other => later.has(other)))
   for at in own + later + answered { rest.counts[at] = :no }
 
   while rest.counts.has(:maybe) {

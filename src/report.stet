@@ -134,7 +134,7 @@ fn explain(history: History, at: Size, reason: Reason) -> Text {
   }
 }
 
-// The circle's other removals. One of a stranger is left out, unless the person who was spared had
+// The circle's other oustings. One of a stranger is left out, unless the person who was spared had
 // no other answer.
 fn rivals(history: History, circle: [Size], at: Size) -> List<Size> {
   others = circle.filter(other => other != at)
@@ -152,7 +152,7 @@ fn explain_lack(history: History, person: Str, role: Str, lack: Lack) -> Text {
   }
 }
 
-// A circle can have thousands of removals, and the whole list would be repeated for each that lost.
+// A circle can have thousands of oustings, and the whole list would be repeated for each that lost.
 fn list_some(history: History, actions: [Size]) -> Text {
   listed = actions.first_items(4).map(at => label(history, at))
   rest = actions.size - listed.size

@@ -169,8 +169,9 @@ pub proof fn the_senior_one_stays(group: Group, duel: Duel, authority: Size) {
   }
 }
 
-// The senior's ousting isn't of a stranger, or else the junior's ousting is supposed to count.
-spec fn is_needed(history: History, verdicts: [Verdict], duel: Duel) -> Bool {
+// The senior's ousting can't simply be discarded as one of a stranger. Either it isn't one, or the
+// junior's counts, and so was there to be defended against.
+spec fn escapes_the_stranger_rule(history: History, verdicts: [Verdict], duel: Duel) -> Bool {
   not ousts_stranger(history, duel.by_senior) or counts(verdicts, duel.by_junior)
 }
 
@@ -180,7 +181,7 @@ proof fn no_stage_discards_the_senior(group: Group, duel: Duel, authority: Size)
   spec verdicts = group.verdicts
 
   require is_duel(history, duel) and is_senior(history, verdicts, duel)
-  require is_needed(history, verdicts, duel)
+  require escapes_the_stranger_rule(history, verdicts, duel)
   require saw(history, duel.by_senior, authority)
     and would_stand(history, verdicts, duel, duel.by_senior, duel.senior, :admin, authority)
 
@@ -212,7 +213,7 @@ proof fn nothing_discards_the_senior(
   authority: Size,
 ) {
   require is_duel(history, duel) and is_senior(history, verdicts, duel) and keeps(open, verdicts)
-  require are_lawful(history, verdicts) and is_needed(history, verdicts, duel)
+  require are_lawful(history, verdicts) and escapes_the_stranger_rule(history, verdicts, duel)
   require follows_from(history, open, duel.by_senior, verdicts[duel.by_senior])
   require saw(history, duel.by_senior, authority)
     and would_stand(history, verdicts, duel, duel.by_senior, duel.senior, :admin, authority)

@@ -157,17 +157,12 @@ pub proof fn ousting_a_stranger_voids_nothing(group: Group, ousting: Size, at: S
 
   claim if group.reason(at) is some(reason) { not names(reason, ousting) }
 
-  if group.verdicts[at] is :discarded(:outranked(oustings)) {
-    prove every open: List<Verdict> { not is_stuck(group.history, open, ousting) }
-    prove every open: List<Verdict> {
-      if follows_from(group.history, open, at, group.verdicts[at]) { not oustings.has(ousting) }
-    }
-  }
+  no_reason_names_it(group, ousting, at)
 }
 
-// Removing or demoting a name that nobody has ever invited is discarded. It isn't why any other
-// action is, and the name has no role to lose.
-pub proof fn a_mistyped_name_does_no_harm(group: Group, name: Str, typo: Size, at: Size) {
+// Ousting a name that nobody has ever invited is discarded. No reason names that ousting, even if
+// someone of that name strikes back, and the name has no role to lose.
+pub proof fn ousting_an_uninvited_name_is_discarded(group: Group, name: Str, typo: Size, at: Size) {
   require ousts(group.history, typo, name) and at < group.history.actions.size
   require every action in group.history.actions {
     if action.verb is :found | :invite { action.subject != name }
@@ -176,15 +171,23 @@ pub proof fn a_mistyped_name_does_no_harm(group: Group, name: Str, typo: Size, a
   claim is_discarded(group.verdicts, typo) and group.member(name) is none
   claim if group.reason(at) is some(reason) { not names(reason, typo) }
 
-  // Its verdict never waits on another, so it's in no circle.
-  if group.verdicts[at] is :discarded(:outranked(oustings)) {
-    prove every open: List<Verdict> { not is_stuck(group.history, open, typo) } by {
-      prove ousts_stranger(group.history, typo)
-        or laws.is_true_reason(group.history, open, typo, :self_ousting)
-    }
+  prove every open: List<Verdict> { not is_stuck(group.history, open, typo) } by {
+    prove ousts_stranger(group.history, typo)
+      or laws.is_true_reason(group.history, open, typo, :self_ousting)
+  }
 
+  no_reason_names_it(group, typo, at)
+}
+
+// A discarded ousting ends nothing, and if its verdict never waits on another, it's in no circle.
+proof fn no_reason_names_it(group: Group, ousting: Size, at: Size) {
+  require is_discarded(group.verdicts, ousting) and at < group.history.actions.size
+  require every open: List<Verdict> { not is_stuck(group.history, open, ousting) }
+  claim if group.reason(at) is some(reason) { not names(reason, ousting) }
+
+  if group.verdicts[at] is :discarded(:outranked(oustings)) {
     prove every open: List<Verdict> {
-      if follows_from(group.history, open, at, group.verdicts[at]) { not oustings.has(typo) }
+      if follows_from(group.history, open, at, group.verdicts[at]) { not oustings.has(ousting) }
     }
   }
 }

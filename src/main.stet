@@ -18,16 +18,16 @@ data Options {
 }
 
 type Command =
-  | run(file: cli.File?)  // play a script, from a file or standard input
-  | random(Quarrel)       // make up a script, and play it
+  | run(file: cli.File?)   // play a script, from a file or standard input
+  | random(RandomOptions)  // make up a script, and play it
 
-data Quarrel {
+data RandomOptions {
   peers: quarrel.PeerCount = 5,  // how many peers there are
   actions: u32 = 30,             // how many actions they make
   script: Bool,                  // print the script, and don't play it
 }
 
-Quarrel is cli.Cli
+RandomOptions is cli.Cli
 
 Options is cli.Cli {
   command as "COMMAND",

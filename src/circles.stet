@@ -1,7 +1,6 @@
 // Undecided actions can wait on each other in a circle, as when two administrators oust each
 // other. The rules can't settle that, so seniority does.
 import graph
-import ./action { Name }
 import ./circle_laws {
   gives_seniority, has_way_out, is_by, is_circle, is_held_up_by, is_most_senior, is_next,
   is_senior_by, is_target,
@@ -9,8 +8,9 @@ import ./circle_laws {
 import ./history { History }
 import ./laws
 import ./links { Links, first_loop, is_closed, is_first_loop }
-import ./roles { Role, is_ousting, promotions_in_play, rank_stakes, stakes, standing }
+import ./roles { Role, is_ousting, stakes, standing }
 import ./rules
+import ./seniority { rank_stakes }
 import ./verdict { Verdict }
 
 // An undecided action, and those that hold it up, directly or not.
@@ -134,94 +134,4 @@ pub fn in_dispute(history: History, knot: [Size], circle: [Size]) -> List<Size> 
     at => not inside.has(at) and rules.threats(history, at).any(other => later.has(other))
   )
   own + later + answered
-}
-
-// Of the people that a circle would oust, the most senior is spared. Returns its oustings of that
-// person. It goes by who is ousted, and not by who ousts, so a new administrator can defend a
-// senior one, but can't be used to oust one.
-pub fn outranked_oustings(history: History, verdicts: [Verdict], circle: [Size]) -> List<Size> {
-  claim every at in result { circle.has(at) and is_ousting(history, at) }
-  claim circle_laws.have_ranks(history, verdicts, circle)
-  claim every at in result {
-    is_most_senior(history, verdicts, circle, history.actions[at].subject)
-  }
-
-  oustings = circle.filter(at => is_ousting(history, at))
-  targets = Set.of(oustings.map(at => history.actions[at].subject))
-
-  // An ousting is only in a circle because it threatens its subject's authority for an action
-  // there. Someone who was ousted and came back may have actions from both times, and the later one
-  // holds.
-  var ranks = Map<Name, Size>()
-  for done, at in circle {
-    invariant every person, rank in ranks {
-      targets.has(person) and is_rank(history, verdicts, circle[..done], person, rank)
-    }
-
-    invariant every earlier in circle[..done] {
-      earlier < history.actions.size
-        and if targets.has(history.actions[earlier].author) {
-          ranks.has(history.actions[earlier].author)
-        } else {
-          true
-        }
-    }
-
-    author = history.actions[at].author
-    if targets.has(author) {
-      ranks[author] = max(ranks.get(author) else 0, seniority(history, verdicts, at))
-    }
-  }
-
-  senior = ranks.entry_list().min_by(entry => entry.value)
-    else panic("a circle has an action by each person that it would oust")
-  prove every person: Name {
-    targets.has(person) == circle.any(at => laws.ousts(history, at, person))
-  }
-
-  prove is_rank(history, verdicts, circle, senior.key, senior.value)
-    and is_target(history, circle, senior.key)
-  prove every person, rank in ranks {
-    senior.value <= rank and is_rank(history, verdicts, circle, person, rank)
-  }
-
-  prove every person, _ in ranks {
-    every limit in 0..history.actions.size {
-      if is_senior_by(history, verdicts, circle, person, limit) { senior.value <= limit }
-    }
-  }
-
-  prove is_most_senior(history, verdicts, circle, senior.key)
-  prove every person, rank in ranks {
-    rank <= history.actions.size
-      and is_senior_by(history, verdicts, circle, person, history.actions.size)
-  }
-
-  oustings.filter(at => history.actions[at].subject == senior.key)
-}
-
-// This is the latest seniority that the person has at any of these actions.
-spec fn is_rank(
-  history: History,
-  verdicts: [Verdict],
-  actions: [Size],
-  person: Str,
-  rank: Size,
-) -> Bool {
-  rank < history.actions.size
-    and is_senior_by(history, verdicts, actions, person, rank)
-    and any at in actions {
-      is_by(history, at, person)
-        and every grant in 0..rank { not gives_seniority(history, verdicts, at, grant) }
-    }
-}
-
-// The position of the earliest promotion that may give this action's author their seniority. Lower
-// is more senior.
-fn seniority(history: History, verdicts: [Verdict], at: Size) -> Size {
-  claim gives_seniority(history, verdicts, at, result)
-  claim every grant in 0..result { not gives_seniority(history, verdicts, at, grant) }
-
-  promotions_in_play(history, verdicts, at).first()
-    else panic("an action with no promotion behind it has been discarded")
 }

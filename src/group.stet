@@ -13,6 +13,7 @@ import ./history { History }
 import ./laws
 import ./roles { Role, is_ousting, last_ending, standing }
 import ./rules
+import ./seniority
 import ./verdict { Reason, Verdict }
 
 pub type Group { pub readonly history: History, pub readonly verdicts: List<Verdict> }
@@ -97,7 +98,7 @@ fn advance(history: History, edit verdicts: List<Verdict>, stuck: Size) {
   prove every at in circle { held_up.has(at) and is_open(open, at) }
   prove circle_laws.has_no_departure(history, open, tangle.knots[0])
   peace = but_for(history, verdicts, tangle.knots[0], circle)
-  outranked = circles.outranked_oustings(history, peace, circle)
+  outranked = seniority.outranked_oustings(history, peace, circle)
   prove every at in outranked {
     is_spared(history, open, tangle.knots[0], circle, peace, history.actions[at].subject)
   }
@@ -137,7 +138,7 @@ fn but_for(history: History, verdicts: [Verdict], knot: [Size], circle: [Size]) 
 
     // Any other circle is ranked as things stand. To suppose again could take exponential time.
     other = circles.Tangle.of(history, peace, stuck).first_circle()
-    losers = circles.outranked_oustings(history, peace, other)
+    losers = seniority.outranked_oustings(history, peace, other)
     if not losers.all(at => knot.has(at)) { panic("a knot waits on nothing outside itself") }
     set_aside(history, edit peace, losers)
   }

@@ -191,67 +191,8 @@ pub fn stakes(
   grants + endings.filter(at => grants.any(grant => history.saw(at, grant)))
 }
 
-// The promotions that may yet turn out to give this action's author their seniority, in order. One
-// that the author hadn't heard of does too, as it does in the list of members. But an ending that
-// the author hadn't seen takes none away, since it either voids the action or came after it.
-pub fn promotions_in_play(history: History, verdicts: [Verdict], at: Size) -> List<Size> {
-  claim if result.first() is some(first) {
-    gives_seniority(history, verdicts, at, first)
-      and every grant in 0..first { not gives_seniority(history, verdicts, at, grant) }
-  }
-
-  claim every grant: Size { result.has(grant) == may_rank(history, verdicts, at, grant) }
-
-  author = history.actions[at].author
-  earlier = history.done_to(author).filter(other => other < at)
-  endings = earlier.filter(other => is_ending(history, other, :admin) and history.saw(at, other))
-  prove every grant in earlier {
-    falls(history, verdicts, grant, endings)
-      == laws.has_fallen(history, verdicts, at, author, :admin, grant)
-  }
-
-  prove every grant in 0..at {
-    if gives_seniority(history, verdicts, at, grant) { earlier.has(grant) }
-  }
-
-  prove every grant in earlier {
-    (is_grant(history, grant, :admin) and stands(history, verdicts, grant, endings))
-      == is_sure_seniority(history, verdicts, at, grant)
-  }
-
-  in_play(history, verdicts, earlier, endings, :admin)
-}
-
-// Those promotions, and the endings that would end them.
-pub fn rank_stakes(history: History, verdicts: [Verdict], at: Size) -> List<Size> {
-  claim every other: Size {
-    result.has(other) == bears_on_rank(history, verdicts, at, other)
-  }
-
-  grants = promotions_in_play(history, verdicts, at)
-  record = record_of(history, at, history.actions[at].author)
-  endings = record.filter(
-    other => is_ending(history, other, :admin) and grants.any(grant => history.saw(other, grant))
-  )
-  prove every grant in 0..history.actions.size {
-    every other: Size {
-      if may_rank(history, verdicts, at, grant)
-          and circle_laws.would_end(history, at, grant, other) {
-        endings.has(other)
-      }
-    }
-  } by {
-    if may_rank(history, verdicts, at, grant) and circle_laws.would_end(history, at, grant, other) {
-      prove grants.has(grant) and record.has(other)
-    }
-  }
-
-  prove every other in endings { bears_on_rank(history, verdicts, at, other) }
-  grants + endings
-}
-
 // The grants in `record` that haven't fallen, as far as the first that stands.
-fn in_play(
+pub fn in_play(
   history: History,
   verdicts: [Verdict],
   record: [Size],
@@ -348,13 +289,13 @@ pub spec fn stands(history: History, verdicts: [Verdict], grant: Size, endings: 
   }
 }
 
-spec fn falls(history: History, verdicts: [Verdict], grant: Size, endings: [Size]) -> Bool {
+pub spec fn falls(history: History, verdicts: [Verdict], grant: Size, endings: [Size]) -> Bool {
   laws.is_discarded(verdicts, grant) or any ending in endings {
     laws.saw(history, ending, grant) and laws.counts(verdicts, ending)
   }
 }
 
-spec fn is_live(
+pub spec fn is_live(
   history: History,
   verdicts: [Verdict],
   grant: Size,

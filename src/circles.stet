@@ -1,125 +1,100 @@
-// Undecided actions can wait on each other in a circle, as when two administrators oust each
-// other. The rules can't settle that, so seniority does.
-import graph
+// Undecided actions can wait on each other in a circle, as when two administrators oust each other.
+// The ordinary rules can't settle that, so the most senior of its targets is spared. tangle.stet
+// finds the circle, and seniority.stet ranks the targets.
 import ./circle_laws {
-  gives_seniority, has_way_out, is_by, is_circle, is_held_up_by, is_most_senior, is_next,
-  is_senior_by, is_target,
+  are_grounded, follows_from, has_no_departure, have_ranks, is_circle, is_most_senior, is_next,
+  is_open, is_outranked, is_peace, is_spared, is_stuck, only_decides,
 }
 import ./history { History }
 import ./laws
-import ./links { Links, first_loop, is_closed, is_first_loop }
-import ./roles { Role, is_ousting, stakes, standing }
-import ./rules
-import ./seniority { rank_stakes }
+import ./roles { is_ousting }
+import ./rules { decide_each, settle }
+import ./seniority { outranked_oustings }
+import ./tangle { Tangle, are_links, the_first_loop_is_the_next_circle }
 import ./verdict { Verdict }
 
-// An undecided action, and those that hold it up, directly or not.
-pub type Tangle {
-  // Actions that hold each other up are in one knot, which is only held up by the knots before it.
-  pub readonly knots: List<List<Size>>,
-  pub readonly waits: Links,   // To what could change an action's verdict. Only these make circles.
-  pub readonly delays: Links,  // To that, and to what could only change its author's seniority.
-}
-  claim every at, awaited in @waits {
-    @delays.get(at) is some(holdups) and awaited.all(other => holdups.has(other))
-  }
+// Settles the tangle's first circle, once the ordinary rules can do no more.
+pub fn settle_first(history: History, edit verdicts: List<Verdict>, tangle: Tangle) {
+  proved require laws.are_lawful(history, verdicts) and are_grounded(history, verdicts)
+  proved require are_links(history, verdicts, tangle.waits, tangle.delays)
+  proved require every knot in tangle.knots { are_stuck(history, verdicts, knot) }
+  claim laws.are_lawful(history, verdicts) and laws.keeps(old verdicts, verdicts)
+  claim are_grounded(history, verdicts)
 
-pub spec fn are_links(history: History, verdicts: [Verdict], waits: Links, delays: Links) -> Bool {
-  (every at, awaited in waits {
-    every other: Size {
-      awaited.has(other) == circle_laws.waits_on(history, verdicts, at, other)
-    }
-  })
-    and every at, holdups in delays {
-      waits.has(at) and every other: Size {
-        holdups.has(other) == is_held_up_by(history, verdicts, at, other)
-      }
-    }
+  circle = tangle.first_circle()
+  knot = tangle.knots[0]
+  oustings = circle.filter(at => is_ousting(history, at))
+  peace = but_for(history, verdicts, knot, circle)
+  losers = outranked_oustings(history, peace, circle)
+
+  proof the_first_loop_is_the_next_circle(history, verdicts, tangle, knot, circle)
+  proof the_losers_are_outranked(history, verdicts, knot, circle, oustings, peace, losers)
+  discard_losers(history, edit verdicts, losers, oustings)
 }
 
-pub fn Tangle.of(history: History, verdicts: [Verdict], start: Size) -> Tangle {
-  claim are_links(history, verdicts, result.waits, result.delays)
-
-  var edges = List<(Size, Size)>(), waits = Links(), delays = Links()
-  reached = graph.reachable([start], at => {
-    invariant are_links(history, verdicts, waits, delays)
-
-    waits[at] = waits_on(history, verdicts, at)
-    delays[at] =
-      waits[at] + rank_stakes(history, verdicts, at).filter(other => verdicts[other] is :undecided)
-    for other in delays[at] { edges.push((at, other)) }
-    delays[at]
-  })
-
-  knots = graph.strongly_connected_components(reached.keys(), edges).map(knot => knot.sorted())
-  Tangle { knots, waits, delays }
+pub spec fn are_stuck(history: History, open: [Verdict], actions: [Size]) -> Bool {
+  every at in actions { not is_open(open, at) or is_stuck(history, open, at) }
 }
 
-// Returns actions in the first knot that all wait on each other, and on nothing else. That's the
-// whole knot, unless a question of seniority has tied more into it.
-pub fn Tangle.first_circle(self) -> List<Size> {
-  claim @knots.size > 0 and is_first_loop(@waits, @knots[0], result)
-  claim every at in @knots[0] {
-    @delays.has(at) and @delays[at].all(other => @knots[0].has(other))
-  }
-
-  knot = Set.of(@knots[0])
-  if knot.any(at => @delays[at].any(other => not knot.has(other))) {
-    panic("the first knot is held up by nothing outside itself")
-  }
-
-  first_loop(@waits, @knots[0])
-}
-
-pub proof fn the_first_loop_is_the_next_circle(
+// `oustings` are all of their circle's, which the report lists.
+fn discard_losers(
   history: History,
-  verdicts: [Verdict],
-  tangle: Tangle,
-  knot: [Size],
-  circle: [Size],
+  edit verdicts: List<Verdict>,
+  losers: [Size],
+  oustings: [Size],
 ) {
-  require are_links(history, verdicts, tangle.waits, tangle.delays)
-  require is_first_loop(tangle.waits, knot, circle)
-  require every at in knot {
-    tangle.delays.has(at) and tangle.delays[at].all(other => knot.has(other))
+  proved require laws.are_lawful(history, verdicts) and are_grounded(history, verdicts)
+  proved require every at in losers {
+    any circle: List<Size> { is_outranked(history, verdicts, circle, oustings, at) }
   }
 
-  claim is_circle(history, verdicts, circle) and is_next(history, verdicts, knot, circle)
+  claim laws.are_lawful(history, verdicts) and laws.keeps(old verdicts, verdicts)
+  claim are_grounded(history, verdicts)
 
-  prove every side: List<Size> { has_way_out(history, verdicts, circle, side) }
-  prove every side: List<Size> {
-    if circle_laws.waits_within(history, verdicts, side) { is_closed(tangle.waits, side) }
+  spec open = verdicts
+  for at in losers {
+    // Each of these verdicts follows from how things stood before the first of them.
+    invariant laws.are_lawful(history, verdicts)
+      and laws.keeps(open, verdicts)
+      and are_grounded(history, verdicts)
+
+    verdict = defeat(history, at, oustings)
+    prove follows_from(history, open, at, verdict)
+    settle(history, edit verdicts, at, verdict)
   }
 }
 
-// The undecided actions that could change this one's verdict.
-fn waits_on(history: History, verdicts: [Verdict], at: Size) -> List<Size> {
-  claim every other: Size {
-    result.has(other) == circle_laws.waits_on(history, verdicts, at, other)
-  }
-
-  action = history.actions[at]
-  var awaited = rules.threats(history, at) + doubts(history, verdicts, at, action.author, :admin)
-  if action.verb is :promote {
-    awaited += doubts(history, verdicts, at, action.subject, :member)
-  }
-
-  awaited.filter(other => verdicts[other] is :undecided)
+// The verdict on one of a circle's oustings that has lost.
+fn defeat(history: History, at: Size, oustings: [Size]) -> Verdict {
+  if history.ousts_stranger(at) { :discarded(:stranger) } else { :discarded(:outranked(oustings)) }
 }
 
-// What a role hangs on, unless it's known to be held.
-fn doubts(history: History, verdicts: [Verdict], at: Size, person: Str, role: Role) -> List<Size> {
-  claim every other: Size {
-    result.has(other) == circle_laws.decides_role(history, verdicts, at, person, role, other)
-  }
+// How the knot would end if the circle's oustings hadn't been made, nor any that followed them. The
+// circle goes by the seniority that people would then have, which is how they were listed.
+fn but_for(history: History, verdicts: [Verdict], knot: [Size], circle: [Size]) -> List<Verdict> {
+  proved require laws.are_lawful(history, verdicts) and circle.all(at => knot.has(at))
+  claim is_peace(history, verdicts, knot, circle, result)
 
-  if standing(history, verdicts, at, person, role) is :held(_) { return [] }
-  stakes(history, verdicts, at, person, role)
+  var peace = copy verdicts
+  set_aside(history, edit peace, in_dispute(history, knot, circle))
+  spec start = peace
+  loop {
+    invariant laws.are_lawful(history, peace) and only_decides(start, peace, knot)
+
+    if decide_each(history, edit peace, knot) { continue }
+    stuck = knot.first_where(at => peace[at] is :undecided) else return peace
+
+    // Any other circle is ranked as things stand. To suppose again could take exponential time.
+    other = Tangle.of(history, peace, stuck).first_circle()
+    losers = outranked_oustings(history, peace, other)
+    if not losers.all(at => knot.has(at)) { panic("a knot waits on nothing outside itself") }
+    set_aside(history, edit peace, losers)
+  }
 }
 
 // The oustings in a knot that mustn't sway seniority in its circle: the circle's own, and those
 // that had seen one. Any that these answer are added, or they would seem to have gone unanswered.
-pub fn in_dispute(history: History, knot: [Size], circle: [Size]) -> List<Size> {
+fn in_dispute(history: History, knot: [Size], circle: [Size]) -> List<Size> {
   proved require circle.all(at => knot.has(at))
   claim every at in result { knot.has(at) and is_ousting(history, at) }
   claim every at in knot {
@@ -134,4 +109,50 @@ pub fn in_dispute(history: History, knot: [Size], circle: [Size]) -> List<Size> 
     at => not inside.has(at) and rules.threats(history, at).any(other => later.has(other))
   )
   own + later + answered
+}
+
+// Discards those that are undecided. The reason is never shown, since `peace` is only supposed.
+fn set_aside(history: History, edit peace: List<Verdict>, oustings: [Size]) {
+  proved require laws.are_lawful(history, peace)
+  proved require every at in oustings { laws.is_ousting(history, at) }
+
+  claim laws.are_lawful(history, peace) and only_decides(old peace, peace, oustings)
+  claim every at in oustings {
+    if is_open(old peace, at) { laws.is_discarded(peace, at) }
+  }
+
+  for done, at in oustings {
+    invariant laws.are_lawful(history, peace) and only_decides(old peace, peace, oustings[..done])
+
+    if peace[at] is :undecided { settle(history, edit peace, at, defeat(history, at, [])) }
+  }
+}
+
+proof fn the_losers_are_outranked(
+  history: History,
+  open: [Verdict],
+  knot: List<Size>,
+  circle: List<Size>,
+  oustings: [Size],
+  peace: List<Verdict>,
+  losers: [Size],
+) {
+  require is_circle(history, open, circle) and is_next(history, open, knot, circle)
+  require are_stuck(history, open, knot)
+  require every at: Size {
+    oustings.has(at) == (circle.has(at) and laws.is_ousting(history, at))
+  }
+
+  require is_peace(history, open, knot, circle, peace) and have_ranks(history, peace, circle)
+  require every at in losers {
+    oustings.has(at) and is_most_senior(history, peace, circle, history.actions[at].subject)
+  }
+
+  claim every at in losers { is_outranked(history, open, circle, oustings, at) }
+
+  prove every at in circle { knot.has(at) and is_open(open, at) }
+  prove has_no_departure(history, open, knot)
+  prove every at in losers {
+    is_spared(history, open, knot, circle, peace, history.actions[at].subject)
+  }
 }

@@ -1,9 +1,6 @@
 // What a set of actions adds up to: a verdict on each, and the members.
 import ./action { Action, Name }
-import ./circle_laws {
-  are_grounded, follows_from, is_in_dispute, is_open, is_outranked, is_peace, is_spared, is_stuck,
-  only_decides,
-}
+import ./circle_laws { are_grounded }
 import ./circles
 import ./departure_laws {
   are_needed, has_administrator, is_round, judging_discards_no_departure, one_more_is_needed,
@@ -11,9 +8,9 @@ import ./departure_laws {
 import ./departures
 import ./history { History }
 import ./laws
-import ./roles { Role, is_ousting, last_ending, standing }
-import ./rules
-import ./seniority
+import ./roles { Role, last_ending, standing }
+import ./rules { decide_each }
+import ./tangle { Tangle }
 import ./verdict { Reason, Verdict }
 
 pub type Group { pub readonly history: History, pub readonly verdicts: List<Verdict> }
@@ -86,125 +83,10 @@ fn advance(history: History, edit verdicts: List<Verdict>, stuck: Size) {
   claim laws.are_lawful(history, verdicts) and laws.keeps(old verdicts, verdicts)
   claim are_grounded(history, verdicts)
 
-  tangle = circles.Tangle.of(history, verdicts, stuck)
+  tangle = Tangle.of(history, verdicts, stuck)
   held_up = tangle.knots.flat_map(knot => knot)
   if decide_each(history, edit verdicts, held_up) { return }
-
-  circle = tangle.first_circle()
-  oustings = circle.filter(at => is_ousting(history, at))
-  spec open = verdicts
-  proof circles.the_first_loop_is_the_next_circle(history, open, tangle, tangle.knots[0], circle)
-  prove every at in tangle.knots[0] { held_up.has(at) }
-  prove every at in circle { held_up.has(at) and is_open(open, at) }
-  prove circle_laws.has_no_departure(history, open, tangle.knots[0])
-  peace = but_for(history, verdicts, tangle.knots[0], circle)
-  outranked = seniority.outranked_oustings(history, peace, circle)
-  prove every at in outranked {
-    is_spared(history, open, tangle.knots[0], circle, peace, history.actions[at].subject)
-  }
-
-  prove every at in outranked { is_outranked(history, open, circle, oustings, at) }
-  for at in outranked {
-    // Each of these verdicts follows from how things stood before the first of them.
-    invariant laws.are_lawful(history, verdicts)
-      and laws.keeps(open, verdicts)
-      and are_grounded(history, verdicts)
-
-    verdict = defeat(history, at, oustings)
-    prove follows_from(history, open, at, verdict)
-    settle(history, edit verdicts, at, verdict)
-  }
-}
-
-// The verdict on one of a circle's oustings that has lost.
-fn defeat(history: History, at: Size, oustings: [Size]) -> Verdict {
-  if history.ousts_stranger(at) { :discarded(:stranger) } else { :discarded(:outranked(oustings)) }
-}
-
-// How the knot would end if the circle's oustings hadn't been made, nor any that followed them. The
-// circle goes by the seniority that people would then have, which is how they were listed.
-fn but_for(history: History, verdicts: [Verdict], knot: [Size], circle: [Size]) -> List<Verdict> {
-  proved require laws.are_lawful(history, verdicts) and circle.all(at => knot.has(at))
-  claim is_peace(history, verdicts, knot, circle, result)
-
-  var peace = copy verdicts
-  set_aside(history, edit peace, circles.in_dispute(history, knot, circle))
-  spec start = peace
-  loop {
-    invariant laws.are_lawful(history, peace) and only_decides(start, peace, knot)
-
-    if decide_each(history, edit peace, knot) { continue }
-    stuck = knot.first_where(at => peace[at] is :undecided) else return peace
-
-    // Any other circle is ranked as things stand. To suppose again could take exponential time.
-    other = circles.Tangle.of(history, peace, stuck).first_circle()
-    losers = seniority.outranked_oustings(history, peace, other)
-    if not losers.all(at => knot.has(at)) { panic("a knot waits on nothing outside itself") }
-    set_aside(history, edit peace, losers)
-  }
-}
-
-// Discards those that are undecided. The reason is never shown, since `peace` is only supposed.
-fn set_aside(history: History, edit peace: List<Verdict>, oustings: [Size]) {
-  proved require laws.are_lawful(history, peace)
-  proved require every at in oustings { laws.is_ousting(history, at) }
-
-  claim laws.are_lawful(history, peace) and only_decides(old peace, peace, oustings)
-  claim every at in oustings {
-    if is_open(old peace, at) { laws.is_discarded(peace, at) }
-  }
-
-  for done, at in oustings {
-    invariant laws.are_lawful(history, peace) and only_decides(old peace, peace, oustings[..done])
-
-    if peace[at] is :undecided { settle(history, edit peace, at, defeat(history, at, [])) }
-  }
-}
-
-// Returns true if it reached any new verdict.
-fn decide_each(history: History, edit verdicts: List<Verdict>, positions: [Size]) -> Bool {
-  proved require laws.are_lawful(history, verdicts)
-  claim laws.are_lawful(history, verdicts) and only_decides(old verdicts, verdicts, positions)
-  claim if are_grounded(history, old verdicts) { are_grounded(history, verdicts) }
-
-  claim result or verdicts == old verdicts
-  claim result
-    or every at in positions { not is_open(verdicts, at) or is_stuck(history, verdicts, at) }
-
-  var has_decided = false
-  for at in positions {
-    if verdicts[at] is not :undecided { continue }
-    verdict = rules.decide(history, verdicts, at)
-    if verdict is :undecided { continue }
-    settle(history, edit verdicts, at, verdict)
-    has_decided = true
-  }
-
-  has_decided
-}
-
-// The one place where a verdict is written. Each is final, so the earlier ones stay justified.
-fn settle(history: History, edit verdicts: List<Verdict>, at: Size, take verdict: Verdict) {
-  require at < verdicts.size and verdicts[at] is :undecided
-  proved require laws.are_lawful(history, verdicts)
-    and laws.is_lawful(history, verdicts, at, verdict)
-  proved require verdict is not :discarded(:no_administrator)
-  claim laws.are_lawful(history, verdicts) and laws.keeps(old verdicts, verdicts)
-  claim every other, now in verdicts {
-    now == if other == at { old verdict } else { (old verdicts)[other] }
-  }
-
-  claim if are_grounded(history, old verdicts)
-      and (any open: List<Verdict> {
-        laws.keeps(open, old verdicts) and follows_from(history, open, at, old verdict)
-      }) {
-    are_grounded(history, verdicts)
-  }
-
-  verdicts[at] = verdict
-  prove every open: List<Verdict> {
-    if laws.keeps(open, old verdicts) { laws.keeps(open, verdicts) }
-  }
+  circles.settle_first(history, edit verdicts, tangle)
 }
 
 // Why this action is discarded, if it is. Its verdict was reached as soon as one ending of a role

@@ -1,5 +1,5 @@
-// Whether one action counts, given the verdicts on the others.
-import ./circle_laws { is_defense, is_stuck }
+// The ordinary rules, which say whether one action counts, given the verdicts on the others.
+import ./circle_laws { are_grounded, follows_from, is_defense, is_open, is_stuck, only_decides }
 import ./history { History }
 import ./laws
 import ./roles { Role, is_ending, is_grant, is_ousting, standing }
@@ -99,4 +99,50 @@ fn concurrent_endings(history: History, at: Size, person: Str, role: Role) -> Li
 fn can_stop(history: History, ending: Size, at: Size) -> Bool {
   not history.ousts_stranger(ending)
     or (is_ousting(history, at) and history.actions[at].subject == history.actions[ending].author)
+}
+
+// Returns true if it reached any new verdict.
+pub fn decide_each(history: History, edit verdicts: List<Verdict>, positions: [Size]) -> Bool {
+  proved require laws.are_lawful(history, verdicts)
+  claim laws.are_lawful(history, verdicts) and only_decides(old verdicts, verdicts, positions)
+  claim if are_grounded(history, old verdicts) { are_grounded(history, verdicts) }
+
+  claim result or verdicts == old verdicts
+  claim result
+    or every at in positions { not is_open(verdicts, at) or is_stuck(history, verdicts, at) }
+
+  var has_decided = false
+  for at in positions {
+    if verdicts[at] is not :undecided { continue }
+    verdict = decide(history, verdicts, at)
+    if verdict is :undecided { continue }
+    settle(history, edit verdicts, at, verdict)
+    has_decided = true
+  }
+
+  has_decided
+}
+
+// The one place where a verdict is written. Each is final, so the earlier ones stay justified.
+pub fn settle(history: History, edit verdicts: List<Verdict>, at: Size, take verdict: Verdict) {
+  require at < verdicts.size and verdicts[at] is :undecided
+  proved require laws.are_lawful(history, verdicts)
+    and laws.is_lawful(history, verdicts, at, verdict)
+  proved require verdict is not :discarded(:no_administrator)
+  claim laws.are_lawful(history, verdicts) and laws.keeps(old verdicts, verdicts)
+  claim every other, now in verdicts {
+    now == if other == at { old verdict } else { (old verdicts)[other] }
+  }
+
+  claim if are_grounded(history, old verdicts)
+      and (any open: List<Verdict> {
+        laws.keeps(open, old verdicts) and follows_from(history, open, at, old verdict)
+      }) {
+    are_grounded(history, verdicts)
+  }
+
+  verdicts[at] = verdict
+  prove every open: List<Verdict> {
+    if laws.keeps(open, old verdicts) { laws.keeps(open, verdicts) }
+  }
 }

@@ -13,8 +13,8 @@ pub spec fn is_open(verdicts: [Verdict], at: Int) -> Bool {
   0 <= at < verdicts.size and verdicts[at] is :undecided
 }
 
-// It ousts a stranger who may be an administrator, and who is ousting its author at the same time.
-// Nothing else would discard it yet, so it may be one side of a duel.
+// It ousts a stranger who has been invited, and whose strike may yet count. Nothing else would
+// discard it yet. strangers.stet explains these words.
 pub spec fn is_defense(history: History, open: [Verdict], at: Size) -> Bool {
   if not ousts_stranger(history, at) { return false }
   action = history.actions[at]
@@ -37,7 +37,7 @@ pub spec fn is_stuck(history: History, open: [Verdict], at: Size) -> Bool {
 
   if ousts_stranger(history, at) { return is_defense(history, open, at) }
   at < history.actions.size and not laws.is_authorized(history, open, at) and every reason: Reason {
-    reason is :outranked(_) or not laws.is_true_reason(history, open, at, reason)
+    reason is :outranked(_) | :set_aside or not laws.is_true_reason(history, open, at, reason)
   }
 }
 
@@ -336,6 +336,7 @@ pub spec fn follows_from(history: History, open: [Verdict], at: Size, verdict: V
       :discarded(:stranger) => not is_defense(history, open, at) or any circle: List<Size> {
         any oustings: List<Size> { is_outranked(history, open, circle, oustings, at) }
       }
+      :discarded(:set_aside) => false
       else => true
     }
 }

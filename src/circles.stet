@@ -10,6 +10,7 @@ import ./laws
 import ./roles { is_ousting }
 import ./rules { decide_each, settle }
 import ./seniority { outranked_oustings }
+import ./strangers
 import ./tangle { Tangle, are_links, the_first_loop_is_the_next_circle }
 import ./verdict { Verdict }
 
@@ -58,15 +59,10 @@ fn discard_losers(
       and laws.keeps(open, verdicts)
       and are_grounded(history, verdicts)
 
-    verdict = defeat(history, at, oustings)
+    verdict = Verdict.discarded(strangers.reason_for_losing(history, at, oustings))
     prove follows_from(history, open, at, verdict)
     settle(history, edit verdicts, at, verdict)
   }
-}
-
-// The verdict on one of a circle's oustings that has lost.
-fn defeat(history: History, at: Size, oustings: [Size]) -> Verdict {
-  if history.ousts_stranger(at) { :discarded(:stranger) } else { :discarded(:outranked(oustings)) }
 }
 
 // How the knot would end if the circle's oustings hadn't been made, nor any that followed them. The
@@ -111,7 +107,7 @@ fn in_dispute(history: History, knot: [Size], circle: [Size]) -> List<Size> {
   own + later + answered
 }
 
-// Discards those that are undecided. The reason is never shown, since `peace` is only supposed.
+// Supposes that those which are undecided hadn't been made.
 fn set_aside(history: History, edit peace: List<Verdict>, oustings: [Size]) {
   proved require laws.are_lawful(history, peace)
   proved require every at in oustings { laws.is_ousting(history, at) }
@@ -124,7 +120,7 @@ fn set_aside(history: History, edit peace: List<Verdict>, oustings: [Size]) {
   for done, at in oustings {
     invariant laws.are_lawful(history, peace) and only_decides(old peace, peace, oustings[..done])
 
-    if peace[at] is :undecided { settle(history, edit peace, at, defeat(history, at, [])) }
+    if peace[at] is :undecided { settle(history, edit peace, at, :discarded(:set_aside)) }
   }
 }
 

@@ -16,7 +16,7 @@ import ./verdict { Reason, Verdict }
 pub type Group { pub readonly history: History, pub readonly verdicts: List<Verdict> }
   claim laws.are_lawful(@history, @verdicts)
   claim are_grounded(@history, @verdicts)
-  claim every verdict in @verdicts { verdict is not :undecided }
+  claim every verdict in @verdicts { verdict is not :undecided | :discarded(:set_aside) }
   claim has_administrator(@history, @verdicts)
   claim are_needed(@history, @verdicts)
 

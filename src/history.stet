@@ -8,7 +8,7 @@ pub type History {
   pub readonly actions: List<Action>,
   pasts: List<BitSet>,
   by_subject: Map<Name, List<Size>>,
-  names_stranger: List<Bool>,
+  ousts_stranger: List<Bool>,
 }
   claim begins_with_founding(@actions)
   claim @pasts.size == @actions.size
@@ -20,8 +20,8 @@ pub type History {
   claim every later in 1..@pasts.size { @pasts[later].has(0) }
   claim every later, past in @pasts { is_past_of(@actions, @pasts, later, past) }
   claim is_index(@by_subject, @actions)
-  claim @names_stranger.size == @actions.size
-  claim every at, is_so in @names_stranger { is_so == is_of_stranger(@actions, @pasts, at) }
+  claim @ousts_stranger.size == @actions.size
+  claim every at, is_so in @ousts_stranger { is_so == ousts_stranger(@actions, @pasts, at) }
 
 // An action's past is just its parents and their pasts.
 spec fn is_past_of(actions: [Action], pasts: [BitSet], later: Size, past: BitSet) -> Bool {
@@ -48,7 +48,7 @@ spec fn is_index(by_subject: Map<Name, List<Size>>, actions: [Action]) -> Bool {
     }
 }
 
-spec fn is_of_stranger(actions: [Action], pasts: [BitSet], at: Size) -> Bool {
+spec fn ousts_stranger(actions: [Action], pasts: [BitSet], at: Size) -> Bool {
   opaque
 
   at < actions.size
@@ -107,7 +107,7 @@ pub fn History.of(actions: [Action]) -> History {
     by_subject.get_or_insert(action.subject, []).push(at)
   }
 
-  names_stranger = List.filled_by(actions.size, at => {
+  ousts_stranger = List.filled_by(actions.size, at => {
     action = actions[at]
     action.verb is :remove | :demote
       and action.subject != action.author
@@ -116,7 +116,7 @@ pub fn History.of(actions: [Action]) -> History {
       )
   })
 
-  History { actions, pasts, by_subject, names_stranger }
+  History { actions, pasts, by_subject, ousts_stranger }
 }
 
 pub fn History.size(self) -> Size { @actions.size }
@@ -171,7 +171,7 @@ pub fn History.ousts_stranger(self, at: Size) -> Bool {
   require at < @actions.size
   claim result == laws.ousts_stranger(self, at)
 
-  @names_stranger[at]
+  @ousts_stranger[at]
 }
 
 // The actions that were done to this person, in order.

@@ -215,8 +215,9 @@ pub spec fn is_authorized(history: History, verdicts: [Verdict], at: Size) -> Bo
     }
 }
 
-// Of a circle, this only says that the action is an ousting, and of a group with no administrator,
-// that it's a departure. circle_laws.stet and departure_laws.stet say the rest.
+// Of an action that's outranked or set aside, this only says that it's an ousting, and of a group
+// with no administrator, that it's a departure. circle_laws.stet and departure_laws.stet say the
+// rest.
 pub spec fn is_true_reason(
   history: History,
   verdicts: [Verdict],
@@ -225,6 +226,7 @@ pub spec fn is_true_reason(
 ) -> Bool {
   require at < history.actions.size
 
+  if reason is :set_aside { return is_ousting(history, at) }
   if is_departure(history, at) { return reason is :no_administrator }
   if ousts_stranger(history, at) { return reason is :stranger }
   action = history.actions[at]
@@ -235,7 +237,7 @@ pub spec fn is_true_reason(
       action.verb is :promote and lacks(history, verdicts, at, action.subject, :member, lack)
     :concurrent_ending(ending) => threatens(history, ending, at) and counts(verdicts, ending)
     :outranked(_) => is_ousting(history, at)
-    :stranger | :no_administrator => false
+    :stranger | :no_administrator | :set_aside => false
   }
 }
 

@@ -80,18 +80,18 @@ fn Model.rivals(self, at: Int) -> List<Int> {
   if action.verb is :resign | :leave { return [] }
   var endings = @undoing(action.author, :promote)
   if action.verb is :invite | :promote { endings += @undoing(action.subject, action.verb) }
-  endings.retain(other => not @names_stranger(other) or @is_aimed_at_author(at, other))
+  endings.retain(other => not @ousts_stranger(other) or @is_strike(at, other))
   endings.filter(other => other != at and not @saw[at][other] and not @saw[other][at])
 }
 
 // Whether the subject of `ousting` removes or demotes its author, by this action.
-fn Model.is_aimed_at_author(self, at: Int, ousting: Int) -> Bool {
+fn Model.is_strike(self, at: Int, ousting: Int) -> Bool {
   @actions[at].verb is :remove | :demote
     and @actions[at].author == @actions[ousting].subject
     and @actions[at].subject == @actions[ousting].author
 }
 
-fn Model.names_stranger(self, at: Int) -> Bool {
+fn Model.ousts_stranger(self, at: Int) -> Bool {
   action = @actions[at]
   action.verb is :remove | :demote and @grants(at, action.subject, :invite).is_empty()
 }
@@ -103,7 +103,7 @@ fn Model.is_in_open_duel(self, at: Int) -> Bool {
     and @rivals(at).any(
       other => @actions[other].author == subject
         and @counts[other] == :maybe
-        and not @names_stranger(other)
+        and not @ousts_stranger(other)
     )
 }
 
@@ -112,7 +112,7 @@ fn Model.is_allowed(self, at: Int) -> Truth {
   if action.verb is :found | :resign | :leave { return :yes }
   if action.verb is :remove | :demote and action.author == action.subject { return :no }
   truth = both(@holds(at, action.author, :promote), @none_count(@rivals(at)))
-  if @names_stranger(at) {
+  if @ousts_stranger(at) {
     return if @is_in_open_duel(at) { truth } else { :no }
   }
 
@@ -276,7 +276,7 @@ fn expect_agreement(story: Story) {
     == model.counts.map(truth => truth == :yes)
   for at, action in actions {
     expect (group.verdicts[at] is :discarded(:stranger))
-      == (model.names_stranger(at) and action.subject != action.author)
+      == (model.ousts_stranger(at) and action.subject != action.author)
   }
 
   for person in stories.people {

@@ -53,6 +53,7 @@ fn reason_text(group: Group, reason: Reason) -> Text {
     :concurrent_ending(ending) => "while {said(group, ending)}"
     :outranked(circle) => "outranked in a circle of {circle.size}"
     :no_administrator => "needed"
+    :set_aside => panic("a Group claims to have no such reason")
   }
 }
 

@@ -4,6 +4,7 @@ import ./action_set { ids_differ, same_heads_mean_the_same_actions }
 import ./group { Group }
 import ./history { History }
 import ./network { Network }
+import ./strangers
 import ./verdict { Lack, Reason }
 
 // Peers that hold the same actions share one section.
@@ -126,22 +127,13 @@ fn explain(history: History, at: Size, reason: Reason) -> Text {
       cause = history.actions[ending]
       "{cause.subject} was {cause.verb.ongoing} at the same time: {label(history, ending)}"
     }
-    :outranked(circle) => {
-      others = list_some(history, rivals(history, circle, at))
+    :outranked(oustings) => {
+      others = list_some(history, strangers.worth_naming(history, at, oustings))
       "{action.subject} is the most senior in a circle of removals with {others}"
     }
     :no_administrator => "the group would have had no administrator"
+    :set_aside => panic("a Group claims to have no such reason")
   }
-}
-
-// The circle's other oustings. One of a stranger is left out, unless the person who was spared had
-// no other answer.
-fn rivals(history: History, circle: [Size], at: Size) -> List<Size> {
-  others = circle.filter(other => other != at)
-  proper = others.filter(other => not history.ousts_stranger(other))
-  spared = history.actions[at].subject
-  has_answer = proper.any(other => history.actions[other].author == spared)
-  if has_answer { proper } else { others }
 }
 
 fn explain_lack(history: History, person: Str, role: Str, lack: Lack) -> Text {

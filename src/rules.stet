@@ -3,13 +3,14 @@ import ./circle_laws { are_grounded, follows_from, is_defense, is_open, is_stuck
 import ./history { History }
 import ./laws
 import ./roles { Role, is_ending, is_grant, is_ousting, standing }
+import ./strangers
 import ./verdict { Verdict }
 
 // Returns `:undecided` if the answer hangs on an action that is. Any other answer is final.
 pub fn decide(history: History, verdicts: [Verdict], at: Size) -> Verdict {
   require at < history.actions.size
   claim laws.is_lawful(history, verdicts, at, result)
-  claim result is not :discarded(:outranked(_) | :no_administrator)
+  claim result is not :discarded(:outranked(_) | :no_administrator | :set_aside)
   claim if result is :discarded(:stranger) { not is_defense(history, verdicts, at) }
   claim if result is :undecided and verdicts.size == history.actions.size {
     is_stuck(history, verdicts, at)
@@ -25,7 +26,11 @@ pub fn decide(history: History, verdicts: [Verdict], at: Size) -> Verdict {
   }
 
   if history.ousts_stranger(at) {
-    return if may_defend(history, verdicts, at) { :undecided } else { :discarded(:stranger) }
+    return if strangers.is_defense(history, verdicts, at) {
+      :undecided
+    } else {
+      :discarded(:stranger)
+    }
   }
 
   author = standing(history, verdicts, at, action.author, :admin)
@@ -44,29 +49,6 @@ pub fn decide(history: History, verdicts: [Verdict], at: Size) -> Verdict {
 
   is_safe = endings.all(ending => verdicts[ending] is :discarded(_))
   if author is :held(_) and is_safe { :counts } else { :undecided }
-}
-
-// An ousting of a stranger never counts, but the senior has to stay in a duel. So while the
-// stranger is ousting its author, and nothing else is wrong with it, it's left for their circle to
-// settle.
-fn may_defend(history: History, verdicts: [Verdict], at: Size) -> Bool {
-  proved require laws.ousts_stranger(history, at)
-  claim result == is_defense(history, verdicts, at)
-
-  action = history.actions[at]
-  if not history.done_to(action.subject).any(grant => is_grant(history, grant, :member)) {
-    return false  // Someone whom nobody has ever invited is no administrator.
-  }
-
-  endings = threats(history, at)
-  is_attacked = endings.any(
-    other => verdicts[other] is :undecided
-      and history.actions[other].author == action.subject
-      and not history.ousts_stranger(other)
-  )
-  is_attacked
-    and not endings.any(other => verdicts[other] is :counts)
-    and standing(history, verdicts, at, action.author, :admin) is not :lacking(_)
 }
 
 // The endings that have to be discarded before this action can count: those that were made at the
@@ -91,14 +73,8 @@ fn concurrent_endings(history: History, at: Size, person: Str, role: Role) -> Li
   history.done_to(person).filter(
     other => is_ending(history, other, role)
       and history.are_concurrent(at, other)
-      and can_stop(history, other, at)
+      and strangers.can_stop(history, other, at)
   )
-}
-
-// All that an ousting of a stranger can stop is their ousting of its author.
-fn can_stop(history: History, ending: Size, at: Size) -> Bool {
-  not history.ousts_stranger(ending)
-    or (is_ousting(history, at) and history.actions[at].subject == history.actions[ending].author)
 }
 
 // Returns true if it reached any new verdict.

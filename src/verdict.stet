@@ -10,9 +10,10 @@ pub type Reason =
   // Its author, or the person that it lets in or promotes, was losing the role that it needs or
   // gives.
   | concurrent_ending(Size)
-  // It's one of this circle of removals and demotions, and its subject is the most senior.
+  // It's one of these oustings in a circle, and its subject is the most senior.
   | outranked(List<Size>)
   | no_administrator  // It's a departure, and the group would have had none.
+  | set_aside  // It's an ousting that circles.stet supposes wasn't made. No Group has this reason.
 
 // Why a person doesn't hold a role. In a verdict, `ended` has any one action that ended it, so show
 // people `Group.reason`, which has the last.

@@ -2,7 +2,7 @@
 import ./departure_laws { gives_up, has_to_stay, is_last, is_leaderless, is_loss }
 import ./history { History }
 import ./laws { counts, ends, holds_by, is_discarded, ousts, saw }
-import ./roles { Role, grant_standing, is_ending, is_grant, is_ousting, standing }
+import ./roles { Role, fate, is_ending, is_grant, is_ousting, standing }
 import ./verdict { Verdict }
 
 pub fn has_administrator(history: History, verdicts: [Verdict]) -> Bool {
@@ -91,7 +91,7 @@ fn given_up(history: History, verdicts: [Verdict], at: Size) -> Size? {
   record.first_where(
     grant => is_grant(history, grant, :admin)
       and history.saw(at, grant)
-      and grant_standing(history, verdicts, grant, endings) is :held(_)
+      and fate(history, verdicts, grant, endings) is :stands
   )
 }
 

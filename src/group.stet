@@ -7,8 +7,9 @@ import ./departure_laws {
 }
 import ./departures
 import ./history { History }
+import ./lacks
 import ./laws
-import ./roles { Role, last_ending, standing }
+import ./roles { Role, standing }
 import ./rules { decide_each }
 import ./tangle { Tangle }
 import ./verdict { Reason, Verdict }
@@ -89,32 +90,29 @@ fn advance(history: History, edit verdicts: List<Verdict>, stuck: Size) {
   circles.settle_first(history, edit verdicts, tangle)
 }
 
-// Why this action is discarded, if it is. Its verdict was reached as soon as one ending of a role
-// was known to count, so only now can the last be named.
+// Why this action is discarded, if it is.
 pub fn Group.reason(self, at: Size) -> Reason? {
   require at < @history.actions.size
-
-  spec action = @history.actions[at]
-
   claim (result is none) == laws.counts(@verdicts, at)
   claim if result is some(reason) {
-    laws.is_true_reason(@history, @verdicts, at, reason) and match reason {
-      :author_not_admin(:ended(last)) =>
-        laws.is_last_ending(@history, @verdicts, at, action.author, :admin, last)
-      :subject_not_member(:ended(last)) =>
-        laws.is_last_ending(@history, @verdicts, at, action.subject, :member, last)
-      else => @verdicts[at] == :discarded(reason)
-    }
+    @verdicts[at] == :discarded(reason) and laws.is_true_reason(@history, @verdicts, at, reason)
   }
 
-  :discarded(reason) = @verdicts[at] else return none
-  (author, subject) = (@history.actions[at].author, @history.actions[at].subject)
-  match reason {
-    :author_not_admin(:ended(_)) =>
-      :author_not_admin(:ended(last_ending(@history, @verdicts, at, author, :admin)))
-    :subject_not_member(:ended(_)) =>
-      :subject_not_member(:ended(last_ending(@history, @verdicts, at, subject, :member)))
-    else => reason
+  if @verdicts[at] is :discarded(reason) { reason } else { none }
+}
+
+// The action that's named when this one is discarded because a role had ended.
+pub fn Group.last_ending(self, at: Size) -> Size {
+  require at < @history.actions.size
+  claim laws.is_named_ending(@history, @verdicts, at, result)
+
+  action = @history.actions[at]
+  match @verdicts[at] {
+    :discarded(:author_not_admin(:ended)) =>
+      lacks.last_ending(@history, @verdicts, at, action.author, :admin)
+    :discarded(:subject_not_member(:ended)) =>
+      lacks.last_ending(@history, @verdicts, at, action.subject, :member)
+    else => panic("its reason is that a role had ended")
   }
 }
 

@@ -7,7 +7,7 @@ import ./circle_laws {
 import ./group { Group }
 import ./history { History }
 import ./laws { counts, ends, is_departure, is_discarded, is_ousting, ousts, ousts_stranger, saw }
-import ./verdict { Reason, Verdict }
+import ./verdict { Verdict }
 
 pub proof fn same_actions_give_the_same_members(a: ActionSet, b: ActionSet) {
   require every action in a.actions { b.actions.has(action) }
@@ -132,13 +132,12 @@ pub proof fn ousting_a_stranger_is_discarded(group: Group, at: Size) {
   claim (group.verdicts[at] is :discarded(:stranger)) == ousts_stranger(group.history, at)
 }
 
-pub spec fn names(reason: Reason, ending: Size) -> Bool {
-  match reason {
-    :concurrent_ending(cause)
-      | :author_not_admin(:ended(cause))
-      | :subject_not_member(:ended(cause)) => cause == ending
-    :outranked(circle) => circle.has(ending)
-    else => false
+// The reason that's given for discarding `at` names this ending.
+pub spec fn names(group: Group, at: Size, ending: Size) -> Bool {
+  at < group.verdicts.size and match group.verdicts[at] {
+    :discarded(:concurrent_ending(cause)) => cause == ending
+    :discarded(:outranked(oustings)) => oustings.has(ending)
+    else => laws.is_named_ending(group.history, group.verdicts, at, ending)
   }
 }
 
@@ -155,7 +154,7 @@ pub proof fn ousting_a_stranger_voids_nothing(group: Group, ousting: Size, at: S
     }
   }
 
-  claim if group.reason(at) is some(reason) { not names(reason, ousting) }
+  claim not names(group, at, ousting)
 
   no_reason_names_it(group, ousting, at)
 }
@@ -169,7 +168,7 @@ pub proof fn ousting_an_uninvited_name_is_discarded(group: Group, name: Str, typ
   }
 
   claim is_discarded(group.verdicts, typo) and group.member(name) is none
-  claim if group.reason(at) is some(reason) { not names(reason, typo) }
+  claim not names(group, at, typo)
 
   prove every open: List<Verdict> { not is_stuck(group.history, open, typo) } by {
     prove ousts_stranger(group.history, typo)
@@ -183,7 +182,7 @@ pub proof fn ousting_an_uninvited_name_is_discarded(group: Group, name: Str, typ
 proof fn no_reason_names_it(group: Group, ousting: Size, at: Size) {
   require is_discarded(group.verdicts, ousting) and at < group.history.actions.size
   require every open: List<Verdict> { not is_stuck(group.history, open, ousting) }
-  claim if group.reason(at) is some(reason) { not names(reason, ousting) }
+  claim not names(group, at, ousting)
 
   if group.verdicts[at] is :discarded(:outranked(oustings)) {
     prove every open: List<Verdict> {

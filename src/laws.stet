@@ -149,7 +149,9 @@ pub spec fn explains(
     :discarded_grant(at) => gives(history, at, person, role)
       and is_in_view(history, view, at)
       and is_discarded(verdicts, at)
-    :ended(at) => has_ended(history, verdicts, view, person, role, at)
+    :ended => any at in 0..history.actions.size {
+      has_ended(history, verdicts, view, person, role, at)
+    }
   }
 }
 
@@ -183,6 +185,19 @@ pub spec fn is_last_ending(
     and every later in 0..history.actions.size {
       if has_ended(history, verdicts, at, person, role, later) { later <= ending }
     }
+}
+
+// The action is discarded because a role had ended, and this is the last ending of that role.
+pub spec fn is_named_ending(history: History, verdicts: [Verdict], at: Size, ending: Size) -> Bool {
+  if at >= history.actions.size or at >= verdicts.size { return false }
+  action = history.actions[at]
+  match verdicts[at] {
+    :discarded(:author_not_admin(:ended)) =>
+      is_last_ending(history, verdicts, at, action.author, :admin, ending)
+    :discarded(:subject_not_member(:ended)) =>
+      is_last_ending(history, verdicts, at, action.subject, :member, ending)
+    else => false
+  }
 }
 
 // It was made at the same time as the action, and takes its author's authority or the role that it

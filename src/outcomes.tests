@@ -35,7 +35,7 @@ pub fn outcome(admins: [Str], steps: Str) -> List<Text> {
   var discarded = List<Text>()
   for at in 0..group.history.size() {
     if group.reason(at) is some(reason) {
-      discarded.push("{said(group, at)}: {reason_text(group, reason)}")
+      discarded.push("{said(group, at)}: {reason_text(group, at, reason)}")
     }
   }
 
@@ -44,12 +44,12 @@ pub fn outcome(admins: [Str], steps: Str) -> List<Text> {
 
 fn said(group: Group, at: Size) -> Text { group.history.actions[at].sentence() }
 
-fn reason_text(group: Group, reason: Reason) -> Text {
+fn reason_text(group: Group, at: Size, reason: Reason) -> Text {
   match reason {
     :self_ousting => "self"
     :stranger => "stranger"
-    :author_not_admin(lack) => "not admin, {lack_text(group, lack)}"
-    :subject_not_member(lack) => "not member, {lack_text(group, lack)}"
+    :author_not_admin(lack) => "not admin, {lack_text(group, at, lack)}"
+    :subject_not_member(lack) => "not member, {lack_text(group, at, lack)}"
     :concurrent_ending(ending) => "while {said(group, ending)}"
     :outranked(circle) => "outranked in a circle of {circle.size}"
     :no_administrator => "needed"
@@ -57,10 +57,10 @@ fn reason_text(group: Group, reason: Reason) -> Text {
   }
 }
 
-fn lack_text(group: Group, lack: Lack) -> Text {
+fn lack_text(group: Group, at: Size, lack: Lack) -> Text {
   match lack {
     :never_granted => "never was"
     :discarded_grant(grant) => "needs {said(group, grant)}"
-    :ended(ending) => "after {said(group, ending)}"
+    :ended => "after {said(group, group.last_ending(at))}"
   }
 }

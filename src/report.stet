@@ -105,7 +105,7 @@ fn discarded_section(group: Group) -> Text {
   var text = ""
   for at in 0..group.history.size() {
     reason = group.reason(at) else continue
-    text += "    {label(group.history, at)}\n      {explain(group.history, at, reason)}\n"
+    text += "    {label(group.history, at)}\n      {explain(group, at, reason)}\n"
   }
 
   if text.is_empty() { text } else { "  Discarded:\n" + text }
@@ -116,13 +116,14 @@ fn label(history: History, at: Size) -> Text {
   "[{short_id(action.id)}] {action.sentence()}"
 }
 
-fn explain(history: History, at: Size, reason: Reason) -> Text {
+fn explain(group: Group, at: Size, reason: Reason) -> Text {
+  history = group.history
   action = history.actions[at]
   match reason {
     :self_ousting => "nobody can {action.verb.name} themselves"
     :stranger => "nobody had invited {action.subject} in what its author had seen"
-    :author_not_admin(lack) => explain_lack(history, action.author, "an administrator", lack)
-    :subject_not_member(lack) => explain_lack(history, action.subject, "a member", lack)
+    :author_not_admin(lack) => explain_lack(group, at, action.author, "an administrator", lack)
+    :subject_not_member(lack) => explain_lack(group, at, action.subject, "a member", lack)
     :concurrent_ending(ending) => {
       cause = history.actions[ending]
       "{cause.subject} was {cause.verb.ongoing} at the same time: {label(history, ending)}"
@@ -136,11 +137,11 @@ fn explain(history: History, at: Size, reason: Reason) -> Text {
   }
 }
 
-fn explain_lack(history: History, person: Str, role: Str, lack: Lack) -> Text {
+fn explain_lack(group: Group, at: Size, person: Str, role: Str, lack: Lack) -> Text {
   match lack {
     :never_granted => "{person} wasn't {role} in what its author had seen"
-    :discarded_grant(grant) => "it depends on a discarded action: {label(history, grant)}"
-    :ended(ending) => "{person} was no longer {role}: {label(history, ending)}"
+    :discarded_grant(grant) => "it depends on a discarded action: {label(group.history, grant)}"
+    :ended => "{person} was no longer {role}: {label(group.history, group.last_ending(at))}"
   }
 }
 

@@ -1,9 +1,8 @@
 // Whether a person holds a role, given the verdicts that have been reached so far.
 import ./action { Verb }
-import ./circle_laws {
-  bears_on_rank, gives_seniority, is_at_stake, is_in_play, is_sure_seniority, may_rank,
-}
-import ./history { History, seeing_is_transitive }
+import ./circle_laws { is_at_stake, is_in_play }
+import ./history { History }
+import ./lacks
 import ./laws
 import ./verdict { Lack, Verdict }
 
@@ -16,6 +15,9 @@ pub type Standing =
   | held(Size)  // by this grant
   | lacking(Lack)
   | unknown  // until more actions are decided
+
+// What has become of one grant, so far.
+pub type Fate = stands | fallen | in_doubt
 
 // A grant is an action that gives its subject a role. The founding gives both.
 pub fn is_grant(history: History, at: Size, role: Role) -> Bool {
@@ -52,8 +54,58 @@ pub fn record_of(history: History, view: Size?, person: Str) -> List<Size> {
     .filter(at => if view is some(viewer) { history.saw(viewer, at) } else { true })
 }
 
-// A role is held by the earliest grant that stands. If it's lacking, the latest grant explains why,
-// unless the demotion that ended the role also voided that grant.
+// The grants and the endings of one role in that record, each in order.
+fn grants_and_endings(
+  history: History,
+  view: Size?,
+  person: Str,
+  role: Role,
+) -> (List<Size>, List<Size>) {
+  claim result.0.strictly_sorted((a, b) => a < b)
+  claim every at: Size {
+    result.0.has(at)
+      == (laws.gives(history, at, person, role) and laws.is_in_view(history, view, at))
+  }
+
+  claim every at: Size {
+    result.1.has(at)
+      == (laws.ends(history, at, person, role) and laws.is_in_view(history, view, at))
+  }
+
+  record = history.done_to(person)
+  var grants = List<Size>(), endings = List<Size>()
+  for done, at in record {
+    invariant grants.strictly_sorted((a, b) => a < b)
+    invariant every other: Size {
+      grants.has(other)
+        == (record[..done].has(other)
+          and laws.gives(history, other, person, role)
+          and laws.is_in_view(history, view, other))
+    }
+
+    invariant every other: Size {
+      endings.has(other)
+        == (record[..done].has(other)
+          and laws.ends(history, other, person, role)
+          and laws.is_in_view(history, view, other))
+    }
+
+    if view is some(viewer) {
+      if at >= viewer { break }  // An author can only have seen earlier actions.
+      if not history.saw(viewer, at) { continue }
+    }
+
+    if is_grant(history, at, role) {
+      grants.push(at)
+    } else if is_ending(history, at, role) {
+      endings.push(at)
+    }
+  }
+
+  (grants, endings)
+}
+
+// A role is held by the earliest grant that stands, and is lacking once they have all fallen.
 pub fn standing(
   history: History,
   verdicts: [Verdict],
@@ -73,86 +125,31 @@ pub fn standing(
   claim if result is :lacking(lack) { laws.lacks(history, verdicts, view, person, role, lack) }
   claim if result is :unknown { verdicts.any(verdict => verdict is :undecided) }
 
-  record = record_of(history, view, person)
-  endings = record.filter(at => is_ending(history, at, role))
-  var so_far: Standing = :lacking(:never_granted)
-  for done, grant in record {
-    invariant so_far is not :held(_)
-    invariant every earlier in record[..done] {
-      not laws.holds_by(history, verdicts, view, person, role, earlier)
-    }
-
-    invariant if so_far is :lacking(lack) {
-      laws.explains(history, verdicts, view, person, role, lack)
-        and every earlier in record[..done] {
-          if laws.gives(history, earlier, person, role) {
-            lack is not :never_granted
-              and laws.has_fallen(history, verdicts, view, person, role, earlier)
-          }
-        }
-    }
-
-    if not is_grant(history, grant, role) { continue }
-    next = grant_standing(history, verdicts, grant, endings)
-    prove if next is not :lacking(_) {
-      laws.gives(history, grant, person, role)
-        and not laws.has_fallen(history, verdicts, view, person, role, grant)
-    }
-
-    if next is :held(_) { return next }
-    if next is :lacking(:discarded_grant(_)) and was_being_demoted(history, so_far, grant) {
-      continue
-    }
-
-    if so_far is not :unknown { so_far = next }
+  (grants, endings) = grants_and_endings(history, view, person, role)
+  prove every grant in grants {
+    falls(history, verdicts, grant, endings)
+      == laws.has_fallen(history, verdicts, view, person, role, grant)
   }
 
-  so_far
-}
+  prove every grant in grants {
+    stands(history, verdicts, grant, endings)
+      == laws.holds_by(history, verdicts, view, person, role, grant)
+  }
 
-// Whether the role was lost to something that left the person a member, at the same time as this
-// grant.
-fn was_being_demoted(history: History, so_far: Standing, grant: Size) -> Bool {
-  so_far is :lacking(:ended(ending))
-    and not is_ending(history, ending, :member)
-    and history.are_concurrent(grant, ending)
-}
+  var is_in_doubt = false
+  for done, grant in grants {
+    invariant every earlier in grants[..done] { not stands(history, verdicts, earlier, endings) }
+    invariant is_in_doubt
+      == grants[..done].any(earlier => not falls(history, verdicts, earlier, endings))
 
-// The last action that counts and ends this role, of those that the author of `at` had seen.
-pub fn last_ending(
-  history: History,
-  verdicts: [Verdict],
-  at: Size,
-  person: Str,
-  role: Role,
-) -> Size {
-  claim laws.is_last_ending(history, verdicts, at, person, role, result)
-
-  record = record_of(history, at, person)
-  grants = record.filter(other => is_grant(history, other, role))
-  for done, ending in reverse record {
-    invariant every later in record[done..] {
-      not laws.has_ended(history, verdicts, at, person, role, later)
-    }
-
-    if not is_ending(history, ending, role) or verdicts[ending] is not :counts { continue }
-    if grants.any(grant => history.saw(ending, grant)) {
-      prove every other in record[..=done] { other <= ending }
-      prove every other in 0..history.actions.size {
-        if laws.has_ended(history, verdicts, at, person, role, other) { record.has(other) }
-      }
-
-      return ending
-    }
-
-    prove every grant in 0..history.actions.size {
-      if laws.saw(history, ending, grant) { history.saw(at, grant) }
-    } by {
-      seeing_is_transitive(history, at, ending, grant)
+    match fate(history, verdicts, grant, endings) {
+      :stands => return :held(grant)
+      :in_doubt => is_in_doubt = true
+      :fallen => {}
     }
   }
 
-  panic("something has ended the role")
+  if is_in_doubt { :unknown } else { :lacking(lacks.why(history, verdicts, grants, endings)) }
 }
 
 // The grants that may yet turn out to be the earliest that stands, and the endings that would end
@@ -233,10 +230,10 @@ pub fn in_play(
     }
 
     if not is_grant(history, grant, role) { continue }
-    match grant_standing(history, verdicts, grant, endings) {
-      :held(_) => return grants + [grant]
-      :unknown => grants.push(grant)
-      :lacking(_) => {}
+    match fate(history, verdicts, grant, endings) {
+      :stands => return grants + [grant]
+      :in_doubt => grants.push(grant)
+      :fallen => {}
     }
   }
 
@@ -244,26 +241,12 @@ pub fn in_play(
 }
 
 // A grant stands if it counts, and no ending that counts has come after it.
-pub fn grant_standing(
-  history: History,
-  verdicts: [Verdict],
-  grant: Size,
-  endings: [Size],
-) -> Standing {
-  claim match result {
-    :held(by) => by == grant and laws.counts(verdicts, grant) and every ending in endings {
-      if history.saw(ending, grant) { laws.is_discarded(verdicts, ending) }
-    }
-    :lacking(:discarded_grant(by)) => by == grant and laws.is_discarded(verdicts, grant)
-    :lacking(:ended(by)) => endings.has(by) and laws.counts(verdicts, by) and history.saw(by, grant)
-    :lacking(:never_granted) => false
-    :unknown => verdicts.any(verdict => verdict is :undecided)
-  }
+pub inline fn fate(history: History, verdicts: [Verdict], grant: Size, endings: [Size]) -> Fate {
+  claim if result is :in_doubt { verdicts.any(verdict => verdict is :undecided) }
+  claim (result is :fallen) == falls(history, verdicts, grant, endings)
+  claim (result is :stands) == stands(history, verdicts, grant, endings)
 
-  claim (result is :lacking(_)) == falls(history, verdicts, grant, endings)
-  claim (result is :held(_)) == stands(history, verdicts, grant, endings)
-
-  if verdicts[grant] is :discarded(_) { return :lacking(:discarded_grant(grant)) }
+  if verdicts[grant] is :discarded(_) { return :fallen }
 
   var is_known = verdicts[grant] is :counts
 
@@ -276,11 +259,11 @@ pub fn grant_standing(
     }
 
     if not history.saw(ending, grant) { continue }
-    if verdicts[ending] is :counts { return :lacking(:ended(ending)) }
+    if verdicts[ending] is :counts { return :fallen }
     if verdicts[ending] is :undecided { is_known = false }
   }
 
-  if is_known { :held(grant) } else { :unknown }
+  if is_known { :stands } else { :in_doubt }
 }
 
 pub spec fn stands(history: History, verdicts: [Verdict], grant: Size, endings: [Size]) -> Bool {

@@ -15,6 +15,5 @@ pub type Reason =
   | no_administrator  // It's a departure, and the group would have had none.
   | set_aside  // It's an ousting that circles.stet supposes wasn't made. No Group has this reason.
 
-// Why a person doesn't hold a role. In a verdict, `ended` has any one action that ended it, so show
-// people `Group.reason`, which has the last.
-pub type Lack = never_granted | discarded_grant(Size) | ended(Size)
+// Why a person doesn't hold a role. lacks.stet chooses it.
+pub type Lack = never_granted | discarded_grant(Size) | ended

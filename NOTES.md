@@ -73,6 +73,7 @@ Peers:
 Scripts and options:
 - A script is checked in full before any of it is played.
 - A name is any word with no `|`, `#` or control character. Upper and lower case differ.
-- If a peer is named "demotes", "resigns" or "leaves", a `split`, `crash` or `restart` of it is still that step.
+- A line that reads as an action is one, unless it also reads as a `split`, `crash` or `restart` whose second word
+  is a peer named "demotes", "resigns" or "leaves". Then it's that step.
 - In `random`, people only do what their own view allows, and only go if they know of another administrator.
 - `--loss` and `--crashes` stop at 99, since at 100 a `sync` would never end.

@@ -82,7 +82,7 @@ fn Parser.new(words: [Str]) -> Parser {
 }
 
 fn Parser.step(edit self, words: [Str]) -> Step {
-  if @change_in(words) is some(change) {
+  if change_in(words) is some(change) and not @is_network_step_instead(words) {
     author = words[0]
     peer = @peer(author)
     if @crashed.has(peer) {
@@ -115,17 +115,20 @@ fn Parser.step(edit self, words: [Str]) -> Step {
   }
 }
 
-// What the line's author does, if it's an action.
-fn Parser.change_in(self, words: [Str]) -> Change? {
-  // Scripts from before these were verbs may have a peer of that name, as in "crash leaves".
-  if words is ["split", "demotes" | "resigns" | "leaves", ..] | ["crash" | "restart", _]
-      and @peers.has(words[1]) {
-    return none
-  }
-
+// A line has the shape of an action if it's "A VERB B", or for a departure, "A VERB".
+fn change_in(words: [Str]) -> Change? {
   change = try change_named(try words.get(1))
   word_count = if change.is_departure() { 2 } else { 3 }
   if words.size == word_count { change } else { none }
+}
+
+// Whether a line that has the shape of an action is a step of the network instead. That's only so
+// for these lines, and only if their second word is a peer. So "crash leaves" crashes the peer
+// named "leaves" if there is one, and otherwise says that the peer named "crash" leaves. Any other
+// line of that shape is an action, even "split invites bob" when "invites" is a peer.
+fn Parser.is_network_step_instead(self, words: [Str]) -> Bool {
+  words is ["crash" | "restart" | "split", "resigns" | "leaves"] | ["split", "demotes", _]
+    and @peers.has(words[1])
 }
 
 fn Parser.sides(self, words: [Str]) -> List<List<Size>> {

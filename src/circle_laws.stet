@@ -41,6 +41,11 @@ pub spec fn is_stuck(history: History, open: [Verdict], at: Size) -> Bool {
   }
 }
 
+// Each of these actions that's undecided is stuck.
+pub spec fn are_stuck(history: History, open: [Verdict], actions: [Size]) -> Bool {
+  every at in actions { not is_open(open, at) or is_stuck(history, open, at) }
+}
+
 // The author of `at` had seen this grant, it hasn't fallen, and no earlier one is known to stand.
 pub spec fn is_in_play(
   history: History,

@@ -2,8 +2,8 @@
 // The ordinary rules can't settle that, so the most senior of its targets is spared. tangle.stet
 // finds the circle, and seniority.stet ranks the targets.
 import ./circle_laws {
-  are_grounded, follows_from, has_no_departure, have_ranks, is_circle, is_most_senior, is_next,
-  is_open, is_outranked, is_peace, is_spared, is_stuck, only_decides,
+  are_grounded, are_stuck, follows_from, has_no_departure, have_ranks, is_circle, is_most_senior,
+  is_next, is_open, is_outranked, is_peace, is_spared, only_decides,
 }
 import ./history { History }
 import ./laws
@@ -31,10 +31,6 @@ pub fn settle_first(history: History, edit verdicts: List<Verdict>, tangle: Tang
   proof the_first_loop_is_the_next_circle(history, verdicts, tangle, knot, circle)
   proof the_losers_are_outranked(history, verdicts, knot, circle, oustings, peace, losers)
   discard_losers(history, edit verdicts, losers, oustings)
-}
-
-pub spec fn are_stuck(history: History, open: [Verdict], actions: [Size]) -> Bool {
-  every at in actions { not is_open(open, at) or is_stuck(history, open, at) }
 }
 
 // `oustings` are all of their circle's, which the report lists.

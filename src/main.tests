@@ -5,6 +5,7 @@ const duel: [u8] = embed "../examples/duel.txt"
 const duel_report: [u8] = embed "../test/duel.out"
 const circle: [u8] = embed "../examples/circle.txt"
 const circle_report: [u8] = embed "../test/circle.out"
+const readme: [u8] = embed "../README.md"
 
 fn with_tool(scene: fn()) {
   scenarios.run(
@@ -30,6 +31,20 @@ test "the examples end the same way, whatever the network does" (seed: Int) with
       expect report_of("run circle --seed={seed} {faults}").bytes == circle_report
     }
   )
+}
+
+fn readme_between(start: Str, end: Str) -> Text {
+  text = readme.utf8_lossy()
+  rest = text.cut_text(start).1 else panic("README.md has lost its example")
+  rest.cut_text(end).0
+}
+
+test "the example in README.md runs as shown" with scenarios {
+  script = readme_between("tmp/main run <<'END'\n", "END\n")
+  report = readme_between("```text\n", "```")
+  with_tool(() => {
+    expect run_command("run", input: script) == CommandResult { exit_code: 0, stdout: report }
+  })
 }
 
 test "a script can come from standard input, and time only passes when it says" with scenarios {

@@ -73,8 +73,8 @@ Each action names, by their hashes, the latest actions that its author had seen.
 - Anyone, even a non-member, may resign, which works as a demotion of them, or leave, which works as a removal.
   These *departures* need no authority, and no ousting voids one.
 - An action falls with the invitation or promotion that it depended on.
-- Oustings that would void each other form a *circle*, and two people who oust each other are in a *duel*. The
-  most senior person whom a circle would oust is spared, and the other rules settle the rest.
+- Oustings that would void each other form a *circle*, as when two people oust each other at the same time in a
+  *duel*. The most senior person whom a circle would oust is spared, and the other rules settle the rest.
 - Whoever has been an administrator longest is *senior*, and administrators are listed in that order. A circle goes
   by the list as it would be without the circle's own oustings. Of two promotions made at the same time, the earlier
   is the one with the shorter chain of actions behind it, or else the lower hash. The clock plays no part.
@@ -116,8 +116,8 @@ These are proved for every history:
   in `--history` that counts, that ended the role, and that the author had seen.
 - An ousting only loses by seniority in a circle that no other rule can settle. Its subject is the most senior
   target there, in some outcome where the circle's own oustings don't count.
-- Ousting a stranger is always discarded. No other action's reason names it, unless the stranger has been invited
-  by someone and was ousting its author at the same time.
+- Ousting a stranger, other than yourself, is always discarded for that reason. No other action's reason names it,
+  unless someone has invited the stranger, and they were ousting its author at the same time.
 - The group always has an administrator. A departure is only discarded if there would be none with every departure
   counting, and it's the one that the rule picks.
 - The senior stays in a duel, until a later ousting or departure, and their own ousting counts unless the junior is

@@ -144,6 +144,8 @@ proof fn the_losers_are_outranked(
 
   prove every at in circle { knot.has(at) and is_open(open, at) }
   prove has_no_departure(history, open, knot)
+
+  // This knot and this peace are the ones that `is_outranked` asks for.
   prove every at in losers {
     is_spared(history, open, knot, circle, peace, history.actions[at].subject)
   }

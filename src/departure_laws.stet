@@ -98,6 +98,7 @@ pub proof fn judging_discards_no_departure(history: History, start: [Verdict], r
   require are_needed(history, start) and laws.keeps(start, round)
   claim are_needed(history, round)
 
+  // So the rounds that justified each discarded departure still do.
   prove every earlier: List<Verdict> {
     if stay_discarded(earlier, start) { stay_discarded(earlier, round) }
   }

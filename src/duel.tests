@@ -2,8 +2,9 @@
 // senior, and stranger_duel.tests what happens if one is a stranger to the other.
 import random
 import ./action { Action, Change }
+import ./group { Group }
 import ./outcomes { admins_of, outcome, roles_in, seniors_and_juniors }
-import ./stories { Story, opening }
+import ./stories { Story }
 
 test "when two administrators remove only each other, the senior one stays" {
   expect outcome(["bob"], "ann removes bob, bob removes ann")
@@ -142,73 +143,39 @@ test "the one who is listed first wins by demotion or removal, whoever has come 
   expect duels >= 600
 }
 
-fn last_at(group: Group, sentence: Str) -> Size {
-  group.history.actions.find_last_where(action => action.sentence() == sentence)
-    else panic("it wasn't done")
-}
-
-// A story, which of bob's promotions gives him seniority, and whether that's senior to cy.
-const cases: List<(Text, Text, Bool)> = [
-  ("ann promotes bob, ann promotes cy, sync", "ann promotes bob", true),
-  ("ann promotes cy, ann promotes bob, sync", "ann promotes bob", false),
-  // Neither has heard of it, so it would be void if cy won.
-  (
-    "dee promotes bob, ann invites eve, ann promotes cy, ann promotes bob, bob hears ann, cy hears ann",
-    "dee promotes bob",
-    true,
-  ),
-  // cy was senior, but lost an earlier duel and came back.
-  (
-    "ann promotes cy, ann promotes bob, sync, cy removes dee, dee removes cy, sync, ann invites cy, ann promotes cy, sync",
-    "ann promotes bob",
-    true,
-  ),
-  // cy was senior, but resigned and was promoted again. Meanwhile dee is leaving.
-  (
-    "ann promotes cy, ann promotes bob, sync, cy resigns, sync, ann promotes cy, sync, dee leaves",
-    "ann promotes bob",
-    true,
-  ),
-]
-
-// The proof would say nothing if no history met its conditions, so these try them on real ones.
-test "the proof covers a duel that bob should win, and not one that he should lose" {
-  (steps, promotion, is_bob_senior) = cases[each(0..cases.size)]
-  var story = Story.new()
-  story.tell("{opening}, {steps}")
-  by_bob = "bob {each("removes", "demotes")} cy"
-  by_cy = "cy {each("removes", "demotes")} bob"
-  story.tell("{by_bob}, {by_cy}, sync, ann removes dee")
-  group = story.group()
-  duel = Duel {
-    senior: "bob",
-    junior: "cy",
-    by_senior: last_at(group, by_bob),
-    by_junior: last_at(group, by_cy),
-    promotion: last_at(group, promotion),
+test "whatever is done to others, the founder survives a duel, and a stranger's changes no role" {
+  set_time_limit(120s)
+  var with_strangers = 0
+  for seed in 0..300 {
+    start = Story.estranged(seed, 8, :mixed, is_founder_safe: true)
+    before = start.group()
+    for rival in stories.people[1..] {
+      var story = copy start
+      by_ann = if seed % 2 == 0 { "removes" } else { "demotes" }
+      by_rival = if seed % 3 == 0 { "demotes" } else { "removes" }
+      story.tell("ann {by_ann} {rival}, {rival} {by_rival} ann")
+      group = story.group()
+      expect group.member("ann")?.role == :admin
+      if stranger_count(group) > stranger_count(before) and not may_sway_seniority(before) {
+        expect roles_in(group) == roles_in(before)
+        with_strangers += 1
+      }
+    }
   }
 
-  authority = last_at(group, "ann promotes bob")
-  claim is_duel(group.history, duel)
-  claim would_stand(group.history, group.verdicts, duel, duel.by_senior, "bob", :admin, authority)
-  claim is_senior(group.history, group.verdicts, duel) == is_bob_senior
-  expect (group.member("bob")?.role == :admin) == is_bob_senior
-  expect by_cy.contains("demotes") or (group.member("bob") is not none) == is_bob_senior
+  expect with_strangers >= 200
 }
 
-test "the proof covers a duel in which the junior is a stranger to the senior" {
-  var story = Story.with_admins(["bob"])
-  story.tell("ann recruits cy, bob removes cy, cy removes bob")
-  group = story.group()
-  duel = Duel {
-    senior: "bob",
-    junior: "cy",
-    by_senior: last_at(group, "bob removes cy"),
-    by_junior: last_at(group, "cy removes bob"),
-    promotion: last_at(group, "ann promotes bob"),
+// Whether a strike at ann could answer an ousting of hers, which another circle's seniority would
+// then leave out, and so go by an earlier promotion.
+fn may_sway_seniority(group: Group) -> Bool {
+  actions = group.history.actions
+  promoted = actions.filter(action => action.verb is :promote).map(action => copy action.subject)
+  Set.of(promoted).size < promoted.size and any at, action in actions {
+    action.author == "ann" and action.verb is :remove | :demote and group.verdicts[at] is :counts
   }
+}
 
-  claim is_duel(group.history, duel) and ousts_stranger(group.history, duel.by_senior)
-  claim is_senior(group.history, group.verdicts, duel)
-  expect group.member("bob")?.role == :admin and group.member("cy")?.role == :admin
+fn stranger_count(group: Group) -> Int {
+  group.verdicts.count(verdict => verdict is :discarded(:stranger))
 }

@@ -1,5 +1,5 @@
 // The founder stays an administrator in a duel, even with a stranger, and whatever is done to other
-// people. Like duel.stet, this goes only by what a Group claims of its verdicts.
+// people. Like duel_proof.stet, this goes only by what a Group claims of its verdicts.
 import ./circle_laws {
   follows_from, gives_seniority, is_by, is_circle, is_held_up_by, is_open, is_outranked,
   is_senior_by, is_spared, is_target, waits_on,
